@@ -1,0 +1,24 @@
+# Notes
+
+## Open questions for the owner
+- **What is a supplementary speaker?** SPEC.md doesn't say. Here the study gives a second set of
+  criteria for them, which also has to hold at both extremes of the dates.
+- **What about someone who fits neither set?** SPEC.md names three outcomes, but lets criteria
+  exclude people. So there is a fourth, "not eligible", given only when no answer could change it.
+- **Which months are "time away"?** Here, those outside the locality from the end of childhood to
+  the interview, added together. Absences in childhood count against childhood residence instead.
+- **Should a remembered length of stay count,** as in "two years, some time in the 1990s"? Here only
+  dates and ages do, so such an account may get a question that the length would have settled.
+
+## Rules that must always hold
+1. Nobody is a core or a supplementary speaker unless those criteria hold however their rough dates
+   and places turn out.
+2. Nobody who might be a core speaker is turned away, or filed as supplementary, without a question.
+3. The time that someone really spent in a place is never outside the least and the most that are
+   reported, and both of those could really have happened.
+4. A month in a village counts toward its province exactly once.
+5. Speaking another language excludes nobody, unless the study's criteria name that language.
+6. A follow-up question asks for one thing that is still unknown, and answering the questions in
+   turn always ends in a decision.
+7. An account that contradicts itself, or names a place that the study doesn't list, is refused and
+   never guessed at.
