@@ -10,6 +10,11 @@ pub fn Range.exactly(value: Int) -> Range { Range { low: value, high: value } }
 
 pub fn Range.is_exact(self) -> Bool { @low == @high }
 
+// The narrowest range that includes both.
+pub fn Range.cover(self, other: Range) -> Range {
+  Range { low: min(@low, other.low), high: max(@high, other.high) }
+}
+
 // When something happened.
 pub type When =
   | dated(Range)  // in one of these months

@@ -1,0 +1,32 @@
+// A few places, and a short way to write an account, for the tests of several modules.
+import ./dates
+import ./places { Place }
+import ./timeline { Account, Move, Timeline }
+
+// Galaz and Ourtzagh are villages in the province of Taounate.
+pub table Spot | address: List<Int> {
+  taounate     | [0]
+  galaz        | [0, 0]
+  ourtzagh     | [0, 1]
+  casablanca   | [1]
+  unknown      | []
+}
+
+pub fn Spot.place(self) -> Place { Place { name: @name, address: @address } }
+
+// The account of someone who was interviewed in January 2020.
+pub fn account_of(born: Str, first_home: Spot, moves: [(Str, Spot)]) -> Account {
+  :dated(months) = when(born) else panic("a birth has a date")
+  Account {
+    born: months,
+    first_home: first_home.place(),
+    moves: moves.map(((date, to)) => Move { to: to.place(), when: when(date) }),
+    interviewed: 12 * 2020,
+  }
+}
+
+pub fn timeline_of(born: Str, first_home: Spot, moves: [(Str, Spot)]) -> Timeline {
+  Timeline.of(account_of(born, first_home, moves)) else panic("the moves are in order")
+}
+
+fn when(text: Str) -> dates.When { dates.read_when(text, 2) else panic("that's a date") }

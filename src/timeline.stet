@@ -1,0 +1,147 @@
+// The least and the most time that someone could have spent in a place.
+//
+// A month belongs to the last home that was moved into during or before it, and the month of the
+// interview isn't counted. So every month of a life belongs to exactly one home.
+import ./dates { Month, Range, When }
+import ./places { Place, Presence }
+
+pub data Move { to: Place, when: When }
+
+// What a volunteer remembers of their homes. The moves are in the order in which they happened.
+pub data Account { born: Range, first_home: Place, moves: List<Move>, interviewed: Month }
+
+// Homes are numbered from 0, so move n leads from home n to home n + 1.
+pub fn Account.home(self, number: Int) -> read Place {
+  if number == 0 { @first_home } else { @moves[number - 1].to }
+}
+
+// Says for each home whether it was in the area.
+pub fn Account.presences(self, area: Place) -> List<Presence> {
+  List.filled_by(@moves.size + 1, number => @home(number).presence_in(area))
+}
+
+// The part of a life between two birthdays. Without `until_age`, it lasts until the interview.
+pub data Stage { from_age: u8 = 0, until_age: u8? = none }
+  where from_age <= (until_age else from_age)
+
+// The months `from..until`.
+pub data Period { from: Month, until: Month } where from <= until
+
+// An account's dates, supposing one month of birth. Ages and childhood both shift with that month,
+// so each is worked out separately, and a life is never measured by two different birthdays.
+pub type Life {
+  // The birth, each move and the interview, narrowed to the months that keep them in order. Home n
+  // lasts from date n until date n + 1.
+  pub readonly dates: List<Range>,
+}
+
+// Returns none if someone born in this month can't have made the moves in order.
+fn Life.of(account: Account, birth: Month) -> Life? {
+  if birth > account.interviewed { return none }
+
+  moves = account.moves.map(move => months_of(move.when, birth, account.interviewed))
+  remembered = [Range.exactly(birth)] + moves + [Range.exactly(account.interviewed)]
+  Life { dates: lower_highs(try raise_lows(remembered)) }
+}
+
+fn months_of(when: When, birth: Month, interviewed: Month) -> Range {
+  match when {
+    :dated(months) => months
+    :aged(ages) => Range { low: birth + ages.low, high: birth + ages.high }
+    :unknown => Range { low: birth, high: interviewed }
+  }
+}
+
+// Nothing happened before the event ahead of it. Returns none if that leaves one with no month.
+fn raise_lows(take dates: List<Range>) -> List<Range>? {
+  for at in 1..dates.size {
+    if dates[at - 1].low > dates[at].high { return none }
+    dates[at].low = max(dates[at].low, dates[at - 1].low)
+  }
+
+  dates
+}
+
+// Nothing happened after the event that follows it.
+fn lower_highs(take dates: List<Range>) -> List<Range> {
+  for at in reverse 1..dates.size { dates[at - 1].high = min(dates[at - 1].high, dates[at].high) }
+
+  dates
+}
+
+// The months of a stage that had been lived by the interview.
+pub fn Life.period(self, stage: Stage) -> Period {
+  birth = @dates[0].low
+  interviewed = @dates[@dates.size - 1].low
+  until = if stage.until_age is some(age) { birth + 12 * Int(age) } else { interviewed }
+  Period {
+    from: min(birth + 12 * Int(stage.from_age), interviewed),
+    until: min(until, interviewed),
+  }
+}
+
+// The months that could have been spent in a home, from the earliest arrival to the latest
+// departure.
+pub fn Life.reach(self, home: Int) -> Period {
+  Period { from: @dates[home].low, until: @dates[home + 1].high }
+}
+
+// The least and the most months of a stage that were spent in an area, and away from it.
+pub data Split { there: Range, away: Range }
+
+// `presences` says which homes were in the area.
+pub fn Life.split(self, presences: [Presence], stage: Stage) -> Split {
+  period = @period(stage)
+  length = period.until - period.from
+  most_there = @most_months(presences, :outside, period)
+  most_away = @most_months(presences, :inside, period)
+  Split {
+    there: Range { low: length - most_away, high: most_there },
+    away: Range { low: length - most_there, high: most_away },
+  }
+}
+
+// Counts the months of a period that are in the reach of some home whose presence isn't `skipped`.
+// Reaches overlap, so adding up their lengths would count some months twice.
+fn Life.most_months(self, presences: [Presence], skipped: Presence, period: Period) -> Int {
+  var total = 0, counted_until = period.from
+  for home, presence in presences {
+    if presence == skipped { continue }
+
+    reach = @reach(home)
+    from = max(reach.from, counted_until)
+    until = min(reach.until, period.until)
+    if from < until {
+      total += until - from
+      counted_until = until
+    }
+  }
+
+  total
+}
+
+// An account that doesn't contradict itself, with a Life for each month of birth that it allows.
+pub type Timeline { pub readonly account: Account, pub readonly lives: List<Life> }
+
+// Returns none if the moves can't all have happened, in order, between birth and the interview.
+pub fn Timeline.of(take account: Account) -> Timeline? {
+  var lives = List<Life>()
+  for birth in account.born.low..account.born.high + 1 {
+    if Life.of(account, birth) is some(life) { lives.push(life) }
+  }
+
+  if lives.is_empty() { none } else { Timeline { account, lives } }
+}
+
+// The least and the most months of a stage that were spent in an area, and away from it, whatever
+// the month of birth.
+pub fn Timeline.split(self, area: Place, stage: Stage) -> Split {
+  presences = @account.presences(area)
+  var whole = @lives[0].split(presences, stage)
+  for life in @lives[1..] {
+    split = life.split(presences, stage)
+    whole = Split { there: whole.there.cover(split.there), away: whole.away.cover(split.away) }
+  }
+
+  whole
+}

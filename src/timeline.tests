@@ -1,0 +1,60 @@
+import ./samples { Spot, account_of, timeline_of }
+
+const whole_life = Stage {}
+const childhood = Stage { until_age: 12 }
+
+fn months(timeline: Timeline, area: Spot, stage: Stage) -> (Int, Int) {
+  there = timeline.split(area.place(), stage).there
+  (there.low, there.high)
+}
+
+test "exact dates give exact months" {
+  timeline = timeline_of("1980-01", :galaz, [("1990-01", :casablanca), ("1990-07", :galaz)])
+  expect months(timeline, :galaz, whole_life) == (474, 474)
+  expect months(timeline, :galaz, childhood) == (138, 138)
+  expect timeline.split(Spot.galaz.place(), childhood).away == Range.exactly(6)
+  expect months(timeline, :ourtzagh, whole_life) == (0, 0)
+}
+
+test "a rough move between two villages leaves no doubt about their province" {
+  timeline = timeline_of("1980-01", :galaz, [("1980s", :ourtzagh)])
+  expect months(timeline, :galaz, childhood) == (0, 119)
+  expect months(timeline, :ourtzagh, childhood) == (25, 144)
+  expect months(timeline, :taounate, childhood) == (144, 144)
+}
+
+test "two stays whose dates overlap don't count a month twice" {
+  timeline = timeline_of("1980-01", :galaz, [("1985", :casablanca), ("1985", :galaz)])
+  expect months(timeline, :galaz, childhood) == (133, 144)
+  expect months(timeline, :casablanca, childhood) == (0, 11)
+}
+
+test "a home that's only known by its province may have been in any of its villages" {
+  timeline = timeline_of("1980-01", :taounate, [("1985-01", :galaz)])
+  expect months(timeline, :galaz, childhood) == (84, 144)
+  expect months(timeline, :ourtzagh, childhood) == (0, 60)
+  expect months(timeline, :taounate, childhood) == (144, 144)
+}
+
+test "a move that's remembered by age doesn't depend on a rough birth" {
+  timeline = timeline_of("1970s", :galaz, [("age 10", :casablanca)])
+  expect months(timeline, :galaz, childhood) == (120, 131)
+}
+
+test "a date is narrowed by the dates around it" {
+  moves: List<(Str, Spot)> = [("1983-01", :ourtzagh), ("unknown", :casablanca), ("1984-01", :galaz)]
+  expect months(timeline_of("1980-01", :galaz, moves), :casablanca, whole_life) == (0, 12)
+  expect timeline_of("1970s", :galaz, [("1970-03", :casablanca)]).lives.size == 3
+}
+
+test "a childhood that isn't over counts only until the interview" {
+  timeline = timeline_of("2015-01", :galaz, [])
+  expect months(timeline, :galaz, childhood) == (60, 60)
+  expect months(timeline, :galaz, Stage { from_age: 12 }) == (0, 0)
+}
+
+test "dates that can't be in order have no timeline" {
+  expect Timeline.of(account_of("2021", :galaz, [])) is none
+  expect Timeline.of(account_of("1980", :galaz, [(each("1979", "9999", "age 41"), :galaz)])) is none
+  expect Timeline.of(account_of("1980", :galaz, [("1995", :casablanca), ("age 9", :galaz)])) is none
+}
