@@ -1,3 +1,4 @@
+import ./model { Sketch }
 import ./samples { Spot, account_of, timeline_of }
 
 const whole_life = Stage {}
@@ -57,4 +58,21 @@ test "dates that can't be in order have no timeline" {
   expect Timeline.of(account_of("2021", :galaz, [])) is none
   expect Timeline.of(account_of("1980", :galaz, [(each("1979", "9999", "age 41"), :galaz)])) is none
   expect Timeline.of(account_of("1980", :galaz, [("1995", :casablanca), ("age 9", :galaz)])) is none
+}
+
+test "the least and the most are exactly those of all the lives that fit" (sketch: Sketch) {
+  account = sketch.account()
+  area = each(Spot.galaz, Spot.taounate)
+  readings = model.readings(account, area)
+  timeline = Timeline.of(account) else {
+    expect readings.is_empty()
+    return
+  }
+
+  for stage in [Stage {}, Stage { until_age: 1 }, Stage { from_age: 1, until_age: 2 }] {
+    (from_age, until_age) = (Int(stage.from_age), Int(stage.until_age else 99))
+    split = timeline.split(area.place(), stage)
+    expect split.there == model.extremes(readings, true, from_age, until_age)
+    expect split.away == model.extremes(readings, false, from_age, until_age)
+  }
 }

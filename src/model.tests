@@ -1,0 +1,96 @@
+// A slow, plain model for the tests to compare with. It lists every life that an account could
+// describe, and counts months one at a time. It calls none of the code that it checks.
+import ./dates { Range, When }
+import ./samples { Spot }
+import ./timeline { Account, Move }
+
+// A generated account of a life of three years or less, so that its readings are few enough to
+// list.
+pub data Sketch { birth_doubt: Doubt, first_home: Spot, moves: SketchMoves, cut_short_by: Length }
+pub data SketchMove { to: Spot, kind: Kind, gap: Gap, doubt: Doubt }
+pub type SketchMoves = List<SketchMove> where it.size <= 4
+pub type Kind = dated | aged | unknown
+pub type Doubt = Int where 0 <= it <= 4
+pub type Gap = Int where -3 <= it <= 12  // A negative gap may put the moves out of order.
+pub type Length = Int where 0 <= it <= 36
+
+pub fn Sketch.account(self) -> Account {
+  born = 24_000
+  var moves = List<Move>(), age = 0
+  for move in @moves {
+    age += move.gap
+    when: When = match move.kind {
+      :dated => :dated(Range { low: born + age, high: born + age + move.doubt })
+      :aged => :aged(Range { low: age, high: age + move.doubt })
+      :unknown => :unknown
+    }
+
+    moves.push(Move { to: move.to.place(), when })
+  }
+
+  Account {
+    born: Range { low: born, high: born + @birth_doubt },
+    first_home: @first_home.place(),
+    moves,
+    interviewed: born + 36 - @cut_short_by,
+  }
+}
+
+// One way that things could have been. Each home has the month in which it began, and whether it
+// was in the area of interest.
+pub data Reading { homes: List<(Int, Bool)>, interviewed: Int }
+
+pub fn readings(account: Account, area: Spot) -> List<Reading> {
+  var lives = List<List<(Int, Bool)>>()
+  for birth in account.born.low..=min(account.born.high, account.interviewed) {
+    for is_in in could_be_in(account.first_home.name, area) { lives.push([(birth, is_in)]) }
+  }
+
+  for move in account.moves {
+    var longer = List<List<(Int, Bool)>>()
+    for homes in lives {
+      for month in homes[homes.size - 1].0..=account.interviewed {
+        if not agrees(move.when, month, homes[0].0) { continue }
+        for is_in in could_be_in(move.to.name, area) { longer.push(homes + [(month, is_in)]) }
+      }
+    }
+
+    lives = longer
+  }
+
+  lives.map(homes => Reading { homes, interviewed: account.interviewed })
+}
+
+fn agrees(when: When, month: Int, birth: Int) -> Bool {
+  match when {
+    :dated(range) => range.low <= month <= range.high
+    :aged(range) => range.low <= month - birth <= range.high
+    :unknown => true
+  }
+}
+
+fn could_be_in(home: Str, area: Spot) -> List<Bool> {
+  match (home, area) {
+    (_, :unknown) | ("galaz" | "ourtzagh", :taounate) => [true]
+    ("unknown", _) | ("taounate", :galaz | :ourtzagh) => [true, false]
+    else => [home == area.name]
+  }
+}
+
+// Counts the months between two ages that were spent in the area, or else away from it.
+pub fn Reading.months(self, is_in: Bool, from_age: Int, until_age: Int) -> Int {
+  birth = @homes[0].0
+  var count = 0
+  for month in birth..@interviewed {
+    home = @homes.last_where(((start, _)) => start <= month) else panic("they had been born")
+    if home.1 == is_in and from_age <= (month - birth) / 12 < until_age { count += 1 }
+  }
+
+  count
+}
+
+// The least and the most of `months` over some readings.
+pub fn extremes(all: [Reading], is_in: Bool, from_age: Int, until_age: Int) -> Range {
+  counts = all.map(reading => reading.months(is_in, from_age, until_age)).sorted()
+  Range { low: counts[0], high: counts[counts.size - 1] }
+}
