@@ -1,0 +1,69 @@
+// A study's places and criteria, and how they're read from JSON.
+import json { Json }
+import ./criteria { Criteria }
+import ./places { Gazetteer, Listing, Place }
+import ./timeline { Stage }
+
+pub data Childhood is Json { from_age: u8 = 0, until_age: u8 }
+  where from_age < until_age, "has to end after it begins"
+
+pub fn Childhood.stage(self) -> Stage { Stage { from_age: @from_age, until_age: @until_age } }
+
+// The rest of a life, in which time away is counted.
+pub fn Childhood.afterward(self) -> Stage { Stage { from_age: @until_age } }
+
+// What a study asks of its speakers, in every locality.
+pub data Rules { childhood: Childhood, core: Criteria, supplementary: Criteria }
+
+pub data Study {
+  gazetteer: Gazetteer,
+  localities: List<Place>,  // the places that need speakers
+  rules: Rules,
+  about_years: u8,  // how far "about" reaches on each side of a date
+}
+
+data StudyFile is Json {
+  places: List<Listing>,
+  localities: List<Text>,
+  childhood: Childhood,
+  core: Criteria,
+  supplementary: Criteria,
+  about_years: u8 = 2,
+}
+
+pub type StudyError = no_localities | repeated_locality(Text) | required_and_excluded(Text)
+
+pub StudyError is Shown {
+  fn text(self) -> Text {
+    match self {
+      :no_localities => "there are no localities to find speakers for"
+      :repeated_locality(name) => "'{name}' is among the localities twice"
+      :required_and_excluded(language) => "'{language}' is both required and excluded"
+    }
+  }
+}
+
+// An unknown field is refused, or a misspelled criterion would be ignored.
+pub fn Study.from_json(source: [u8]) -> Study {
+  file = json.decode_strict<StudyFile>(source)
+  if (file.core.conflict() else file.supplementary.conflict()) is some(language) {
+    fail StudyError.required_and_excluded(language)
+  }
+
+  gazetteer = Gazetteer.new(file.places)
+  localities = find_localities(gazetteer, file.localities)
+  rules = Rules { childhood: file.childhood, core: file.core, supplementary: file.supplementary }
+  Study { gazetteer, localities, rules, about_years: file.about_years }
+}
+
+fn find_localities(gazetteer: Gazetteer, names: [Text]) -> List<Place> {
+  if names.is_empty() { fail StudyError.no_localities }
+
+  localities = names.map(name => gazetteer.find(name))
+  var seen = Set<Text>()
+  for locality in localities {
+    if not seen.add(locality.name) { fail StudyError.repeated_locality(locality.name) }
+  }
+
+  localities
+}

@@ -1,0 +1,36 @@
+const example: Str = embed "../examples/study.json"
+
+// Says why the example is refused once one part of it is replaced.
+fn refusal(part: Str, replacement: Str) -> Text {
+  _ = Study.from_json(example.replace(part, replacement)) catch e { return "{e}" }
+  "accepted"
+}
+
+test "the example is read, with its defaults" {
+  study = Study.from_json(example)
+  expect study.localities.map(place => place.name) == ["Galaz", "Taounate", "Fès"]
+  expect study.about_years == 2
+  expect study.rules == Rules {
+    childhood: Childhood { from_age: 0, until_age: 12 },
+    core: Criteria { min_childhood_months: 120, max_months_away: 36 },
+    supplementary: Criteria { min_childhood_months: 60 },
+  }
+}
+
+test "a misspelled or impossible criterion is refused" {
+  expect refusal("max_months_away", "max_month_away").contains("max_month_away isn't allowed")
+  expect refusal(": 36", ": -1") == `"core.max_months_away": must be at least 0`
+  expect refusal(": 60", ": 0") == `"supplementary.min_childhood_months": must be at least 1`
+  expect refusal(`"until_age"`, `"from_age": 12, "until_age"`)
+    == `"childhood": has to end after it begins`
+
+  both = `: 60, "required_languages": ["Darija"], "excluded_languages": ["darija"]`
+  expect refusal(": 60", both) == "'Darija' is both required and excluded"
+}
+
+test "each locality is one of the places, and is named once" {
+  localities = `"Galaz", "Taounate", "Fès"`
+  expect refusal(localities, "") == "there are no localities to find speakers for"
+  expect refusal(localities, `"Rabat"`) == "'Rabat' isn't one of the study's places"
+  expect refusal(localities, `"Galaz", "Taounate/Galaz"`) == "'Galaz' is among the localities twice"
+}
