@@ -1,0 +1,119 @@
+// Volunteers' accounts, and how they're read from JSON.
+import json { Json }
+import ./criteria { Language }
+import ./dates { When }
+import ./places { Place, PlaceError }
+import ./study { Study }
+import ./timeline { Account, Move, Timeline }
+
+pub type Id = Text where not it.is_blank(), "can't be blank"
+
+// `languages` is empty if the household's languages haven't been recorded.
+pub data Volunteer { id: Id, timeline: Timeline, languages: List<Language> }
+
+// An account as the interviewer wrote it down.
+pub data Form is Json {
+  id: Id,
+  born: Text,
+  interviewed: Text,
+  first_home: Text,
+  moves: List<FormMove>,  // This has no default, or forgetting to ask would make a core speaker.
+  languages: List<Language> = [],
+}
+
+pub data FormMove is Json { to: Text, when: Text }
+
+pub type Problem =
+  | malformed(Text)
+  | shared_id
+  | bad_birth(Text)
+  | bad_interview(Text)
+  | bad_date(Text)
+  | bad_place(PlaceError)
+  | born_after_interview
+  | out_of_order(FormMove)
+
+pub Problem is Shown {
+  fn text(self) -> Text {
+    match self {
+      :malformed(reason) => reason
+      :shared_id => "another volunteer has the same id"
+      :bad_birth(text) => "'{text}' isn't a date of birth, such as 1961-03, about 1961 or 1960s"
+      :bad_interview(text) => "'{text}' isn't the month of an interview, such as 2026-05"
+      :bad_date(text) => "'{text}' isn't a date, such as 1987-03, about 1987, 1980s or age 7"
+      :bad_place(error) => "{error}"
+      :born_after_interview => "the birth is after the interview"
+      :out_of_order(move) =>
+        "the move to {move.to} ({move.when}) can't fall after the birth and the earlier moves, "
+          + "and by the interview"
+    }
+  }
+}
+
+// Fails with a Problem if the form can't be understood, or contradicts itself.
+pub fn Volunteer.from_form(study: Study, form: Form) -> Volunteer {
+  some(:dated(born)) =
+    dates.read_when(form.born, study.about_years) else fail Problem.bad_birth(form.born)
+  interviewed = dates.read_month(form.interviewed) else fail Problem.bad_interview(form.interviewed)
+  first_home = find_home(study, form.first_home)
+  moves = form.moves.map(move => read_move(study, move))
+
+  account = Account { born, first_home, moves, interviewed }
+  timeline = Timeline.of(account) else fail contradiction(account, form)
+  Volunteer { id: form.id, timeline, languages: form.languages }
+}
+
+fn read_move(study: Study, move: FormMove) -> Move {
+  when = dates.read_when(move.when, study.about_years) else fail Problem.bad_date(move.when)
+  Move { to: find_home(study, move.to), when }
+}
+
+// A place that isn't listed is refused. Taking it for "away" would hide a misspelled village.
+fn find_home(study: Study, name: Str) -> Place {
+  if name == "unknown" { return Place.unknown() }
+
+  study.gazetteer.find(name) catch error { fail Problem.bad_place(error) }
+}
+
+// Finds the first event that makes an account impossible.
+fn contradiction(account: Account, form: Form) -> Problem {
+  move_counts = List.filled_by(account.moves.size, count => count)
+  too_many = move_counts.partition_point(count => {
+    Timeline.of(Account { ..account, moves: account.moves.first_items(count) }) is not none
+  })
+
+  if too_many == 0 { :born_after_interview } else { :out_of_order(form.moves[too_many - 1]) }
+}
+
+// `number` is the account's position in the list, from 1.
+pub data Refusal { number: Int, id: Text?, problem: Problem }
+
+pub type Entry = accepted(Volunteer) | refused(Refusal)
+
+// Reads a JSON list of forms, and passes on each in turn, so that one bad account doesn't hold up
+// the others. Fails with a json.Error, before any visit, if `source` isn't a list.
+pub fn read_each<E>(study: Study, source: [u8], visit: fn(Entry) fails E) {
+  document = json.parse(source)
+  items = document.root().items().list()
+  var uses_of_id = Map<Text, Int>()
+  for item in items {
+    if item.at("id").as_text() is some(id) { uses_of_id.increment(id) }
+  }
+
+  for index, item in items {
+    id = item.at("id").as_text()
+
+    // Every account with a shared id is refused, since nothing says which of them is right.
+    is_shared = id is some(text) and uses_of_id.get(text) != 1
+    visit(Entry.accepted(read_one(study, item, is_shared)) catch problem {
+      :refused(Refusal { number: index + 1, id, problem })
+    })
+  }
+}
+
+fn read_one(study: Study, item: json.Node, has_shared_id: Bool) -> Volunteer {
+  form = item.decode_strict<Form>() catch error { fail Problem.malformed("{error}") }
+  if has_shared_id { fail Problem.shared_id }
+
+  Volunteer.from_form(study, form)
+}

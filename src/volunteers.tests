@@ -1,0 +1,56 @@
+import ./dates { Range }
+
+const example_study: Str = embed "../examples/study.json"
+const example: Str = embed "../examples/volunteers.json"
+
+fn entries(source: Str) -> List<Entry> {
+  var all = List<Entry>()
+  read_each(Study.from_json(example_study), source, entry => all.push(entry))
+  all
+}
+
+// Lists the refusals once one part of the example is replaced.
+fn refusals(part: Str, replacement: Str) -> Text {
+  var lines = List<Text>()
+  for entry in entries(example.replace(part, replacement)) {
+    if entry is :refused(refusal) { lines.push("{refusal.number}: {refusal.problem}") }
+  }
+
+  lines.join("\n")
+}
+
+test "a form becomes an account" {
+  [_, :accepted(youssef), _, _] = entries(example) else panic("the example has four volunteers")
+  account = youssef.timeline.account
+  expect youssef.id == "youssef" and youssef.languages == ["Darija"]
+  expect account.born == Range.exactly(12 * 1975 + 3) and account.interviewed == 12 * 2026 + 4
+  expect [0, 1, 2].map(number => account.home(number).name) == ["Fès", "France", "Fès"]
+  expect account.moves[0].when == :dated(Range { low: 12 * 1996, high: 12 * 2000 + 11 })
+}
+
+test "a move's date or place may be unknown" {
+  expect refusals(each("France", "about 1998"), "unknown") == ""
+}
+
+test "an account that can't be understood is refused, and the others are kept" {
+  expect refusals("France", "Farnce") == "2: 'Farnce' isn't one of the study's places"
+  expect refusals("about 1998", "98").starts_with("2: '98' isn't a date,")
+  expect refusals("1950s", each("unknown", "age 70")).contains("isn't a date of birth")
+  expect refusals("2026-06", "2026").starts_with("3: '2026' isn't the month of an interview")
+  expect refusals(`"born": "1961", `, "") == `1: "[0].born": is needed`
+  expect refusals("driss", " ") == `4: "[3].id": can't be blank`
+  expect entries("[7]") is [:refused(Refusal { number: 1, id: none, .. })]
+  expect entries(each("", `{}`)) fails json.Error { .. }
+}
+
+test "a contradiction is refused, and the first event that doesn't fit is named" {
+  expect refusals("1961", "2030") == "1: the birth is after the interview"
+  expect refusals("1983", "1950").starts_with("1: the move to Casablanca (1950) can't fall")
+  expect refusals("1983", "1990").starts_with("1: the move to Galaz (1984) can't fall")
+  expect refusals("age 10", "age 40").starts_with("4: the move to Fès (age 40) can't fall")
+}
+
+test "accounts that share an id are all refused" {
+  expect refusals("driss", "amina")
+    == "1: another volunteer has the same id\n4: another volunteer has the same id"
+}
