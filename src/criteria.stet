@@ -1,6 +1,7 @@
 // What a study asks of one class of speaker.
 import json { Json }
 import unicode
+import ./dates { Range }
 
 // Languages are compared without regard to case.
 pub type Language = Text where not it.is_blank(), "can't be blank"
@@ -19,6 +20,42 @@ pub data Criteria is Json {
 // Returns a language that's both required and excluded, which would rule out everyone.
 pub fn Criteria.conflict(self) -> Language? {
   @required_languages.first_where(language => is_among(language, @excluded_languages))
+}
+
+// Whether criteria hold. It's open if that depends on something that isn't known.
+pub type Outlook = met | open | missed
+
+// The outlook for meeting two independent sets of criteria.
+pub table both(first: Outlook, second: Outlook) -> Outlook {
+  :missed | _       => :missed
+  _       | :missed => :missed
+  :met    | :met    => :met
+  _       | _       => :open
+}
+
+// The months of childhood that were spent in a locality, and the months away from it since.
+pub data Residence { childhood: Range, away: Range }
+
+pub fn Criteria.accepts_childhood(self, months: Int) -> Bool { months >= @min_childhood_months }
+
+pub fn Criteria.accepts_away(self, months: Int) -> Bool { months <= (@max_months_away else months) }
+
+// For one month of birth, the same choice of dates gives both the least childhood and the most time
+// away, and likewise for the other extreme. That isn't so across several months of birth.
+pub fn Criteria.residence_outlook(self, residence: Residence) -> Outlook {
+  Residence { childhood, away } = residence
+  if @accepts_childhood(childhood.low) and @accepts_away(away.high) { return :met }
+  if @accepts_childhood(childhood.high) and @accepts_away(away.low) { :open } else { :missed }
+}
+
+// `spoken` is empty if the household's languages haven't been recorded.
+pub fn Criteria.language_outlook(self, spoken: [Language]) -> Outlook {
+  if @required_languages.is_empty() and @excluded_languages.is_empty() { return :met }
+  if spoken.is_empty() { return :open }
+
+  has_required = @required_languages.all(language => is_among(language, spoken))
+  has_excluded = @excluded_languages.any(language => is_among(language, spoken))
+  if has_required and not has_excluded { :met } else { :missed }
 }
 
 fn is_among(language: Str, languages: [Language]) -> Bool {

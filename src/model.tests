@@ -1,7 +1,9 @@
 // A slow, plain model for the tests to compare with. It lists every life that an account could
 // describe, and counts months one at a time. It calls none of the code that it checks.
+import ./criteria { Criteria }
 import ./dates { Range, When }
 import ./samples { Spot }
+import ./study { Childhood, Rules }
 import ./timeline { Account, Move }
 
 // A generated account of a life of three years or less, so that its readings are few enough to
@@ -93,4 +95,35 @@ pub fn Reading.months(self, is_in: Bool, from_age: Int, until_age: Int) -> Int {
 pub fn extremes(all: [Reading], is_in: Bool, from_age: Int, until_age: Int) -> Range {
   counts = all.map(reading => reading.months(is_in, from_age, until_age)).sorted()
   Range { low: counts[0], high: counts[counts.size - 1] }
+}
+
+// Generated criteria, for a childhood that's the first or the second year of life.
+pub data SketchRules { from_age: FromAge, core: SketchCriteria, supplementary: SketchCriteria }
+pub data SketchCriteria { childhood: ChildhoodMonths, away: MonthsAway? }
+pub type FromAge = u8 where it <= 1
+pub type ChildhoodMonths = Int where 1 <= it <= 12
+pub type MonthsAway = Int where 0 <= it <= 24
+
+pub fn SketchRules.rules(self) -> Rules {
+  Rules {
+    childhood: Childhood { from_age: @from_age, until_age: @from_age + 1 },
+    core: @core.criteria(),
+    supplementary: @supplementary.criteria(),
+  }
+}
+
+fn SketchCriteria.criteria(self) -> Criteria {
+  Criteria { min_childhood_months: @childhood, max_months_away: @away }
+}
+
+pub fn Reading.meets(self, criteria: Criteria, childhood: Childhood) -> Bool {
+  there = @months(true, Int(childhood.from_age), Int(childhood.until_age))
+  away = @months(false, Int(childhood.until_age), 99)
+  there >= criteria.min_childhood_months and away <= (criteria.max_months_away else 999)
+}
+
+// What the volunteer would be if this reading were known to be the true one.
+pub fn Reading.class(self, rules: Rules) -> Str {
+  if @meets(rules.core, rules.childhood) { return "core" }
+  if @meets(rules.supplementary, rules.childhood) { "supplementary" } else { "not eligible" }
 }

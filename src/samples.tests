@@ -1,6 +1,8 @@
 // A few places, and a short way to write an account, for the tests of several modules.
+import ./criteria { Criteria }
 import ./dates
 import ./places { Place }
+import ./study { Childhood, Rules }
 import ./timeline { Account, Move, Timeline }
 
 // Galaz and Ourtzagh are villages in the province of Taounate.
@@ -30,3 +32,9 @@ pub fn timeline_of(born: Str, first_home: Spot, moves: [(Str, Spot)]) -> Timelin
 }
 
 fn when(text: Str) -> dates.When { dates.read_when(text, 2) else panic("that's a date") }
+
+pub const sample_rules = Rules {
+  childhood: Childhood { until_age: 12 },
+  core: Criteria { min_childhood_months: 120, max_months_away: 36 },
+  supplementary: Criteria { min_childhood_months: 60 },
+}

@@ -1,8 +1,8 @@
 // A study's places and criteria, and how they're read from JSON.
 import json { Json }
-import ./criteria { Criteria }
-import ./places { Gazetteer, Listing, Place }
-import ./timeline { Stage }
+import ./criteria { Criteria, Residence }
+import ./places { Gazetteer, Listing, Place, Presence }
+import ./timeline { Life, Stage }
 
 pub data Childhood is Json { from_age: u8 = 0, until_age: u8 }
   where from_age < until_age, "has to end after it begins"
@@ -11,6 +11,14 @@ pub fn Childhood.stage(self) -> Stage { Stage { from_age: @from_age, until_age: 
 
 // The rest of a life, in which time away is counted.
 pub fn Childhood.afterward(self) -> Stage { Stage { from_age: @until_age } }
+
+// `presences` says which of the life's homes were in the locality.
+pub fn Childhood.residence(self, life: Life, presences: [Presence]) -> Residence {
+  Residence {
+    childhood: life.split(presences, @stage()).there,
+    away: life.split(presences, @afterward()).away,
+  }
+}
 
 // What a study asks of its speakers, in every locality.
 pub data Rules { childhood: Childhood, core: Criteria, supplementary: Criteria }

@@ -1,0 +1,65 @@
+// Decides which localities a volunteer can represent.
+import ./criteria { Criteria, Outlook, Residence }
+import ./places { Place }
+import ./study { Childhood, Rules, Study }
+import ./volunteers { Volunteer }
+
+pub type Verdict = core | supplementary | follow_up(Stake) | not_eligible
+
+// What a follow-up has to settle.
+pub type Stake =
+  | core_or_supplementary  // They're at least a supplementary speaker.
+  | core_or_less
+  | supplementary_or_not
+
+pub data Finding { locality: Place, verdict: Verdict, residence: Residence }
+
+// Gives a finding for each of the study's localities in which the volunteer may have lived as a
+// child, in the study's order. They aren't eligible for the others.
+pub fn screen(study: Study, volunteer: Volunteer) -> List<Finding> {
+  study.localities.filter_map(locality => finding(study.rules, volunteer, locality))
+}
+
+fn finding(rules: Rules, volunteer: Volunteer, locality: Place) -> Finding? {
+  childhood = volunteer.timeline.split(locality, rules.childhood.stage()).there
+  if childhood.high == 0 { return none }
+
+  away = volunteer.timeline.split(locality, rules.childhood.afterward()).away
+  verdict = judge(rules, volunteer, locality)
+  Finding { locality, verdict, residence: Residence { childhood, away } }
+}
+
+pub fn judge(rules: Rules, volunteer: Volunteer, locality: Place) -> Verdict {
+  decide(
+    outlook(rules.core, rules.childhood, volunteer, locality),
+    outlook(rules.supplementary, rules.childhood, volunteer, locality),
+  )
+}
+
+table decide(core: Outlook, supplementary: Outlook) -> Verdict {
+  :met    | _       => :core
+  :open   | :met    => :follow_up(:core_or_supplementary)
+  :open   | _       => :follow_up(:core_or_less)
+  :missed | :met    => :supplementary
+  :missed | :open   => :follow_up(:supplementary_or_not)
+  :missed | :missed => :not_eligible
+}
+
+fn outlook(
+  asked: Criteria,
+  childhood: Childhood,
+  volunteer: Volunteer,
+  locality: Place,
+) -> Outlook {
+  presences = volunteer.timeline.account.presences(locality)
+  by_birth = volunteer.timeline.lives.map(life => {
+    asked.residence_outlook(childhood.residence(life, presences))
+  })
+
+  criteria.both(unanimous(by_birth), asked.language_outlook(volunteer.languages))
+}
+
+fn unanimous(outlooks: [Outlook]) -> Outlook {
+  if outlooks.all(outlook => outlook == :met) { return :met }
+  if outlooks.all(outlook => outlook == :missed) { :missed } else { :open }
+}

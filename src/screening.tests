@@ -1,0 +1,89 @@
+import ./model { Sketch, SketchRules }
+import ./places { Gazetteer }
+import ./samples { Spot, sample_rules, timeline_of }
+import ./timeline { Timeline }
+
+fn born_in_galaz(born: Str, moves: [(Str, Spot)]) -> Volunteer {
+  Volunteer { id: "v", timeline: timeline_of(born, :galaz, moves), languages: [] }
+}
+
+fn for_galaz(moves: [(Str, Spot)]) -> Verdict {
+  judge(sample_rules, born_in_galaz("1980-01", moves), Spot.galaz.place())
+}
+
+test "a limit that's just reached is met, and a month more or less misses it" {
+  expect for_galaz([("1990-01", :casablanca), ("1992-01", :galaz)]) == :core
+  expect for_galaz([("1989-12", :casablanca), ("1992-01", :galaz)]) == :supplementary
+  expect for_galaz([("2000-01", :casablanca), ("2003-01", :galaz)]) == :core
+  expect for_galaz([("2000-01", :casablanca), ("2003-02", :galaz)]) == :supplementary
+  expect for_galaz([("1985-01", :casablanca)]) == :supplementary
+  expect for_galaz([("1984-12", :casablanca)]) == :not_eligible
+}
+
+test "rough dates only need a follow-up if their extremes disagree" {
+  expect for_galaz([("2000", :casablanca), ("2002", :galaz)]) == :core
+  expect for_galaz([("2000", :casablanca), ("2003", :galaz)]) is :follow_up(:core_or_supplementary)
+  expect for_galaz([("2000", :casablanca), ("2004", :galaz)]) == :supplementary
+  expect for_galaz([("1980s", :casablanca)]) is :follow_up(:supplementary_or_not)
+  expect for_galaz([("unknown", :casablanca)]) is :follow_up(:core_or_less)
+}
+
+test "criteria that need different years of birth aren't met together" {
+  // Ten years of childhood needs a birth by 1972, and three years away needs one from 1975.
+  volunteer = born_in_galaz("1970s", [("1982-01", :casablanca), ("1990-01", :galaz)])
+  rules = Rules { ..sample_rules, supplementary: Criteria { min_childhood_months: 12 } }
+  expect judge(rules, volunteer, Spot.galaz.place()) == :supplementary
+}
+
+fn for_household(core: Criteria, languages: List<criteria.Language>) -> Verdict {
+  volunteer = Volunteer { ..born_in_galaz("1980", []), languages }
+  judge(Rules { ..sample_rules, core }, volunteer, Spot.galaz.place())
+}
+
+test "another language excludes nobody unless the criteria name it" {
+  plain = sample_rules.core
+  expect for_household(plain, []) == :core
+  expect for_household(plain, ["Tamazight", "French"]) == :core
+
+  needs_darija = Criteria { ..plain, required_languages: ["Darija"] }
+  expect for_household(needs_darija, ["Tamazight", "darija"]) == :core
+  expect for_household(needs_darija, ["Tamazight"]) == :supplementary
+  expect for_household(needs_darija, []) is :follow_up(:core_or_supplementary)
+
+  no_french = Criteria { ..plain, excluded_languages: ["French"] }
+  expect for_household(no_french, ["Darija", "Tamazight"]) == :core
+  expect for_household(no_french, ["Darija", "FRENCH"]) == :supplementary
+  expect for_household(no_french, []) is :follow_up(:core_or_supplementary)
+}
+
+fn study_of(rules: Rules, localities: [Spot]) -> Study {
+  places = localities.map(spot => spot.place())
+  Study { gazetteer: Gazetteer.new([]), localities: places, rules, about_years: 2 }
+}
+
+test "a child of two villages is a core speaker for their province alone" {
+  study = study_of(sample_rules, [:casablanca, :galaz, :ourtzagh, :taounate])
+  findings = screen(study, born_in_galaz("1980", [("age 8", :ourtzagh)]))
+  expect findings.map(found => (found.locality.name, found.verdict))
+    == [("galaz", :supplementary), ("ourtzagh", :not_eligible), ("taounate", :core)]
+}
+
+test "there's a decision exactly when all the lives that fit agree on it" (
+  sketch: Sketch,
+  sketch_rules: SketchRules,
+) {
+  area = each(Spot.galaz, Spot.taounate)
+  rules = sketch_rules.rules()
+  timeline = Timeline.of(sketch.account()) else return
+  classes = Set.of(model.readings(sketch.account(), area).map(reading => reading.class(rules)))
+
+  findings = screen(study_of(rules, [area]), Volunteer { id: "v", timeline, languages: [] })
+  match findings.first()?.verdict else :not_eligible {
+    :core => expect classes == Set.of(["core"])
+    :supplementary => expect classes == Set.of(["supplementary"])
+    :not_eligible => expect classes == Set.of(["not eligible"])
+    :follow_up(:core_or_supplementary) => expect classes == Set.of(["core", "supplementary"])
+    :follow_up(:core_or_less) => expect classes.has("core") and classes.size > 1
+    :follow_up(:supplementary_or_not) => expect classes == Set.of(["supplementary", "not eligible"])
+  }
+}
