@@ -44,6 +44,11 @@ pub fn read_month(text: Str) -> Month? {
   12 * (try read_digits(year, 4)) + month - 1
 }
 
+// Writes a month as `read_month` reads it.
+pub fn month_text(month: Month) -> Text {
+  "{month.floor_div(12).zero_pad(4)}-{(month.floor_mod(12) + 1).zero_pad(2)}"
+}
+
 // There are no ages below zero, and no months before the year 0.
 fn widen(range: Range, margin: Int) -> Range {
   Range { low: max(range.low - margin, 0), high: range.high + margin }

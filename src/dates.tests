@@ -49,3 +49,8 @@ test "anything else is refused" {
   )
   expect read_when(text, 2) is none
 }
+
+test "a month reads back from its text" {
+  first_or_last = each(month(0, 1), month(1987, 1), month(1987, 12), month(9999, 12))
+  expect read_month(month_text(first_or_last)) == first_or_last
+}

@@ -1,10 +1,11 @@
 // Decides which localities a volunteer can represent.
 import ./criteria { Criteria, Outlook, Residence }
 import ./places { Place }
+import ./questions { Question }
 import ./study { Childhood, Rules, Study }
 import ./volunteers { Volunteer }
 
-pub type Verdict = core | supplementary | follow_up(Stake) | not_eligible
+pub type Verdict = core | supplementary | follow_up(Stake, Question) | not_eligible
 
 // What a follow-up has to settle.
 pub type Stake =
@@ -30,19 +31,21 @@ fn finding(rules: Rules, volunteer: Volunteer, locality: Place) -> Finding? {
 }
 
 pub fn judge(rules: Rules, volunteer: Volunteer, locality: Place) -> Verdict {
-  decide(
-    outlook(rules.core, rules.childhood, volunteer, locality),
-    outlook(rules.supplementary, rules.childhood, volunteer, locality),
-  )
-}
-
-table decide(core: Outlook, supplementary: Outlook) -> Verdict {
-  :met    | _       => :core
-  :open   | :met    => :follow_up(:core_or_supplementary)
-  :open   | _       => :follow_up(:core_or_less)
-  :missed | :met    => :supplementary
-  :missed | :open   => :follow_up(:supplementary_or_not)
-  :missed | :missed => :not_eligible
+  core = outlook(rules.core, rules.childhood, volunteer, locality)
+  supplementary = outlook(rules.supplementary, rules.childhood, volunteer, locality)
+  match (core, supplementary) {
+    (:met, _) => :core
+    (:open, _) => :follow_up(
+      if supplementary == :met { :core_or_supplementary } else { :core_or_less },
+      questions.choose(rules.core, rules.childhood, volunteer, locality),
+    )
+    (:missed, :met) => :supplementary
+    (:missed, :open) => :follow_up(
+      :supplementary_or_not,
+      questions.choose(rules.supplementary, rules.childhood, volunteer, locality),
+    )
+    (:missed, :missed) => :not_eligible
+  }
 }
 
 fn outlook(

@@ -22,10 +22,11 @@ test "a limit that's just reached is met, and a month more or less misses it" {
 
 test "rough dates only need a follow-up if their extremes disagree" {
   expect for_galaz([("2000", :casablanca), ("2002", :galaz)]) == :core
-  expect for_galaz([("2000", :casablanca), ("2003", :galaz)]) is :follow_up(:core_or_supplementary)
+  expect for_galaz([("2000", :casablanca), ("2003", :galaz)])
+    is :follow_up(:core_or_supplementary, _)
   expect for_galaz([("2000", :casablanca), ("2004", :galaz)]) == :supplementary
-  expect for_galaz([("1980s", :casablanca)]) is :follow_up(:supplementary_or_not)
-  expect for_galaz([("unknown", :casablanca)]) is :follow_up(:core_or_less)
+  expect for_galaz([("1980s", :casablanca)]) is :follow_up(:supplementary_or_not, _)
+  expect for_galaz([("unknown", :casablanca)]) is :follow_up(:core_or_less, _)
 }
 
 test "criteria that need different years of birth aren't met together" {
@@ -48,12 +49,12 @@ test "another language excludes nobody unless the criteria name it" {
   needs_darija = Criteria { ..plain, required_languages: ["Darija"] }
   expect for_household(needs_darija, ["Tamazight", "darija"]) == :core
   expect for_household(needs_darija, ["Tamazight"]) == :supplementary
-  expect for_household(needs_darija, []) is :follow_up(:core_or_supplementary)
+  expect for_household(needs_darija, []) is :follow_up(:core_or_supplementary, _)
 
   no_french = Criteria { ..plain, excluded_languages: ["French"] }
   expect for_household(no_french, ["Darija", "Tamazight"]) == :core
   expect for_household(no_french, ["Darija", "FRENCH"]) == :supplementary
-  expect for_household(no_french, []) is :follow_up(:core_or_supplementary)
+  expect for_household(no_french, []) is :follow_up(:core_or_supplementary, _)
 }
 
 fn study_of(rules: Rules, localities: [Spot]) -> Study {
@@ -82,8 +83,9 @@ test "there's a decision exactly when all the lives that fit agree on it" (
     :core => expect classes == Set.of(["core"])
     :supplementary => expect classes == Set.of(["supplementary"])
     :not_eligible => expect classes == Set.of(["not eligible"])
-    :follow_up(:core_or_supplementary) => expect classes == Set.of(["core", "supplementary"])
-    :follow_up(:core_or_less) => expect classes.has("core") and classes.size > 1
-    :follow_up(:supplementary_or_not) => expect classes == Set.of(["supplementary", "not eligible"])
+    :follow_up(:core_or_supplementary, _) => expect classes == Set.of(["core", "supplementary"])
+    :follow_up(:core_or_less, _) => expect classes.has("core") and classes.size > 1
+    :follow_up(:supplementary_or_not, _) =>
+      expect classes == Set.of(["supplementary", "not eligible"])
   }
 }

@@ -27,6 +27,11 @@ pub data Stage { from_age: u8 = 0, until_age: u8? = none }
 // The months `from..until`.
 pub data Period { from: Month, until: Month } where from <= until
 
+// The number of months that are in both periods.
+pub fn Period.overlap(self, other: Period) -> Int {
+  max(min(@until, other.until) - max(@from, other.from), 0)
+}
+
 // An account's dates, supposing one month of birth. Ages and childhood both shift with that month,
 // so each is worked out separately, and a life is never measured by two different birthdays.
 pub type Life {
