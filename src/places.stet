@@ -82,7 +82,7 @@ fn add_places(edit places: List<Place>, listings: [Listing], parent: Place) {
       fail PlaceError.bad_name(listing.name)
     }
 
-    place = Place { name: "{parent.name}/{name}", address: parent.address + [position] }
+    place = Place { name: "{parent.name}/{name}", address: (copy parent.address) + [position] }
     places.push(place)
     add_places(edit places, listing.contains, place)
   }

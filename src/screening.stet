@@ -1,8 +1,10 @@
 // Decides which localities a volunteer can represent.
 import ./criteria { Criteria, Outlook, Residence }
+import ./dates { Range }
 import ./places { Place }
 import ./questions { Question }
 import ./study { Childhood, Rules, Study }
+import ./timeline { Stage }
 import ./volunteers { Volunteer }
 
 pub type Verdict = core | supplementary | follow_up(Stake, Question) | not_eligible
@@ -65,4 +67,18 @@ fn outlook(
 fn unanimous(outlooks: [Outlook]) -> Outlook {
   if outlooks.all(outlook => outlook == :met) { return :met }
   if outlooks.all(outlook => outlook == :missed) { :missed } else { :open }
+}
+
+// The least and the most months spent in a place, including those in the places inside it.
+pub data TimeSpent { place: Place, childhood: Range, lifetime: Range }
+
+// Covers each of the study's places in which the volunteer may have spent a month.
+pub fn time_by_place(study: Study, volunteer: Volunteer) -> List<TimeSpent> {
+  study.gazetteer.places.filter_map(place => {
+    lifetime = volunteer.timeline.split(place, Stage {}).there
+    if lifetime.high == 0 { return none }
+
+    childhood = volunteer.timeline.split(place, study.rules.childhood.stage()).there
+    TimeSpent { place, childhood, lifetime }
+  })
 }
