@@ -24,6 +24,8 @@ pub fn screen(study: Study, volunteer: Volunteer) -> List<Finding> {
 }
 
 fn finding(rules: Rules, volunteer: Volunteer, locality: Place) -> Finding? {
+  if volunteer.timeline.account.was_never_in(locality) { return none }
+
   childhood = volunteer.timeline.split(locality, rules.childhood.stage()).there
   if childhood.high == 0 { return none }
 
@@ -75,6 +77,8 @@ pub data TimeSpent { place: Place, childhood: Range, lifetime: Range }
 // Covers each of the study's places in which the volunteer may have spent a month.
 pub fn time_by_place(study: Study, volunteer: Volunteer) -> List<TimeSpent> {
   study.gazetteer.places.filter_map(place => {
+    if volunteer.timeline.account.was_never_in(place) { return none }
+
     lifetime = volunteer.timeline.split(place, Stage {}).there
     if lifetime.high == 0 { return none }
 

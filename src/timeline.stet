@@ -20,6 +20,12 @@ pub fn Account.presences(self, area: Place) -> List<Presence> {
   List.filled_by(@moves.size + 1, number => @home(number).presence_in(area))
 }
 
+// A quick test that spares counting months for most of a large study's places.
+pub fn Account.was_never_in(self, area: Place) -> Bool {
+  @first_home.presence_in(area) == :outside
+    and @moves.all(move => move.to.presence_in(area) == :outside)
+}
+
 // The part of a life between two birthdays. Without `until_age`, it lasts until the interview.
 pub data Stage { from_age: u8 = 0, until_age: u8? = none }
   where from_age <= (until_age else from_age)

@@ -1,0 +1,58 @@
+#!/usr/bin/env python3
+"""Runs the built program, $PROGRAM, on a national survey and on one very long account."""
+import json
+import os
+import subprocess
+
+PROVINCES, VILLAGES, VOLUNTEERS = 75, 20, 10_000
+
+
+def village(province, number):
+    return f"Village {province}-{number}"
+
+
+def run(command, volunteers):
+    with open("volunteers.json", "w") as file:
+        json.dump(volunteers, file)
+    arguments = [os.environ["PROGRAM"], command, "study.json", "volunteers.json"]
+    return subprocess.run(arguments, check=True, capture_output=True, text=True, timeout=120).stdout
+
+
+def volunteer(number):
+    """Grows up in two villages of one province, and then spends up to two years elsewhere."""
+    province = number % PROVINCES
+    moves = [
+        {"to": village(province, 1), "when": "about age 4"},
+        {"to": village((province + 1) % PROVINCES, 0), "when": "1990"},
+        {"to": village(province, 1), "when": "1991"},
+    ]
+    return {"id": f"v{number}", "born": "1960s", "interviewed": "2026-01",
+            "first_home": village(province, 0), "moves": moves}
+
+
+provinces = [
+    {"name": f"Province {p}", "contains": [{"name": village(p, v)} for v in range(VILLAGES)]}
+    for p in range(PROVINCES)
+]
+with open("study.json", "w") as file:
+    json.dump({
+        "places": [{"name": "Morocco", "contains": provinces}],
+        "localities": [name for p in range(PROVINCES) for name in (f"Province {p}", village(p, 1))],
+        "childhood": {"until_age": 12},
+        "core": {"min_childhood_months": 120, "max_months_away": 36},
+        "supplementary": {"min_childhood_months": 60},
+    }, file)
+
+survey = [volunteer(number) for number in range(VOLUNTEERS)]
+screened = run("screen", survey)
+assert screened.count(": core speaker (childhood months: 144; months away since: 1 to 23)") == VOLUNTEERS
+assert screened.count(": follow up, core or supplementary (childhood months: 61 to 120;") == VOLUNTEERS
+assert run("months", survey).count("Morocco (childhood months: 144; months in all: 673 to 792)") == VOLUNTEERS
+
+# A thousand moves within one province, with nothing known of their dates.
+wanderer = volunteer(0) | {
+    "born": "1920..2000",
+    "moves": [{"to": village(0, move % VILLAGES), "when": "unknown"} for move in range(1000)],
+}
+assert "Province 0: core speaker (childhood months: 144; months away since: 0)" in run("screen", [wanderer])
+assert "Province 0 (childhood months: 144; months in all: 301 to 1272)" in run("months", [wanderer])
