@@ -2,8 +2,11 @@
 //
 // A month belongs to the last home that was moved into during or before it, and the month of the
 // interview isn't counted. So every month of a life belongs to exactly one home.
+part proofs/dates
+
 import ./dates { Month, Range, When }
 import ./places { Place, Presence }
+import ./truth { Truth, agrees, dates_fit, is_in_order }
 
 pub data Move { to: Place, when: When }
 
@@ -45,9 +48,21 @@ pub type Life {
   // lasts from date n until date n + 1.
   pub readonly dates: List<Range>,
 }
+  claim @dates.size >= 2 and lows_rise(@dates) and highs_rise(@dates)
+  claim @dates[0].is_exact() and @dates[@dates.size - 1].is_exact()
 
 // Returns none if someone born in this month can't have made the moves in order.
 fn Life.of(account: Account, birth: Month) -> Life? {
+  claim if result is some(life) and account.born.low <= birth <= account.born.high {
+    respects(life.dates, account)
+  }
+
+  claim every truth: Truth {
+    if dates_fit(truth.dates, account) and truth.dates[0] == birth {
+      result is some(life) and is_within(truth.dates, life.dates)
+    }
+  }
+
   if birth > account.interviewed { return none }
 
   moves = account.moves.map(move => months_of(move.when, birth, account.interviewed))
@@ -65,7 +80,25 @@ fn months_of(when: When, birth: Month, interviewed: Month) -> Range {
 
 // Nothing happened before the event ahead of it. Returns none if that leaves one with no month.
 fn raise_lows(take dates: List<Range>) -> List<Range>? {
+  claim if result is some(raised) { lows_rise(raised) and is_narrower(raised, old dates) }
+  claim every truth: Truth {
+    if is_in_order(truth.dates) and is_within(truth.dates, old dates) {
+      result is some(raised) and is_within(truth.dates, raised)
+    }
+  }
+
   for at in 1..dates.size {
+    invariant is_narrower(dates, old dates)
+    invariant every later in 0..min(at, dates.size) {
+      every earlier in 0..later { dates[earlier].low <= dates[later].low }
+    }
+
+    invariant every truth: Truth {
+      if is_in_order(truth.dates) and is_within(truth.dates, old dates) {
+        is_within(truth.dates, dates)
+      }
+    }
+
     if dates[at - 1].low > dates[at].high { return none }
     dates[at].low = max(dates[at].low, dates[at - 1].low)
   }
@@ -75,7 +108,28 @@ fn raise_lows(take dates: List<Range>) -> List<Range>? {
 
 // Nothing happened after the event that follows it.
 fn lower_highs(take dates: List<Range>) -> List<Range> {
-  for at in reverse 1..dates.size { dates[at - 1].high = min(dates[at - 1].high, dates[at].high) }
+  proved require lows_rise(dates)
+  claim lows_rise(result) and highs_rise(result) and is_narrower(result, old dates)
+  claim every truth: Truth {
+    if is_in_order(truth.dates) and is_within(truth.dates, old dates) {
+      is_within(truth.dates, result)
+    }
+  }
+
+  for at in reverse 1..dates.size {
+    invariant lows_rise(dates) and is_narrower(dates, old dates)
+    invariant every later in 0..dates.size {
+      every earlier in max(at - 1, 0)..later { dates[earlier].high <= dates[later].high }
+    }
+
+    invariant every truth: Truth {
+      if is_in_order(truth.dates) and is_within(truth.dates, old dates) {
+        is_within(truth.dates, dates)
+      }
+    }
+
+    dates[at - 1].high = min(dates[at - 1].high, dates[at].high)
+  }
 
   dates
 }
@@ -133,11 +187,30 @@ fn Life.most_months(self, presences: [Presence], skipped: Presence, period: Peri
 
 // An account that doesn't contradict itself, with a Life for each month of birth that it allows.
 pub type Timeline { pub readonly account: Account, pub readonly lives: List<Life> }
+  claim @lives.size > 0
+  claim every life in @lives { respects(life.dates, @account) }
+  claim every truth: Truth {
+    if dates_fit(truth.dates, @account) {
+      any life in @lives { is_within(truth.dates, life.dates) }
+    }
+  }
 
 // Returns none if the moves can't all have happened, in order, between birth and the interview.
 pub fn Timeline.of(take account: Account) -> Timeline? {
+  claim if result is some(timeline) { timeline.account == old account }
+  claim every truth: Truth {
+    if dates_fit(truth.dates, old account) { result is not none }
+  }
+
   var lives = List<Life>()
   for birth in account.born.low..account.born.high + 1 {
+    invariant every life in lives { respects(life.dates, account) }
+    invariant every truth: Truth {
+      if dates_fit(truth.dates, account) and truth.dates[0] < birth {
+        any life in lives { is_within(truth.dates, life.dates) }
+      }
+    }
+
     if Life.of(account, birth) is some(life) { lives.push(life) }
   }
 

@@ -1,0 +1,80 @@
+// The terms that the claims use. They describe a life as it really was, with exact dates and
+// places, and count its months one at a time. None of this is built, or shared with the code that
+// it judges.
+import ./dates { When }
+import ./timeline { Account, Stage }
+
+// `dates` has the birth, each move and the interview. `homes` has the address of each home.
+pub spec data Truth { dates: List<Int>, homes: List<List<Int>> }
+
+// The account could be a rough memory of this life.
+pub spec fn fits(truth: Truth, account: Account) -> Bool {
+  dates_fit(truth.dates, account)
+    and truth.homes.size == account.moves.size + 1
+    and every home in 0..truth.homes.size {
+      said_address(account, home).is_prefix_of(truth.homes[home])
+    }
+}
+
+pub spec fn dates_fit(dates: [Int], account: Account) -> Bool {
+  dates.size == account.moves.size + 2
+    and is_in_order(dates)
+    and account.born.low <= dates[0] <= account.born.high
+    and dates[dates.size - 1] == account.interviewed
+    and every at in 0..account.moves.size {
+      agrees(account.moves[at].when, dates[at + 1], dates[0])
+    }
+}
+
+pub spec fn is_in_order(dates: [Int]) -> Bool {
+  every later in 0..dates.size {
+    every earlier in 0..later { dates[earlier] <= dates[later] }
+  }
+}
+
+pub spec fn agrees(when: When, month: Int, birth: Int) -> Bool {
+  match when {
+    :dated(range) => range.low <= month <= range.high
+    :aged(range) => range.low <= month - birth <= range.high
+    :unknown => true
+  }
+}
+
+pub spec fn said_address(account: Account, home: Int) -> [Int] {
+  if 1 <= home <= account.moves.size {
+    account.moves[home - 1].to.address
+  } else {
+    account.first_home.address
+  }
+}
+
+pub spec fn birth_of(truth: Truth) -> Int { truth.dates.first() else 0 }
+
+pub spec fn interview_of(truth: Truth) -> Int { truth.dates.last() else 0 }
+
+// In this month, the person's home was in the area or in a place inside it.
+pub spec fn lived_in(truth: Truth, area: [Int], month: Int) -> Bool {
+  any home in 0..min(truth.homes.size, truth.dates.size - 1) {
+    truth.dates[home] <= month < truth.dates[home + 1] and area.is_prefix_of(truth.homes[home])
+  }
+}
+
+pub spec fn is_in_stage(stage: Stage, age_in_months: Int) -> Bool {
+  age = age_in_months / 12
+  age >= stage.from_age and if stage.until_age is some(until) { age < until } else { true }
+}
+
+// The months of a stage that were spent in the area, or if `is_in` is false, away from it.
+pub spec fn months(truth: Truth, area: [Int], is_in: Bool, stage: Stage) -> Int {
+  months_before(truth, area, is_in, stage, interview_of(truth))
+}
+
+pub spec fn months_before(truth: Truth, area: [Int], is_in: Bool, stage: Stage, end: Int) -> Int {
+  decreases end - birth_of(truth)
+
+  if end <= birth_of(truth) { return 0 }
+
+  month = end - 1
+  counts = is_in_stage(stage, month - birth_of(truth)) and lived_in(truth, area, month) == is_in
+  months_before(truth, area, is_in, stage, month) + Int(counts)
+}
