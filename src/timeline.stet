@@ -2,11 +2,14 @@
 //
 // A month belongs to the last home that was moved into during or before it, and the month of the
 // interview isn't counted. So every month of a life belongs to exactly one home.
-part proofs/dates
+part proofs/dates, proofs/months
 
 import ./dates { Month, Range, When }
 import ./places { Place, Presence }
-import ./truth { Truth, agrees, dates_fit, is_in_order }
+import ./truth {
+  Truth, agrees, birth_of, dates_fit, fits, interview_of, is_in_order, lived_in, true_months,
+  true_months_before, said_address,
+}
 
 pub data Move { to: Place, when: When }
 
@@ -20,6 +23,8 @@ pub fn Account.home(self, number: Int) -> read Place {
 
 // Says for each home whether it was in the area.
 pub fn Account.presences(self, area: Place) -> List<Presence> {
+  claim are_presences(result, self, area.address)
+
   List.filled_by(@moves.size + 1, number => @home(number).presence_in(area))
 }
 
@@ -72,7 +77,7 @@ fn Life.of(account: Account, birth: Month) -> Life? {
 
 fn months_of(when: When, birth: Month, interviewed: Month) -> Range {
   match when {
-    :dated(months) => months
+    :dated(range) => range
     :aged(ages) => Range { low: birth + ages.low, high: birth + ages.high }
     :unknown => Range { low: birth, high: interviewed }
   }
@@ -136,6 +141,8 @@ fn lower_highs(take dates: List<Range>) -> List<Range> {
 
 // The months of a stage that had been lived by the interview.
 pub fn Life.period(self, stage: Stage) -> Period {
+  claim result.from == stage_start(@dates, stage) and result.until == stage_end(@dates, stage)
+
   birth = @dates[0].low
   interviewed = @dates[@dates.size - 1].low
   until = if stage.until_age is some(age) { birth + 12 * Int(age) } else { interviewed }
@@ -156,6 +163,12 @@ pub data Split { there: Range, away: Range }
 
 // `presences` says which homes were in the area.
 pub fn Life.split(self, presences: [Presence], stage: Stage) -> Split {
+  require presences.size == @dates.size - 1
+  claim result.there.low == least(@dates, presences, true, stage)
+  claim result.there.high == most(@dates, presences, true, stage)
+  claim result.away.low == least(@dates, presences, false, stage)
+  claim result.away.high == most(@dates, presences, false, stage)
+
   period = @period(stage)
   length = period.until - period.from
   most_there = @most_months(presences, :outside, period)
@@ -169,19 +182,32 @@ pub fn Life.split(self, presences: [Presence], stage: Stage) -> Split {
 // Counts the months of a period that are in the reach of some home whose presence isn't `skipped`.
 // Reaches overlap, so adding up their lengths would count some months twice.
 fn Life.most_months(self, presences: [Presence], skipped: Presence, period: Period) -> Int {
+  proved require presences.size == @dates.size - 1
+  claim result == reached(@dates, presences, skipped, period.from, period.until)
+
   var total = 0, counted_until = period.from
   for home, presence in presences {
+    invariant period.from <= counted_until <= period.until
+    invariant total == reached(@dates, presences, skipped, period.from, counted_until)
+    invariant every earlier in 0..home {
+      presences[earlier] == skipped
+        or min(@dates[earlier + 1].high, period.until) <= max(@dates[earlier].low, counted_until)
+    }
+
     if presence == skipped { continue }
 
     reach = @reach(home)
     from = max(reach.from, counted_until)
     until = min(reach.until, period.until)
     if from < until {
+      proof reached_run(@dates, presences, skipped, period.from, counted_until, from, false)
+      proof reached_run(@dates, presences, skipped, period.from, from, until, true)
       total += until - from
       counted_until = until
     }
   }
 
+  proof reached_run(@dates, presences, skipped, period.from, counted_until, period.until, false)
   total
 }
 
@@ -220,11 +246,32 @@ pub fn Timeline.of(take account: Account) -> Timeline? {
 // The least and the most months of a stage that were spent in an area, and away from it, whatever
 // the month of birth.
 pub fn Timeline.split(self, area: Place, stage: Stage) -> Split {
+  // However the rough dates and places turn out, the true months are in these ranges.
+  claim every truth: Truth {
+    if fits(truth, @account) {
+      result.there.low <= true_months(truth, area.address, true, stage) <= result.there.high
+        and result.away.low <= true_months(truth, area.address, false, stage) <= result.away.high
+    }
+  }
+
   presences = @account.presences(area)
   var whole = @lives[0].split(presences, stage)
-  for life in @lives[1..] {
+  for at, life in @lives {
+    invariant every done in @lives[..at] { covers(whole, done.dates, presences, stage) }
+
     split = life.split(presences, stage)
     whole = Split { there: whole.there.cover(split.there), away: whole.away.cover(split.away) }
+  }
+
+  prove every truth: Truth {
+    if fits(truth, @account) {
+      whole.there.low <= true_months(truth, area.address, true, stage) <= whole.there.high
+        and whole.away.low <= true_months(truth, area.address, false, stage) <= whole.away.high
+    }
+  } by {
+    if @lives.first_where(life => is_within(truth.dates, life.dates)) is some(life) {
+      truth_is_between(truth, @account, life, presences, area.address, stage)
+    }
   }
 
   whole

@@ -65,16 +65,22 @@ pub spec fn is_in_stage(stage: Stage, age_in_months: Int) -> Bool {
 }
 
 // The months of a stage that were spent in the area, or if `is_in` is false, away from it.
-pub spec fn months(truth: Truth, area: [Int], is_in: Bool, stage: Stage) -> Int {
-  months_before(truth, area, is_in, stage, interview_of(truth))
+pub spec fn true_months(truth: Truth, area: [Int], is_in: Bool, stage: Stage) -> Int {
+  true_months_before(truth, area, is_in, stage, interview_of(truth))
 }
 
-pub spec fn months_before(truth: Truth, area: [Int], is_in: Bool, stage: Stage, end: Int) -> Int {
+pub spec fn true_months_before(
+  truth: Truth,
+  area: [Int],
+  is_in: Bool,
+  stage: Stage,
+  end: Int,
+) -> Int {
   decreases end - birth_of(truth)
 
   if end <= birth_of(truth) { return 0 }
 
   month = end - 1
   counts = is_in_stage(stage, month - birth_of(truth)) and lived_in(truth, area, month) == is_in
-  months_before(truth, area, is_in, stage, month) + Int(counts)
+  true_months_before(truth, area, is_in, stage, month) + Int(counts)
 }

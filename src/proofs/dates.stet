@@ -1,9 +1,9 @@
 // Why narrowing an account's dates loses no life that fits it, and lets in none that doesn't.
 part of timeline
 
-spec fn is_within(months: [Int], dates: [Range]) -> Bool {
-  months.size == dates.size
-    and every at in 0..dates.size { dates[at].low <= months[at] <= dates[at].high }
+spec fn is_within(exact: [Int], dates: [Range]) -> Bool {
+  exact.size == dates.size
+    and every at in 0..dates.size { dates[at].low <= exact[at] <= dates[at].high }
 }
 
 spec fn lows_rise(dates: [Range]) -> Bool {
