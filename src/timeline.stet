@@ -2,13 +2,13 @@
 //
 // A month belongs to the last home that was moved into during or before it, and the month of the
 // interview isn't counted. So every month of a life belongs to exactly one home.
-part proofs/dates, proofs/months
+part proofs/dates, proofs/months, proofs/extremes
 
 import ./dates { Month, Range, When }
 import ./places { Place, Presence }
 import ./truth {
-  Truth, agrees, birth_of, dates_fit, fits, interview_of, is_in_order, lived_in, true_months,
-  true_months_before, said_address,
+  Truth, agrees, birth_of, can_happen, dates_fit, fits, interview_of, is_in_order, lived_in,
+  true_months, true_months_before, said_address,
 }
 
 pub data Move { to: Place, when: When }
@@ -254,11 +254,18 @@ pub fn Timeline.split(self, area: Place, stage: Stage) -> Split {
     }
   }
 
+  // The ranges are no wider than they have to be.
+  claim ends_can_happen(result, @account, area.address, stage)
+
   presences = @account.presences(area)
+  proof extremes_can_happen(@account, @lives[0], presences, area.address, stage)
   var whole = @lives[0].split(presences, stage)
   for at, life in @lives {
     invariant every done in @lives[..at] { covers(whole, done.dates, presences, stage) }
 
+    invariant ends_can_happen(whole, @account, area.address, stage)
+
+    proof extremes_can_happen(@account, life, presences, area.address, stage)
     split = life.split(presences, stage)
     whole = Split { there: whole.there.cover(split.there), away: whole.away.cover(split.away) }
   }

@@ -84,3 +84,16 @@ pub spec fn true_months_before(
   counts = is_in_stage(stage, month - birth_of(truth)) and lived_in(truth, area, month) == is_in
   true_months_before(truth, area, is_in, stage, month) + Int(counts)
 }
+
+// Some life that fits the account has exactly this many such months.
+pub spec fn can_happen(
+  account: Account,
+  area: [Int],
+  is_in: Bool,
+  stage: Stage,
+  count: Int,
+) -> Bool {
+  any truth: Truth {
+    fits(truth, account) and true_months(truth, area, is_in, stage) == count
+  }
+}
