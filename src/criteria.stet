@@ -58,6 +58,6 @@ pub fn Criteria.language_outlook(self, spoken: [Language]) -> Outlook {
   if has_required and not has_excluded { :met } else { :missed }
 }
 
-fn is_among(language: Str, languages: [Language]) -> Bool {
+pub fn is_among(language: Str, languages: [Language]) -> Bool {
   languages.any(other => unicode.name_key(other) == unicode.name_key(language))
 }

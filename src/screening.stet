@@ -1,10 +1,13 @@
 // Decides which localities a volunteer can represent.
+part proofs/verdicts
+
 import ./criteria { Criteria, Outlook, Residence }
 import ./dates { Range }
-import ./places { Place }
+import ./places { Place, Presence }
 import ./questions { Question }
 import ./study { Childhood, Rules, Study }
-import ./timeline { Stage }
+import ./timeline { Account, Life, Stage, Timeline, least, most }
+import ./truth { Truth, fits, is_right, may_qualify, meets, surely_qualifies }
 import ./volunteers { Volunteer }
 
 pub type Verdict = core | supplementary | follow_up(Stake, Question) | not_eligible
@@ -20,10 +23,22 @@ pub data Finding { locality: Place, verdict: Verdict, residence: Residence }
 // Gives a finding for each of the study's localities in which the volunteer may have lived as a
 // child, in the study's order. They aren't eligible for the others.
 pub fn screen(study: Study, volunteer: Volunteer) -> List<Finding> {
+  claim every found in result {
+    is_right(found.verdict, study.rules, volunteer, found.locality.address)
+  }
+
+  claim every locality in study.localities {
+    result.any(found => found.locality == locality)
+      or is_right(:not_eligible, study.rules, volunteer, locality.address)
+  }
+
   study.localities.filter_map(locality => finding(study.rules, volunteer, locality))
 }
 
 fn finding(rules: Rules, volunteer: Volunteer, locality: Place) -> Finding? {
+  claim is_right(result?.verdict else :not_eligible, rules, volunteer, locality.address)
+  claim if result is some(found) { found.locality == locality }
+
   if volunteer.timeline.account.was_never_in(locality) { return none }
 
   childhood = volunteer.timeline.split(locality, rules.childhood.stage()).there
@@ -35,6 +50,8 @@ fn finding(rules: Rules, volunteer: Volunteer, locality: Place) -> Finding? {
 }
 
 pub fn judge(rules: Rules, volunteer: Volunteer, locality: Place) -> Verdict {
+  claim is_right(result, rules, volunteer, locality.address)
+
   core = outlook(rules.core, rules.childhood, volunteer, locality)
   supplementary = outlook(rules.supplementary, rules.childhood, volunteer, locality)
   match (core, supplementary) {
@@ -58,10 +75,18 @@ fn outlook(
   volunteer: Volunteer,
   locality: Place,
 ) -> Outlook {
+  claim (result == :met) == surely_qualifies(volunteer, locality.address, asked, childhood)
+  claim (result != :missed) == may_qualify(volunteer, locality.address, asked, childhood)
+
   presences = volunteer.timeline.account.presences(locality)
+  proof outlooks_cover_every_life(asked, childhood, volunteer.timeline, presences, locality.address)
   by_birth = volunteer.timeline.lives.map(life => {
     asked.residence_outlook(childhood.residence(life, presences))
   })
+
+  prove every at, life in volunteer.timeline.lives {
+    by_birth[at] == life_outlook(asked, childhood, life, presences)
+  }
 
   criteria.both(unanimous(by_birth), asked.language_outlook(volunteer.languages))
 }

@@ -30,6 +30,14 @@ pub fn Account.presences(self, area: Place) -> List<Presence> {
 
 // A quick test that spares counting months for most of a large study's places.
 pub fn Account.was_never_in(self, area: Place) -> Bool {
+  claim if result {
+    every truth: Truth {
+      every stage: Stage {
+        if fits(truth, self) { true_months(truth, area.address, true, stage) == 0 }
+      }
+    }
+  }
+
   @first_home.presence_in(area) == :outside
     and @moves.all(move => move.to.presence_in(area) == :outside)
 }

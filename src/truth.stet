@@ -1,8 +1,12 @@
 // The terms that the claims use. They describe a life as it really was, with exact dates and
 // places, and count its months one at a time. None of this is built, or shared with the code that
 // it judges.
+import ./criteria { Criteria, Language, is_among }
 import ./dates { When }
+import ./screening { Verdict }
+import ./study { Childhood, Rules }
 import ./timeline { Account, Stage }
+import ./volunteers { Volunteer }
 
 // `dates` has the birth, each move and the interview. `homes` has the address of each home.
 pub spec data Truth { dates: List<Int>, homes: List<List<Int>> }
@@ -95,5 +99,64 @@ pub spec fn can_happen(
 ) -> Bool {
   any truth: Truth {
     fits(truth, account) and true_months(truth, area, is_in, stage) == count
+  }
+}
+
+// This life meets the criteria for childhood residence and time away.
+pub spec fn meets(truth: Truth, area: [Int], asked: Criteria, childhood: Childhood) -> Bool {
+  as_child = Stage { from_age: childhood.from_age, until_age: childhood.until_age }
+  away = true_months(truth, area, false, Stage { from_age: childhood.until_age })
+  true_months(truth, area, true, as_child) >= asked.min_childhood_months
+    and if asked.max_months_away is some(limit) { away <= limit } else { true }
+}
+
+// The household speaks every required language, and no excluded one.
+pub spec fn languages_suit(asked: Criteria, spoken: [Language]) -> Bool {
+  (every language in asked.required_languages { is_among(language, spoken) })
+    and every language in asked.excluded_languages { not is_among(language, spoken) }
+}
+
+// The criteria hold, however everything that isn't known turns out.
+pub spec fn surely_qualifies(
+  volunteer: Volunteer,
+  area: [Int],
+  asked: Criteria,
+  childhood: Childhood,
+) -> Bool {
+  names_no_language = asked.required_languages.size + asked.excluded_languages.size == 0
+  (names_no_language
+      or (volunteer.languages.size > 0 and languages_suit(asked, volunteer.languages)))
+    and every truth: Truth {
+      if fits(truth, volunteer.timeline.account) { meets(truth, area, asked, childhood) }
+    }
+}
+
+// The criteria may hold.
+pub spec fn may_qualify(
+  volunteer: Volunteer,
+  area: [Int],
+  asked: Criteria,
+  childhood: Childhood,
+) -> Bool {
+  (volunteer.languages.size == 0 or languages_suit(asked, volunteer.languages))
+    and any truth: Truth {
+      fits(truth, volunteer.timeline.account) and meets(truth, area, asked, childhood)
+    }
+}
+
+// The one verdict that's right for this volunteer and area.
+pub spec fn is_right(verdict: Verdict, rules: Rules, volunteer: Volunteer, area: [Int]) -> Bool {
+  surely_core = surely_qualifies(volunteer, area, rules.core, rules.childhood)
+  maybe_core = may_qualify(volunteer, area, rules.core, rules.childhood)
+  surely_supplementary = surely_qualifies(volunteer, area, rules.supplementary, rules.childhood)
+  maybe_supplementary = may_qualify(volunteer, area, rules.supplementary, rules.childhood)
+  match verdict {
+    :core => surely_core
+    :supplementary => not maybe_core and surely_supplementary
+    :not_eligible => not maybe_core and not maybe_supplementary
+    :follow_up(:core_or_supplementary, _) => maybe_core and not surely_core and surely_supplementary
+    :follow_up(:core_or_less, _) => maybe_core and not surely_core and not surely_supplementary
+    :follow_up(:supplementary_or_not, _) =>
+      not maybe_core and maybe_supplementary and not surely_supplementary
   }
 }

@@ -1,7 +1,7 @@
 // Why narrowing an account's dates loses no life that fits it, and lets in none that doesn't.
 part of timeline
 
-spec fn is_within(exact: [Int], dates: [Range]) -> Bool {
+pub spec fn is_within(exact: [Int], dates: [Range]) -> Bool {
   exact.size == dates.size
     and every at in 0..dates.size { dates[at].low <= exact[at] <= dates[at].high }
 }
@@ -25,7 +25,7 @@ spec fn is_narrower(narrow: [Range], wide: [Range]) -> Bool {
 }
 
 // Every month that these dates leave open agrees with the account.
-spec fn respects(dates: [Range], account: Account) -> Bool {
+pub spec fn respects(dates: [Range], account: Account) -> Bool {
   dates.size == account.moves.size + 2
     and account.born.low <= dates[0].low <= account.born.high
     and dates[dates.size - 1].low == account.interviewed

@@ -15,7 +15,7 @@ spec fn extreme_date(dates: [Range], presences: [Presence], is_in: Bool, at: Int
 }
 
 // The life that has the most months in the area, or if `is_in` is false, away from it.
-spec fn extreme(
+pub spec fn extreme(
   account: Account,
   dates: [Range],
   presences: [Presence],
@@ -115,7 +115,7 @@ proof fn extreme_takes_months(
   }
 }
 
-proof fn extreme_is_exact(
+pub proof fn extreme_is_exact(
   account: Account,
   life: Life,
   presences: [Presence],
@@ -126,7 +126,7 @@ proof fn extreme_is_exact(
   require respects(life.dates, account) and are_presences(presences, account, area)
 
   spec truth = extreme(account, life.dates, presences, area, is_in)
-  claim fits(truth, account)
+  claim fits(truth, account) and is_within(truth.dates, life.dates)
   claim true_months(truth, area, is_in, stage) == most(life.dates, presences, is_in, stage)
   claim true_months(truth, area, not is_in, stage) == least(life.dates, presences, not is_in, stage)
 

@@ -60,11 +60,11 @@ spec fn ruled_out(is_in: Bool) -> Presence {
   if is_in { :outside } else { :inside }
 }
 
-spec fn most(dates: [Range], presences: [Presence], is_in: Bool, stage: Stage) -> Int {
+pub spec fn most(dates: [Range], presences: [Presence], is_in: Bool, stage: Stage) -> Int {
   reached(dates, presences, ruled_out(is_in), stage_start(dates, stage), stage_end(dates, stage))
 }
 
-spec fn least(dates: [Range], presences: [Presence], is_in: Bool, stage: Stage) -> Int {
+pub spec fn least(dates: [Range], presences: [Presence], is_in: Bool, stage: Stage) -> Int {
   stage_end(dates, stage) - stage_start(dates, stage) - most(dates, presences, not is_in, stage)
 }
 
@@ -75,7 +75,7 @@ spec fn covers(split: Split, dates: [Range], presences: [Presence], stage: Stage
     and split.away.high >= most(dates, presences, false, stage)
 }
 
-spec fn are_presences(presences: [Presence], account: Account, area: [Int]) -> Bool {
+pub spec fn are_presences(presences: [Presence], account: Account, area: [Int]) -> Bool {
   presences.size == account.moves.size + 1 and every home in 0..presences.size {
     said = said_address(account, home)
     (presences[home] == :inside) == area.is_prefix_of(said)
@@ -139,7 +139,7 @@ proof fn months_are_reached(
   }
 }
 
-proof fn truth_is_between(
+pub proof fn truth_is_between(
   truth: Truth,
   account: Account,
   life: Life,
