@@ -1,7 +1,10 @@
 // Dates as people remember them. Each stands for a range of months, and days are ignored.
 
+// No date can be written past "about 9999", with the widest margin that a study can choose.
+pub const last_month = 12 * (10_000 + 255)
+
 // The number of months since January of the year 0.
-pub type Month = Int
+pub type Month = Int where 0 <= it <= last_month
 
 // A number of months, or a Month, that is only known to lie between two ends. Both are included.
 pub data Range { low: Int, high: Int } where low <= high
@@ -15,10 +18,13 @@ pub fn Range.cover(self, other: Range) -> Range {
   Range { low: min(@low, other.low), high: max(@high, other.high) }
 }
 
+// Dates or ages as they were remembered. The limits keep sums of them from overflowing.
+pub type Remembered = Range where 0 <= it.low and it.high <= last_month
+
 // When something happened.
 pub type When =
-  | dated(Range)  // in one of these months
-  | aged(Range)   // when the person was this many months old
+  | dated(Remembered)  // in one of these months
+  | aged(Remembered)   // when the person was this many months old
   | unknown
 
 // Reads "1987-03", "1987", "1980s", "1985..1988-06", "age 7", "age 7..9" or "unknown". All but the

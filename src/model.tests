@@ -23,7 +23,7 @@ pub fn Sketch.account(self) -> Account {
     age += move.gap
     when: When = match move.kind {
       :dated => :dated(Range { low: born + age, high: born + age + move.doubt })
-      :aged => :aged(Range { low: age, high: age + move.doubt })
+      :aged => :aged(Range { low: max(age, 0), high: max(age, 0) + move.doubt })
       :unknown => :unknown
     }
 

@@ -4,7 +4,7 @@
 // interview isn't counted. So every month of a life belongs to exactly one home.
 part proofs/dates, proofs/months, proofs/extremes
 
-import ./dates { Month, Range, When }
+import ./dates { Month, Range, Remembered, When }
 import ./places { Place, Presence }
 import ./truth {
   Truth, agrees, birth_of, can_happen, dates_fit, fits, interview_of, is_in_order, lived_in,
@@ -14,7 +14,7 @@ import ./truth {
 pub data Move { to: Place, when: When }
 
 // What a volunteer remembers of their homes. The moves are in the order in which they happened.
-pub data Account { born: Range, first_home: Place, moves: List<Move>, interviewed: Month }
+pub data Account { born: Remembered, first_home: Place, moves: List<Move>, interviewed: Month }
 
 // Homes are numbered from 0, so move n leads from home n to home n + 1.
 pub fn Account.home(self, number: Int) -> read Place {

@@ -76,3 +76,17 @@ test "the least and the most are exactly those of all the lives that fit" (sketc
     expect split.away == model.extremes(readings, false, from_age, until_age)
   }
 }
+
+test "the furthest dates that can be written don't overflow" {
+  some(:dated(born)) = dates.read_when("about 0000..9999", 255) else panic("that's a date")
+  when = dates.read_when(each("about age 0..255", "about 9999"), 255) else panic("that's a date")
+  account = Account {
+    born,
+    first_home: Spot.galaz.place(),
+    moves: [Move { to: Spot.ourtzagh.place(), when }],
+    interviewed: dates.last_month,
+  }
+
+  timeline = Timeline.of(account) else panic("the move can follow the birth")
+  expect months(timeline, :taounate, whole_life).1 == dates.last_month
+}
