@@ -3,8 +3,10 @@ import json { Json }
 import unicode
 import ./dates { Range }
 
-// Languages are compared without regard to case.
-pub type Language = Text where not it.is_blank(), "can't be blank"
+// Languages are compared without regard to case. Taking "unknown" for one, as it's written for
+// dates and places, would let a household pass an exclusion without being asked.
+pub type Language = Text
+  where not it.is_blank() and not it.trim().equals_no_case_ascii("unknown"), "must name a language"
 
 // Without one month, a volunteer could represent a locality that they had never seen.
 pub type ChildhoodMonths = Int where it >= 1

@@ -1,6 +1,6 @@
 // The terms that the claims use. They describe a life as it really was, with exact dates and
-// places, and count its months one at a time. None of this is built, or shared with the code that
-// it judges.
+// places, and count its months one at a time. None of this is built, and only `is_among` is shared
+// with the code that it judges.
 import ./criteria { Criteria, Language, is_among }
 import ./dates { When }
 import ./screening { Verdict }

@@ -32,6 +32,11 @@ test "a move's date or place may be unknown" {
   expect refusals(each("France", "about 1998"), "unknown") == ""
 }
 
+test "languages that aren't known are left out, and not listed as unknown" {
+  expect refusals("Tamazight", each("Unknown", " "))
+    == `1: "[0].languages[1]": must name a language`
+}
+
 test "an account that can't be understood is refused, and the others are kept" {
   expect refusals("France", "Farnce") == "2: 'Farnce' isn't one of the study's places"
   expect refusals("about 1998", "98").starts_with("2: '98' isn't a date,")
