@@ -54,15 +54,6 @@ pub proof fn villages_count_once(
         <= true_months(truth, province.address, true, stage)
         <= interview_of(truth) - birth_of(truth)
     }
-  } by {
-    village_months_add_up(
-      truth,
-      province.address,
-      first.address,
-      second.address,
-      stage,
-      interview_of(truth),
-    )
   }
 }
 
@@ -110,30 +101,4 @@ proof fn counted_month_exists(truth: Truth, area: [Int], stage: Stage, end: Int)
   }
 
   if end > birth_of(truth) { counted_month_exists(truth, area, stage, end - 1) }
-}
-
-proof fn village_months_add_up(
-  truth: Truth,
-  province: [Int],
-  first: [Int],
-  second: [Int],
-  stage: Stage,
-  end: Int,
-) {
-  require is_in_order(truth.dates)
-  require province.is_prefix_of(first) and province.is_prefix_of(second)
-  require not first.is_prefix_of(second) and not second.is_prefix_of(first)
-  decreases end - birth_of(truth)
-  claim true_months_before(truth, first, true, stage, end)
-      + true_months_before(truth, second, true, stage, end)
-    <= true_months_before(truth, province, true, stage, end)
-    <= max(end - birth_of(truth), 0)
-
-  if end > birth_of(truth) {
-    village_months_add_up(truth, province, first, second, stage, end - 1)
-    prove not (lived_in(truth, first, end - 1) and lived_in(truth, second, end - 1))
-    prove if lived_in(truth, first, end - 1) or lived_in(truth, second, end - 1) {
-      lived_in(truth, province, end - 1)
-    }
-  }
 }

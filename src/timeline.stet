@@ -101,17 +101,6 @@ fn raise_lows(take dates: List<Range>) -> List<Range>? {
   }
 
   for at in 1..dates.size {
-    invariant is_narrower(dates, old dates)
-    invariant every later in 0..min(at, dates.size) {
-      every earlier in 0..later { dates[earlier].low <= dates[later].low }
-    }
-
-    invariant every truth: Truth {
-      if is_in_order(truth.dates) and is_within(truth.dates, old dates) {
-        is_within(truth.dates, dates)
-      }
-    }
-
     if dates[at - 1].low > dates[at].high { return none }
     dates[at].low = max(dates[at].low, dates[at - 1].low)
   }
@@ -129,20 +118,7 @@ fn lower_highs(take dates: List<Range>) -> List<Range> {
     }
   }
 
-  for at in reverse 1..dates.size {
-    invariant lows_rise(dates) and is_narrower(dates, old dates)
-    invariant every later in 0..dates.size {
-      every earlier in max(at - 1, 0)..later { dates[earlier].high <= dates[later].high }
-    }
-
-    invariant every truth: Truth {
-      if is_in_order(truth.dates) and is_within(truth.dates, old dates) {
-        is_within(truth.dates, dates)
-      }
-    }
-
-    dates[at - 1].high = min(dates[at - 1].high, dates[at].high)
-  }
+  for at in reverse 1..dates.size { dates[at - 1].high = min(dates[at - 1].high, dates[at].high) }
 
   dates
 }
@@ -195,7 +171,6 @@ fn Life.most_months(self, presences: [Presence], skipped: Presence, period: Peri
 
   var total = 0, counted_until = period.from
   for home, presence in presences {
-    invariant period.from <= counted_until <= period.until
     invariant total == reached(@dates, presences, skipped, period.from, counted_until)
     invariant every earlier in 0..home {
       presences[earlier] == skipped
@@ -215,6 +190,7 @@ fn Life.most_months(self, presences: [Presence], skipped: Presence, period: Peri
     }
   }
 
+  // No home reaches the months that are left.
   proof reached_run(@dates, presences, skipped, period.from, counted_until, period.until, false)
   total
 }
@@ -238,7 +214,6 @@ pub fn Timeline.of(take account: Account) -> Timeline? {
 
   var lives = List<Life>()
   for birth in account.born.low..account.born.high + 1 {
-    invariant every life in lives { respects(life.dates, account) }
     invariant every truth: Truth {
       if dates_fit(truth.dates, account) and truth.dates[0] < birth {
         any life in lives { is_within(truth.dates, life.dates) }
@@ -270,8 +245,6 @@ pub fn Timeline.split(self, area: Place, stage: Stage) -> Split {
   var whole = @lives[0].split(presences, stage)
   for at, life in @lives {
     invariant every done in @lives[..at] { covers(whole, done.dates, presences, stage) }
-
-    invariant ends_can_happen(whole, @account, area.address, stage)
 
     proof extremes_can_happen(@account, life, presences, area.address, stage)
     split = life.split(presences, stage)

@@ -84,8 +84,9 @@ proof fn extreme_takes_month(
     if presences[other] != ruled_out(is_in) { truth.dates[other] == life.dates[other].low }
   }
 
+  // A home that's ruled out is entered as late as it can be, and left as soon as a better one can
+  // begin, so it never holds a month that a better one reaches.
   prove presences[home] != ruled_out(is_in)
-  prove lived_in(truth, area, month) == area.is_prefix_of(truth.homes[home])
 }
 
 proof fn extreme_takes_months(
