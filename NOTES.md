@@ -22,3 +22,18 @@
    turn always ends in a decision.
 7. An account that contradicts itself, or names a place that the study doesn't list, is refused and
    never guessed at.
+
+## Other rules
+- Days are ignored. A birthday or a move counts from the start of its month, and the month of the
+  interview isn't counted. So a stay that begins and ends in one month lasts no months.
+- A child's childhood counts only up to the interview.
+- A home that's given as a province may have been in any place inside it, or in none that's listed.
+- The first home is the one at birth. `moves` has to be given, even if it's empty.
+- A volunteer can represent several localities, such as a village and its province.
+- Languages belong to the household as a whole, and not to one home. An empty list means that they
+  aren't known, and "unknown" is refused as a language.
+- The question is about languages if those are missing and matter. Otherwise it's about the birth if
+  most answers to that would settle the matter, and otherwise about the move or the home that leaves
+  the most months in doubt. Questions about core come before those about supplementary.
+- A slash at the start of a place's name, as in `/Safi`, picks the one at the top of the listings.
+- All the accounts that share an id are refused. So is an unknown field, in either file.
