@@ -30,6 +30,8 @@ pub type When =
 // Reads "1987-03", "1987", "1980s", "1985..1988-06", "age 7", "age 7..9" or "unknown". All but the
 // last can follow "about ", which widens them by `about_years` on each side.
 pub fn read_when(text: Str, about_years: u8) -> When? {
+  claim never panics
+
   if text == "unknown" { return :unknown }
 
   margin = if text.starts_with("about ") { 12 * Int(about_years) } else { 0 }
@@ -39,6 +41,25 @@ pub fn read_when(text: Str, about_years: u8) -> When? {
   }
 
   :dated(widen(try read_span(rest, read_date), margin))
+}
+
+// "About" adds the margin on each side of what follows it, and nothing else has a margin.
+pub proof fn about_adds_the_margin(text: Str, rough_text: Str, about_years: u8) {
+  require not text.starts_with("about ") and rough_text.strip_prefix("about ") == text
+
+  spec plain = read_when(text, 0)
+  spec rough = read_when(rough_text, about_years)
+  spec margin = 12 * Int(about_years)
+  claim read_when(text, about_years) == plain
+  claim match plain {
+    some(:dated(exact)) => rough is some(:dated(wide)) and is_wider_by(margin, wide, exact)
+    some(:aged(exact)) => rough is some(:aged(wide)) and is_wider_by(margin, wide, exact)
+    else => rough is none
+  }
+}
+
+spec fn is_wider_by(margin: Int, wide: Range, exact: Range) -> Bool {
+  wide.low == max(exact.low - margin, 0) and wide.high == exact.high + margin
 }
 
 // Reads one month, such as "1987-03".
@@ -84,5 +105,16 @@ fn years(first: Int, count: Int) -> Range {
 
 // The number of digits is fixed, so that "87" isn't taken for a year in the first century.
 fn read_digits(text: Str, count: Int) -> Int? {
+  proved require 2 <= count <= 4
+  claim if result is some(number) { 0 <= number < 10.power(count) }
+
+  // Each digit is below 10.
+  prove if text.size == count and text.parse_digits(10) is some(number) {
+    number < 10.power(count)
+  } by {
+    cases count
+    unfold value_of_digits(text.bytes, 10) 5
+  }
+
   if text.size == count { text.parse_digits(10) } else { none }
 }

@@ -47,6 +47,25 @@ test "a question that several localities share is asked once" with scenarios {
   })
 }
 
+test "a rough birth doesn't make a core speaker of someone who may not be" with scenarios {
+  with_examples(() => {
+    // All 30 months in France fall in childhood if the birth was late in 1982.
+    moves = `[{"to": "France", "when": "1992-01"}, {"to": "Fès", "when": "1994-07"}]`
+    rough = form(`"a"`, "Fès").replace("1980-01", "about 1980").replace("[]", moves)
+    write_file("rough", "[{rough}]")
+    figures = "(childhood months: 114 to 144; months away since: 0 to 30)"
+    expect run_command("screen study rough").stdout.lines() == [
+      "a",
+      "  Fès: follow up, core or supplementary {figures}",
+      "  Ask: In which month between 1978-01 and 1982-12 were you born?",
+    ]
+
+    write_file("study", example_study.replace(`"core"`, `"about_years": 1, "core"`))
+    expect run_command("screen study rough").stdout.lines()
+      == ["a", "  Fès: core speaker (childhood months: 121 to 144; months away since: 7 to 30)"]
+  })
+}
+
 test "an id can't forge a line of the report" with scenarios {
   with_examples(() => {
     write_file("odd", "[{form(`"a\n  Fès: core speaker"`, "France")}]")

@@ -53,6 +53,14 @@ pub StudyError is Shown {
 
 // An unknown field is refused, or a misspelled criterion would be ignored.
 pub fn Study.from_json(source: [u8]) -> Study {
+  claim if succeeds {
+    json.decode_strict<StudyFile>(source) returns written
+      and result.about_years == written.about_years
+      and result.rules.childhood == written.childhood
+      and result.rules.core == written.core
+      and result.rules.supplementary == written.supplementary
+  }
+
   file = json.decode_strict<StudyFile>(source)
   if (file.core.conflict() else file.supplementary.conflict()) is some(language) {
     fail StudyError.required_and_excluded(language)

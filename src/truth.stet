@@ -1,12 +1,13 @@
 // The terms that the claims use. They describe a life as it really was, with exact dates and
-// places, and count its months one at a time. None of this is built, and only `is_among` is shared
-// with the code that it judges.
+// places, and count its months one at a time. None of this is built. It shares `is_among` with the
+// code that it judges, and `is_written_on` shares the readers of one date and of one place's name.
 import ./criteria { Criteria, Language, is_among }
-import ./dates { When }
+import ./dates { When, read_month, read_when }
+import ./places { Place }
 import ./screening { Verdict }
-import ./study { Childhood, Rules }
+import ./study { Childhood, Rules, Study }
 import ./timeline { Account, Stage }
-import ./volunteers { Volunteer }
+import ./volunteers { Form, Volunteer }
 
 // `dates` has the birth, each move and the interview. `homes` has the address of each home.
 pub spec data Truth { dates: List<Int>, homes: List<List<Int>> }
@@ -159,4 +160,23 @@ pub spec fn is_right(verdict: Verdict, rules: Rules, volunteer: Volunteer, area:
     :follow_up(:supplementary_or_not, _) =>
       not maybe_core and maybe_supplementary and not surely_supplementary
   }
+}
+
+// The account has the form's dates and homes, in order, and "about" has the study's margin in each.
+pub spec fn is_written_on(form: Form, account: Account, study: Study) -> Bool {
+  read_when(form.born, study.about_years) is some(:dated(born))
+    and account.born == born
+    and read_month(form.interviewed) == account.interviewed
+    and names_home(form.first_home, account.first_home, study)
+    and account.moves.size == form.moves.size
+    and every at, move in form.moves {
+      read_when(move.when, study.about_years) == account.moves[at].when
+        and names_home(move.to, account.moves[at].to, study)
+    }
+}
+
+pub spec fn names_home(name: Str, home: Place, study: Study) -> Bool {
+  if name == "unknown" { return home.address.size == 0 and home.name == name }
+
+  study.gazetteer.find(name) returns listed and home == listed
 }

@@ -5,6 +5,7 @@ import ./dates { When }
 import ./places { Place, PlaceError }
 import ./study { Study }
 import ./timeline { Account, Move, Timeline }
+import ./truth { is_written_on, names_home }
 
 pub type Id = Text where not it.is_blank(), "can't be blank"
 
@@ -52,6 +53,9 @@ pub Problem is Shown {
 
 // Fails with a Problem if the form can't be understood, or contradicts itself.
 pub fn Volunteer.from_form(study: Study, form: Form) -> Volunteer {
+  claim if succeeds { result.id == form.id and result.languages == form.languages }
+  claim if succeeds { is_written_on(form, result.timeline.account, study) }
+
   some(:dated(born)) =
     dates.read_when(form.born, study.about_years) else fail Problem.bad_birth(form.born)
   interviewed = dates.read_month(form.interviewed) else fail Problem.bad_interview(form.interviewed)
@@ -64,6 +68,9 @@ pub fn Volunteer.from_form(study: Study, form: Form) -> Volunteer {
 }
 
 fn read_move(study: Study, move: FormMove) -> Move {
+  claim if succeeds { dates.read_when(move.when, study.about_years) == result.when }
+  claim if succeeds { names_home(move.to, result.to, study) }
+
   when = dates.read_when(move.when, study.about_years) else fail Problem.bad_date(move.when)
   Move { to: find_home(study, move.to), when }
 }

@@ -28,6 +28,23 @@ test "a form becomes an account" {
   expect account.moves[0].when == :dated(Range { low: 12 * 1996, high: 12 * 2000 + 11 })
 }
 
+test "'about' has the study's margin, for a birth, a move's date and an age" {
+  years = each(0, 1, 2, 5)
+  study = Study.from_json(example_study.replace(`"core"`, "\"about_years\": {years}, \"core\""))
+  moves = [
+    FormMove { to: "France", when: "about age 7" },
+    FormMove { to: "Fès", when: "about 1990" },
+  ]
+  form = Form { id: "v", born: "about 1970", interviewed: "2026-05", first_home: "Fès", moves }
+
+  account = Volunteer.from_form(study, form).timeline.account
+  expect account.born == whole_years(1970 - years, 1970 + years)
+  expect account.moves[0].when == :aged(whole_years(7 - years, 7 + years))
+  expect account.moves[1].when == :dated(whole_years(1990 - years, 1990 + years))
+}
+
+fn whole_years(first: Int, last: Int) -> Range { Range { low: 12 * first, high: 12 * last + 11 } }
+
 test "a move's date or place may be unknown" {
   expect refusals(each("France", "about 1998"), "unknown") == ""
 }
