@@ -7,7 +7,10 @@ import ./places { Place, Presence }
 import ./questions { Question }
 import ./study { Childhood, Rules, Study }
 import ./timeline { Account, Life, Stage, Timeline, least, most }
-import ./truth { Truth, fits, is_right, may_qualify, meets, surely_qualifies }
+import ./truth {
+  Truth, as_a_child, fits, has_true_residence, is_right, is_true_time, may_qualify, meets,
+  surely_qualifies, was_never_there,
+}
 import ./volunteers { Volunteer }
 
 pub type Verdict = core | supplementary | follow_up(Stake, Question) | not_eligible
@@ -23,13 +26,17 @@ pub data Finding { locality: Place, verdict: Verdict, residence: Residence }
 // Gives a finding for each of the study's localities in which the volunteer may have lived as a
 // child, in the study's order. They aren't eligible for the others.
 pub fn screen(study: Study, volunteer: Volunteer) -> List<Finding> {
+  spec account = volunteer.timeline.account
   claim every found in result {
-    is_right(found.verdict, study.rules, volunteer, found.locality.address)
+    study.localities.has(found.locality)
+      and is_right(found.verdict, study.rules, volunteer, found.locality.address)
+      and has_true_residence(found, account, study.rules.childhood)
   }
 
   claim every locality in study.localities {
     result.any(found => found.locality == locality)
-      or is_right(:not_eligible, study.rules, volunteer, locality.address)
+      or (was_never_there(account, locality.address, as_a_child(study.rules.childhood))
+        and is_right(:not_eligible, study.rules, volunteer, locality.address))
   }
 
   study.localities.filter_map(locality => finding(study.rules, volunteer, locality))
@@ -37,7 +44,12 @@ pub fn screen(study: Study, volunteer: Volunteer) -> List<Finding> {
 
 fn finding(rules: Rules, volunteer: Volunteer, locality: Place) -> Finding? {
   claim is_right(result?.verdict else :not_eligible, rules, volunteer, locality.address)
-  claim if result is some(found) { found.locality == locality }
+  claim match result {
+    some(found) => found.locality == locality
+      and has_true_residence(found, volunteer.timeline.account, rules.childhood)
+    none =>
+      was_never_there(volunteer.timeline.account, locality.address, as_a_child(rules.childhood))
+  }
 
   if volunteer.timeline.account.was_never_in(locality) { return none }
 
@@ -101,13 +113,30 @@ pub data TimeSpent { place: Place, childhood: Range, lifetime: Range }
 
 // Covers each of the study's places in which the volunteer may have spent a month.
 pub fn time_by_place(study: Study, volunteer: Volunteer) -> List<TimeSpent> {
-  study.gazetteer.places.filter_map(place => {
-    if volunteer.timeline.account.was_never_in(place) { return none }
+  spec account = volunteer.timeline.account
+  claim every time in result {
+    study.gazetteer.places.has(time.place) and is_true_time(time, account, study.rules.childhood)
+  }
 
-    lifetime = volunteer.timeline.split(place, Stage {}).there
-    if lifetime.high == 0 { return none }
+  claim every place in study.gazetteer.places {
+    result.any(time => time.place == place) or was_never_there(account, place.address, Stage {})
+  }
 
-    childhood = volunteer.timeline.split(place, study.rules.childhood.stage()).there
-    TimeSpent { place, childhood, lifetime }
-  })
+  study.gazetteer.places.filter_map(
+    place => time_in(place, study.rules.childhood, volunteer.timeline)
+  )
+}
+
+fn time_in(place: Place, childhood: Childhood, known: Timeline) -> TimeSpent? {
+  claim match result {
+    some(time) => time.place == place and is_true_time(time, known.account, childhood)
+    none => was_never_there(known.account, place.address, Stage {})
+  }
+
+  if known.account.was_never_in(place) { return none }
+
+  lifetime = known.split(place, Stage {}).there
+  if lifetime.high == 0 { return none }
+
+  TimeSpent { place, childhood: known.split(place, childhood.stage()).there, lifetime }
 }

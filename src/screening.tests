@@ -1,5 +1,5 @@
 import ./model { Sketch, SketchRules }
-import ./places { Gazetteer }
+import ./places { Gazetteer, Listing }
 import ./samples { Spot, sample_rules, timeline_of }
 import ./timeline { Timeline }
 
@@ -58,8 +58,10 @@ test "another language excludes nobody unless the criteria name it" {
 }
 
 fn study_of(rules: Rules, localities: [Spot]) -> Study {
+  villages: List<Listing> = [Listing { name: "galaz" }, Listing { name: "ourtzagh" }]
+  listings = [Listing { name: "taounate", contains: villages }, Listing { name: "casablanca" }]
   places = localities.map(spot => spot.place())
-  Study { gazetteer: Gazetteer.new([]), localities: places, rules, about_years: 2 }
+  Study { gazetteer: Gazetteer.new(listings), localities: places, rules, about_years: 2 }
 }
 
 test "a child of two villages is a core speaker for their province alone" {
@@ -88,4 +90,52 @@ test "there's a decision exactly when all the lives that fit agree on it" (
     :follow_up(:supplementary_or_not, _) =>
       expect classes == Set.of(["supplementary", "not eligible"])
   }
+}
+
+test "the months before childhood begins aren't reported as childhood" {
+  rules = Rules { ..sample_rules, childhood: Childhood { from_age: 3, until_age: 15 } }
+  study = study_of(rules, [:galaz, :ourtzagh, :casablanca])
+  volunteer = born_in_galaz("1980-01", [("1982-01", :ourtzagh), ("1990", :casablanca)])
+
+  // They left Galaz before their childhood began, so it has no finding.
+  expect screen(study, volunteer).map(found => (found.locality.name, found.residence)) == [
+    ("ourtzagh", Residence { childhood: Range { low: 84, high: 95 }, away: Range.exactly(300) }),
+    ("casablanca", Residence { childhood: Range { low: 49, high: 60 }, away: Range.exactly(0) }),
+  ]
+  expect time_by_place(study, volunteer).map(time => (time.place.name, time.childhood)) == [
+    ("taounate", Range { low: 84, high: 95 }),
+    ("galaz", Range.exactly(0)),
+    ("ourtzagh", Range { low: 84, high: 95 }),
+    ("casablanca", Range { low: 49, high: 60 }),
+  ]
+}
+
+test "a place that was left in the month of arrival has no time" {
+  volunteer = born_in_galaz("1980-01", [("1985-01", :casablanca), ("1985-01", :galaz)])
+  expect time_by_place(study_of(sample_rules, []), volunteer).map(time => time.place.name)
+    == ["taounate", "galaz"]
+}
+
+test "the months that are reported are the extremes of all the lives that fit" (
+  sketch: Sketch,
+  sketch_rules: SketchRules,
+) {
+  area = each(Spot.galaz, Spot.taounate)
+  study = study_of(sketch_rules.rules(), [area])
+  timeline = Timeline.of(sketch.account()) else return
+  volunteer = Volunteer { id: "v", timeline, languages: [] }
+
+  readings = model.readings(sketch.account(), area)
+  from_age = Int(sketch_rules.from_age)
+  childhood = model.extremes(readings, true, from_age, from_age + 1)
+  away = model.extremes(readings, false, from_age + 1, 99)
+  lifetime = model.extremes(readings, true, 0, 99)
+  expect screen(study, volunteer).map(found => found.residence)
+    == if childhood.high == 0 { [] } else { [Residence { childhood, away }] }
+  expect time_by_place(study, volunteer).filter(time => time.place.name == area.name)
+    == if lifetime.high == 0 {
+      []
+    } else {
+      [TimeSpent { place: area.place(), childhood, lifetime }]
+    }
 }

@@ -2,9 +2,9 @@
 // places, and count its months one at a time. None of this is built. It shares `is_among` with the
 // code that it judges, and `is_written_on` shares the readers of one date and of one place's name.
 import ./criteria { Criteria, Language, is_among }
-import ./dates { When, read_month, read_when }
+import ./dates { Range, When, read_month, read_when }
 import ./places { Place }
-import ./screening { Verdict }
+import ./screening { Finding, TimeSpent, Verdict }
 import ./study { Childhood, Rules, Study }
 import ./timeline { Account, Stage }
 import ./volunteers { Form, Volunteer }
@@ -101,6 +101,48 @@ pub spec fn can_happen(
   any truth: Truth {
     fits(truth, account) and true_months(truth, area, is_in, stage) == count
   }
+}
+
+// The true months are never outside this range, and each of its ends could really have happened.
+pub spec fn is_true_range(
+  months: Range,
+  account: Account,
+  area: [Int],
+  is_in: Bool,
+  stage: Stage,
+) -> Bool {
+  can_happen(account, area, is_in, stage, months.low)
+    and can_happen(account, area, is_in, stage, months.high)
+    and every truth: Truth {
+      if fits(truth, account) {
+        months.low <= true_months(truth, area, is_in, stage) <= months.high
+      }
+    }
+}
+
+// No life that fits the account spent a month of this stage in the area.
+pub spec fn was_never_there(account: Account, area: [Int], stage: Stage) -> Bool {
+  every truth: Truth {
+    if fits(truth, account) { true_months(truth, area, true, stage) == 0 }
+  }
+}
+
+pub spec fn as_a_child(childhood: Childhood) -> Stage {
+  Stage { from_age: childhood.from_age, until_age: childhood.until_age }
+}
+
+// A finding's figures are the months of childhood in its locality, and the months away since.
+pub spec fn has_true_residence(found: Finding, account: Account, childhood: Childhood) -> Bool {
+  area = found.locality.address
+  since = Stage { from_age: childhood.until_age }
+  is_true_range(found.residence.childhood, account, area, true, as_a_child(childhood))
+    and is_true_range(found.residence.away, account, area, false, since)
+}
+
+// A place's figures are the months of childhood there, and those of the whole life.
+pub spec fn is_true_time(time: TimeSpent, account: Account, childhood: Childhood) -> Bool {
+  is_true_range(time.childhood, account, time.place.address, true, as_a_child(childhood))
+    and is_true_range(time.lifetime, account, time.place.address, true, Stage {})
 }
 
 // This life meets the criteria for childhood residence and time away.
