@@ -3,10 +3,9 @@ import json { Json }
 import unicode
 import ./dates { Range }
 
-// Languages are compared without regard to case. Taking "unknown" for one, as it's written for
-// dates and places, would let a household pass an exclusion without being asked.
-pub type Language = Text
-  where not it.is_blank() and not it.trim().equals_no_case_ascii("unknown"), "must name a language"
+// Taking "unknown" for a language, as it's written for dates and places, would let a household pass
+// an exclusion without being asked.
+pub type Language = Text where language_key(it) is not "" | "unknown", "must name a language"
 
 // Without one month, a volunteer could represent a locality that they had never seen.
 pub type ChildhoodMonths = Int where it >= 1
@@ -61,5 +60,12 @@ pub fn Criteria.language_outlook(self, spoken: [Language]) -> Outlook {
 }
 
 pub fn is_among(language: Str, languages: [Language]) -> Bool {
-  languages.any(other => unicode.name_key(other) == unicode.name_key(language))
+  languages.any(other => language_key(other) == language_key(language))
+}
+
+// Languages are compared without regard to case, or to characters that can't be seen. Text that's
+// typed beside Arabic often has direction marks, and one of those mustn't defeat an exclusion.
+pub fn language_key(name: Str) -> Text {
+  visible = name.char_list().filter(char => not unicode.is_default_ignorable(char))
+  unicode.name_key(Text.from_chars(visible))
 }

@@ -1,6 +1,5 @@
 // Harms that must never happen, stated from the side of those who would suffer them.
-import unicode { name_key }
-import ./criteria { Criteria, Language }
+import ./criteria { Criteria, Language, language_key }
 import ./places { Place }
 import ./screening { judge }
 import ./study { Rules }
@@ -81,10 +80,10 @@ pub proof fn another_language_is_harmless(
   extra: Language,
 ) {
   require spoken.size > 0 and more == spoken + [extra]
-  require every language in more { name_key(language) returns _ }
-  require every language in asked.required_languages { name_key(language) returns _ }
+  require every language in more { language_key(language) returns _ }
+  require every language in asked.required_languages { language_key(language) returns _ }
   require every excluded in asked.excluded_languages {
-    name_key(excluded) returns _ and name_key(excluded) != name_key(extra)
+    language_key(excluded) returns _ and language_key(excluded) != language_key(extra)
   }
 
   claim if asked.language_outlook(spoken) == :met { asked.language_outlook(more) == :met }

@@ -57,6 +57,16 @@ test "another language excludes nobody unless the criteria name it" {
   expect for_household(no_french, []) is :follow_up(:core_or_supplementary, _)
 }
 
+test "a character that can't be seen doesn't make another language" {
+  plain = sample_rules.core
+  written = each("French\u{200f}", "\u{200e} french", "Fre\u{ad}nch", "French\u{a0}")
+  for (named, spoken) in [("French", written), (written, "French")] {
+    expect for_household(Criteria { ..plain, excluded_languages: [named] }, [spoken])
+      == :supplementary
+    expect for_household(Criteria { ..plain, required_languages: [named] }, [spoken]) == :core
+  }
+}
+
 fn study_of(rules: Rules, localities: [Spot]) -> Study {
   villages: List<Listing> = [Listing { name: "galaz" }, Listing { name: "ourtzagh" }]
   listings = [Listing { name: "taounate", contains: villages }, Listing { name: "casablanca" }]

@@ -50,8 +50,10 @@ test "a move's date or place may be unknown" {
 }
 
 test "languages that aren't known are left out, and not listed as unknown" {
-  expect refusals("Tamazight", each("Unknown", " "))
-    == `1: "[0].languages[1]": must name a language`
+  expect refusals(
+    "Tamazight",
+    each("Unknown", " ", "unknown\u{a0}", "unknown\u{200f}", "\u{200f}", "\u{200b}"),
+  ) == `1: "[0].languages[1]": must name a language`
 }
 
 test "an account that can't be understood is refused, and the others are kept" {
