@@ -2,6 +2,7 @@
 import json { Json }
 import unicode
 import ./dates { Range }
+import ./truth { includes, spelling }
 
 // Taking "unknown" for a language, as it's written for dates and places, would let a household pass
 // an exclusion without being asked.
@@ -20,6 +21,9 @@ pub data Criteria is Json {
 
 // Returns a language that's both required and excluded, which would rule out everyone.
 pub fn Criteria.conflict(self) -> Language? {
+  claim (result is none)
+    == every language in @required_languages { not includes(@excluded_languages, language) }
+
   @required_languages.first_where(language => is_among(language, @excluded_languages))
 }
 
@@ -59,13 +63,17 @@ pub fn Criteria.language_outlook(self, spoken: [Language]) -> Outlook {
   if has_required and not has_excluded { :met } else { :missed }
 }
 
-pub fn is_among(language: Str, languages: [Language]) -> Bool {
+fn is_among(language: Str, languages: [Language]) -> Bool {
+  claim result == includes(languages, language)
+
   languages.any(other => language_key(other) == language_key(language))
 }
 
 // Languages are compared without regard to case, or to characters that can't be seen. Text that's
 // typed beside Arabic often has direction marks, and one of those mustn't defeat an exclusion.
-pub fn language_key(name: Str) -> Text {
+fn language_key(name: Str) -> Text {
+  claim result == spelling(name)
+
   visible = name.char_list().filter(char => not unicode.is_default_ignorable(char))
   unicode.name_key(Text.from_chars(visible))
 }

@@ -1,11 +1,12 @@
 // Harms that must never happen, stated from the side of those who would suffer them.
-import ./criteria { Criteria, Language, language_key }
+import ./criteria { Criteria, Language }
 import ./places { Place }
 import ./screening { judge }
 import ./study { Rules }
 import ./timeline { Stage, Timeline }
 import ./truth {
-  Truth, birth_of, fits, interview_of, is_in_order, lived_in, true_months, true_months_before,
+  Truth, birth_of, fits, includes, interview_of, is_in_order, languages_suit, lived_in, true_months,
+  true_months_before,
 }
 import ./volunteers { Volunteer }
 
@@ -80,17 +81,63 @@ pub proof fn another_language_is_harmless(
   extra: Language,
 ) {
   require spoken.size > 0 and more == spoken + [extra]
-  require every language in more { language_key(language) returns _ }
-  require every language in asked.required_languages { language_key(language) returns _ }
-  require every excluded in asked.excluded_languages {
-    language_key(excluded) returns _ and language_key(excluded) != language_key(extra)
-  }
+  require not includes(asked.excluded_languages, extra)
 
   claim if asked.language_outlook(spoken) == :met { asked.language_outlook(more) == :met }
 }
 
+// Whatever other languages a study names, one that it doesn't name changes nobody's verdict.
+pub proof fn an_unnamed_language_changes_nothing(
+  rules: Rules,
+  volunteer: Volunteer,
+  locality: Place,
+  more: List<Language>,
+  extra: Language,
+) {
+  require volunteer.languages.size > 0 and more == volunteer.languages + [extra]
+  require not names(rules.core, extra) and not names(rules.supplementary, extra)
+
+  claim if judge(rules, volunteer, locality) returns before
+      and judge(rules, Volunteer { ..volunteer, languages: more }, locality) returns after {
+    (before is :core) == (after is :core)
+      and (before is :supplementary) == (after is :supplementary)
+      and (before is :not_eligible) == (after is :not_eligible)
+  }
+
+  suits_alike(rules.core, volunteer.languages, more, extra)
+  suits_alike(rules.supplementary, volunteer.languages, more, extra)
+}
+
+// A study that excludes a language gets no speaker who listed it, or who was never asked.
+pub proof fn exclusions_are_kept(rules: Rules, volunteer: Volunteer, locality: Place) {
+  spec verdict = judge(rules, volunteer, locality)
+  spec asked = if verdict is :core { rules.core } else { rules.supplementary }
+  claim if verdict is :core | :supplementary {
+    every excluded in asked.excluded_languages {
+      volunteer.languages.size > 0 and not volunteer.languages.has(excluded)
+    }
+  }
+}
+
+spec fn names(asked: Criteria, language: Str) -> Bool {
+  includes(asked.required_languages, language) or includes(asked.excluded_languages, language)
+}
+
 spec fn names_no_language(asked: Criteria) -> Bool {
   asked.required_languages.size == 0 and asked.excluded_languages.size == 0
+}
+
+proof fn suits_alike(asked: Criteria, spoken: [Language], more: [Language], extra: Language) {
+  require more == spoken + [extra] and not names(asked, extra)
+  claim languages_suit(asked, more) == languages_suit(asked, spoken)
+
+  prove every language in asked.required_languages {
+    includes(more, language) == includes(spoken, language)
+  }
+
+  prove every language in asked.excluded_languages {
+    includes(more, language) == includes(spoken, language)
+  }
 }
 
 proof fn counted_month_exists(truth: Truth, area: [Int], stage: Stage, end: Int) {

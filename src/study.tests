@@ -25,7 +25,7 @@ test "a misspelled or impossible criterion is refused" {
     == `"childhood": has to end after it begins`
 
   both = `: 60, "required_languages": ["Darija"], "excluded_languages": ["darija"]`
-  expect refusal(": 60", both) == "'Darija' is both required and excluded"
+  expect refusal(each(": 36", ": 60"), both) == "'Darija' is both required and excluded"
 }
 
 test "each locality is one of the places, and is named once" {

@@ -1,7 +1,8 @@
 // The terms that the claims use. They describe a life as it really was, with exact dates and
-// places, and count its months one at a time. None of this is built. It shares `is_among` with the
-// code that it judges, and `is_written_on` shares the readers of one date and of one place's name.
-import ./criteria { Criteria, Language, is_among }
+// places, and count its months one at a time. None of this is built. Only the terms about a form
+// call the program's own code, to read one date or to find one place by its name.
+import unicode
+import ./criteria { Criteria, Language }
 import ./dates { Range, When, read_month, read_when }
 import ./places { Place }
 import ./screening { Finding, TimeSpent, Verdict }
@@ -153,10 +154,21 @@ pub spec fn meets(truth: Truth, area: [Int], asked: Criteria, childhood: Childho
     and if asked.max_months_away is some(limit) { away <= limit } else { true }
 }
 
+// What is left of a name without its invisible characters, its case or the spaces at its ends.
+pub spec fn spelling(name: Str) -> Text {
+  unicode.name_key(
+    Text.from_chars(name.char_list().filter(c => not unicode.is_default_ignorable(c)))
+  )
+}
+
+pub spec fn includes(languages: [Language], wanted: Str) -> Bool {
+  any language in languages { spelling(language) == spelling(wanted) }
+}
+
 // The household speaks every required language, and no excluded one.
 pub spec fn languages_suit(asked: Criteria, spoken: [Language]) -> Bool {
-  (every language in asked.required_languages { is_among(language, spoken) })
-    and every language in asked.excluded_languages { not is_among(language, spoken) }
+  (every language in asked.required_languages { includes(spoken, language) })
+    and every language in asked.excluded_languages { not includes(spoken, language) }
 }
 
 // The criteria hold, however everything that isn't known turns out.
