@@ -5,8 +5,8 @@ import ./screening { judge }
 import ./study { Rules }
 import ./timeline { Stage, Timeline }
 import ./truth {
-  Truth, birth_of, fits, includes, interview_of, is_in_order, languages_suit, lived_in, true_months,
-  true_months_before,
+  Truth, birth_of, fits, includes, interview_of, is_in_order, languages_suit, lived_in,
+  said_address, true_months, true_months_before,
 }
 import ./volunteers { Volunteer }
 
@@ -53,6 +53,22 @@ pub proof fn villages_count_once(
           + true_months(truth, second.address, true, stage)
         <= true_months(truth, province.address, true, stage)
         <= interview_of(truth) - birth_of(truth)
+    }
+  }
+}
+
+// Nobody is asked again for an answer that's written in their account. An account has only so many
+// dates and homes, so the questions come to an end.
+pub proof fn answers_are_not_asked_for_again(rules: Rules, volunteer: Volunteer, locality: Place) {
+  spec account = volunteer.timeline.account
+  claim if judge(rules, volunteer, locality) is :follow_up(_, question) {
+    match question {
+      :languages => volunteer.languages.size == 0
+      :birth => account.born.low < account.born.high
+      :date_of_move(move) => 1 <= move <= account.moves.size
+        and not (account.moves[move - 1].when is :dated(months) and months.low == months.high)
+      :place_of_home(home) =>
+        home <= account.moves.size and said_address(account, home).size < locality.address.size
     }
   }
 }

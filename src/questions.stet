@@ -1,34 +1,54 @@
 // Chooses and words the follow-up question for criteria that may or may not hold.
+part proofs/questions
+
 import ./criteria { Criteria }
 import ./dates
 import ./places { Place, Presence }
+import ./screening { life_outlook }
 import ./study { Childhood }
-import ./timeline { Life, Period, Timeline }
+import ./timeline { Life, Period, Timeline, casts_doubt, differing_extremes_have_doubt, has_doubt }
+import ./truth { Truth, fits, is_unanswered, may_qualify, meets, surely_qualifies }
 import ./volunteers { Volunteer }
 
 // Moves are numbered from 1, and home n is the one that move n led to. The first home is 0.
 pub type Question = languages | birth | date_of_move(Size) | place_of_home(Size)
 
-// Call this only if the outlook for `asked` is open. Languages come first, since they're easy to
-// answer. Then comes the birth, if most answers to that would settle the matter.
+// Languages come first, since they're easy to answer. Then comes the birth, if most answers to that
+// would settle the matter.
 pub fn choose(
   asked: Criteria,
   childhood: Childhood,
   volunteer: Volunteer,
   locality: Place,
 ) -> Question {
+  proved require may_qualify(volunteer, locality.address, asked, childhood)
+  proved require not surely_qualifies(volunteer, locality.address, asked, childhood)
+  claim is_unanswered(result, volunteer, locality.address)
+
   if asked.language_outlook(volunteer.languages) == :open { return :languages }
 
   lives = volunteer.timeline.lives
   presences = volunteer.timeline.account.presences(locality)
-  unsettled = lives.filter(life => {
-    asked.residence_outlook(childhood.residence(life, presences)) == :open
-  })
-
-  if 2 * unsettled.size < lives.size { return :birth }
+  prove every life in lives { presences.size == life.dates.size - 1 }
+  unsettled = lives.filter(life => is_unsettled(asked, childhood, life, presences))
+  prove every life in unsettled { timeline.respects(life.dates, volunteer.timeline.account) }
+  if 2 * unsettled.size < lives.size {
+    prove any life in lives { not is_unsettled(asked, childhood, life, presences) }
+    proof birth_is_open(asked, childhood, volunteer, presences, locality.address)
+    return :birth
+  }
 
   life = unsettled[unsettled.size / 2]
-  widest_doubt(life, presences, periods_at_risk(asked, childhood, life, presences))
+  question = widest_doubt(life, presences, periods_at_risk(asked, childhood, life, presences))
+  proof doubt_is_unanswered(question, volunteer, life, presences, locality.address)
+  question
+}
+
+fn is_unsettled(asked: Criteria, childhood: Childhood, life: Life, presences: [Presence]) -> Bool {
+  proved require presences.size == life.dates.size - 1
+  claim result == (life_outlook(asked, childhood, life, presences) == :open)
+
+  asked.residence_outlook(childhood.residence(life, presences)) == :open
 }
 
 // Doubt in a period doesn't matter if its criterion holds even at the worst extreme.
@@ -38,6 +58,13 @@ fn periods_at_risk(
   life: Life,
   presences: [Presence],
 ) -> List<Period> {
+  proved require presences.size == life.dates.size - 1
+  claim if life_outlook(asked, childhood, life, presences) == :open {
+    any period in result { has_doubt(life.dates, presences, period.from, period.until) }
+  }
+
+  proof differing_extremes_have_doubt(life, presences, childhood.stage())
+  proof differing_extremes_have_doubt(life, presences, childhood.afterward())
   residence = childhood.residence(life, presences)
   var periods = List<Period>()
   if not asked.accepts_childhood(residence.childhood.low) {
@@ -54,8 +81,27 @@ fn periods_at_risk(
 // Finds the place or the date that leaves the most months of these periods in doubt. A move only
 // matters if it crossed the locality's border.
 fn widest_doubt(life: Life, presences: [Presence], periods: [Period]) -> Question {
+  proved require presences.size == life.dates.size - 1
+  proved require any period in periods {
+    has_doubt(life.dates, presences, period.from, period.until)
+  }
+
+  claim is_in_doubt(result, life, presences)
+
   var doubts = List<(Question, Period)>()
   for home, presence in presences {
+    invariant every doubt in doubts {
+      if doubt.1.from < doubt.1.until { is_in_doubt(doubt.0, life, presences) }
+    }
+
+    invariant every earlier in 0..home {
+      every month: Int {
+        if casts_doubt(life.dates, presences, earlier, month) {
+          any doubt in doubts { doubt.1.from <= month < doubt.1.until }
+        }
+      }
+    }
+
     if presence == :unsure { doubts.push((:place_of_home(home), life.reach(home))) }
     if home > 0 and (presences[home - 1], presence) is (:inside, :outside) | (:outside, :inside) {
       date = life.dates[home]
@@ -63,9 +109,19 @@ fn widest_doubt(life: Life, presences: [Presence], periods: [Period]) -> Questio
     }
   }
 
-  widest = doubts.max_by(((_, months)) => periods.sum(period => period.overlap(months)))
+  prove any doubt in doubts {
+    any period in periods { period.overlap(doubt.1) > 0 }
+  }
+
+  widest = doubts.max_by(((_, months)) => total_overlap(periods, months))
     else panic("the extremes differ, so some place or date is in doubt")
   widest.0
+}
+
+fn total_overlap(periods: [Period], months: Period) -> Int {
+  claim (result > 0) == any period in periods { period.overlap(months) > 0 }
+
+  periods.sum(period => period.overlap(months))
 }
 
 // The question as an interviewer would put it.

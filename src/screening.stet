@@ -8,8 +8,8 @@ import ./questions { Question }
 import ./study { Childhood, Rules, Study }
 import ./timeline { Account, Life, Stage, Timeline, least, most }
 import ./truth {
-  Truth, as_a_child, fits, has_true_residence, is_right, is_true_time, may_qualify, meets,
-  surely_qualifies, was_never_there,
+  Truth, as_a_child, asks_nothing_known, fits, has_true_residence, is_right, is_true_time,
+  may_qualify, meets, surely_qualifies, was_never_there,
 }
 import ./volunteers { Volunteer }
 
@@ -31,6 +31,7 @@ pub fn screen(study: Study, volunteer: Volunteer) -> List<Finding> {
     study.localities.has(found.locality)
       and is_right(found.verdict, study.rules, volunteer, found.locality.address)
       and has_true_residence(found, account, study.rules.childhood)
+      and asks_nothing_known(found.verdict, volunteer, found.locality.address)
   }
 
   claim every locality in study.localities {
@@ -47,6 +48,7 @@ fn finding(rules: Rules, volunteer: Volunteer, locality: Place) -> Finding? {
   claim match result {
     some(found) => found.locality == locality
       and has_true_residence(found, volunteer.timeline.account, rules.childhood)
+      and asks_nothing_known(found.verdict, volunteer, locality.address)
     none =>
       was_never_there(volunteer.timeline.account, locality.address, as_a_child(rules.childhood))
   }
@@ -63,6 +65,7 @@ fn finding(rules: Rules, volunteer: Volunteer, locality: Place) -> Finding? {
 
 pub fn judge(rules: Rules, volunteer: Volunteer, locality: Place) -> Verdict {
   claim is_right(result, rules, volunteer, locality.address)
+  claim asks_nothing_known(result, volunteer, locality.address)
 
   core = outlook(rules.core, rules.childhood, volunteer, locality)
   supplementary = outlook(rules.supplementary, rules.childhood, volunteer, locality)

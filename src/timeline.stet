@@ -2,13 +2,13 @@
 //
 // A month belongs to the last home that was moved into during or before it, and the month of the
 // interview isn't counted. So every month of a life belongs to exactly one home.
-part proofs/dates, proofs/months, proofs/extremes
+part proofs/dates, proofs/months, proofs/extremes, proofs/doubts
 
 import ./dates { Month, Range, Remembered, When }
 import ./places { Place, Presence }
 import ./truth {
-  Truth, agrees, birth_of, can_happen, dates_fit, fits, interview_of, is_in_order, lived_in,
-  true_months, true_months_before, said_address,
+  Truth, agrees, birth_of, can_happen, could_be_in_month, dates_fit, fits, interview_of,
+  is_in_order, lived_in, true_months, true_months_before, said_address,
 }
 
 pub data Move { to: Place, when: When }
@@ -66,6 +66,7 @@ pub type Life {
 
 // Returns none if someone born in this month can't have made the moves in order.
 fn Life.of(account: Account, birth: Month) -> Life? {
+  claim if result is some(life) { life.dates[0].low == birth }
   claim if result is some(life) and account.born.low <= birth <= account.born.high {
     respects(life.dates, account)
   }
@@ -198,6 +199,7 @@ fn Life.most_months(self, presences: [Presence], skipped: Presence, period: Peri
 // An account that doesn't contradict itself, with a Life for each month of birth that it allows.
 pub type Timeline { pub readonly account: Account, pub readonly lives: List<Life> }
   claim @lives.size > 0
+  claim every at in 1..@lives.size { @lives[at - 1].dates[0].low < @lives[at].dates[0].low }
   claim every life in @lives { respects(life.dates, @account) }
   claim every truth: Truth {
     if dates_fit(truth.dates, @account) {
@@ -214,6 +216,7 @@ pub fn Timeline.of(take account: Account) -> Timeline? {
 
   var lives = List<Life>()
   for birth in account.born.low..account.born.high + 1 {
+    invariant every life in lives { life.dates[0].low < birth }
     invariant every truth: Truth {
       if dates_fit(truth.dates, account) and truth.dates[0] < birth {
         any life in lives { is_within(truth.dates, life.dates) }

@@ -5,6 +5,7 @@ import unicode
 import ./criteria { Criteria, Language }
 import ./dates { Range, When, read_month, read_when }
 import ./places { Place }
+import ./questions { Question }
 import ./screening { Finding, TimeSpent, Verdict }
 import ./study { Childhood, Rules, Study }
 import ./timeline { Account, Stage }
@@ -214,6 +215,41 @@ pub spec fn is_right(verdict: Verdict, rules: Rules, volunteer: Volunteer, area:
     :follow_up(:supplementary_or_not, _) =>
       not maybe_core and maybe_supplementary and not surely_supplementary
   }
+}
+
+// Some life that fits the account has this event in this month. The birth is event 0, and move n is
+// event n.
+pub spec fn could_be_in_month(account: Account, event: Int, month: Int) -> Bool {
+  any truth: Truth { fits(truth, account) and truth.dates.get(event) == month }
+}
+
+pub spec fn has_open_date(account: Account, event: Int) -> Bool {
+  any early: Int {
+    any late: Int {
+      early < late
+        and could_be_in_month(account, event, early)
+        and could_be_in_month(account, event, late)
+    }
+  }
+}
+
+// The question has more than one answer that fits all that the volunteer has said. If it's about a
+// home, all that's known is a larger place around the area.
+pub spec fn is_unanswered(question: Question, volunteer: Volunteer, area: [Int]) -> Bool {
+  account = volunteer.timeline.account
+  match question {
+    :languages => volunteer.languages.size == 0
+    :birth => has_open_date(account, 0)
+    :date_of_move(move) => 1 <= move <= account.moves.size and has_open_date(account, move)
+    :place_of_home(home) => {
+      said = said_address(account, home)
+      home <= account.moves.size and said.is_prefix_of(area) and said.size < area.size
+    }
+  }
+}
+
+pub spec fn asks_nothing_known(verdict: Verdict, volunteer: Volunteer, area: [Int]) -> Bool {
+  if verdict is :follow_up(_, question) { is_unanswered(question, volunteer, area) } else { true }
 }
 
 // The account has the form's dates and homes, in order, and "about" has the study's margin in each.

@@ -1,7 +1,7 @@
 // Why checking two extremes for each month of birth is the same as checking every possible life.
 part of screening
 
-spec fn life_outlook(
+pub spec fn life_outlook(
   asked: Criteria,
   childhood: Childhood,
   life: Life,
@@ -59,7 +59,7 @@ proof fn extreme_decides(
   timeline.truth_is_between(truth, account, life, presences, area, since)
 }
 
-proof fn outlooks_cover_every_life(
+pub proof fn outlooks_cover_every_life(
   asked: Criteria,
   childhood: Childhood,
   known: Timeline,
