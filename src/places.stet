@@ -68,6 +68,8 @@ pub fn Gazetteer.new(listings: [Listing]) -> Gazetteer {
 // Finds a place by its name, as in "Galaz". Where several share one, the places around it tell them
 // apart, as in "Taounate/Ouled Ali". A slash at the start stands for the top of the listings.
 pub fn Gazetteer.find(self, name: Str) -> Place {
+  claim if succeeds { @places.has(result) }
+
   positions = @matches.get(key(name)) else fail PlaceError.not_listed(name)
   [position] = positions else fail PlaceError.ambiguous(name, positions.map(at => @places[at].name))
 

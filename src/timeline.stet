@@ -8,7 +8,7 @@ import ./dates { Month, Range, Remembered, When }
 import ./places { Place, Presence }
 import ./truth {
   Truth, agrees, birth_of, can_happen, could_be_in_month, dates_fit, fits, interview_of,
-  is_in_order, lived_in, true_months, true_months_before, said_address,
+  is_in_order, is_possible, lived_in, true_months, true_months_before, said_address,
 }
 
 pub data Move { to: Place, when: When }
@@ -210,6 +210,7 @@ pub type Timeline { pub readonly account: Account, pub readonly lives: List<Life
 // Returns none if the moves can't all have happened, in order, between birth and the interview.
 pub fn Timeline.of(take account: Account) -> Timeline? {
   claim if result is some(timeline) { timeline.account == old account }
+  claim (result is not none) == is_possible(old account)
   claim every truth: Truth {
     if dates_fit(truth.dates, old account) { result is not none }
   }
@@ -226,6 +227,7 @@ pub fn Timeline.of(take account: Account) -> Timeline? {
     if Life.of(account, birth) is some(life) { lives.push(life) }
   }
 
+  proof if lives.size > 0 { date_ends_can_happen(account, lives[0], 0) }
   if lives.is_empty() { none } else { Timeline { account, lives } }
 }
 

@@ -23,6 +23,10 @@ pub spec fn fits(truth: Truth, account: Account) -> Bool {
     }
 }
 
+pub spec fn is_possible(account: Account) -> Bool {
+  any truth: Truth { fits(truth, account) }
+}
+
 pub spec fn dates_fit(dates: [Int], account: Account) -> Bool {
   dates.size == account.moves.size + 2
     and is_in_order(dates)

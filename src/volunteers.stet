@@ -5,7 +5,7 @@ import ./dates { When }
 import ./places { Place, PlaceError }
 import ./study { Study }
 import ./timeline { Account, Move, Timeline }
-import ./truth { is_written_on, names_home }
+import ./truth { is_possible, is_written_on, names_home }
 
 pub type Id = Text where not it.is_blank(), "can't be blank"
 
@@ -55,6 +55,11 @@ pub Problem is Shown {
 pub fn Volunteer.from_form(study: Study, form: Form) -> Volunteer {
   claim if succeeds { result.id == form.id and result.languages == form.languages }
   claim if succeeds { is_written_on(form, result.timeline.account, study) }
+
+  // A form that can be understood is refused exactly when it contradicts itself.
+  claim every account: Account {
+    if is_written_on(form, account, study) { succeeds == is_possible(account) }
+  }
 
   some(:dated(born)) =
     dates.read_when(form.born, study.about_years) else fail Problem.bad_birth(form.born)
