@@ -31,6 +31,11 @@ test "a name that fits no place, or several, is refused" {
   expect morocco().find("Ouled Ali") fails :ambiguous(_, ["Taounate/Ouled Ali", "Settat/Ouled Ali"])
 }
 
+test "a refusal says what to write instead" {
+  expect "{PlaceError.ambiguous("Ouled Ali", ["Taounate/Ouled Ali", "Settat/Ouled Ali"])}"
+    == "'Ouled Ali' could be 'Taounate/Ouled Ali' or 'Settat/Ouled Ali'"
+}
+
 test "a place at the top can share its name with one inside it" {
   places = gazetteer(`[{"name": "Safi", "contains": [{"name": "Safi"}]}]`)
   expect places.places.map(place => place.name) == ["/Safi", "Safi/Safi"]
@@ -39,7 +44,7 @@ test "a place at the top can share its name with one inside it" {
 
 test "listings that can't be told apart are refused" {
   expect gazetteer(`[{"name": "Safi"}, {"name": "safi "}]`) fails :listed_twice("/safi")
-  expect Gazetteer.new([Listing { name: each(" ", "a/b", "Unknown") }]) fails :bad_name(_)
+  expect Gazetteer.new([Listing { name: each(" ", "\u{a0}", "a/b", "Unknown") }]) fails :bad_name(_)
 }
 
 test "a village is inside its province, and a province leaves the village unsure" {
@@ -52,4 +57,61 @@ test "a village is inside its province, and a province leaves the village unsure
   expect Place.unknown().presence_in(village) == :unsure
   expect village.presence_in(places.find("Taounate/Ouled Ali")) == :outside
   expect places.find("Settat/Ouled Ali").presence_in(province) == :outside
+}
+
+test "each of a great many villages is outside all the others" {
+  villages = List.filled_by(300, number => Listing { name: "village {number}" })
+  places = Gazetteer.new([Listing { name: "Taounate", contains: villages }]).places
+  for village in places[1..] {
+    expect places.filter(area => village.presence_in(area) != :outside) == [places[0], village]
+  }
+}
+
+// With three names in three levels, many places share one.
+type Name = a | b | c
+type Lineage = List<Name> where 1 <= it.size <= 3
+
+// Lists the places that lie just inside `around`, in the order of their first mention.
+fn listings_inside(around: [Name], paths: [List<Name>]) -> List<Listing> {
+  paths.filter(path => path.size == around.size + 1 and path.starts_with(around)).map(path => {
+    Listing { name: path[around.size].name, contains: listings_inside(path, paths) }
+  })
+}
+
+fn written(path: [Name]) -> Text { path.map(name => "{name}").join("/") }
+
+test "places nest and are found just as they're listed" (lineages: List<Lineage>) {
+  var paths = List<List<Name>>()
+  for lineage in lineages {
+    for size in 1..=lineage.size { paths.push_unique(copy lineage[..size]) }
+  }
+
+  places = Gazetteer.new(listings_inside([], paths))
+  expect places.places.size == paths.size
+
+  found = paths.map(path => places.find("/{written(path)}"))
+  for at, path in paths {
+    expect places.find(found[at].name) == found[at]
+    for other, area in paths {
+      expected: Presence = if path.starts_with(area) {
+        :inside
+      } else if area.starts_with(path) {
+        :unsure
+      } else {
+        :outside
+      }
+
+      expect found[at].presence_in(found[other]) == expected
+    }
+  }
+
+  name = each(Name.all)
+  for ending in [List.filled(1, name), [:a, name], [:b, :a, name]] {
+    match paths.count(path => path.ends_with(ending)) {
+      0 => expect places.find(written(ending)) fails :not_listed(_)
+      1 => expect paths.find_where(path => path.ends_with(ending))
+        == found.find(places.find(written(ending)))
+      else => expect places.find(written(ending)) fails :ambiguous(_, _)
+    }
+  }
 }
