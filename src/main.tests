@@ -33,6 +33,16 @@ test "a refused account is reported, and the others are still screened" with sce
   })
 }
 
+test "an account with no id is refused by its number" with scenarios {
+  with_examples(() => {
+    write_file("odd", "[7]")
+    expect run_command("months study odd") == CommandResult {
+      exit_code: 1,
+      stderr: "speakers: volunteer 1: \"[0]\": must be an object\n",
+    }
+  })
+}
+
 test "a question that several localities share is asked once" with scenarios {
   with_examples(() => {
     write_file("vague", "[{form(`"a"`, "Morocco")}]")

@@ -67,6 +67,17 @@ test "an account that can't be understood is refused, and the others are kept" {
   expect entries(each("", `{}`)) fails json.Error { .. }
 }
 
+test "a field that's misspelled or left out is refused, and not taken to mean nothing" {
+  expect refusals(`"languages": ["Darija", `, `"language": ["Darija", `)
+    .starts_with(`1: "[0].*": isn't allowed`)
+  expect refusals(`"age 10"`, `"age 10", "until": "2005"`)
+    == `4: "[3].moves[0].*": isn't allowed here`
+
+  never_asked = `[{"id": "v", "born": "1980", "interviewed": "2026-05", "first_home": "Fès"}]`
+  expect entries(never_asked) is [:refused(refusal)]
+    and "{refusal.problem}" == `"[0].moves": is needed`
+}
+
 test "a contradiction is refused, and the first event that doesn't fit is named" {
   expect refusals("1961", "2030") == "1: the birth is after the interview"
   expect refusals("1983", "1950").starts_with("1: the move to Casablanca (1950) can't fall")
@@ -77,4 +88,8 @@ test "a contradiction is refused, and the first event that doesn't fit is named"
 test "accounts that share an id are all refused" {
   expect refusals("driss", "amina")
     == "1: another volunteer has the same id\n4: another volunteer has the same id"
+
+  three = entries(example.replace("driss", "amina").replace("fatima", "amina"))
+  expect three.map(entry => entry is :refused(Refusal { problem: :shared_id, .. }))
+    == [true, false, true, true]
 }

@@ -56,3 +56,10 @@ wanderer = volunteer(0) | {
 }
 assert "Province 0: core speaker (childhood months: 144; months away since: 0)" in run("screen", [wanderer])
 assert "Province 0 (childhood months: 144; months in all: 301 to 1272)" in run("months", [wanderer])
+
+# A report that can't be written in full mustn't pass for a complete one.
+if os.path.exists("/dev/full"):
+    with open("/dev/full", "w") as full:
+        arguments = [os.environ["PROGRAM"], "screen", "study.json", "volunteers.json"]
+        lost = subprocess.run(arguments, stdout=full, stderr=subprocess.PIPE, text=True, timeout=120)
+    assert lost.returncode == 3 and "the output is incomplete" in lost.stderr, lost
