@@ -35,6 +35,28 @@ test "the birth is asked for only if it matters" {
   expect question("1970s", :galaz, [("age 4..5", :casablanca)]).ends_with("(move 1)")
 }
 
+test "the birth comes before a move only if more than half of its answers settle the matter" {
+  // Five years in Galaz are in doubt for the 11 births from 1975-02 to 1975-12.
+  expect question("1975..1976-10", :galaz, [("1980", :casablanca)]).ends_with("(move 1)")
+  expect question("1975..1976-11", :galaz, [("1980", :casablanca)]).ends_with("were you born?")
+}
+
+test "doubt in a childhood that's long enough anyway isn't asked about" {
+  moves: List<(Str, Spot)> = [
+    ("1990..1991", :casablanca),
+    ("1992-01", :galaz),
+    ("2000", :casablanca),
+    ("2003-06", :galaz),
+  ]
+  expect question("1980-01", :galaz, moves).ends_with("(move 3)")
+}
+
+test "a question about core comes before one about supplementary" {
+  supplementary = Criteria { ..sample_rules.supplementary, required_languages: ["Darija"] }
+  timeline = timeline_of("1980-01", :galaz, [("unknown", :casablanca)])
+  expect question_under(Rules { ..sample_rules, supplementary }, timeline).ends_with("(move 1)")
+}
+
 test "a home that may have been in the locality is asked about" {
   expect question("1980", :taounate, []) == "Where in taounate was your first home?"
   expect question("1980", :unknown, []) == "Where was your first home?"

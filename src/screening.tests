@@ -57,6 +57,18 @@ test "another language excludes nobody unless the criteria name it" {
   expect for_household(no_french, []) is :follow_up(:core_or_supplementary, _)
 }
 
+test "every language that the criteria name counts" {
+  core = Criteria {
+    ..sample_rules.core,
+    required_languages: ["Darija", "Tamazight"],
+    excluded_languages: ["French", "Spanish"],
+  }
+
+  expect for_household(core, ["English", "Tamazight", "Darija"]) == :core
+  expect for_household(core, [each("Darija", "Tamazight")]) == :supplementary
+  expect for_household(core, ["Darija", "Tamazight", each("French", "Spanish")]) == :supplementary
+}
+
 test "a character that can't be seen doesn't make another language" {
   plain = sample_rules.core
   written = each("French\u{200f}", "\u{200e} french", "Fre\u{ad}nch", "French\u{a0}")
