@@ -23,6 +23,7 @@ pub fn choose(
 ) -> Question {
   proved require may_qualify(volunteer, locality.address, asked, childhood)
   proved require not surely_qualifies(volunteer, locality.address, asked, childhood)
+  claim never panics
   claim is_unanswered(result, volunteer, locality.address)
 
   if asked.language_outlook(volunteer.languages) == :open { return :languages }
@@ -46,6 +47,7 @@ pub fn choose(
 
 fn is_unsettled(asked: Criteria, childhood: Childhood, life: Life, presences: [Presence]) -> Bool {
   proved require presences.size == life.dates.size - 1
+  claim never panics
   claim result == (life_outlook(asked, childhood, life, presences) == :open)
 
   asked.residence_outlook(childhood.residence(life, presences)) == :open
@@ -59,6 +61,8 @@ fn periods_at_risk(
   presences: [Presence],
 ) -> List<Period> {
   proved require presences.size == life.dates.size - 1
+  claim never panics
+  claim result.size <= 2
   claim if life_outlook(asked, childhood, life, presences) == :open {
     any period in result { has_doubt(life.dates, presences, period.from, period.until) }
   }
@@ -86,6 +90,8 @@ fn widest_doubt(life: Life, presences: [Presence], periods: [Period]) -> Questio
     has_doubt(life.dates, presences, period.from, period.until)
   }
 
+  proved require periods.size <= 2
+  claim never panics
   claim is_in_doubt(result, life, presences)
 
   var doubts = List<(Question, Period)>()
@@ -119,6 +125,8 @@ fn widest_doubt(life: Life, presences: [Presence], periods: [Period]) -> Questio
 }
 
 fn total_overlap(periods: [Period], months: Period) -> Int {
+  proved require periods.size <= 2
+  claim never panics
   claim (result > 0) == any period in periods { period.overlap(months) > 0 }
 
   periods.sum(period => period.overlap(months))

@@ -26,6 +26,8 @@ pub data Finding { locality: Place, verdict: Verdict, residence: Residence }
 // Gives a finding for each of the study's localities in which the volunteer may have lived as a
 // child, in the study's order. They aren't eligible for the others.
 pub fn screen(study: Study, volunteer: Volunteer) -> List<Finding> {
+  claim never panics
+
   spec account = volunteer.timeline.account
   claim every found in result {
     study.localities.has(found.locality)
@@ -64,6 +66,7 @@ fn finding(rules: Rules, volunteer: Volunteer, locality: Place) -> Finding? {
 }
 
 pub fn judge(rules: Rules, volunteer: Volunteer, locality: Place) -> Verdict {
+  claim never panics
   claim is_right(result, rules, volunteer, locality.address)
   claim asks_nothing_known(result, volunteer, locality.address)
 
@@ -90,6 +93,7 @@ fn outlook(
   volunteer: Volunteer,
   locality: Place,
 ) -> Outlook {
+  claim never panics
   claim (result == :met) == surely_qualifies(volunteer, locality.address, asked, childhood)
   claim (result != :missed) == may_qualify(volunteer, locality.address, asked, childhood)
 
@@ -116,6 +120,8 @@ pub data TimeSpent { place: Place, childhood: Range, lifetime: Range }
 
 // Covers each of the study's places in which the volunteer may have spent a month.
 pub fn time_by_place(study: Study, volunteer: Volunteer) -> List<TimeSpent> {
+  claim never panics
+
   spec account = volunteer.timeline.account
   claim every time in result {
     study.gazetteer.places.has(time.place) and is_true_time(time, account, study.rules.childhood)

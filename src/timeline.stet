@@ -4,7 +4,7 @@
 // interview isn't counted. So every month of a life belongs to exactly one home.
 part proofs/dates, proofs/months, proofs/extremes, proofs/doubts
 
-import ./dates { Month, Range, Remembered, When }
+import ./dates { Month, Range, Remembered, When, last_month }
 import ./places { Place, Presence }
 import ./truth {
   Truth, agrees, birth_of, can_happen, could_be_in_month, dates_fit, fits, interview_of,
@@ -63,6 +63,7 @@ pub type Life {
 }
   claim @dates.size >= 2 and lows_rise(@dates) and highs_rise(@dates)
   claim @dates[0].is_exact() and @dates[@dates.size - 1].is_exact()
+  claim every date in @dates { 0 <= date.low and date.high <= last_month }
 
 // Returns none if someone born in this month can't have made the moves in order.
 fn Life.of(account: Account, birth: Month) -> Life? {
@@ -149,6 +150,7 @@ pub data Split { there: Range, away: Range }
 // `presences` says which homes were in the area.
 pub fn Life.split(self, presences: [Presence], stage: Stage) -> Split {
   require presences.size == @dates.size - 1
+  claim never panics
   claim result.there.low == least(@dates, presences, true, stage)
   claim result.there.high == most(@dates, presences, true, stage)
   claim result.away.low == least(@dates, presences, false, stage)
@@ -158,6 +160,7 @@ pub fn Life.split(self, presences: [Presence], stage: Stage) -> Split {
   length = period.until - period.from
   most_there = @most_months(presences, :outside, period)
   most_away = @most_months(presences, :inside, period)
+  proof every_month_is_reached(self, presences, period.from, period.until)
   Split {
     there: Range { low: length - most_away, high: most_there },
     away: Range { low: length - most_there, high: most_away },
@@ -234,6 +237,8 @@ pub fn Timeline.of(take account: Account) -> Timeline? {
 // The least and the most months of a stage that were spent in an area, and away from it, whatever
 // the month of birth.
 pub fn Timeline.split(self, area: Place, stage: Stage) -> Split {
+  claim never panics
+
   // However the rough dates and places turn out, the true months are in these ranges.
   claim every truth: Truth {
     if fits(truth, @account) {

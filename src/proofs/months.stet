@@ -92,6 +92,22 @@ spec fn home_at(dates: [Int], month: Int, last: Int) -> Int {
   if dates[last] <= month { last } else { home_at(dates, month, last - 1) }
 }
 
+// Each month of a life may have been spent in the area or away, so no least is above its most.
+proof fn every_month_is_reached(life: Life, presences: [Presence], from: Int, until: Int) {
+  require presences.size == life.dates.size - 1
+  require life.dates[0].low <= from and until <= life.dates[presences.size].low
+  decreases until - from
+  claim reached(life.dates, presences, :outside, from, until)
+      + reached(life.dates, presences, :inside, from, until)
+    >= until - from
+
+  if from < until {
+    every_month_is_reached(life, presences, from, until - 1)
+    home = home_at(life.dates.map(date => date.low), until - 1, presences.size - 1)
+    prove life.dates[home].low <= until - 1 < life.dates[home + 1].high
+  }
+}
+
 proof fn true_month_is_reached(
   truth: Truth,
   account: Account,
