@@ -109,12 +109,7 @@ fn read_digits(text: Str, count: Int) -> Int? {
   claim if result is some(number) { 0 <= number < 10.power(count) }
 
   // Each digit is below 10.
-  prove if text.size == count and text.parse_digits(10) is some(number) {
-    number < 10.power(count)
-  } by {
-    cases count
-    unfold value_of_digits(text.bytes, 10) 5
-  }
+  prove if text.size == count and text.parse_digits(10) is some(number) { number < 10.power(count) }
 
   if text.size == count { text.parse_digits(10) } else { none }
 }

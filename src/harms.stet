@@ -146,14 +146,6 @@ spec fn names_no_language(asked: Criteria) -> Bool {
 proof fn suits_alike(asked: Criteria, spoken: [Language], more: [Language], extra: Language) {
   require more == spoken + [extra] and not names(asked, extra)
   claim languages_suit(asked, more) == languages_suit(asked, spoken)
-
-  prove every language in asked.required_languages {
-    includes(more, language) == includes(spoken, language)
-  }
-
-  prove every language in asked.excluded_languages {
-    includes(more, language) == includes(spoken, language)
-  }
 }
 
 proof fn counted_month_exists(truth: Truth, area: [Int], stage: Stage, end: Int) {

@@ -30,7 +30,6 @@ pub fn choose(
 
   lives = volunteer.timeline.lives
   presences = volunteer.timeline.account.presences(locality)
-  prove every life in lives { presences.size == life.dates.size - 1 }
   unsettled = lives.filter(life => is_unsettled(asked, childhood, life, presences))
   prove every life in unsettled { timeline.respects(life.dates, volunteer.timeline.account) }
   if 2 * unsettled.size < lives.size {
@@ -67,8 +66,12 @@ fn periods_at_risk(
     any period in result { has_doubt(life.dates, presences, period.from, period.until) }
   }
 
+  // Criteria are only open if the extremes differ in one of the two stages.
   proof differing_extremes_have_doubt(life, presences, childhood.stage())
+
+  // The same goes for the time since.
   proof differing_extremes_have_doubt(life, presences, childhood.afterward())
+
   residence = childhood.residence(life, presences)
   var periods = List<Period>()
   if not asked.accepts_childhood(residence.childhood.low) {
@@ -115,6 +118,7 @@ fn widest_doubt(life: Life, presences: [Presence], periods: [Period]) -> Questio
     }
   }
 
+  // Some doubt has a month that's at risk, so the widest does too.
   prove any doubt in doubts {
     any period in periods { period.overlap(doubt.1) > 0 }
   }

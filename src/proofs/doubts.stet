@@ -39,36 +39,7 @@ proof fn month_reached_twice(life: Life, presences: [Presence], from: Int, until
   spec away = reached(life.dates, presences, :inside, from, until)
   claim if there + away > max(until - from, 0) { has_doubt(life.dates, presences, from, until) }
 
-  if from < until {
-    month_reached_twice(life, presences, from, until - 1)
-    prove every first in 0..presences.size {
-      every last in first..presences.size {
-        if life.dates[last].low <= until - 1 < life.dates[first + 1].high
-            and (presences[first] != presences[last] or presences[first] == :unsure) {
-          any home in 0..presences.size { casts_doubt(life.dates, presences, home, until - 1) }
-        }
-      }
-    } by {
-      doubt_lies_between(life, presences, first, last, until - 1)
-    }
-  }
-}
-
-// Between two homes that both reach a month, and don't surely agree, one casts doubt on it.
-proof fn doubt_lies_between(life: Life, presences: [Presence], first: Int, last: Int, month: Int) {
-  require 0 <= first <= last < presences.size and presences.size == life.dates.size - 1
-  require life.dates[last].low <= month < life.dates[first + 1].high
-  require presences[first] != presences[last] or presences[first] == :unsure
-  decreases last - first
-  claim any home in 0..presences.size { casts_doubt(life.dates, presences, home, month) }
-
-  if presences[first] == :unsure {
-    prove casts_doubt(life.dates, presences, first, month)
-  } else if presences[first + 1] == presences[first] {
-    doubt_lies_between(life, presences, first + 1, last, month)
-  } else {
-    prove casts_doubt(life.dates, presences, first + 1, month)
-  }
+  if from < until { month_reached_twice(life, presences, from, until - 1) }
 }
 
 // The earliest and the latest month that a life leaves open for an event could both have happened.

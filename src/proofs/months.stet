@@ -101,11 +101,7 @@ proof fn every_month_is_reached(life: Life, presences: [Presence], from: Int, un
       + reached(life.dates, presences, :inside, from, until)
     >= until - from
 
-  if from < until {
-    every_month_is_reached(life, presences, from, until - 1)
-    home = home_at(life.dates.map(date => date.low), until - 1, presences.size - 1)
-    prove life.dates[home].low <= until - 1 < life.dates[home + 1].high
-  }
+  if from < until { every_month_is_reached(life, presences, from, until - 1) }
 }
 
 proof fn true_month_is_reached(

@@ -50,6 +50,8 @@ proof fn birth_is_open(
 
   known = volunteer.timeline
   screening.outlooks_cover_every_life(asked, childhood, known, presences, area)
+
+  // With just one month of birth, the criteria would be settled.
   prove known.lives.size >= 2
   timeline.date_ends_can_happen(known.account, known.lives[0], 0)
   timeline.date_ends_can_happen(known.account, known.lives[1], 0)
