@@ -39,3 +39,4 @@
   the most months in doubt. Questions about core come before those about supplementary.
 - A slash at the start of a place's name, as in `/Safi`, picks the one at the top of the listings.
 - All the accounts that share an id are refused. So is an unknown field, in either file.
+- A field that's written twice in one object stops the whole run, even in the volunteers' file.

@@ -25,8 +25,9 @@ driss
   Fès: not eligible (childhood months: 13 to 24; months away since: 0)
 ```
 
-Write the answer into the volunteer's account and run it again. A locality is left out if they
-can't have spent any of their childhood there. To see the least and most time in every place:
+Write the answer into the volunteer's account and run it again. If it's a place that the study
+doesn't list, add it to `places` too. A locality is left out if they can't have spent any of their
+childhood there. To see the least and most time in every place:
 
     tmp/main months examples/study.json examples/volunteers.json
 
@@ -63,7 +64,8 @@ with `to` and `when`. Leave out `languages` if the household's aren't known.
 - **Places** go by name. If several share one, write `Taounate/Ouled Ali`. If only the province is
   remembered, give that, and if nothing is, write `unknown`.
 - **Names** of places and languages ignore case, but not spelling. "Berber" doesn't match
-  "Tamazight", so agree on one name for each language that the criteria mention.
+  "Tamazight", so agree on one name for each language that the criteria mention. Give each
+  language its own item, since `"Darija, French"` is taken for one name.
 
 ## The library
 
@@ -90,24 +92,50 @@ one place, and `volunteers.read_each` reads a whole file. None of these does any
 
 ## What's proved, and what's tested
 
-These are proved for every account, once it has been read. [src/truth.stet](src/truth.stet) defines
-their terms, by counting the months of a real life one at a time.
+[src/truth.stet](src/truth.stet) defines the terms of the proofs, by counting the months of a real
+life one at a time. These are proved for every study and account, once they have been read:
 
-- Someone is a core speaker exactly when the core criteria hold however the rough dates and places
-  turn out. They are supplementary exactly when they can't be core and those criteria surely hold,
-  and not eligible exactly when neither set can hold. Everyone else gets a follow-up.
-- The true time in a place is never outside the least and the most that `Timeline.split` gives, and
-  each of those could really have happened.
-- A province's least time is at least that of any two separate places in it together, and its most
-  is never more than the volunteer can have lived.
-- Nobody is a core or a supplementary speaker for a place where they never lived.
-- If the criteria name no language, languages don't affect the verdict. If a household's recorded
-  languages meet them, one more that they don't exclude doesn't change that.
-- An account's dates are never called contradictory if some life could fit them.
+- **Verdicts.** Someone is a core speaker exactly when the core criteria hold however the rough
+  dates and places turn out. They are supplementary exactly when they can't be core and those
+  criteria surely hold, and not eligible exactly when neither set can hold. Everyone else gets a
+  follow-up. Nobody is a speaker for a place where they never lived.
+- **Months.** The true time is never outside the least and the most that `screen`, `time_by_place`
+  and `Timeline.split` give, and each of those could really have happened. `screen` leaves out a
+  locality only if none of their childhood can have been spent there, and `time_by_place` leaves out
+  a place only if no month can have been.
+- **Provinces.** A province's least time is at least that of any two separate places in it together,
+  and its most is never more than the volunteer can have lived.
+- **Languages.** If the criteria name no language, languages don't affect the verdict. If they name
+  some, adding one that they don't name to a household's recorded languages doesn't affect it
+  either. Criteria that exclude a language are never met by a household that lists it, or whose
+  languages aren't recorded. Two names are one language exactly when they have the same
+  `unicode.name_key` without their invisible characters.
+- **Questions.** A follow-up asks for languages that aren't recorded, for a date that could be more
+  than one month, or for a home that's only known by a larger place around the locality. So it never
+  asks for a month, or for languages, that the account already gives.
+- **Crashes.** `screen`, `judge` and `time_by_place` never panic. That doesn't cover running out of
+  memory.
 
-These are only tested: reading the files, dates and place names; whether two names are the same
-language; which question is asked, and that true answers end in the true verdict; the printed
-reports and their figures; and that nothing crashes, since the proofs are about calls that return.
+These are proved of reading, for the calls that return:
+
+- A study that's accepted has the childhood, the criteria and the `about_years` that its JSON gave.
+- A form that's accepted keeps its languages, its dates and its homes, in order. Each home is one of
+  the study's places, or unknown. "About" adds the study's margin on each side of a birth, a move's
+  date or an age, down to zero, and nothing else gets a margin.
+- A form whose dates and places can be read is refused exactly when no life could fit it.
+
+These are only tested:
+
+- Which months a date such as `1980s` stands for, which place a name finds, and that places nest as
+  they're listed. The proofs start from those answers.
+- Reading the JSON and a study's localities, the refusals of unknown fields and shared ids, and what
+  each refusal says.
+- Which of the open questions is asked, its wording, the printed reports and the exit codes.
+- That true answers end in the true verdict. [src/interviews.tests](src/interviews.tests) generates
+  lives, and answers the printed questions until four localities are decided.
+- That reading and printing don't crash.
+
+The limits on a field, such as that a language isn't blank, are checked at run time as it's read.
 Months and verdicts are also compared with a model that lists every possible life, and
 test/large.py runs 10,000 volunteers through a study of some 1,500 places.
 
