@@ -31,6 +31,14 @@ test "a name that fits no place, or several, is refused" {
   expect morocco().find("Ouled Ali") fails :ambiguous(_, ["Taounate/Ouled Ali", "Settat/Ouled Ali"])
 }
 
+test "a mark that can't be seen doesn't hide that two villages share a name" {
+  places = Gazetteer.new([
+    Listing { name: "Taounate", contains: [Listing { name: "Ouled Ali\u{200f}" }] },
+    Listing { name: "Settat", contains: [Listing { name: "Ouled Ali" }] },
+  ])
+  expect places.find("Ouled Ali") fails :ambiguous(_, _)
+}
+
 test "a refusal says what to write instead" {
   expect "{PlaceError.ambiguous("Ouled Ali", ["Taounate/Ouled Ali", "Settat/Ouled Ali"])}"
     == "'Ouled Ali' could be 'Taounate/Ouled Ali' or 'Settat/Ouled Ali'"

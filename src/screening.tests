@@ -79,6 +79,11 @@ test "a character that can't be seen doesn't make another language" {
   }
 }
 
+test "a no-break space inside a name doesn't make another language" {
+  core = Criteria { ..sample_rules.core, excluded_languages: ["Hassaniya Arabic"] }
+  expect for_household(core, ["Hassaniya\u{a0}Arabic"]) == :supplementary
+}
+
 fn study_of(rules: Rules, localities: [Spot]) -> Study {
   villages: List<Listing> = [Listing { name: "galaz" }, Listing { name: "ourtzagh" }]
   listings = [Listing { name: "taounate", contains: villages }, Listing { name: "casablanca" }]

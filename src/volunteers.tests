@@ -93,3 +93,8 @@ test "accounts that share an id are all refused" {
   expect three.map(entry => entry is :refused(Refusal { problem: :shared_id, .. }))
     == [true, false, true, true]
 }
+
+test "a space after an id doesn't make another volunteer" {
+  expect refusals("driss", "amina ")
+    == "1: another volunteer has the same id\n4: another volunteer has the same id"
+}
