@@ -1,0 +1,108 @@
+// A name means the same however it was typed or pasted, wherever it's written.
+import json
+import random
+import ./screening
+import ./study { Study }
+import ./volunteers { Form, Refusal, Volunteer }
+
+const names: List<Text> = ["Ouled Ali", "Fès", "الدارجة المغربية"]
+
+const invisibles: List<Text> = ["\u{200e}", "\u{200f}", "\u{61c}", "\u{ad}", "\u{200b}", "\u{feff}"]
+const spaces: List<Text> = [" ", "  ", "\u{a0}", "\u{202f}", " \u{2009}"]
+
+// Other ways to write a letter. The Arabic ones are the shapes that come out of a PDF, and a letter
+// that's been stretched.
+table other_forms(letter: Char) -> List<Text> {
+  'è'  => ["e\u{300}"]
+  'A'  => ["\u{ff21}"]
+  'ل'  => ["\u{fedf}", "ل\u{640}"]
+  'ج'  => ["\u{fe9f}", "ج\u{640}\u{640}"]
+  else => []
+}
+
+fn sometimes(choices: [Text], edit rng: random.Rng) -> Text? {
+  if rng.below(4) == 0 { rng.choice(choices) } else { none }
+}
+
+fn retyped(name: Str, edit rng: random.Rng) -> Text {
+  var typed = sometimes(spaces + invisibles, edit rng) else ""
+  for char in name.chars {
+    typed += sometimes(if char == ' ' { spaces } else { other_forms(char) }, edit rng) else "{char}"
+    typed += sometimes(invisibles, edit rng) else ""
+  }
+
+  typed + (sometimes(spaces, edit rng) else "")
+}
+
+// There's one village in each of two provinces, and the first village needs speakers.
+fn study_of(villages: [Text], locality: Str, required: [Text], excluded: [Text]) -> Study {
+  Study.from_json("""
+    \{"places": [
+      \{"name": "Taounate", "contains": [\{"name": {json.quote(villages[0])}}]},
+      \{"name": "Settat", "contains": [\{"name": {json.quote(villages[1])}}]}],
+     "localities": [{json.quote(locality)}],
+     "childhood": \{"until_age": 12},
+     "core": \{"min_childhood_months": 1, "excluded_languages": {json.encode(copy excluded)}},
+     "supplementary": \{"min_childhood_months": 1, "required_languages": {json.encode(copy required)}}}
+    """)
+}
+
+fn form_of(id: Str, home: Str) -> Form {
+  Form { id, born: "1980", interviewed: "2020-01", first_home: home, moves: [] }
+}
+
+fn verdicts(study: Study, form: Form) -> List<screening.Verdict> {
+  screening.screen(study, Volunteer.from_form(study, form)).map(found => found.verdict)
+}
+
+test "a place is found, or is seen to share its name, however each file types it" (seed: Int) {
+  var rng = random.new(seed)
+  for name in names {
+    typed = List.filled_by(4, _ => retyped(name, edit rng))
+    alone = study_of([typed[0], "Galaz"], typed[2], [], [])
+    expect verdicts(alone, form_of("v", typed[3])) == [:core]
+
+    twins = study_of(typed[..2], "Taounate/{typed[2]}", [], [])
+    expect verdicts(twins, form_of("v", typed[3])) fails :bad_place(:ambiguous(_, _))
+    expect verdicts(twins, form_of("v", "Taounate/{typed[3]}")) == [:core]
+    expect verdicts(twins, form_of("v", "Settat/{typed[3]}")) == []
+  }
+}
+
+test "a language is required or excluded however each file types it" (seed: Int) {
+  var rng = random.new(seed)
+  for name in names {
+    typed = List.filled_by(3, _ => retyped(name, edit rng))
+    study = study_of(["Galaz", "Ourtzagh"], "Galaz", [typed[0]], [typed[1]])
+    household = Form { ..form_of("v", "Galaz"), languages: [typed[2]] }
+    expect verdicts(study, household) == [:supplementary]
+  }
+}
+
+// Says for each of these ids whether it's refused for being shared.
+fn shared(ids: [Text]) -> List<Bool> {
+  study = study_of(["Galaz", "Ourtzagh"], "Galaz", [], [])
+  var answers = List<Bool>()
+  volunteers.read_each(study, json.encode(ids.map(id => form_of(id, "Galaz"))), entry => {
+    answers.push(entry is :refused(Refusal { problem: :shared_id, .. }))
+  })
+
+  answers
+}
+
+test "an id is seen to be shared however each account types it" (seed: Int) {
+  var rng = random.new(seed)
+  ids = names.map(name => retyped(name, edit rng))
+  expect shared(ids + [retyped(names[0], edit rng), retyped(names[2], edit rng)])
+    == [true, false, true, true, true]
+}
+
+test "names that look different stay apart" {
+  (one, other) = each(("Fès", "Fes"), ("Ouled Ali", "OuledAli"), ("Ouled Ali", "Ali Ouled"))
+  study = study_of([one, other], one, [], [one])
+  expect verdicts(study, Form { ..form_of("v", one), languages: [other] }) == [:core]
+  expect verdicts(study, form_of("v", other)) == []
+
+  // An id may be a code in which case counts.
+  expect shared([one, other, "aB3", "Ab3"]) == [false, false, false, false]
+}
