@@ -32,11 +32,11 @@
 - A volunteer can represent several localities, such as a village and its province.
 - Languages belong to the household as a whole, and not to one home. An empty list means that they
   aren't known, and "unknown" is refused as a language.
-- Characters that can't be seen, such as direction marks, are ignored in the name of a language. In
-  the name of a place they count, so it's refused as not listed.
 - The question is about languages if those are missing and matter. Otherwise it's about the birth if
   most answers to that would settle the matter, and otherwise about the move or the home that leaves
   the most months in doubt. Questions about core come before those about supplementary.
 - A slash at the start of a place's name, as in `/Safi`, picks the one at the top of the listings.
-- All the accounts that share an id are refused. So is an unknown field, in either file.
+- All the accounts that share an id are refused. Ids are compared as names are, except that case
+  counts.
+- An unknown field is refused, in either file.
 - A field that's written twice in one object stops the whole run, even in the volunteers' file.

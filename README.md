@@ -63,9 +63,12 @@ with `to` and `when`. Leave out `languages` if the household's aren't known.
   also be at `age 7`, `age 7..9`, `about age 7` or `unknown`.
 - **Places** go by name. If several share one, write `Taounate/Ouled Ali`. If only the province is
   remembered, give that, and if nothing is, write `unknown`.
-- **Names** of places and languages ignore case, but not spelling. "Berber" doesn't match
-  "Tamazight", so agree on one name for each language that the criteria mention. Give each
-  language its own item, since `"Darija, French"` is taken for one name.
+- **Names** of places and languages ignore case, extra spaces, invisible characters such as
+  direction marks, tatweel, and variant forms of a letter such as those pasted from a PDF. Spelling
+  counts, and so do accents and vowel marks.
+- **Languages** have no synonyms. "Berber" doesn't match "Tamazight", so agree on one name for each
+  language that the criteria mention. Give each language its own item, since `"Darija, French"` is
+  taken for one name.
 
 ## The library
 
@@ -108,8 +111,8 @@ life one at a time. These are proved for every study and account, once they have
 - **Languages.** If the criteria name no language, languages don't affect the verdict. If they name
   some, adding one that they don't name to a household's recorded languages doesn't affect it
   either. Criteria that exclude a language are never met by a household that lists it, or whose
-  languages aren't recorded. Two names are one language exactly when they have the same
-  `unicode.name_key` without their invisible characters.
+  languages aren't recorded. Two names are one language exactly when they have the same `spelling`,
+  as src/truth.stet defines it.
 - **Questions.** A follow-up asks for languages that aren't recorded, for a date that could be more
   than one month, or for a home that's only known by a larger place around the locality. So it never
   asks for a month, or for languages, that the account already gives.
@@ -128,6 +131,7 @@ These are only tested:
 
 - Which months a date such as `1980s` stands for, which place a name finds, and that places nest as
   they're listed. The proofs start from those answers.
+- That names which look alike are taken for the same place, language or id.
 - Reading the JSON and a study's localities, the refusals of unknown fields and shared ids, and what
   each refusal says.
 - Which of the open questions is asked, its wording, the printed reports and the exit codes.

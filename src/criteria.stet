@@ -1,12 +1,12 @@
 // What a study asks of one class of speaker.
 import json { Json }
-import unicode
 import ./dates { Range }
-import ./truth { includes, spelling }
+import ./names
+import ./truth { includes }
 
 // Taking "unknown" for a language, as it's written for dates and places, would let a household pass
 // an exclusion without being asked.
-pub type Language = Text where language_key(it) is not "" | "unknown", "must name a language"
+pub type Language = Text where names.key(it) is not "" | "unknown", "must name a language"
 
 // Without one month, a volunteer could represent a locality that they had never seen.
 pub type ChildhoodMonths = Int where it >= 1
@@ -66,14 +66,5 @@ pub fn Criteria.language_outlook(self, spoken: [Language]) -> Outlook {
 fn is_among(language: Str, languages: [Language]) -> Bool {
   claim result == includes(languages, language)
 
-  languages.any(other => language_key(other) == language_key(language))
-}
-
-// Languages are compared without regard to case, or to characters that can't be seen. Text that's
-// typed beside Arabic often has direction marks, and one of those mustn't defeat an exclusion.
-fn language_key(name: Str) -> Text {
-  claim result == spelling(name)
-
-  visible = name.char_list().filter(char => not unicode.is_default_ignorable(char))
-  unicode.name_key(Text.from_chars(visible))
+  languages.any(other => names.key(other) == names.key(language))
 }

@@ -1,6 +1,7 @@
 // A study's nested places, and how to find one by its name.
 import json { Json }
 import unicode
+import ./names
 
 // A place as the researchers list it, with the places that lie inside it.
 pub data Listing is Json { name: Text, contains: List<Listing> = [] }
@@ -80,9 +81,7 @@ pub fn Gazetteer.find(self, name: Str) -> Place {
 fn add_places(edit places: List<Place>, listings: [Listing], parent: Place) {
   for position, listing in listings {
     name = unicode.trim(listing.name)
-    if name.is_empty() or name.has('/') or key(name) == "unknown" {
-      fail PlaceError.bad_name(listing.name)
-    }
+    if key(name) is "" | "unknown" or key(name).has('/') { fail PlaceError.bad_name(listing.name) }
 
     place = Place { name: "{parent.name}/{name}", address: (copy parent.address) + [position] }
     places.push(place)
@@ -96,7 +95,5 @@ fn ways_to_write(full_name: Str) -> List<Text> {
   List.filled_by(parts.size, at => parts.last_items(at + 1).join("/"))
 }
 
-// Names are compared without regard to case, or to spaces around their parts.
-fn key(name: Str) -> Text {
-  name.split('/').map(part => unicode.name_key(part)).join("/")
-}
+// Each part of a name is compared on its own, so spaces around a slash don't count.
+fn key(name: Str) -> Text { name.split('/').map(part => names.key(part)).join("/") }

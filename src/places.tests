@@ -52,7 +52,8 @@ test "a place at the top can share its name with one inside it" {
 
 test "listings that can't be told apart are refused" {
   expect gazetteer(`[{"name": "Safi"}, {"name": "safi "}]`) fails :listed_twice("/safi")
-  expect Gazetteer.new([Listing { name: each(" ", "\u{a0}", "a/b", "Unknown") }]) fails :bad_name(_)
+  name = each(" ", "\u{a0}", "\u{200f}", "a/b", "\u{ff0f}b", "Unknown", "unknown\u{200f}")
+  expect Gazetteer.new([Listing { name }]) fails :bad_name(_)
 }
 
 test "a village is inside its province, and a province leaves the village unsure" {

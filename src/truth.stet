@@ -159,11 +159,20 @@ pub spec fn meets(truth: Truth, area: [Int], asked: Criteria, childhood: Childho
     and if asked.max_months_away is some(limit) { away <= limit } else { true }
 }
 
-// What is left of a name without its invisible characters, its case or the spaces at its ends.
+// What is left of a name without its letters' variant forms, its invisible characters, its tatweels
+// or its extra spaces.
+pub spec fn plainly_typed(name: Str) -> Text {
+  if name.size > Size.max_items() { return name }  // Only a proof can have a name that long.
+
+  chars = unicode.nfkd(name).char_list()
+  kept = chars.filter(c => not unicode.is_default_ignorable(c) and c != '\u{640}')
+  unicode.words(unicode.nfc(Text.from_chars(kept))).join(" ")
+}
+
+// The same, without its case.
 pub spec fn spelling(name: Str) -> Text {
-  unicode.name_key(
-    Text.from_chars(name.char_list().filter(c => not unicode.is_default_ignorable(c)))
-  )
+  plain = plainly_typed(name)
+  if plain.size > Size.max_items() { plain } else { unicode.name_key(plain) }
 }
 
 pub spec fn includes(languages: [Language], wanted: Str) -> Bool {

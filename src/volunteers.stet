@@ -2,12 +2,13 @@
 import json { Json }
 import ./criteria { Language }
 import ./dates { When }
+import ./names
 import ./places { Place, PlaceError }
 import ./study { Study }
 import ./timeline { Account, Move, Timeline }
 import ./truth { is_possible, is_written_on, names_home }
 
-pub type Id = Text where not it.is_blank(), "can't be blank"
+pub type Id = Text where not names.plain(it).is_empty(), "can't be blank"
 
 // `languages` is empty if the household's languages haven't been recorded.
 pub data Volunteer { id: Id, timeline: Timeline, languages: List<Language> }
@@ -109,14 +110,14 @@ pub fn read_each<E>(study: Study, source: [u8], visit: fn(Entry) fails E) {
   items = document.root().items().list()
   var uses_of_id = Map<Text, Int>()
   for item in items {
-    if item.at("id").as_text() is some(id) { uses_of_id.increment(id) }
+    if item.at("id").as_text() is some(id) { uses_of_id.increment(names.plain(id)) }
   }
 
   for index, item in items {
     id = item.at("id").as_text()
 
     // Every account with a shared id is refused, since nothing says which of them is right.
-    is_shared = id is some(text) and uses_of_id.get(text) != 1
+    is_shared = id is some(text) and uses_of_id.get(names.plain(text)) != 1
     visit(Entry.accepted(read_one(study, item, is_shared)) catch problem {
       :refused(Refusal { number: index + 1, id, problem })
     })

@@ -62,7 +62,7 @@ test "an account that can't be understood is refused, and the others are kept" {
   expect refusals("1950s", each("unknown", "age 70")).contains("isn't a date of birth")
   expect refusals("2026-06", "2026").starts_with("3: '2026' isn't the month of an interview")
   expect refusals(`"born": "1961", `, "") == `1: "[0].born": is needed`
-  expect refusals("driss", " ") == `4: "[3].id": can't be blank`
+  expect refusals("driss", each(" ", "\u{200f}")) == `4: "[3].id": can't be blank`
   expect entries("[7]") is [:refused(Refusal { number: 1, id: none, .. })]
   expect entries(each("", `{}`)) fails json.Error { .. }
 }

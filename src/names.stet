@@ -1,0 +1,24 @@
+// When two names are the same. Text that's typed beside Arabic, or pasted from a document, often
+// differs in ways that nobody can see, and those mustn't make another place, language or person.
+import unicode
+import ./truth { plainly_typed, spelling }
+
+// This stretches an Arabic word, and isn't part of its spelling.
+const tatweel = '\u{640}'
+
+// The name with its letters in their ordinary forms, nothing invisible, and one space between
+// words.
+pub fn plain(name: Str) -> Text {
+  claim result == plainly_typed(name)
+
+  chars = unicode.nfkd(name).char_list()
+  visible = chars.filter(char => not unicode.is_default_ignorable(char) and char != tatweel)
+  unicode.words(unicode.nfc(Text.from_chars(visible))).join(" ")
+}
+
+// Places and languages ignore case too.
+pub fn key(name: Str) -> Text {
+  claim result == spelling(name)
+
+  unicode.name_key(plain(name))
+}
