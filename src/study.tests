@@ -28,6 +28,11 @@ test "a misspelled or impossible criterion is refused" {
   expect refusal(each(": 36", ": 60"), both) == "'Darija' is both required and excluded"
 }
 
+test "a criterion can't have several languages in one item" {
+  expect refusal(": 36", `: 36, "excluded_languages": ["French, Spanish"]`)
+    .starts_with(`"core.excluded_languages[0]": must be the name of one language`)
+}
+
 test "each locality is one of the places, and is named once" {
   localities = `"Galaz", "Taounate", "Fès"`
   expect refusal(localities, "") == "there are no localities to find speakers for"

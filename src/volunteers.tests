@@ -56,6 +56,11 @@ test "languages that aren't known are left out, and not listed as unknown" {
   ) == `1: "[0].languages[1]": must name a language`
 }
 
+test "several languages in one item are refused, and not taken for one" {
+  expect refusals(`"Darija", "Tamazight"`, `"Darija, Tamazight"`)
+    == `1: "[0].languages[0]": must be the name of one language, with no punctuation but - and '`
+}
+
 test "an account that can't be understood is refused, and the others are kept" {
   expect refusals("France", "Farnce") == "2: 'Farnce' isn't one of the study's places"
   expect refusals("about 1998", "98").starts_with("2: '98' isn't a date,")
