@@ -67,8 +67,9 @@ with `to` and `when`. Leave out `languages` if the household's aren't known.
   direction marks, tatweel, and variant forms of a letter such as those pasted from a PDF. Spelling
   counts, and so do accents and vowel marks.
 - **Languages** have no synonyms. "Berber" doesn't match "Tamazight", so agree on one name for each
-  language that the criteria mention. Give each language its own item, since `"Darija, French"` is
-  taken for one name.
+  language that the criteria mention. Give each language its own item, with no remarks. An item
+  with punctuation, such as `"Darija, French"` or `"French (a little)"`, is refused, apart from a
+  hyphen or an apostrophe inside a word. But `"Darija and French"` is taken for one name.
 
 ## The library
 
@@ -139,7 +140,7 @@ These are only tested:
   lives, and answers the printed questions until four localities are decided.
 - That reading and printing don't crash.
 
-The limits on a field, such as that a language isn't blank, are checked at run time as it's read.
+The limits on a field, such as that a language isn't blank or a list, are checked at run time as it's read.
 Months and verdicts are also compared with a model that lists every possible life, and
 test/large.py runs 10,000 volunteers through a study of some 1,500 places.
 

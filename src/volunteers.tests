@@ -58,7 +58,7 @@ test "languages that aren't known are left out, and not listed as unknown" {
 
 test "several languages in one item are refused, and not taken for one" {
   expect refusals(`"Darija", "Tamazight"`, `"Darija, Tamazight"`)
-    == `1: "[0].languages[0]": must be the name of one language, with no punctuation but - and '`
+    == `1: "[0].languages[0]": must be the name of one language, with no punctuation but - and ' in a word`
 }
 
 test "an account that can't be understood is refused, and the others are kept" {
