@@ -5,16 +5,18 @@ import ./screening
 import ./study { Study }
 import ./volunteers { Form, Refusal, Volunteer }
 
-const names: List<Text> = ["Ouled Ali", "Fès", "الدارجة المغربية"]
+const names: List<Text> = ["Ouled Ali", "Fès", "الدارجة المغربية", "M'diq-Fnideq"]
 
 const invisibles: List<Text> = ["\u{200e}", "\u{200f}", "\u{61c}", "\u{ad}", "\u{200b}", "\u{feff}"]
 const spaces: List<Text> = [" ", "  ", "\u{a0}", "\u{202f}", " \u{2009}"]
 
-// Other ways to write a letter. The Arabic ones are the shapes that come out of a PDF, and a letter
-// that's been stretched.
+// Other ways to write a character. The Arabic ones are the shapes that come out of a PDF, and a
+// letter that's been stretched.
 table other_forms(letter: Char) -> List<Text> {
   'è'  => ["e\u{300}"]
   'A'  => ["\u{ff21}"]
+  '\'' => ["’", "\u{2bc}"]
+  '-'  => ["\u{2010}", "\u{2011}"]
   'ل'  => ["\u{fedf}", "ل\u{640}"]
   'ج'  => ["\u{fe9f}", "ج\u{640}\u{640}"]
   else => []
@@ -92,9 +94,10 @@ fn shared(ids: [Text]) -> List<Bool> {
 
 test "an id is seen to be shared however each account types it" (seed: Int) {
   var rng = random.new(seed)
-  ids = names.map(name => retyped(name, edit rng))
-  expect shared(ids + [retyped(names[0], edit rng), retyped(names[2], edit rng)])
-    == [true, false, true, true, true]
+  for name in names {
+    expect shared([retyped(name, edit rng), "another", retyped(name, edit rng)])
+      == [true, false, true]
+  }
 }
 
 test "names that look different stay apart" {
