@@ -64,8 +64,8 @@ with `to` and `when`. Leave out `languages` if the household's aren't known.
 - **Places** go by name. If several share one, write `Taounate/Ouled Ali`. If only the province is
   remembered, give that, and if nothing is, write `unknown`.
 - **Names** of places and languages ignore case, extra spaces, invisible characters such as
-  direction marks, tatweel, and variant forms of a letter such as those pasted from a PDF. Spelling
-  counts, and so do accents and vowel marks.
+  direction marks, tatweel, and variant forms of a character, such as a curly apostrophe or a letter
+  pasted from a PDF. Spelling counts, and so do accents and vowel marks.
 - **Languages** have no synonyms. "Berber" doesn't match "Tamazight", so agree on one name for each
   language that the criteria mention. Give each language its own item, with no remarks. An item
   with punctuation, such as `"Darija, French"` or `"French (a little)"`, is refused, apart from a

@@ -13,12 +13,12 @@ pub type Language = Text
 
 // Taking "Darija, French" or "French (a little)" for a name would hide French from the criteria.
 fn is_one_name(text: Str) -> Bool {
-  parts = unicode.split_where(names.plain(text), char => char == ' ' or is_joiner(char))
+  parts = unicode.split_where(names.plain(text), char => char is ' ' | '-' | '\'')
   parts.all(part => not part.is_empty())
-    and unicode.trim(text).chars.all(char => is_joiner(char) or not is_separator(char))
+    and unicode.trim(text).chars.all(char => not is_separator(char) or is_joiner(char))
 }
 
-fn is_joiner(char: Char) -> Bool { char is '-' | '\u{2010}' | '\u{2011}' | '\'' | '’' }
+fn is_joiner(char: Char) -> Bool { names.plain("{char}") is "-" | "'" }
 
 fn is_separator(char: Char) -> Bool {
   unicode.is_punctuation_or_symbol(char)

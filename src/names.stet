@@ -6,14 +6,21 @@ import ./truth { plainly_typed, spelling }
 // This stretches an Arabic word, and isn't part of its spelling.
 const tatweel = '\u{640}'
 
-// The name with its letters in their ordinary forms, nothing invisible, and one space between
+// The name with its characters in their ordinary forms, nothing invisible, and one space between
 // words.
 pub fn plain(name: Str) -> Text {
   claim result == plainly_typed(name)
 
   chars = unicode.nfkd(name).char_list()
   visible = chars.filter(char => not unicode.is_default_ignorable(char) and char != tatweel)
-  unicode.words(unicode.nfc(Text.from_chars(visible))).join(" ")
+  unicode.words(unicode.nfc(Text.from_chars(visible.map(ordinary_form)))).join(" ")
+}
+
+// Unicode's normal forms leave these as they are. The last is the hyphen of typeset text.
+table ordinary_form(char: Char) -> Char {
+  '’' or '\u{2bc}' => '\''
+  '\u{2010}'       => '-'
+  else             => char
 }
 
 // Places and languages ignore case too.

@@ -159,14 +159,15 @@ pub spec fn meets(truth: Truth, area: [Int], asked: Criteria, childhood: Childho
     and if asked.max_months_away is some(limit) { away <= limit } else { true }
 }
 
-// What is left of a name without its letters' variant forms, its invisible characters, its tatweels
-// or its extra spaces.
+// What is left of a name without its characters' variant forms, its invisible characters, its
+// tatweels or its extra spaces.
 pub spec fn plainly_typed(name: Str) -> Text {
   if name.size > Size.max_items() { return name }  // Only a proof can have a name that long.
 
   chars = unicode.nfkd(name).char_list()
   kept = chars.filter(c => not unicode.is_default_ignorable(c) and c != '\u{640}')
-  unicode.words(unicode.nfc(Text.from_chars(kept))).join(" ")
+  typed = kept.map(c => if c is '’' | '\u{2bc}' { '\'' } else if c == '\u{2010}' { '-' } else { c })
+  unicode.words(unicode.nfc(Text.from_chars(typed))).join(" ")
 }
 
 // The same, without its case.
