@@ -83,6 +83,13 @@ test "a field that's misspelled or left out is refused, and not taken to mean no
     and "{refusal.problem}" == `"[0].moves": is needed`
 }
 
+test "an account with a field that's written twice is refused, and the others are kept" {
+  twice = entries(example.replace(`"born": "1950s"`, `"born": "1950s", "born": "1960s"`))
+  expect twice is [:accepted(_), :accepted(_), :refused(refusal), :accepted(_)]
+    and refusal.id == "fatima"
+    and "{refusal.problem}".contains("duplicate")
+}
+
 test "a contradiction is refused, and the first event that doesn't fit is named" {
   expect refusals("1961", "2030") == "1: the birth is after the interview"
   expect refusals("1983", "1950").starts_with("1: the move to Casablanca (1950) can't fall")
