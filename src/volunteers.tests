@@ -90,6 +90,30 @@ test "an account with a field that's written twice is refused, and the others ar
     and "{refusal.problem}".contains("duplicate")
 }
 
+// Any value at all, in which the fields have a form's names and may be repeated.
+type Value = null | number(Int) | text(Text) | list(List<Value>) | object(List<(Field, Value)>)
+type Field = id | born | interviewed | first_home | moves | languages | to | when
+
+fn Value.json_text(self) -> Text {
+  match self {
+    :null => "null"
+    :number(number) => "{number}"
+    :text(text) => json.quote(text)
+    :list(items) => "[{items.map(item => item.json_text()).join(", ")}]"
+    :object(fields) =>
+      "\{{fields.map(((name, value)) => "\"{name}\": {value.json_text()}").join(", ")}}"
+  }
+}
+
+test "no JSON in one account changes what's read from the others" (value: Value) {
+  deep = "[".repeat(200) + "]".repeat(200)
+  odd = each(value.json_text(), deep, `"\ud800"`, "1e999")
+  account = each(odd, "\{\"id\": \"odd\", \"{each(Field.all)}\": {odd}}")
+  all = entries("[{account}, {example.trim_start()[1..]}")
+  expect all[0] is :refused(Refusal { number: 1, .. })
+  expect all[1..] == entries(example)
+}
+
 test "a contradiction is refused, and the first event that doesn't fit is named" {
   expect refusals("1961", "2030") == "1: the birth is after the interview"
   expect refusals("1983", "1950").starts_with("1: the move to Casablanca (1950) can't fall")
