@@ -38,5 +38,4 @@
 - A slash at the start of a place's name, as in `/Safi`, picks the one at the top of the listings.
 - All the accounts that share an id are refused. Ids are compared as names are, except that case
   counts.
-- An unknown field is refused, in either file.
-- A field that's written twice in one object stops the whole run, even in the volunteers' file.
+- A field that's unknown, or written twice, is refused in either file.

@@ -106,7 +106,8 @@ pub type Entry = accepted(Volunteer) | refused(Refusal)
 // Reads a JSON list of forms, and passes on each in turn, so that one bad account doesn't hold up
 // the others. Fails with a json.Error, before any visit, if `source` isn't a list.
 pub fn read_each<E>(study: Study, source: [u8], visit: fn(Entry) fails E) {
-  document = json.parse(source)
+  // A repeated field or deep nesting is the fault of one account, and `read_one` refuses it.
+  document = json.parse_with(source, json.Options { allow_duplicates: true, keep_deeper_raw: true })
   items = document.root().items().list()
   var uses_of_id = Map<Text, Int>()
   for item in items {

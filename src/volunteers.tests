@@ -87,7 +87,7 @@ test "an account with a field that's written twice is refused, and the others ar
   twice = entries(example.replace(`"born": "1950s"`, `"born": "1950s", "born": "1960s"`))
   expect twice is [:accepted(_), :accepted(_), :refused(refusal), :accepted(_)]
     and refusal.id == "fatima"
-    and "{refusal.problem}".contains("duplicate")
+    and "{refusal.problem}" == `"[2].born": appears twice`
 }
 
 // Any value at all, in which the fields have a form's names and may be repeated.
