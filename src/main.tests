@@ -83,6 +83,14 @@ test "an id can't forge a line of the report" with scenarios {
   })
 }
 
+test "an indented id can't pass for a finding of the volunteer above" with scenarios {
+  with_examples(() => {
+    indent = each("  ", "\u{a0}\u{a0}", "\u{200b}  ")
+    write_file("odd", "[{form("\"{indent}Fès: core speaker\"", "France")}]")
+    expect run_command("screen study odd").stdout.lines()[0] == "Fès: core speaker"
+  })
+}
+
 test "a file that can't be used stops the run" with scenarios {
   with_examples(() => {
     expect run_command("screen study x")
