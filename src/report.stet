@@ -1,5 +1,6 @@
 // Writes results for people to read.
 import printf
+import unicode
 import ./dates { Range }
 import ./screening { Finding, TimeSpent, Verdict }
 import ./volunteers { Volunteer }
@@ -43,10 +44,15 @@ fn join_lines(lines: [Text]) -> Text {
   lines.map(line => "{printf.replace_control_chars(line)}\n").join("")
 }
 
+// Only a heading begins at the margin, so an id mustn't bring an indent with it.
 fn heading(volunteer: Volunteer) -> Text {
-  if volunteer.languages.is_empty() { return volunteer.id }
+  id = unicode.trim_where(
+    volunteer.id,
+    char => char.is_space() or unicode.is_default_ignorable(char),
+  )
+  if volunteer.languages.is_empty() { return id }
 
-  "{volunteer.id} ({volunteer.languages.join(", ")})"
+  "{id} ({volunteer.languages.join(", ")})"
 }
 
 table verdict_text(verdict: Verdict) -> Str {
