@@ -8,8 +8,8 @@ It's a Stet library, with a small command that drives it.
 
 ## The command
 
-    stet build
-    tmp/main screen examples/study.json examples/volunteers.json
+    stet build src/speakers/main.stet -o tmp/speakers
+    tmp/speakers screen examples/study.json examples/volunteers.json
 
 ```text
 amina (Darija, Tamazight)
@@ -29,7 +29,7 @@ Write the answer into the volunteer's account and run it again. If it's a place 
 doesn't list, add it to `places` too. A locality is left out if they can't have spent any of their
 childhood there. To see the least and most time in every place:
 
-    tmp/main months examples/study.json examples/volunteers.json
+    tmp/speakers months examples/study.json examples/volunteers.json
 
 The exit code is 1 if an account was refused (the others are still screened), 2 if a file or the
 command line can't be used, and 3 if output was lost.
@@ -73,26 +73,26 @@ with `to` and `when`. Leave out `languages` if the household's aren't known.
 
 ## The library
 
-```stet
-import ./screening
-import ./study { Study }
-import ./volunteers { Form, FormMove, Volunteer }
+Add it to your program with `stet add DIR survey/speakers`, where DIR is this folder.
 
-pub fn questions_for_youssef(study_json: Str) -> List<Text> {
+```stet
+import survey/speakers { Form, FormMove, Study, Volunteer }
+
+fn questions_for_youssef(study_json: Str) -> List<Text> {
   study = Study.from_json(study_json)
   moves = [FormMove { to: "France", when: "about 1998" }, FormMove { to: "Fès", when: "2001-09" }]
   form = Form { id: "youssef", born: "1975-04", interviewed: "2026-05", first_home: "Fès", moves }
   volunteer = Volunteer.from_form(study, form)
 
-  screening.screen(study, volunteer).filter_map(finding => {
+  speakers.screen(study, volunteer).filter_map(finding => {
     :follow_up(_, question) = finding.verdict else return none
     question.wording(volunteer.timeline)
   })
 }
 ```
 
-`screening.judge` gives the verdict for one locality, `Timeline.split` the least and most months in
-one place, and `volunteers.read_each` reads a whole file. None of these does any input or output.
+`judge` gives the verdict for one locality, `Timeline.split` the least and most months in one place,
+and `read_each` reads a whole file. [speakers.stet](speakers.stet) lists all that you can call.
 
 ## What's proved, and what's tested
 

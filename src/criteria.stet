@@ -37,7 +37,7 @@ pub data Criteria is Json {
 }
 
 // Returns a language that's both required and excluded, which would rule out everyone.
-pub fn Criteria.conflict(self) -> Language? {
+internal fn Criteria.conflict(self) -> Language? {
   claim (result is none)
     == every language in @required_languages { not includes(@excluded_languages, language) }
 
@@ -58,20 +58,24 @@ pub table both(first: Outlook, second: Outlook) -> Outlook {
 // The months of childhood that were spent in a locality, and the months away from it since.
 pub data Residence { childhood: Range, away: Range }
 
-pub fn Criteria.accepts_childhood(self, months: Int) -> Bool { months >= @min_childhood_months }
+internal fn Criteria.accepts_childhood(self, months: Int) -> Bool {
+  months >= @min_childhood_months
+}
 
-pub fn Criteria.accepts_away(self, months: Int) -> Bool { months <= (@max_months_away else months) }
+internal fn Criteria.accepts_away(self, months: Int) -> Bool {
+  months <= (@max_months_away else months)
+}
 
 // For one month of birth, the same choice of dates gives both the least childhood and the most time
 // away, and likewise for the other extreme. That isn't so across several months of birth.
-pub fn Criteria.residence_outlook(self, residence: Residence) -> Outlook {
+internal fn Criteria.residence_outlook(self, residence: Residence) -> Outlook {
   Residence { childhood, away } = residence
   if @accepts_childhood(childhood.low) and @accepts_away(away.high) { return :met }
   if @accepts_childhood(childhood.high) and @accepts_away(away.low) { :open } else { :missed }
 }
 
 // `spoken` is empty if the household's languages haven't been recorded.
-pub fn Criteria.language_outlook(self, spoken: [Language]) -> Outlook {
+internal fn Criteria.language_outlook(self, spoken: [Language]) -> Outlook {
   if @required_languages.is_empty() and @excluded_languages.is_empty() { return :met }
   if spoken.is_empty() { return :open }
 

@@ -21,7 +21,7 @@ pub fn Place.is_unknown(self) -> Bool { @address.is_empty() }
 // Whether a home was in some area. It's unsure if only a larger place around that area is known.
 pub type Presence = inside | unsure | outside
 
-pub fn Place.presence_in(self, area: Place) -> Presence {
+internal fn Place.presence_in(self, area: Place) -> Presence {
   if @address.starts_with(area.address) { return :inside }
   if area.address.starts_with(@address) { :unsure } else { :outside }
 }
@@ -48,7 +48,7 @@ pub type Gazetteer {
   matches: Map<Text, List<Size>>,    // The positions of the places that each `key` could mean.
 }
 
-pub fn Gazetteer.new(listings: [Listing]) -> Gazetteer {
+internal fn Gazetteer.new(listings: [Listing]) -> Gazetteer {
   var places = List<Place>()
   add_places(edit places, listings, Place { name: "", address: [] })
 
@@ -68,7 +68,7 @@ pub fn Gazetteer.new(listings: [Listing]) -> Gazetteer {
 
 // Finds a place by its name, as in "Galaz". Where several share one, the places around it tell them
 // apart, as in "Taounate/Ouled Ali". A slash at the start stands for the top of the listings.
-pub fn Gazetteer.find(self, name: Str) -> Place {
+pub fn Gazetteer.find(self, name: Str) -> Place fails PlaceError {
   claim if succeeds { @places.has(result) }
 
   positions = @matches.get(key(name)) else fail PlaceError.not_listed(name)

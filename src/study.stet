@@ -1,7 +1,7 @@
 // A study's places and criteria, and how they're read from JSON.
 import json { Json }
 import ./criteria { Criteria, Residence }
-import ./places { Gazetteer, Listing, Place, Presence }
+import ./places { Gazetteer, Listing, Place, PlaceError, Presence }
 import ./timeline { Life, Stage }
 
 pub data Childhood is Json { from_age: u8 = 0, until_age: u8 }
@@ -13,7 +13,7 @@ pub fn Childhood.stage(self) -> Stage { Stage { from_age: @from_age, until_age: 
 pub fn Childhood.afterward(self) -> Stage { Stage { from_age: @until_age } }
 
 // `presences` says which of the life's homes were in the locality.
-pub fn Childhood.residence(self, life: Life, presences: [Presence]) -> Residence {
+internal fn Childhood.residence(self, life: Life, presences: [Presence]) -> Residence {
   Residence {
     childhood: life.split(presences, @stage()).there,
     away: life.split(presences, @afterward()).away,
@@ -52,7 +52,7 @@ pub StudyError is Shown {
 }
 
 // An unknown field is refused, or a misspelled criterion would be ignored.
-pub fn Study.from_json(source: [u8]) -> Study {
+pub fn Study.from_json(source: [u8]) -> Study fails json.Error | PlaceError | StudyError {
   claim if succeeds {
     json.decode_strict<StudyFile>(source) returns written
       and result.about_years == written.about_years

@@ -200,7 +200,7 @@ fn Life.most_months(self, presences: [Presence], skipped: Presence, period: Peri
 }
 
 // An account that doesn't contradict itself, with a Life for each month of birth that it allows.
-pub type Timeline { pub readonly account: Account, pub readonly lives: List<Life> }
+pub type Timeline { internal readonly account: Account, internal readonly lives: List<Life> }
   claim @lives.size > 0
   claim every at in 1..@lives.size { @lives[at - 1].dates[0].low < @lives[at].dates[0].low }
   claim every life in @lives { respects(life.dates, @account) }
@@ -211,7 +211,7 @@ pub type Timeline { pub readonly account: Account, pub readonly lives: List<Life
   }
 
 // Returns none if the moves can't all have happened, in order, between birth and the interview.
-pub fn Timeline.of(take account: Account) -> Timeline? {
+internal fn Timeline.of(take account: Account) -> Timeline? {
   claim if result is some(timeline) { timeline.account == old account }
   claim (result is not none) == is_possible(old account)
   claim every truth: Truth {

@@ -53,7 +53,7 @@ pub Problem is Shown {
 }
 
 // Fails with a Problem if the form can't be understood, or contradicts itself.
-pub fn Volunteer.from_form(study: Study, form: Form) -> Volunteer {
+pub fn Volunteer.from_form(study: Study, form: Form) -> Volunteer fails Problem {
   claim if succeeds { result.id == form.id and result.languages == form.languages }
   claim if succeeds { is_written_on(form, result.timeline.account, study) }
 

@@ -3,8 +3,13 @@
 import json
 import os
 import subprocess
+import tempfile
 
 PROVINCES, VILLAGES, VOLUNTEERS = 75, 20, 10_000
+
+# A library's scripts start in the project's folder, which is no place for these files.
+scratch = tempfile.TemporaryDirectory()
+os.chdir(scratch.name)
 
 
 def village(province, number):

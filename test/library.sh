@@ -2,7 +2,7 @@
 # Adds the library to a new program, as a user would, and runs README.md's example there.
 set -eu
 
-library=$(cd "$(dirname "$0")/.." && pwd)
+library=$PWD
 work=$(mktemp -d)
 trap 'rm -rf "$work"' EXIT
 

@@ -2,11 +2,8 @@
 import cli
 import io
 import json
+import speakers { Refusal, Study, Volunteer }
 import system
-import ./report
-import ./screening
-import ./study { Study }
-import ./volunteers { Refusal, Volunteer }
 
 // Screens volunteers for a dialect survey.
 type Command =
@@ -36,13 +33,13 @@ fn run(command: Command) -> Bool {
     :screen(study_file, volunteers_file) => {
       study = read_study(study_file)
       print_each(study, volunteers_file, volunteer => {
-        report.findings_text(volunteer, screening.screen(study, volunteer))
+        speakers.findings_text(volunteer, speakers.screen(study, volunteer))
       })
     }
     :months(study_file, volunteers_file) => {
       study = read_study(study_file)
       print_each(study, volunteers_file, volunteer => {
-        report.times_text(volunteer, screening.time_by_place(study, volunteer))
+        speakers.times_text(volunteer, speakers.time_by_place(study, volunteer))
       })
     }
   }
@@ -63,7 +60,7 @@ fn print_each(study: Study, file: cli.File, describe: fn(Volunteer) -> Text) -> 
   source = read(file)
   var all_accepted = true
   io.with_stdout(print => {
-    volunteers.read_each(study, source, entry => match entry {
+    speakers.read_each(study, source, entry => match entry {
       :accepted(volunteer) => print(describe(volunteer))
       :refused(refusal) => {
         all_accepted = false

@@ -1,9 +1,9 @@
 // These tests run the real main on a simulated machine.
 import server/scenarios { CommandResult, run_command, write_file }
 
-const example_study: Str = embed "../examples/study.json"
-const example_volunteers: Str = embed "../examples/volunteers.json"
-const example_report: Str = embed "../examples/report.txt"
+const example_study: Str = embed "../../examples/study.json"
+const example_volunteers: Str = embed "../../examples/volunteers.json"
+const example_report: Str = embed "../../examples/report.txt"
 
 fn with_examples(scene: fn()) {
   files = [("study", example_study), ("volunteers", example_volunteers)]
