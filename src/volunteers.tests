@@ -28,6 +28,22 @@ test "a form becomes an account" {
   expect account.moves[0].when == :dated(Range { low: 12 * 1996, high: 12 * 2000 + 11 })
 }
 
+test "an account in a file is read just as its form would be" (count: u8) {
+  languages: List<Language> = List.filled_by(Int(count), number => "Language {number}")
+  moves = List.filled_by(Int(count), at => FormMove { to: "Galaz", when: "about {1990 + at / 12}" })
+  form = Form {
+    id: "v",
+    born: "about 1970",
+    interviewed: "2026-05",
+    first_home: "Fès",
+    moves,
+    languages,
+  }
+
+  expect entries(json.encode([form]))
+    == [:accepted(Volunteer.from_form(Study.from_json(example_study), form))]
+}
+
 test "'about' has the study's margin, for a birth, a move's date and an age" {
   years = each(0, 1, 2, 5)
   study = Study.from_json(example_study.replace(`"core"`, "\"about_years\": {years}, \"core\""))

@@ -57,6 +57,22 @@ test "a question that several localities share is asked once" with scenarios {
   })
 }
 
+test "each locality says what's at stake, and has its own question asked" with scenarios {
+  with_examples(() => {
+    moves = `[{"to": "Fès", "when": "1985-01"}, {"to": "France", "when": "1989..1990"}]`
+    write_file("mover", "[{form(`"a"`, "Taounate").replace("[]", moves)}]")
+    away = "months away since: 336"
+    expect run_command("screen study mover").stdout.lines() == [
+      "a",
+      "  Galaz: follow up, supplementary at best (childhood months: 0 to 60; {away})",
+      "  Taounate: supplementary speaker (childhood months: 60; {away})",
+      "  Fès: follow up, supplementary at best (childhood months: 48 to 71; {away})",
+      "  Ask: Where in Taounate was your first home?",
+      "  Ask: In which month between 1989-01 and 1990-12 did you move from Fès to France? (move 2)",
+    ]
+  })
+}
+
 test "a rough birth doesn't make a core speaker of someone who may not be" with scenarios {
   with_examples(() => {
     // All 30 months in France fall in childhood if the birth was late in 1982.
