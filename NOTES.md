@@ -9,6 +9,17 @@
   the interview, added together. Absences in childhood count against childhood residence instead.
 - **Should a remembered length of stay count,** as in "two years, some time in the 1990s"? Here only
   dates and ages do, so such an account may get a question that the length would have settled.
+- **Should a study list its languages, as it does its places?** Here any name is taken. So
+  "Français", "Darija and French" and "none" all pass an exclusion of French, without a warning.
+  With a list they'd be refused, but every language that a household names would have to be on it.
+- **Should a criterion that nobody can meet be refused,** such as 120 months of a childhood that
+  lasts 72? Here nobody gets that class, which is also the only way to do without supplementary
+  speakers.
+- **Should an unlikely age be refused?** Here someone born in 1061, for 1961, can be a core speaker.
+- **What if a volunteer can't answer a follow-up?** Here the same question comes back, even if
+  another could settle the matter. An account has no way to say that it was asked.
+- **Should "age 7" include the month of the eighth birthday,** in which a move may have come a few
+  days before it? Here it doesn't, so the months can be out by one for such a move.
 
 ## Rules that must always hold
 1. Nobody is a core or a supplementary speaker unless those criteria hold however their rough dates

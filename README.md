@@ -32,7 +32,7 @@ childhood there. To see the least and most time in every place:
     tmp/speakers months examples/study.json examples/volunteers.json
 
 The exit code is 1 if an account was refused (the others are still screened), 2 if a file or the
-command line can't be used, and 3 if output was lost.
+command line can't be used, and 3 if output was lost. If the reader of a pipe quits, it's 141.
 
 ## The study
 
