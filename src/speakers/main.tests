@@ -132,3 +132,102 @@ test "the months in two villages count once toward each place around them" with 
     ]
   })
 }
+
+// Nadia has always lived in Fès. Her languages are written as JSON.
+fn nadia(languages: Str, id: Str = "nadia", born: Str = "1961") -> Text {
+  "\{\"id\": \"{id}\", \"born\": \"{born}\", \"languages\": {languages}, "
+    + `"interviewed": "2026-05", "first_home": "Fès", "moves": []}`
+}
+
+const nadias_months = "(childhood months: 144; months away since: 0)"
+
+fn run_on(command: Str, study: Str, forms: [Text]) -> CommandResult {
+  write_file("study", study)
+  write_file("volunteers", "[{forms.join(", ")}]")
+  run_command("{command} study volunteers")
+}
+
+fn refused_study(reason: Str) -> CommandResult {
+  CommandResult { exit_code: 2, stderr: "speakers: study: {reason}\n" }
+}
+
+// The example, with a core that requires Darija and excludes Tamazight.
+fn study_without_list() -> Text {
+  criteria = `"required_languages": ["Darija"], "excluded_languages": ["Tamazight"]`
+  example_study.replace(": 36", ": 36, {criteria}")
+}
+
+fn study_with_list() -> Text {
+  list = """
+    "languages": [
+      \{"name": "Darija", "also": ["الدارجة"]},
+      \{"name": "Tamazight", "also": ["Berber"]},
+      \{"name": "Spanish"}],
+    """
+  study_without_list().replace(`"core"`, "{list} \"core\"")
+}
+
+test "criteria that name a language need a list of languages" with scenarios {
+  with_examples(() => {
+    study = study_without_list().replace(`"core"`, each(`"core"`, `"languages": [], "core"`))
+    expect run_on(each("screen", "months"), study, [nadia(`["Darija", "Berber"]`)])
+      == refused_study("the criteria name 'Darija', so the study needs a list of \"languages\"")
+  })
+}
+
+test "a language is excluded by any of its names, and printed as it was written" with scenarios {
+  with_examples(() => {
+    expect run_on("screen", study_with_list(), [nadia(`["Darija", "berber"]`)]) == CommandResult {
+      stdout: "nadia (Darija, berber)\n  Fès: supplementary speaker {nadias_months}\n",
+    }
+
+    no_berber = study_with_list().replace(`["Tamazight"]`, `["Berber"]`)
+    expect run_on("screen", no_berber, [nadia(`["Darija", "Tamazight"]`)]) == CommandResult {
+      stdout: "nadia (Darija, Tamazight)\n  Fès: supplementary speaker {nadias_months}\n",
+    }
+  })
+}
+
+test "a required language is spoken under any of its names, or is asked about" with scenarios {
+  with_examples(() => {
+    expect run_on("screen", study_with_list(), [nadia(`["الدارجة", "Spanish"]`)]).stdout.lines()
+      == ["nadia (الدارجة, Spanish)", "  Fès: core speaker {nadias_months}"]
+    expect run_on("screen", study_with_list(), [nadia("[]")]).stdout.lines() == [
+      "nadia",
+      "  Fès: follow up, core or supplementary {nadias_months}",
+      "  Ask: Which languages are spoken in your household?",
+    ]
+  })
+}
+
+test "an account with a language that isn't listed is refused" with scenarios {
+  with_examples(() => {
+    forms = [
+      nadia(`["Darija", "Tamazigt"]`, "a"),
+      nadia(`["Darija and Tamazight"]`, "b"),
+      nadia(`["Darija"]`, "e"),
+    ]
+    stderr = "speakers: volunteer 1 (a): 'Tamazigt' isn't one of the study's languages\n"
+      + "speakers: volunteer 2 (b): 'Darija and Tamazight' isn't one of the study's languages\n"
+    stdout = "e (Darija)\n  Fès: core speaker {nadias_months}\n"
+    expect run_on("screen", study_with_list(), forms)
+      == CommandResult { exit_code: 1, stdout, stderr }
+
+    months = run_on("months", study_with_list(), forms)
+    expect months.exit_code == 1 and months.stderr == stderr
+    expect months.stdout.starts_with("e (Darija)\n")
+  })
+}
+
+test "a study whose languages don't add up is refused" with scenarios {
+  with_examples(() => {
+    (part, replacement, reason) = each(
+      (`["Tamazight"]`, `["Tamazigt"]`, "'Tamazigt' isn't one of the study's languages"),
+      (`"Spanish"`, `"Spanish", "also": ["BERBER"]`, "'BERBER' is among the languages twice"),
+      (`["Darija"]`, `["Berber"]`, "'Berber' is both required and excluded"),
+      (`"Spanish"`, `"unknown"`, `"languages[2].name": must name a language`),
+    )
+    study = study_with_list().replace(part, replacement)
+    expect run_on(each("screen", "months"), study, [nadia(`["Darija"]`)]) == refused_study(reason)
+  })
+}
