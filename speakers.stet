@@ -5,6 +5,7 @@ pub module
 import json
 import ./src/criteria
 import ./src/dates
+import ./src/languages
 import ./src/places
 import ./src/questions
 import ./src/report
@@ -21,7 +22,9 @@ pub type Childhood = studies.Childhood
 pub type Criteria = criteria.Criteria
 pub type ChildhoodMonths = criteria.ChildhoodMonths
 pub type MonthsAway = criteria.MonthsAway
-pub type Language = criteria.Language
+pub type Language = languages.Language
+pub type Glossary = languages.Glossary
+pub type LanguageListing = languages.LanguageListing
 pub type Gazetteer = places.Gazetteer
 pub type Place = places.Place
 pub type Address = places.Address

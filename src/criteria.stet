@@ -1,29 +1,9 @@
 // What a study asks of one class of speaker.
 import json { Json }
-import unicode
 import ./dates { Range }
+import ./languages { Language }
 import ./names
 import ./truth { includes }
-
-// Taking "unknown" for a language, as it's written for dates and places, would let a household pass
-// an exclusion without being asked.
-pub type Language = Text
-  where names.key(it) is not "" | "unknown", "must name a language",
-    is_one_name(it), "must be the name of one language, with no punctuation but - and ' in a word"
-
-// Taking "Darija, French" or "French (a little)" for a name would hide French from the criteria.
-fn is_one_name(text: Str) -> Bool {
-  parts = unicode.split_where(names.plain(text), char => char is ' ' | '-' | '\'')
-  parts.all(part => not part.is_empty())
-    and unicode.trim(text).chars.all(char => not is_separator(char) or is_joiner(char))
-}
-
-fn is_joiner(char: Char) -> Bool { names.plain("{char}") is "-" | "'" }
-
-fn is_separator(char: Char) -> Bool {
-  unicode.is_punctuation_or_symbol(char)
-    or unicode.category(char) is :control | :line_separator | :paragraph_separator
-}
 
 // Without one month, a volunteer could represent a locality that they had never seen.
 pub type ChildhoodMonths = Int where it >= 1

@@ -1,5 +1,6 @@
 // Harms that must never happen, stated from the side of those who would suffer them.
-import ./criteria { Criteria, Language }
+import ./criteria { Criteria }
+import ./languages { Language }
 import ./places { Place }
 import ./screening { judge }
 import ./study { Rules }

@@ -2,7 +2,7 @@
 // only the printed report asks what it says to, until nothing is left to ask.
 import json
 import random
-import ./criteria { Language }
+import ./languages { Language }
 import ./report
 import ./screening
 import ./study { Study }

@@ -1,3 +1,4 @@
+import ./languages { Language }
 import ./model { Sketch, SketchRules }
 import ./places { Gazetteer, Listing }
 import ./samples { Spot, sample_rules, timeline_of }
@@ -36,7 +37,7 @@ test "criteria that need different years of birth aren't met together" {
   expect judge(rules, volunteer, Spot.galaz.place()) == :supplementary
 }
 
-fn for_household(core: Criteria, languages: List<criteria.Language>) -> Verdict {
+fn for_household(core: Criteria, languages: List<Language>) -> Verdict {
   volunteer = Volunteer { ..born_in_galaz("1980", []), languages }
   judge(Rules { ..sample_rules, core }, volunteer, Spot.galaz.place())
 }

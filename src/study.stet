@@ -1,6 +1,7 @@
 // A study's places and criteria, and how they're read from JSON.
 import json { Json }
 import ./criteria { Criteria, Residence }
+import ./languages { Glossary, LanguageListing }
 import ./places { Gazetteer, Listing, Place, PlaceError, Presence }
 import ./timeline { Life, Stage }
 
@@ -21,7 +22,12 @@ internal fn Childhood.residence(self, life: Life, presences: [Presence]) -> Resi
 }
 
 // What a study asks of its speakers, in every locality.
-pub data Rules { childhood: Childhood, core: Criteria, supplementary: Criteria }
+pub data Rules {
+  childhood: Childhood,
+  core: Criteria,
+  supplementary: Criteria,
+  glossary: Glossary = Glossary.empty(),
+}
 
 pub data Study {
   gazetteer: Gazetteer,
@@ -33,19 +39,25 @@ pub data Study {
 data StudyFile is Json {
   places: List<Listing>,
   localities: List<Text>,
+  languages: List<LanguageListing> = [],
   childhood: Childhood,
   core: Criteria,
   supplementary: Criteria,
   about_years: u8 = 2,
 }
 
-pub type StudyError = no_localities | repeated_locality(Text) | required_and_excluded(Text)
+pub type StudyError =
+  | no_localities
+  | repeated_locality(Text)
+  | repeated_language(Text)
+  | required_and_excluded(Text)
 
 pub StudyError is Shown {
   fn text(self) -> Text {
     match self {
       :no_localities => "there are no localities to find speakers for"
       :repeated_locality(name) => "'{name}' is among the localities twice"
+      :repeated_language(name) => "'{name}' is among the languages twice"
       :required_and_excluded(language) => "'{language}' is both required and excluded"
     }
   }
@@ -59,16 +71,27 @@ pub fn Study.from_json(source: [u8]) -> Study fails json.Error | PlaceError | St
       and result.rules.childhood == written.childhood
       and result.rules.core == written.core
       and result.rules.supplementary == written.supplementary
+      and result.rules.glossary.listings == written.languages
   }
 
   file = json.decode_strict<StudyFile>(source)
+  glossary = Glossary.new(file.languages) catch twice {
+    fail StudyError.repeated_language(twice.name)
+  }
+
   if (file.core.conflict() else file.supplementary.conflict()) is some(language) {
     fail StudyError.required_and_excluded(language)
   }
 
   gazetteer = Gazetteer.new(file.places)
   localities = find_localities(gazetteer, file.localities)
-  rules = Rules { childhood: file.childhood, core: file.core, supplementary: file.supplementary }
+  rules = Rules {
+    childhood: file.childhood,
+    core: file.core,
+    supplementary: file.supplementary,
+    glossary,
+  }
+
   Study { gazetteer, localities, rules, about_years: file.about_years }
 }
 

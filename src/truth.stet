@@ -2,8 +2,9 @@
 // places, and count its months one at a time. None of this is built. Only the terms about a form
 // call the program's own code, to read one date or to find one place by its name.
 import unicode
-import ./criteria { Criteria, Language }
+import ./criteria { Criteria }
 import ./dates { Range, When, read_month, read_when }
+import ./languages { Language, LanguageListing }
 import ./places { Place }
 import ./questions { Question }
 import ./screening { Finding, TimeSpent, Verdict }
@@ -174,6 +175,14 @@ pub spec fn plainly_typed(name: Str) -> Text {
 pub spec fn spelling(name: Str) -> Text {
   plain = plainly_typed(name)
   if plain.size > Size.max_items() { plain } else { unicode.name_key(plain) }
+}
+
+pub spec fn has_spelling(listing: LanguageListing, spelled: Str) -> Bool {
+  spelling(listing.name) == spelled or any other in listing.also { spelling(other) == spelled }
+}
+
+pub spec fn goes_by(listing: LanguageListing, name: Str) -> Bool {
+  has_spelling(listing, spelling(name))
 }
 
 pub spec fn includes(languages: [Language], wanted: Str) -> Bool {

@@ -1,7 +1,7 @@
 // Volunteers' accounts, and how they're read from JSON.
 import json { Json }
-import ./criteria { Language }
 import ./dates { When }
+import ./languages { Language }
 import ./names
 import ./places { Place, PlaceError }
 import ./study { Study }

@@ -1,0 +1,85 @@
+// A study's list of languages, and how to find one by any of its names.
+import json { Json }
+import unicode
+import ./names
+import ./truth { goes_by, has_spelling, spelling }
+
+// Taking "unknown" for a language, as it's written for dates and places, would let a household pass
+// an exclusion without being asked.
+pub type Language = Text
+  where names.key(it) is not "" | "unknown", "must name a language",
+    is_one_name(it), "must be the name of one language, with no punctuation but - and ' in a word"
+
+// Taking "Darija, French" or "French (a little)" for a name would hide French from the criteria.
+fn is_one_name(text: Str) -> Bool {
+  parts = unicode.split_where(names.plain(text), char => char is ' ' | '-' | '\'')
+  parts.all(part => not part.is_empty())
+    and unicode.trim(text).chars.all(char => not is_separator(char) or is_joiner(char))
+}
+
+fn is_joiner(char: Char) -> Bool { names.plain("{char}") is "-" | "'" }
+
+fn is_separator(char: Char) -> Bool {
+  unicode.is_punctuation_or_symbol(char)
+    or unicode.category(char) is :control | :line_separator | :paragraph_separator
+}
+
+// A language as the researchers list it. All of its names mean the same.
+pub data LanguageListing is Json { name: Language, also: List<Language> = [] }
+
+internal data ListedTwice { name: Text }
+
+pub type Glossary {
+  pub readonly listings: List<LanguageListing>,
+  positions: Map<Text, Size>,  // The position of the listing that has each `names.key`.
+}
+  claim indexes(@positions, @listings)
+
+spec fn indexes(positions: Map<Text, Size>, listings: [LanguageListing]) -> Bool {
+  (every key, at in positions { at < listings.size and has_spelling(listings[at], key) })
+    and every at, listing in listings { is_indexed(listing, at, positions) }
+}
+
+spec fn is_indexed(listing: LanguageListing, at: Int, positions: Map<Text, Size>) -> Bool {
+  positions.get(spelling(listing.name)) == at
+    and every other in listing.also { positions.get(spelling(other)) == at }
+}
+
+pub Glossary is Equal
+
+// That of a study which doesn't list its languages.
+internal fn Glossary.empty() -> Glossary { Glossary { listings: [], positions: Map() } }
+
+internal fn Glossary.new(listings: [LanguageListing]) -> Glossary fails ListedTwice {
+  claim if succeeds { result.listings == listings }
+
+  var positions = Map<Text, Size>()
+  for position, listing in listings {
+    invariant indexes(positions, listings[..position])
+
+    add_name(edit positions, listing.name, position)
+    for done, name in listing.also {
+      invariant every key, at in positions { at <= position and has_spelling(listings[at], key) }
+      invariant every at, earlier in listings[..position] { is_indexed(earlier, at, positions) }
+      invariant positions.get(spelling(listing.name)) == position
+      invariant every other in listing.also[..done] { positions.get(spelling(other)) == position }
+
+      add_name(edit positions, name, position)
+    }
+  }
+
+  Glossary { listings, positions }
+}
+
+fn add_name(edit positions: Map<Text, Size>, name: Str, position: Size) {
+  if positions.put(names.key(name), position) is not none { fail ListedTwice { name } }
+}
+
+// The position of the language that goes by this name, or none if the name isn't listed.
+internal fn Glossary.find(self, name: Str) -> Size? {
+  claim every at: Int {
+    (result == at) == (0 <= at < @listings.size and goes_by(@listings[at], name))
+  }
+
+  @positions.get(names.key(name))
+}
