@@ -9,9 +9,6 @@
   the interview, added together. Absences in childhood count against childhood residence instead.
 - **Should a remembered length of stay count,** as in "two years, some time in the 1990s"? Here only
   dates and ages do, so such an account may get a question that the length would have settled.
-- **Should a study list its languages, as it does its places?** Here any name is taken. So
-  "Français", "Darija and French" and "none" all pass an exclusion of French, without a warning.
-  With a list they'd be refused, but every language that a household names would have to be on it.
 - **Should a criterion that nobody can meet be refused,** such as 120 months of a childhood that
   lasts 72? Here nobody gets that class, which is also the only way to do without supplementary
   speakers.
@@ -33,6 +30,11 @@
    turn always ends in a decision.
 7. An account that contradicts itself, or names a place that the study doesn't list, is refused and
    never guessed at.
+8. Which of a language's listed names is written, in an account or in the criteria, never changes a
+   verdict.
+9. Nobody passes or fails a language criterion through a name that the study doesn't list.
+10. Adding a listed language that the criteria don't name to a household's recorded ones never
+    changes a verdict.
 
 ## Other rules
 - Days are ignored. A birthday or a move counts from the start of its month, and the month of the

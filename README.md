@@ -26,8 +26,9 @@ driss
 ```
 
 Write the answer into the volunteer's account and run it again. If it's a place that the study
-doesn't list, add it to `places` too. A locality is left out if they can't have spent any of their
-childhood there. To see the least and most time in every place:
+doesn't list, add it to `places` too, and likewise to `languages` if the study has that list. A
+locality is left out if they can't have spent any of their childhood there. To see the least and
+most time in every place:
 
     tmp/speakers months examples/study.json examples/volunteers.json
 
@@ -42,6 +43,7 @@ See [examples/study.json](examples/study.json).
 |-|-|
 | `places` | Nested places, each with a `name` and the places that it `contains`. List every place that a volunteer names, including those abroad. |
 | `localities` | The places that need speakers, at any level. |
+| `languages` | The languages that volunteers may name, as below. It's needed if the criteria name any. |
 | `childhood` | `until_age`, and `from_age` if it isn't 0. With `"until_age": 12`, childhood is 144 months. |
 | `core`, `supplementary` | The criteria for each class of speaker, as below. |
 | `about_years` | How many years "about" adds on each side of a date or an age. The default is 2. |
@@ -52,6 +54,16 @@ See [examples/study.json](examples/study.json).
 | `max_months_away` | Optional. Months spent outside it, from the end of childhood to the interview. |
 | `required_languages` | Optional. The household speaks all of these. |
 | `excluded_languages` | Optional. The household speaks none of these. |
+
+Each of the `languages` has a `name`, and may have others in `also`. All of them mean that one
+language, in accounts and in criteria:
+
+```json
+"languages": [{"name": "Darija"}, {"name": "Tamazight", "also": ["Berber", "Amazigh"]}]
+```
+
+A study is refused if its criteria name a language that isn't listed, if a name is on the list
+twice, or if one class requires and excludes the same language. An empty list is the same as none.
 
 ## The volunteers
 
@@ -66,10 +78,10 @@ with `to` and `when`. Leave out `languages` if the household's aren't known.
 - **Names** of places and languages ignore case, extra spaces, invisible characters such as
   direction marks, tatweel, and variant forms of a character, such as a curly apostrophe or a letter
   pasted from a PDF. Spelling counts, and so do accents and vowel marks.
-- **Languages** have no synonyms. "Berber" doesn't match "Tamazight", so agree on one name for each
-  language that the criteria mention. Give each language its own item, with no remarks. An item
+- **Languages** each get their own item. If the study lists its languages, an account with any other
+  name is refused. If it doesn't, any name will do. Headings print the account's own words. An item
   with punctuation, such as `"Darija, French"` or `"French (a little)"`, is refused, apart from a
-  hyphen or an apostrophe inside a word. But `"Darija and French"` is taken for one name.
+  hyphen or an apostrophe inside a word.
 
 ## The library
 
@@ -112,8 +124,8 @@ life one at a time. These are proved for every study and account, once they have
 - **Languages.** If the criteria name no language, languages don't affect the verdict. If they name
   some, adding one that they don't name to a household's recorded languages doesn't affect it
   either. Criteria that exclude a language are never met by a household that lists it, or whose
-  languages aren't recorded. Two names are one language exactly when they have the same `spelling`,
-  as src/truth.stet defines it.
+  languages aren't recorded. Two names are one language exactly when one entry of the study's list
+  has the `spelling` of each, as src/truth.stet defines it.
 - **Questions.** A follow-up asks for languages that aren't recorded, for a date that could be more
   than one month, or for a home that's only known by a larger place around the locality. So it never
   asks for a month, or for languages, that the account already gives.
@@ -122,11 +134,13 @@ life one at a time. These are proved for every study and account, once they have
 
 These are proved of reading, for the calls that return:
 
-- A study that's accepted has the childhood, the criteria and the `about_years` that its JSON gave.
+- A study that's accepted has the childhood, the criteria, the languages and the `about_years` that
+  its JSON gave.
 - A form that's accepted keeps its languages, its dates and its homes, in order. Each home is one of
   the study's places, or unknown. "About" adds the study's margin on each side of a birth, a move's
   date or an age, down to zero, and nothing else gets a margin.
-- A form whose dates and places can be read is refused exactly when no life could fit it.
+- A form whose dates and places can be read is refused exactly when no life could fit it, or the
+  study has a list of languages that lacks one of its own.
 
 These are only tested:
 

@@ -1,8 +1,7 @@
 // What a study asks of one class of speaker.
 import json { Json }
 import ./dates { Range }
-import ./languages { Language }
-import ./names
+import ./languages { Glossary, Language }
 import ./truth { includes }
 
 // Without one month, a volunteer could represent a locality that they had never seen.
@@ -17,11 +16,12 @@ pub data Criteria is Json {
 }
 
 // Returns a language that's both required and excluded, which would rule out everyone.
-internal fn Criteria.conflict(self) -> Language? {
-  claim (result is none)
-    == every language in @required_languages { not includes(@excluded_languages, language) }
+internal fn Criteria.conflict(self, glossary: Glossary) -> Language? {
+  claim (result is none) == every language in @required_languages {
+    not includes(glossary, @excluded_languages, language)
+  }
 
-  @required_languages.first_where(language => is_among(language, @excluded_languages))
+  @required_languages.first_where(language => glossary.is_among(language, @excluded_languages))
 }
 
 // Whether criteria hold. It's open if that depends on something that isn't known.
@@ -55,17 +55,11 @@ internal fn Criteria.residence_outlook(self, residence: Residence) -> Outlook {
 }
 
 // `spoken` is empty if the household's languages haven't been recorded.
-internal fn Criteria.language_outlook(self, spoken: [Language]) -> Outlook {
+internal fn Criteria.language_outlook(self, glossary: Glossary, spoken: [Language]) -> Outlook {
   if @required_languages.is_empty() and @excluded_languages.is_empty() { return :met }
   if spoken.is_empty() { return :open }
 
-  has_required = @required_languages.all(language => is_among(language, spoken))
-  has_excluded = @excluded_languages.any(language => is_among(language, spoken))
+  has_required = @required_languages.all(language => glossary.is_among(language, spoken))
+  has_excluded = @excluded_languages.any(language => glossary.is_among(language, spoken))
   if has_required and not has_excluded { :met } else { :missed }
-}
-
-fn is_among(language: Str, languages: [Language]) -> Bool {
-  claim result == includes(languages, language)
-
-  languages.any(other => names.key(other) == names.key(language))
 }

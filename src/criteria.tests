@@ -1,8 +1,11 @@
 import unicode
+import ./samples { glossary_of }
 
 // Whether the criteria hold for a household that wrote this item. It's none if the item is refused.
 fn outlook_for(item: Str, asked: Criteria) -> Outlook? {
-  asked.language_outlook([try Language.of(item)])
+  asked.language_outlook(glossary_of(asked.required_languages + asked.excluded_languages), [
+    try Language.of(item),
+  ])
 }
 
 // Commas, slashes, brackets, line breaks and the like, in Latin and Arabic text and at full width.

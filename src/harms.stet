@@ -1,6 +1,6 @@
 // Harms that must never happen, stated from the side of those who would suffer them.
 import ./criteria { Criteria }
-import ./languages { Language }
+import ./languages { Glossary, Language }
 import ./places { Place }
 import ./screening { judge }
 import ./study { Rules }
@@ -93,14 +93,17 @@ pub proof fn unnamed_languages_are_ignored(
 // Speaking one more language never turns criteria against a household, unless they exclude it.
 pub proof fn another_language_is_harmless(
   asked: Criteria,
+  glossary: Glossary,
   spoken: List<Language>,
   more: List<Language>,
   extra: Language,
 ) {
   require spoken.size > 0 and more == spoken + [extra]
-  require not includes(asked.excluded_languages, extra)
+  require not includes(glossary, asked.excluded_languages, extra)
 
-  claim if asked.language_outlook(spoken) == :met { asked.language_outlook(more) == :met }
+  claim if asked.language_outlook(glossary, spoken) == :met {
+    asked.language_outlook(glossary, more) == :met
+  }
 }
 
 // Whatever other languages a study names, one that it doesn't name changes nobody's verdict.
@@ -112,7 +115,8 @@ pub proof fn an_unnamed_language_changes_nothing(
   extra: Language,
 ) {
   require volunteer.languages.size > 0 and more == volunteer.languages + [extra]
-  require not names(rules.core, extra) and not names(rules.supplementary, extra)
+  require not names(rules.core, rules.glossary, extra)
+    and not names(rules.supplementary, rules.glossary, extra)
 
   claim if judge(rules, volunteer, locality) returns before
       and judge(rules, Volunteer { ..volunteer, languages: more }, locality) returns after {
@@ -121,8 +125,8 @@ pub proof fn an_unnamed_language_changes_nothing(
       and (before is :not_eligible) == (after is :not_eligible)
   }
 
-  suits_alike(rules.core, volunteer.languages, more, extra)
-  suits_alike(rules.supplementary, volunteer.languages, more, extra)
+  suits_alike(rules.core, rules.glossary, volunteer.languages, more, extra)
+  suits_alike(rules.supplementary, rules.glossary, volunteer.languages, more, extra)
 }
 
 // A study that excludes a language gets no speaker who listed it, or who was never asked.
@@ -131,22 +135,31 @@ pub proof fn exclusions_are_kept(rules: Rules, volunteer: Volunteer, locality: P
   spec asked = if verdict is :core { rules.core } else { rules.supplementary }
   claim if verdict is :core | :supplementary {
     every excluded in asked.excluded_languages {
-      volunteer.languages.size > 0 and not volunteer.languages.has(excluded)
+      volunteer.languages.size > 0
+        and not volunteer.languages.has(excluded)
+        and not includes(rules.glossary, volunteer.languages, excluded)
     }
   }
 }
 
-spec fn names(asked: Criteria, language: Str) -> Bool {
-  includes(asked.required_languages, language) or includes(asked.excluded_languages, language)
+spec fn names(asked: Criteria, glossary: Glossary, language: Str) -> Bool {
+  includes(glossary, asked.required_languages, language)
+    or includes(glossary, asked.excluded_languages, language)
 }
 
 spec fn names_no_language(asked: Criteria) -> Bool {
   asked.required_languages.size == 0 and asked.excluded_languages.size == 0
 }
 
-proof fn suits_alike(asked: Criteria, spoken: [Language], more: [Language], extra: Language) {
-  require more == spoken + [extra] and not names(asked, extra)
-  claim languages_suit(asked, more) == languages_suit(asked, spoken)
+proof fn suits_alike(
+  asked: Criteria,
+  glossary: Glossary,
+  spoken: [Language],
+  more: [Language],
+  extra: Language,
+) {
+  require more == spoken + [extra] and not names(asked, glossary, extra)
+  claim languages_suit(asked, glossary, more) == languages_suit(asked, glossary, spoken)
 }
 
 proof fn counted_month_exists(truth: Truth, area: [Int], stage: Stage, end: Int) {

@@ -78,6 +78,7 @@ fn Survey.study(self, lists_kissane: Bool) -> Study {
         \{"name": "Fès"}]},
       \{"name": "France"}],
      "localities": {json.encode(localities)},
+     "languages": [\{"name": "darija"}, \{"name": "tamazight"}, \{"name": "french"}],
      "childhood": \{"from_age": {@from_age}, "until_age": {@until_age}},
      "core": {@core.json_text()},
      "supplementary": {@supplementary.json_text()},

@@ -2,7 +2,7 @@
 import json { Json }
 import unicode
 import ./names
-import ./truth { goes_by, has_spelling, spelling }
+import ./truth { goes_by, includes, is_listed, spelling }
 
 // Taking "unknown" for a language, as it's written for dates and places, would let a household pass
 // an exclusion without being asked.
@@ -38,6 +38,10 @@ pub type Glossary {
 spec fn indexes(positions: Map<Text, Size>, listings: [LanguageListing]) -> Bool {
   (every key, at in positions { at < listings.size and has_spelling(listings[at], key) })
     and every at, listing in listings { is_indexed(listing, at, positions) }
+}
+
+spec fn has_spelling(listing: LanguageListing, key: Str) -> Bool {
+  spelling(listing.name) == key or any other in listing.also { spelling(other) == key }
 }
 
 spec fn is_indexed(listing: LanguageListing, at: Int, positions: Map<Text, Size>) -> Bool {
@@ -76,10 +80,25 @@ fn add_name(edit positions: Map<Text, Size>, name: Str, position: Size) {
 }
 
 // The position of the language that goes by this name, or none if the name isn't listed.
-internal fn Glossary.find(self, name: Str) -> Size? {
+fn Glossary.find(self, name: Str) -> Size? {
   claim every at: Int {
     (result == at) == (0 <= at < @listings.size and goes_by(@listings[at], name))
   }
 
   @positions.get(names.key(name))
+}
+
+// Returns the first of these names that isn't on the list.
+internal fn Glossary.first_unlisted(self, written: [Language]) -> Language? {
+  claim (result is none) == every name in written { is_listed(self, name) }
+
+  written.first_where(name => @find(name) is none)
+}
+
+// Whether any of `written` is a name of this language.
+internal fn Glossary.is_among(self, language: Str, written: [Language]) -> Bool {
+  claim result == includes(self, written, language)
+
+  position = @find(language) else return false
+  written.any(name => @find(name) == position)
 }

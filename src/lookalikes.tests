@@ -37,12 +37,20 @@ fn retyped(name: Str, edit rng: random.Rng) -> Text {
 }
 
 // There's one village in each of two provinces, and the first village needs speakers.
-fn study_of(villages: [Text], locality: Str, required: [Text], excluded: [Text]) -> Study {
+fn study_of(
+  villages: [Text],
+  locality: Str,
+  languages: [Text] = [],
+  required: [Text] = [],
+  excluded: [Text] = [],
+) -> Study {
+  listings = languages.map(name => "\{\"name\": {json.quote(name)}}")
   Study.from_json("""
     \{"places": [
       \{"name": "Taounate", "contains": [\{"name": {json.quote(villages[0])}}]},
       \{"name": "Settat", "contains": [\{"name": {json.quote(villages[1])}}]}],
      "localities": [{json.quote(locality)}],
+     "languages": [{listings.join(", ")}],
      "childhood": \{"until_age": 12},
      "core": \{"min_childhood_months": 1, "excluded_languages": {json.encode(copy excluded)}},
      "supplementary": \{"min_childhood_months": 1, "required_languages": {json.encode(copy required)}}}
@@ -61,10 +69,10 @@ test "a place is found, or is seen to share its name, however each file types it
   var rng = random.new(seed)
   for name in names {
     typed = List.filled_by(4, _ => retyped(name, edit rng))
-    alone = study_of([typed[0], "Galaz"], typed[2], [], [])
+    alone = study_of([typed[0], "Galaz"], typed[2])
     expect verdicts(alone, form_of("v", typed[3])) == [:core]
 
-    twins = study_of(typed[..2], "Taounate/{typed[2]}", [], [])
+    twins = study_of(typed[..2], "Taounate/{typed[2]}")
     expect verdicts(twins, form_of("v", typed[3])) fails :bad_place(:ambiguous(_, _))
     expect verdicts(twins, form_of("v", "Taounate/{typed[3]}")) == [:core]
     expect verdicts(twins, form_of("v", "Settat/{typed[3]}")) == []
@@ -74,8 +82,8 @@ test "a place is found, or is seen to share its name, however each file types it
 test "a language is required or excluded however each file types it" (seed: Int) {
   var rng = random.new(seed)
   for name in names {
-    typed = List.filled_by(3, _ => retyped(name, edit rng))
-    study = study_of(["Galaz", "Ourtzagh"], "Galaz", [typed[0]], [typed[1]])
+    typed = List.filled_by(4, _ => retyped(name, edit rng))
+    study = study_of(["Galaz", "Ourtzagh"], "Galaz", [typed[3]], [typed[0]], [typed[1]])
     household = Form { ..form_of("v", "Galaz"), languages: [typed[2]] }
     expect verdicts(study, household) == [:supplementary]
   }
@@ -83,7 +91,7 @@ test "a language is required or excluded however each file types it" (seed: Int)
 
 // Says for each of these ids whether it's refused for being shared.
 fn shared(ids: [Text]) -> List<Bool> {
-  study = study_of(["Galaz", "Ourtzagh"], "Galaz", [], [])
+  study = study_of(["Galaz", "Ourtzagh"], "Galaz")
   var answers = List<Bool>()
   volunteers.read_each(study, json.encode(ids.map(id => form_of(id, "Galaz"))), entry => {
     answers.push(entry is :refused(Refusal { problem: :shared_id, .. }))
@@ -102,7 +110,7 @@ test "an id is seen to be shared however each account types it" (seed: Int) {
 
 test "names that look different stay apart" {
   (one, other) = each(("Fès", "Fes"), ("Ouled Ali", "OuledAli"), ("Ouled Ali", "Ali Ouled"))
-  study = study_of([one, other], one, [], [one])
+  study = study_of([one, other], one, [one, other], [], [one])
   expect verdicts(study, Form { ..form_of("v", one), languages: [other] }) == [:core]
   expect verdicts(study, form_of("v", other)) == []
 

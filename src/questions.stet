@@ -5,7 +5,7 @@ import ./criteria { Criteria }
 import ./dates
 import ./places { Place, Presence }
 import ./screening { life_outlook }
-import ./study { Childhood }
+import ./study { Childhood, Rules }
 import ./timeline { Life, Period, Timeline, casts_doubt, differing_extremes_have_doubt, has_doubt }
 import ./truth { Truth, fits, is_unanswered, may_qualify, meets, surely_qualifies }
 import ./volunteers { Volunteer }
@@ -15,19 +15,15 @@ pub type Question = languages | birth | date_of_move(Size) | place_of_home(Size)
 
 // Languages come first, since they're easy to answer. Then comes the birth, if most answers to that
 // would settle the matter.
-pub fn choose(
-  asked: Criteria,
-  childhood: Childhood,
-  volunteer: Volunteer,
-  locality: Place,
-) -> Question {
-  proved require may_qualify(volunteer, locality.address, asked, childhood)
-  proved require not surely_qualifies(volunteer, locality.address, asked, childhood)
+pub fn choose(asked: Criteria, rules: Rules, volunteer: Volunteer, locality: Place) -> Question {
+  proved require may_qualify(volunteer, locality.address, asked, rules)
+  proved require not surely_qualifies(volunteer, locality.address, asked, rules)
   claim never panics
   claim is_unanswered(result, volunteer, locality.address)
 
-  if asked.language_outlook(volunteer.languages) == :open { return :languages }
+  if asked.language_outlook(rules.glossary, volunteer.languages) == :open { return :languages }
 
+  childhood = rules.childhood
   lives = volunteer.timeline.lives
   presences = volunteer.timeline.account.presences(locality)
   unsettled = lives.filter(life => is_unsettled(asked, childhood, life, presences))

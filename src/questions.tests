@@ -1,6 +1,6 @@
 import ./dates { Range }
 import ./model { Reading, Sketch, SketchRules }
-import ./samples { Spot, sample_rules, timeline_of }
+import ./samples { Spot, glossary_of, sample_rules, timeline_of }
 import ./screening
 import ./study { Rules }
 import ./timeline { Account }
@@ -54,7 +54,8 @@ test "doubt in a childhood that's long enough anyway isn't asked about" {
 test "a question about core comes before one about supplementary" {
   supplementary = Criteria { ..sample_rules.supplementary, required_languages: ["Darija"] }
   timeline = timeline_of("1980-01", :galaz, [("unknown", :casablanca)])
-  expect question_under(Rules { ..sample_rules, supplementary }, timeline).ends_with("(move 1)")
+  rules = Rules { ..sample_rules, supplementary, glossary: glossary_of(["Darija"]) }
+  expect question_under(rules, timeline).ends_with("(move 1)")
 }
 
 test "a home that may have been in the locality is asked about" {
@@ -66,7 +67,7 @@ test "a home that may have been in the locality is asked about" {
 
 test "languages are asked for only if the criteria name some, and the homes don't rule them out" {
   core = Criteria { ..sample_rules.core, required_languages: ["Darija"] }
-  rules = Rules { ..sample_rules, core }
+  rules = Rules { ..sample_rules, core, glossary: glossary_of(["Darija"]) }
   expect question_under(rules, timeline_of("1980", :galaz, []))
     == "Which languages are spoken in your household?"
   expect question_under(rules, timeline_of("1980", :galaz, [("1995", :casablanca)]))

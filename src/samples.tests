@@ -1,6 +1,7 @@
 // A few places, and a short way to write an account, for the tests of several modules.
 import ./criteria { Criteria }
 import ./dates
+import ./languages { Glossary, Language, LanguageListing }
 import ./places { Place }
 import ./study { Childhood, Rules }
 import ./timeline { Account, Move, Timeline }
@@ -37,4 +38,9 @@ pub const sample_rules = Rules {
   childhood: Childhood { until_age: 12 },
   core: Criteria { min_childhood_months: 120, max_months_away: 36 },
   supplementary: Criteria { min_childhood_months: 60 },
+}
+
+// Each of these is a language of its own.
+pub fn glossary_of(names: [Language]) -> Glossary {
+  Glossary.new(names.map(name => LanguageListing { name })) catch _ { panic("the names differ") }
 }

@@ -70,33 +70,29 @@ pub fn judge(rules: Rules, volunteer: Volunteer, locality: Place) -> Verdict {
   claim is_right(result, rules, volunteer, locality.address)
   claim asks_nothing_known(result, volunteer, locality.address)
 
-  core = outlook(rules.core, rules.childhood, volunteer, locality)
-  supplementary = outlook(rules.supplementary, rules.childhood, volunteer, locality)
+  core = outlook(rules.core, rules, volunteer, locality)
+  supplementary = outlook(rules.supplementary, rules, volunteer, locality)
   match (core, supplementary) {
     (:met, _) => :core
     (:open, _) => :follow_up(
       if supplementary == :met { :core_or_supplementary } else { :core_or_less },
-      questions.choose(rules.core, rules.childhood, volunteer, locality),
+      questions.choose(rules.core, rules, volunteer, locality),
     )
     (:missed, :met) => :supplementary
     (:missed, :open) => :follow_up(
       :supplementary_or_not,
-      questions.choose(rules.supplementary, rules.childhood, volunteer, locality),
+      questions.choose(rules.supplementary, rules, volunteer, locality),
     )
     (:missed, :missed) => :not_eligible
   }
 }
 
-fn outlook(
-  asked: Criteria,
-  childhood: Childhood,
-  volunteer: Volunteer,
-  locality: Place,
-) -> Outlook {
+fn outlook(asked: Criteria, rules: Rules, volunteer: Volunteer, locality: Place) -> Outlook {
   claim never panics
-  claim (result == :met) == surely_qualifies(volunteer, locality.address, asked, childhood)
-  claim (result != :missed) == may_qualify(volunteer, locality.address, asked, childhood)
+  claim (result == :met) == surely_qualifies(volunteer, locality.address, asked, rules)
+  claim (result != :missed) == may_qualify(volunteer, locality.address, asked, rules)
 
+  childhood = rules.childhood
   presences = volunteer.timeline.account.presences(locality)
   proof outlooks_cover_every_life(asked, childhood, volunteer.timeline, presences, locality.address)
   by_birth = volunteer.timeline.lives.map(life => {
@@ -107,7 +103,7 @@ fn outlook(
     by_birth[at] == life_outlook(asked, childhood, life, presences)
   }
 
-  criteria.both(unanimous(by_birth), asked.language_outlook(volunteer.languages))
+  criteria.both(unanimous(by_birth), asked.language_outlook(rules.glossary, volunteer.languages))
 }
 
 fn unanimous(outlooks: [Outlook]) -> Outlook {

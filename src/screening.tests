@@ -1,7 +1,7 @@
 import ./languages { Language }
 import ./model { Sketch, SketchRules }
 import ./places { Gazetteer, Listing }
-import ./samples { Spot, sample_rules, timeline_of }
+import ./samples { Spot, glossary_of, sample_rules, timeline_of }
 import ./timeline { Timeline }
 
 fn born_in_galaz(born: Str, moves: [(Str, Spot)]) -> Volunteer {
@@ -39,7 +39,9 @@ test "criteria that need different years of birth aren't met together" {
 
 fn for_household(core: Criteria, languages: List<Language>) -> Verdict {
   volunteer = Volunteer { ..born_in_galaz("1980", []), languages }
-  judge(Rules { ..sample_rules, core }, volunteer, Spot.galaz.place())
+  glossary =
+    glossary_of(["Darija", "Tamazight", "French", "Spanish", "English", "Hassaniya Arabic"])
+  judge(Rules { ..sample_rules, core, glossary }, volunteer, Spot.galaz.place())
 }
 
 test "another language excludes nobody unless the criteria name it" {

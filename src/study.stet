@@ -4,6 +4,7 @@ import ./criteria { Criteria, Residence }
 import ./languages { Glossary, LanguageListing }
 import ./places { Gazetteer, Listing, Place, PlaceError, Presence }
 import ./timeline { Life, Stage }
+import ./truth { has_sound_languages }
 
 pub data Childhood is Json { from_age: u8 = 0, until_age: u8 }
   where from_age < until_age, "has to end after it begins"
@@ -27,6 +28,19 @@ pub data Rules {
   core: Criteria,
   supplementary: Criteria,
   glossary: Glossary = Glossary.empty(),
+} where language_fault(core, glossary) is none and language_fault(supplementary, glossary) is none
+
+// A name that isn't listed may be misspelled, and would then exclude nobody, or everybody.
+fn language_fault(asked: Criteria, glossary: Glossary) -> StudyError? {
+  claim (result is none) == has_sound_languages(asked, glossary)
+
+  unlisted = glossary.first_unlisted(asked.required_languages)
+    else glossary.first_unlisted(asked.excluded_languages)
+  if unlisted is some(name) {
+    return if glossary.listings.is_empty() { :no_languages(name) } else { :unlisted_language(name) }
+  }
+
+  :required_and_excluded(try asked.conflict(glossary))
 }
 
 pub data Study {
@@ -49,7 +63,9 @@ data StudyFile is Json {
 pub type StudyError =
   | no_localities
   | repeated_locality(Text)
+  | no_languages(needed: Text)
   | repeated_language(Text)
+  | unlisted_language(Text)
   | required_and_excluded(Text)
 
 pub StudyError is Shown {
@@ -57,7 +73,10 @@ pub StudyError is Shown {
     match self {
       :no_localities => "there are no localities to find speakers for"
       :repeated_locality(name) => "'{name}' is among the localities twice"
+      :no_languages(name) =>
+        "the criteria name '{name}', so the study needs a list of \"languages\""
       :repeated_language(name) => "'{name}' is among the languages twice"
+      :unlisted_language(name) => "'{name}' isn't one of the study's languages"
       :required_and_excluded(language) => "'{language}' is both required and excluded"
     }
   }
@@ -79,9 +98,8 @@ pub fn Study.from_json(source: [u8]) -> Study fails json.Error | PlaceError | St
     fail StudyError.repeated_language(twice.name)
   }
 
-  if (file.core.conflict() else file.supplementary.conflict()) is some(language) {
-    fail StudyError.required_and_excluded(language)
-  }
+  fault = language_fault(file.core, glossary) else language_fault(file.supplementary, glossary)
+  if fault is some(error) { fail error }
 
   gazetteer = Gazetteer.new(file.places)
   localities = find_localities(gazetteer, file.localities)

@@ -23,9 +23,27 @@ test "a misspelled or impossible criterion is refused" {
   expect refusal(": 60", ": 0") == `"supplementary.min_childhood_months": must be at least 1`
   expect refusal(`"until_age"`, `"from_age": 12, "until_age"`)
     == `"childhood": has to end after it begins`
+}
 
-  both = `: 60, "required_languages": ["Darija"], "excluded_languages": ["darija"]`
-  expect refusal(each(": 36", ": 60"), both) == "'Darija' is both required and excluded"
+// The same, for a study that lists Darija and Tamazight, with these criteria added to either class.
+fn refusal_of_criteria(added: Str) -> Text {
+  list = `"languages": [{"name": "Darija"}, {"name": "Tamazight", "also": ["Berber"]}]`
+  end_of_class = each(": 36", ": 60")
+  refusal("{end_of_class}}", "{end_of_class}, {added}}, {list}")
+}
+
+test "neither class can require and exclude one language, by any of its names" {
+  expect refusal_of_criteria(`"required_languages": ["Darija"], "excluded_languages": ["darija"]`)
+    == "'Darija' is both required and excluded"
+  expect refusal_of_criteria(
+    `"required_languages": ["Tamazight"], "excluded_languages": ["Berber"]`
+  ) == "'Tamazight' is both required and excluded"
+}
+
+test "neither class can name a language that isn't listed" {
+  field = each("required_languages", "excluded_languages")
+  expect refusal_of_criteria("\"{field}\": [\"Berber\", \"Darja\"]")
+    == "'Darja' isn't one of the study's languages"
 }
 
 test "a criterion can't have several languages in one item" {

@@ -4,7 +4,7 @@
 import unicode
 import ./criteria { Criteria }
 import ./dates { Range, When, read_month, read_when }
-import ./languages { Language, LanguageListing }
+import ./languages { Glossary, Language, LanguageListing }
 import ./places { Place }
 import ./questions { Question }
 import ./screening { Finding, TimeSpent, Verdict }
@@ -173,26 +173,41 @@ pub spec fn plainly_typed(name: Str) -> Text {
 
 // The same, without its case.
 pub spec fn spelling(name: Str) -> Text {
+  opaque
+
   plain = plainly_typed(name)
   if plain.size > Size.max_items() { plain } else { unicode.name_key(plain) }
 }
 
-pub spec fn has_spelling(listing: LanguageListing, spelled: Str) -> Bool {
-  spelling(listing.name) == spelled or any other in listing.also { spelling(other) == spelled }
-}
-
 pub spec fn goes_by(listing: LanguageListing, name: Str) -> Bool {
-  has_spelling(listing, spelling(name))
+  spelling(listing.name) == spelling(name)
+    or any other in listing.also { spelling(other) == spelling(name) }
 }
 
-pub spec fn includes(languages: [Language], wanted: Str) -> Bool {
-  any language in languages { spelling(language) == spelling(wanted) }
+pub spec fn is_listed(glossary: Glossary, name: Str) -> Bool {
+  any listing in glossary.listings { goes_by(listing, name) }
+}
+
+pub spec fn are_one_language(glossary: Glossary, name: Str, other: Str) -> Bool {
+  any listing in glossary.listings { goes_by(listing, name) and goes_by(listing, other) }
+}
+
+pub spec fn includes(glossary: Glossary, languages: [Language], wanted: Str) -> Bool {
+  any language in languages { are_one_language(glossary, language, wanted) }
+}
+
+// The criteria name only listed languages, and don't both require and exclude one.
+pub spec fn has_sound_languages(asked: Criteria, glossary: Glossary) -> Bool {
+  (every language in asked.excluded_languages { is_listed(glossary, language) })
+    and every language in asked.required_languages {
+      is_listed(glossary, language) and not includes(glossary, asked.excluded_languages, language)
+    }
 }
 
 // The household speaks every required language, and no excluded one.
-pub spec fn languages_suit(asked: Criteria, spoken: [Language]) -> Bool {
-  (every language in asked.required_languages { includes(spoken, language) })
-    and every language in asked.excluded_languages { not includes(spoken, language) }
+pub spec fn languages_suit(asked: Criteria, glossary: Glossary, spoken: [Language]) -> Bool {
+  (every language in asked.required_languages { includes(glossary, spoken, language) })
+    and every language in asked.excluded_languages { not includes(glossary, spoken, language) }
 }
 
 // The criteria hold, however everything that isn't known turns out.
@@ -200,35 +215,31 @@ pub spec fn surely_qualifies(
   volunteer: Volunteer,
   area: [Int],
   asked: Criteria,
-  childhood: Childhood,
+  rules: Rules,
 ) -> Bool {
   names_no_language = asked.required_languages.size + asked.excluded_languages.size == 0
   (names_no_language
-      or (volunteer.languages.size > 0 and languages_suit(asked, volunteer.languages)))
+      or (volunteer.languages.size > 0
+        and languages_suit(asked, rules.glossary, volunteer.languages)))
     and every truth: Truth {
-      if fits(truth, volunteer.timeline.account) { meets(truth, area, asked, childhood) }
+      if fits(truth, volunteer.timeline.account) { meets(truth, area, asked, rules.childhood) }
     }
 }
 
 // The criteria may hold.
-pub spec fn may_qualify(
-  volunteer: Volunteer,
-  area: [Int],
-  asked: Criteria,
-  childhood: Childhood,
-) -> Bool {
-  (volunteer.languages.size == 0 or languages_suit(asked, volunteer.languages))
+pub spec fn may_qualify(volunteer: Volunteer, area: [Int], asked: Criteria, rules: Rules) -> Bool {
+  (volunteer.languages.size == 0 or languages_suit(asked, rules.glossary, volunteer.languages))
     and any truth: Truth {
-      fits(truth, volunteer.timeline.account) and meets(truth, area, asked, childhood)
+      fits(truth, volunteer.timeline.account) and meets(truth, area, asked, rules.childhood)
     }
 }
 
 // The one verdict that's right for this volunteer and area.
 pub spec fn is_right(verdict: Verdict, rules: Rules, volunteer: Volunteer, area: [Int]) -> Bool {
-  surely_core = surely_qualifies(volunteer, area, rules.core, rules.childhood)
-  maybe_core = may_qualify(volunteer, area, rules.core, rules.childhood)
-  surely_supplementary = surely_qualifies(volunteer, area, rules.supplementary, rules.childhood)
-  maybe_supplementary = may_qualify(volunteer, area, rules.supplementary, rules.childhood)
+  surely_core = surely_qualifies(volunteer, area, rules.core, rules)
+  maybe_core = may_qualify(volunteer, area, rules.core, rules)
+  surely_supplementary = surely_qualifies(volunteer, area, rules.supplementary, rules)
+  maybe_supplementary = may_qualify(volunteer, area, rules.supplementary, rules)
   match verdict {
     :core => surely_core
     :supplementary => not maybe_core and surely_supplementary
@@ -286,6 +297,11 @@ pub spec fn is_written_on(form: Form, account: Account, study: Study) -> Bool {
       read_when(move.when, study.about_years) == account.moves[at].when
         and names_home(move.to, account.moves[at].to, study)
     }
+}
+
+// A study with no list takes any language.
+pub spec fn has_allowed_languages(form: Form, glossary: Glossary) -> Bool {
+  glossary.listings.size == 0 or every language in form.languages { is_listed(glossary, language) }
 }
 
 pub spec fn names_home(name: Str, home: Place, study: Study) -> Bool {

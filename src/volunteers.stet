@@ -1,12 +1,12 @@
 // Volunteers' accounts, and how they're read from JSON.
 import json { Json }
 import ./dates { When }
-import ./languages { Language }
+import ./languages { Glossary, Language }
 import ./names
 import ./places { Place, PlaceError }
 import ./study { Study }
 import ./timeline { Account, Move, Timeline }
-import ./truth { is_possible, is_written_on, names_home }
+import ./truth { has_allowed_languages, is_possible, is_written_on, names_home }
 
 pub type Id = Text where not names.plain(it).is_empty(), "can't be blank"
 
@@ -32,6 +32,7 @@ pub type Problem =
   | bad_interview(Text)
   | bad_date(Text)
   | bad_place(PlaceError)
+  | unlisted_language(Text)
   | born_after_interview
   | out_of_order(FormMove)
 
@@ -44,6 +45,7 @@ pub Problem is Shown {
       :bad_interview(text) => "'{text}' isn't the month of an interview, such as 2026-05"
       :bad_date(text) => "'{text}' isn't a date, such as 1987-03, about 1987, 1980s or age 7"
       :bad_place(error) => "{error}"
+      :unlisted_language(name) => "'{name}' isn't one of the study's languages"
       :born_after_interview => "the birth is after the interview"
       :out_of_order(move) =>
         "the move to {move.to} ({move.when}) can't fall after the birth and the earlier moves, "
@@ -55,11 +57,14 @@ pub Problem is Shown {
 // Fails with a Problem if the form can't be understood, or contradicts itself.
 pub fn Volunteer.from_form(study: Study, form: Form) -> Volunteer fails Problem {
   claim if succeeds { result.id == form.id and result.languages == form.languages }
+  claim if succeeds { has_allowed_languages(form, study.rules.glossary) }
   claim if succeeds { is_written_on(form, result.timeline.account, study) }
 
   // A form that can be understood is refused exactly when it contradicts itself.
   claim every account: Account {
-    if is_written_on(form, account, study) { succeeds == is_possible(account) }
+    if is_written_on(form, account, study) and has_allowed_languages(form, study.rules.glossary) {
+      succeeds == is_possible(account)
+    }
   }
 
   some(:dated(born)) =
@@ -67,6 +72,7 @@ pub fn Volunteer.from_form(study: Study, form: Form) -> Volunteer fails Problem 
   interviewed = dates.read_month(form.interviewed) else fail Problem.bad_interview(form.interviewed)
   first_home = find_home(study, form.first_home)
   moves = form.moves.map(move => read_move(study, move))
+  check_languages(study.rules.glossary, form.languages)
 
   account = Account { born, first_home, moves, interviewed }
   timeline = Timeline.of(account) else fail contradiction(account, form)
@@ -86,6 +92,13 @@ fn find_home(study: Study, name: Str) -> Place {
   if name == "unknown" { return Place.unknown() }
 
   study.gazetteer.find(name) catch error { fail Problem.bad_place(error) }
+}
+
+// A language that isn't listed is refused, since it may be another name for one that the criteria
+// mention. Without a list, they mention none.
+fn check_languages(glossary: Glossary, spoken: [Language]) {
+  if glossary.listings.is_empty() { return }
+  if glossary.first_unlisted(spoken) is some(name) { fail Problem.unlisted_language(name) }
 }
 
 // Finds the first event that makes an account impossible.

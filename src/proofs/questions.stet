@@ -37,7 +37,10 @@ proof fn birth_is_open(
   area: [Int],
 ) {
   require timeline.are_presences(presences, volunteer.timeline.account, area)
-  require may_qualify(volunteer, area, asked, childhood)
+  require any truth: Truth {
+    fits(truth, volunteer.timeline.account) and meets(truth, area, asked, childhood)
+  }
+
   require any truth: Truth {
     fits(truth, volunteer.timeline.account) and not meets(truth, area, asked, childhood)
   }
