@@ -121,11 +121,12 @@ life one at a time. These are proved for every study and account, once they have
   a place only if no month can have been.
 - **Provinces.** A province's least time is at least that of any two separate places in it together,
   and its most is never more than the volunteer can have lived.
-- **Languages.** If the criteria name no language, languages don't affect the verdict. If they name
-  some, adding one that they don't name to a household's recorded languages doesn't affect it
-  either. Criteria that exclude a language are never met by a household that lists it, or whose
-  languages aren't recorded. Two names are one language exactly when one entry of the study's list
-  has the `spelling` of each, as src/truth.stet defines it.
+- **Languages.** Two names are one language exactly when one entry of the study's list has the
+  `spelling` of each, as src/truth.stet defines it. Swapping one of a language's names for another,
+  in a household or in the criteria, never changes a verdict. If the criteria name no language,
+  languages don't affect the verdict. If they name some, adding one that they don't name to a
+  household's recorded languages doesn't affect it either. Criteria that exclude a language are
+  never met by a household that lists it by any name, or whose languages aren't recorded.
 - **Questions.** A follow-up asks for languages that aren't recorded, for a date that could be more
   than one month, or for a home that's only known by a larger place around the locality. So it never
   asks for a month, or for languages, that the account already gives.
@@ -139,6 +140,7 @@ These are proved of reading, for the calls that return:
 - A form that's accepted keeps its languages, its dates and its homes, in order. Each home is one of
   the study's places, or unknown. "About" adds the study's margin on each side of a birth, a move's
   date or an age, down to zero, and nothing else gets a margin.
+- If a study's criteria name any language, every name in them and in its accepted forms is listed.
 - A form whose dates and places can be read is refused exactly when no life could fit it, or the
   study has a list of languages that lacks one of its own.
 

@@ -2,14 +2,14 @@
 import ./criteria { Criteria }
 import ./languages { Glossary, Language }
 import ./places { Place }
-import ./screening { judge }
-import ./study { Rules }
+import ./screening { Verdict, judge }
+import ./study { Rules, Study }
 import ./timeline { Stage, Timeline }
 import ./truth {
-  Truth, birth_of, fits, includes, interview_of, is_in_order, languages_suit, lived_in,
-  said_address, true_months, true_months_before,
+  Truth, are_one_language, birth_of, fits, includes, interview_of, is_in_order, is_listed,
+  languages_suit, lived_in, said_address, true_months, true_months_before,
 }
-import ./volunteers { Volunteer }
+import ./volunteers { Form, Volunteer }
 
 // Nobody speaks for a locality without having lived there.
 pub proof fn speakers_lived_there(
@@ -120,13 +120,46 @@ pub proof fn an_unnamed_language_changes_nothing(
 
   claim if judge(rules, volunteer, locality) returns before
       and judge(rules, Volunteer { ..volunteer, languages: more }, locality) returns after {
-    (before is :core) == (after is :core)
-      and (before is :supplementary) == (after is :supplementary)
-      and (before is :not_eligible) == (after is :not_eligible)
+    is_same_verdict(before, after)
   }
 
   suits_alike(rules.core, rules.glossary, volunteer.languages, more, extra)
   suits_alike(rules.supplementary, rules.glossary, volunteer.languages, more, extra)
+}
+
+// It makes no difference which of a language's names the researchers or the interviewer wrote.
+pub proof fn any_listed_name_will_do(
+  rules: Rules,
+  reworded: Rules,
+  volunteer: Volunteer,
+  languages: List<Language>,
+  locality: Place,
+) {
+  require reworded.childhood == rules.childhood and identical(reworded.glossary, rules.glossary)
+  require ask_the_same(rules.core, reworded.core, rules.glossary)
+  require ask_the_same(rules.supplementary, reworded.supplementary, rules.glossary)
+  require mean_the_same(volunteer.languages, languages, rules.glossary)
+
+  claim if judge(rules, volunteer, locality) returns before
+      and judge(reworded, Volunteer { ..volunteer, languages }, locality) returns after {
+    is_same_verdict(before, after)
+  }
+
+  rewording_suits_alike(rules.core, reworded.core, rules.glossary, volunteer.languages, languages)
+  rewording_suits_alike(
+    rules.supplementary, reworded.supplementary, rules.glossary, volunteer.languages, languages,
+  )
+}
+
+// If languages can affect a verdict at all, every name on either side is one that the study lists.
+pub proof fn only_listed_names_are_judged(study: Study, form: Form) {
+  spec rules = study.rules
+  claim names_only_listed(rules.core, rules.glossary)
+    and names_only_listed(rules.supplementary, rules.glossary)
+  claim if Volunteer.from_form(study, form) returns volunteer {
+    (names_no_language(rules.core) and names_no_language(rules.supplementary))
+      or every language in volunteer.languages { is_listed(rules.glossary, language) }
+  }
 }
 
 // A study that excludes a language gets no speaker who listed it, or who was never asked.
@@ -140,6 +173,32 @@ pub proof fn exclusions_are_kept(rules: Rules, volunteer: Volunteer, locality: P
         and not includes(rules.glossary, volunteer.languages, excluded)
     }
   }
+}
+
+// Two follow-ups are the same verdict if the same thing is at stake.
+spec fn is_same_verdict(one: Verdict, other: Verdict) -> Bool {
+  if one is :follow_up(stake, _) {
+    other is :follow_up(its_stake, _) and its_stake == stake
+  } else {
+    other == one
+  }
+}
+
+spec fn mean_the_same(written: [Language], reworded: [Language], glossary: Glossary) -> Bool {
+  reworded.size == written.size
+    and every at, name in written { are_one_language(glossary, name, reworded[at]) }
+}
+
+spec fn ask_the_same(asked: Criteria, reworded: Criteria, glossary: Glossary) -> Bool {
+  reworded.min_childhood_months == asked.min_childhood_months
+    and reworded.max_months_away == asked.max_months_away
+    and mean_the_same(asked.required_languages, reworded.required_languages, glossary)
+    and mean_the_same(asked.excluded_languages, reworded.excluded_languages, glossary)
+}
+
+spec fn names_only_listed(asked: Criteria, glossary: Glossary) -> Bool {
+  (every language in asked.required_languages { is_listed(glossary, language) })
+    and every language in asked.excluded_languages { is_listed(glossary, language) }
 }
 
 spec fn names(asked: Criteria, glossary: Glossary, language: Str) -> Bool {
@@ -160,6 +219,42 @@ proof fn suits_alike(
 ) {
   require more == spoken + [extra] and not names(asked, glossary, extra)
   claim languages_suit(asked, glossary, more) == languages_suit(asked, glossary, spoken)
+}
+
+proof fn rewording_suits_alike(
+  asked: Criteria,
+  reworded: Criteria,
+  glossary: Glossary,
+  spoken: [Language],
+  respoken: [Language],
+) {
+  require ask_the_same(asked, reworded, glossary) and mean_the_same(spoken, respoken, glossary)
+  claim languages_suit(reworded, glossary, respoken) == languages_suit(asked, glossary, spoken)
+
+  prove every at, name in asked.required_languages {
+    includes(glossary, respoken, reworded.required_languages[at])
+      == includes(glossary, spoken, name)
+  } by {
+    rewording_includes_alike(glossary, spoken, respoken, name, reworded.required_languages[at])
+  }
+
+  prove every at, name in asked.excluded_languages {
+    includes(glossary, respoken, reworded.excluded_languages[at])
+      == includes(glossary, spoken, name)
+  } by {
+    rewording_includes_alike(glossary, spoken, respoken, name, reworded.excluded_languages[at])
+  }
+}
+
+proof fn rewording_includes_alike(
+  glossary: Glossary,
+  spoken: [Language],
+  respoken: [Language],
+  name: Language,
+  other: Language,
+) {
+  require mean_the_same(spoken, respoken, glossary) and are_one_language(glossary, name, other)
+  claim includes(glossary, respoken, other) == includes(glossary, spoken, name)
 }
 
 proof fn counted_month_exists(truth: Truth, area: [Int], stage: Stage, end: Int) {
