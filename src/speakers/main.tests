@@ -231,3 +231,20 @@ test "a study whose languages don't add up is refused" with scenarios {
     expect run_on(each("screen", "months"), study, [nadia(`["Darija"]`)]) == refused_study(reason)
   })
 }
+
+test "a study with no list takes a language with punctuation" with scenarios {
+  with_examples(() => {
+    study = example_study.replace(`"core"`, each(`"core"`, `"languages": [], "core"`))
+    heading = "nadia (Arabic (Moroccan), Spanish (a little))"
+    expect run_on("screen", study, [nadia(`["Arabic (Moroccan)", "Spanish (a little)"]`)])
+      == CommandResult { stdout: "{heading}\n  Fès: core speaker {nadias_months}\n" }
+  })
+}
+
+test "a listed name can have punctuation" with scenarios {
+  with_examples(() => {
+    study = study_with_list().replace(`["الدارجة"]`, `["الدارجة", "Arabic (Moroccan)"]`)
+    expect run_on("screen", study, [nadia(`["Arabic (Moroccan)"]`)]).stdout.lines()
+      == ["nadia (Arabic (Moroccan))", "  Fès: core speaker {nadias_months}"]
+  })
+}
