@@ -1,5 +1,10 @@
+import json
 import unicode
+import ./names
 import ./samples { glossary_of }
+import ./screening { Verdict }
+import ./study { Study }
+import ./volunteers { Form, Volunteer }
 
 // Whether the criteria hold for a household that wrote this item. It's none if the item is refused.
 fn outlook_for(item: Str, asked: Criteria) -> Outlook? {
@@ -59,4 +64,46 @@ test "the real names of languages are accepted" {
   )
   needs_it = Criteria { min_childhood_months: 1, required_languages: [name] }
   expect outlook_for(name, needs_it) == :met
+}
+
+// Core requires one language and supplementary excludes it, so a verdict says if it was found.
+fn study_about(language: Str) -> Study {
+  name = json.quote(language)
+  Study.from_json("""
+    \{"places": [\{"name": "Fès"}], "localities": ["Fès"], "childhood": \{"until_age": 12},
+     "languages": [\{"name": {name}}],
+     "core": \{"min_childhood_months": 1, "required_languages": [{name}]},
+     "supplementary": \{"min_childhood_months": 1, "excluded_languages": [{name}]}}
+    """)
+}
+
+// The verdict for a household that wrote this item. It's none if the account is refused.
+fn verdict_for(item: Str, study: Study) -> Verdict? {
+  languages: List<Language> = [try Language.of(item)]
+  form = Form {
+    id: "v",
+    born: "2020-01",
+    interviewed: "2026-05",
+    first_home: "Fès",
+    moves: [],
+    languages,
+  }
+
+  volunteer = Volunteer.from_form(study, form) catch _ { return none }
+  screening.judge(study.rules, volunteer, study.localities[0])
+}
+
+const study_without_list: Str = embed "../examples/study.json"
+
+fn expect_usable(name: Str) {
+  expect verdict_for(name, Study.from_json(study_without_list)) is not none
+  expect verdict_for(name, study_about(name)) == :core
+}
+
+test "a name can have any mark, in an account, a list or a criterion" {
+  for mark in marks() { expect_usable("Arabic {mark}Moroccan{mark}") }
+}
+
+test "any text can name a language, unless it's blank or 'unknown'" (name: Text) {
+  if names.key(name) is not "" | "unknown" { expect_usable(name) }
 }
