@@ -79,9 +79,8 @@ with `to` and `when`. Leave out `languages` if the household's aren't known.
   direction marks, tatweel, and variant forms of a character, such as a curly apostrophe or a letter
   pasted from a PDF. Spelling counts, and so do accents and vowel marks.
 - **Languages** each get their own item. If the study lists its languages, an account with any other
-  name is refused. If it doesn't, any name will do. Headings print the account's own words. An item
-  with punctuation, such as `"Darija, French"` or `"French (a little)"`, is refused, apart from a
-  hyphen or an apostrophe inside a word.
+  name is refused. If it doesn't, any name will do. A blank name or `unknown` is refused in either
+  file. Headings print the account's own words.
 
 ## The library
 
@@ -156,7 +155,7 @@ These are only tested:
   lives, and answers the printed questions until four localities are decided.
 - That reading and printing don't crash.
 
-The limits on a field, such as that a language isn't blank or a list, are checked at run time as it's read.
+The limits on a field, such as that a language isn't blank, are checked at run time as it's read.
 Months and verdicts are also compared with a model that lists every possible life, and
 test/large.py runs 10,000 volunteers through a study of some 1,500 places.
 

@@ -1,28 +1,11 @@
 // A study's list of languages, and how to find one by any of its names.
 import json { Json }
-import unicode
 import ./names
 import ./truth { goes_by, includes, is_listed, spelling }
 
 // Taking "unknown" for a language, as it's written for dates and places, would let a household pass
 // an exclusion without being asked.
-pub type Language = Text
-  where names.key(it) is not "" | "unknown", "must name a language",
-    is_one_name(it), "must be the name of one language, with no punctuation but - and ' in a word"
-
-// Taking "Darija, French" or "French (a little)" for a name would hide French from the criteria.
-fn is_one_name(text: Str) -> Bool {
-  parts = unicode.split_where(names.plain(text), char => char is ' ' | '-' | '\'')
-  parts.all(part => not part.is_empty())
-    and unicode.trim(text).chars.all(char => not is_separator(char) or is_joiner(char))
-}
-
-fn is_joiner(char: Char) -> Bool { names.plain("{char}") is "-" | "'" }
-
-fn is_separator(char: Char) -> Bool {
-  unicode.is_punctuation_or_symbol(char)
-    or unicode.category(char) is :control | :line_separator | :paragraph_separator
-}
+pub type Language = Text where names.key(it) is not "" | "unknown", "must name a language"
 
 // A language as the researchers list it. All of its names mean the same.
 pub data LanguageListing is Json { name: Language, also: List<Language> = [] }

@@ -47,8 +47,18 @@ test "neither class can name a language that isn't listed" {
 }
 
 test "a criterion can't have several languages in one item" {
-  expect refusal(": 36", `: 36, "excluded_languages": ["French, Spanish"]`)
-    .starts_with(`"core.excluded_languages[0]": must be the name of one language`)
+  expect refusal_of_criteria(`"excluded_languages": ["Darija, Berber"]`)
+    == "'Darija, Berber' isn't one of the study's languages"
+}
+
+test "a blank name or 'unknown' is refused in the list and in the criteria" {
+  name = each(`""`, `" "`, `"\u200f"`, `"Unknown"`)
+  expect refusal(`"core"`, "\"languages\": [\{\"name\": {name}}], \"core\"")
+    == `"languages[0].name": must name a language`
+  expect refusal(`"core"`, "\"languages\": [\{\"name\": \"Darija\", \"also\": [{name}]}], \"core\"")
+    == `"languages[0].also[0]": must name a language`
+  expect refusal(": 36", ": 36, \"excluded_languages\": [{name}]")
+    == `"core.excluded_languages[0]": must name a language`
 }
 
 test "each locality is one of the places, and is named once" {

@@ -73,8 +73,13 @@ test "languages that aren't known are left out, and not listed as unknown" {
 }
 
 test "several languages in one item are refused, and not taken for one" {
-  expect refusals(`"Darija", "Tamazight"`, `"Darija, Tamazight"`)
-    == `1: "[0].languages[0]": must be the name of one language, with no punctuation but - and ' in a word`
+  list = `"languages": [{"name": "Darija"}, {"name": "Tamazight"}], "core"`
+  study = Study.from_json(example_study.replace(`"core"`, list))
+  form = Form { id: "v", born: "1961", interviewed: "2026-05", first_home: "Fès", moves: [] }
+  expect Volunteer.from_form(study, Form {
+    ..form,
+    languages: ["Darija, Tamazight"],
+  }) fails :unlisted_language("Darija, Tamazight")
 }
 
 test "an account that can't be understood is refused, and the others are kept" {

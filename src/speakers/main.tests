@@ -160,7 +160,7 @@ fn study_without_list() -> Text {
 fn study_with_list() -> Text {
   list = """
     "languages": [
-      \{"name": "Darija", "also": ["الدارجة"]},
+      \{"name": "Darija", "also": ["الدارجة", "Arabic (Moroccan)"]},
       \{"name": "Tamazight", "also": ["Berber"]},
       \{"name": "Spanish"}],
     """
@@ -205,10 +205,14 @@ test "an account with a language that isn't listed is refused" with scenarios {
     forms = [
       nadia(`["Darija", "Tamazigt"]`, "a"),
       nadia(`["Darija and Tamazight"]`, "b"),
+      nadia(`["Darija, Tamazight"]`, "c"),
+      nadia(`["?"]`, "d"),
       nadia(`["Darija"]`, "e"),
     ]
     stderr = "speakers: volunteer 1 (a): 'Tamazigt' isn't one of the study's languages\n"
       + "speakers: volunteer 2 (b): 'Darija and Tamazight' isn't one of the study's languages\n"
+      + "speakers: volunteer 3 (c): 'Darija, Tamazight' isn't one of the study's languages\n"
+      + "speakers: volunteer 4 (d): '?' isn't one of the study's languages\n"
     stdout = "e (Darija)\n  Fès: core speaker {nadias_months}\n"
     expect run_on("screen", study_with_list(), forms)
       == CommandResult { exit_code: 1, stdout, stderr }
@@ -243,8 +247,18 @@ test "a study with no list takes a language with punctuation" with scenarios {
 
 test "a listed name can have punctuation" with scenarios {
   with_examples(() => {
-    study = study_with_list().replace(`["الدارجة"]`, `["الدارجة", "Arabic (Moroccan)"]`)
-    expect run_on("screen", study, [nadia(`["Arabic (Moroccan)"]`)]).stdout.lines()
+    expect run_on("screen", study_with_list(), [nadia(`["Arabic (Moroccan)"]`)]).stdout.lines()
       == ["nadia (Arabic (Moroccan))", "  Fès: core speaker {nadias_months}"]
+  })
+}
+
+test "a language can't forge a line of the report, or of the refusals" with scenarios {
+  with_examples(() => {
+    line_break = each(`\n`, `\r`, `\u0085`, `\u2028`, `\u2029`)
+    forms = [nadia("[\"a{line_break}  Galaz: core speaker\"]")]
+    expect run_on("screen", example_study, forms).stdout.lines()[0]
+      == "nadia (a\u{fffd}  Galaz: core speaker)"
+    expect run_on("screen", study_with_list(), forms).stderr
+      .starts_with("speakers: volunteer 1 (nadia): 'a\\")
   })
 }
