@@ -262,3 +262,20 @@ test "a language can't forge a line of the report, or of the refusals" with scen
       .starts_with("speakers: volunteer 1 (nadia): 'a\\")
   })
 }
+
+test "a class that asks for more months than childhood has is refused" with scenarios {
+  with_examples(() => {
+    command = each("screen", "months")
+    short = example_study.replace(`"until_age"`, `"from_age": 6, "until_age"`)
+    expect run_on(command, short, [nadia("[]")])
+      == refused_study("core asks for 120 months of a childhood that lasts 72")
+
+    lowered = short.replace(": 120", ": 72")
+    expect run_on("screen", lowered, [nadia("[]")]) == CommandResult {
+      stdout: "nadia\n  Fès: core speaker (childhood months: 72; months away since: 0)\n",
+    }
+
+    expect run_on(command, lowered.replace(": 60", ": 73"), [nadia("[]")])
+      == refused_study("supplementary asks for 73 months of a childhood that lasts 72")
+  })
+}
