@@ -3,11 +3,11 @@ import ./criteria { Criteria }
 import ./languages { Glossary, Language }
 import ./places { Place }
 import ./screening { Verdict, judge }
-import ./study { Rules, Study }
+import ./study { Childhood, Rules, Study }
 import ./timeline { Stage, Timeline }
 import ./truth {
-  Truth, are_one_language, birth_of, fits, includes, interview_of, is_in_order, is_listed,
-  languages_suit, lived_in, said_address, true_months, true_months_before,
+  Truth, are_one_language, as_a_child, birth_of, fits, includes, interview_of, is_in_order,
+  is_listed, languages_suit, lived_in, meets, said_address, true_months, true_months_before,
 }
 import ./volunteers { Form, Volunteer }
 
@@ -25,6 +25,17 @@ pub proof fn speakers_lived_there(
 
   as_child = Stage { from_age: rules.childhood.from_age, until_age: rules.childhood.until_age }
   counted_month_exists(truth, locality.address, as_child, interview_of(truth))
+}
+
+// No study asks the impossible. Someone who has never left the locality, and whose childhood is
+// over, meets the criteria for residence of both classes.
+pub proof fn lifelong_residents_qualify(rules: Rules, area: [Int], truth: Truth) {
+  require truth.homes == [area] and truth.dates.size == 2
+  require interview_of(truth) - birth_of(truth) >= 12 * Int(rules.childhood.until_age)
+  claim meets(truth, area, rules.core, rules.childhood)
+  claim meets(truth, area, rules.supplementary, rules.childhood)
+
+  lifelong_months(truth, area, rules.childhood, interview_of(truth))
 }
 
 // A province loses none of the months of two separate places inside it, and gains none by having
@@ -255,6 +266,18 @@ proof fn rewording_includes_alike(
 ) {
   require mean_the_same(spoken, respoken, glossary) and are_one_language(glossary, name, other)
   claim includes(glossary, respoken, other) == includes(glossary, spoken, name)
+}
+
+proof fn lifelong_months(truth: Truth, area: [Int], childhood: Childhood, end: Int) {
+  require truth.homes == [area] and truth.dates.size == 2 and end <= interview_of(truth)
+  decreases end - birth_of(truth)
+
+  spec lived = min(end - birth_of(truth), 12 * Int(childhood.until_age))
+  claim true_months_before(truth, area, true, as_a_child(childhood), end)
+    == max(lived - 12 * Int(childhood.from_age), 0)
+  claim true_months_before(truth, area, false, Stage { from_age: childhood.until_age }, end) == 0
+
+  if end > birth_of(truth) { lifelong_months(truth, area, childhood, end - 1) }
 }
 
 proof fn counted_month_exists(truth: Truth, area: [Int], stage: Stage, end: Int) {
