@@ -9,9 +9,6 @@
   the interview, added together. Absences in childhood count against childhood residence instead.
 - **Should a remembered length of stay count,** as in "two years, some time in the 1990s"? Here only
   dates and ages do, so such an account may get a question that the length would have settled.
-- **Should a criterion that nobody can meet be refused,** such as 120 months of a childhood that
-  lasts 72? Here nobody gets that class, which is also the only way to do without supplementary
-  speakers.
 - **Should an unlikely age be refused?** Here someone born in 1061, for 1961, can be a core speaker.
 - **What if a volunteer can't answer a follow-up?** Here the same question comes back, even if
   another could settle the matter. An account has no way to say that it was asked.
@@ -35,6 +32,7 @@
 9. Nobody passes or fails a language criterion through a name that the study doesn't list.
 10. Adding a listed language that the criteria don't name to a household's recorded ones never
     changes a verdict.
+11. No class of speaker needs more months than childhood has.
 
 ## Other rules
 - Days are ignored. A birthday or a move counts from the start of its month, and the month of the

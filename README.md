@@ -50,10 +50,12 @@ See [examples/study.json](examples/study.json).
 
 | Criterion | Meaning |
 |-|-|
-| `min_childhood_months` | Months of childhood spent in the locality. At least 1. |
+| `min_childhood_months` | Months of childhood spent in the locality. At least 1, and no more than childhood lasts. |
 | `max_months_away` | Optional. Months spent outside it, from the end of childhood to the interview. |
 | `required_languages` | Optional. The household speaks all of these. |
 | `excluded_languages` | Optional. The household speaks none of these. |
+
+To do without supplementary speakers, repeat the `core` criteria in `supplementary`.
 
 Each of the `languages` has a `name`, and may have others in `also`. All of them mean that one
 language, in accounts and in criteria:
@@ -114,6 +116,9 @@ life one at a time. These are proved for every study and account, once they have
   dates and places turn out. They are supplementary exactly when they can't be core and those
   criteria surely hold, and not eligible exactly when neither set can hold. Everyone else gets a
   follow-up. Nobody is a speaker for a place where they never lived.
+- **Criteria.** Someone who has never left a locality, and whose childhood is over, meets both
+  classes' criteria for residence there. If the two classes have the same criteria, nobody is a
+  supplementary speaker.
 - **Months.** The true time is never outside the least and the most that `screen`, `time_by_place`
   and `Timeline.split` give, and each of those could really have happened. `screen` leaves out a
   locality only if none of their childhood can have been spent there, and `time_by_place` leaves out

@@ -38,6 +38,17 @@ pub proof fn lifelong_residents_qualify(rules: Rules, area: [Int], truth: Truth)
   lifelong_months(truth, area, rules.childhood, interview_of(truth))
 }
 
+// A study that repeats its core criteria has no supplementary speakers, and nobody is asked a
+// question to become one.
+pub proof fn repeated_criteria_leave_no_supplementary(
+  rules: Rules,
+  volunteer: Volunteer,
+  locality: Place,
+) {
+  require rules.supplementary == rules.core
+  claim judge(rules, volunteer, locality) is :core | :follow_up(:core_or_less, _) | :not_eligible
+}
+
 // A province loses none of the months of two separate places inside it, and gains none by having
 // them: it never has more months than the volunteer has lived.
 pub proof fn villages_count_once(

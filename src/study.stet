@@ -11,6 +11,8 @@ pub data Childhood is Json { from_age: u8 = 0, until_age: u8 }
 
 pub fn Childhood.stage(self) -> Stage { Stage { from_age: @from_age, until_age: @until_age } }
 
+fn Childhood.months(self) -> Int { 12 * Int(@until_age - @from_age) }
+
 // The rest of a life, in which time away is counted.
 pub fn Childhood.afterward(self) -> Stage { Stage { from_age: @until_age } }
 
@@ -28,12 +30,21 @@ pub data Rules {
   core: Criteria,
   supplementary: Criteria,
   glossary: Glossary = Glossary.empty(),
-} where language_fault(core, glossary) is none and language_fault(supplementary, glossary) is none
+}
+  where fault("core", core, childhood, glossary) is none,
+    fault("supplementary", supplementary, childhood, glossary) is none
 
-// A name that isn't listed may be misspelled, and would then exclude nobody, or everybody.
-fn language_fault(asked: Criteria, glossary: Glossary) -> StudyError? {
-  claim (result is none) == has_sound_languages(asked, glossary)
+// Says why one class's criteria can't be right, if they can't.
+fn fault(class: Str, asked: Criteria, childhood: Childhood, glossary: Glossary) -> StudyError? {
+  claim (result is none)
+    == (asked.min_childhood_months <= 12 * (childhood.until_age - childhood.from_age)
+      and has_sound_languages(asked, glossary))
 
+  if asked.min_childhood_months > childhood.months() {
+    return :longer_than_childhood(class, asked.min_childhood_months, childhood.months())
+  }
+
+  // A name that isn't listed may be misspelled, and would then exclude nobody, or everybody.
   unlisted = glossary.first_unlisted(asked.required_languages)
     else glossary.first_unlisted(asked.excluded_languages)
   if unlisted is some(name) {
@@ -63,6 +74,7 @@ data StudyFile is Json {
 pub type StudyError =
   | no_localities
   | repeated_locality(Text)
+  | longer_than_childhood(class: Text, asked: Int, childhood: Int)
   | no_languages(needed: Text)
   | repeated_language(Text)
   | unlisted_language(Text)
@@ -73,6 +85,8 @@ pub StudyError is Shown {
     match self {
       :no_localities => "there are no localities to find speakers for"
       :repeated_locality(name) => "'{name}' is among the localities twice"
+      :longer_than_childhood(class, asked, childhood) =>
+        "{class} asks for {asked} months of a childhood that lasts {childhood}"
       :no_languages(name) =>
         "the criteria name '{name}', so the study needs a list of \"languages\""
       :repeated_language(name) => "'{name}' is among the languages twice"
@@ -98,8 +112,9 @@ pub fn Study.from_json(source: [u8]) -> Study fails json.Error | PlaceError | St
     fail StudyError.repeated_language(twice.name)
   }
 
-  fault = language_fault(file.core, glossary) else language_fault(file.supplementary, glossary)
-  if fault is some(error) { fail error }
+  first_fault = fault("core", file.core, file.childhood, glossary)
+    else fault("supplementary", file.supplementary, file.childhood, glossary)
+  if first_fault is some(error) { fail error }
 
   gazetteer = Gazetteer.new(file.places)
   localities = find_localities(gazetteer, file.localities)
