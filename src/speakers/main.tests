@@ -279,3 +279,25 @@ test "a class that asks for more months than childhood has is refused" with scen
       == refused_study("supplementary asks for 73 months of a childhood that lasts 72")
   })
 }
+
+test "a birth up to 120 years before the interview is accepted" with scenarios {
+  with_examples(() => {
+    expect run_on("screen", example_study, [nadia("[]", born: each("1906-05", "about 1909"))])
+      == CommandResult { stdout: "nadia\n  Fès: core speaker {nadias_months}\n" }
+  })
+}
+
+test "a birth that may be earlier than that is refused" with scenarios {
+  with_examples(() => {
+    born = each("1906-04", "1906", "about 1908", "1061", "0000..9999")
+    forms = [nadia("[]", born: born), nadia("[]", "other")]
+    reason = "'{born}' allows a birth more than 120 years before the interview"
+    stderr = "speakers: volunteer 1 (nadia): {reason}\n"
+    stdout = "other\n  Fès: core speaker {nadias_months}\n"
+    expect run_on("screen", example_study, forms) == CommandResult { exit_code: 1, stdout, stderr }
+
+    months = run_on("months", example_study, forms)
+    expect months.exit_code == 1 and months.stderr == stderr
+    expect months.stdout.starts_with("other\n")
+  })
+}
