@@ -27,6 +27,14 @@ pub proof fn speakers_lived_there(
   counted_month_exists(truth, locality.address, as_child, interview_of(truth))
 }
 
+// No verdict rests on a life that's longer than people live.
+pub proof fn nobody_is_over_120(study: Study, form: Form, truth: Truth) {
+  claim if Volunteer.from_form(study, form) returns volunteer
+      and fits(truth, volunteer.timeline.account) {
+    interview_of(truth) - birth_of(truth) <= 1440
+  }
+}
+
 // No study asks the impossible. Someone who has never left the locality, and whose childhood is
 // over, meets the criteria for residence of both classes.
 pub proof fn lifelong_residents_qualify(rules: Rules, area: [Int], truth: Truth) {
