@@ -9,7 +9,6 @@
   the interview, added together. Absences in childhood count against childhood residence instead.
 - **Should a remembered length of stay count,** as in "two years, some time in the 1990s"? Here only
   dates and ages do, so such an account may get a question that the length would have settled.
-- **Should an unlikely age be refused?** Here someone born in 1061, for 1961, can be a core speaker.
 - **What if a volunteer can't answer a follow-up?** Here the same question comes back, even if
   another could settle the matter. An account has no way to say that it was asked.
 - **Should "age 7" include the month of the eighth birthday,** in which a move may have come a few
@@ -33,6 +32,8 @@
 10. Adding a listed language that the criteria don't name to a household's recorded ones never
     changes a verdict.
 11. No class of speaker needs more months than childhood has.
+12. An account is refused if its date of birth, with any margin for "about", allows a month more
+    than 1,440 months before the interview.
 
 ## Other rules
 - Days are ignored. A birthday or a move counts from the start of its month, and the month of the

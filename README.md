@@ -74,7 +74,8 @@ See [examples/volunteers.json](examples/volunteers.json). Each has an `id`, the 
 with `to` and `when`. Leave out `languages` if the household's aren't known.
 
 - **Dates** are Gregorian: `1987-03`, `1987`, `1980s`, `1985..1988-06` or `about 1987`. A move can
-  also be at `age 7`, `age 7..9`, `about age 7` or `unknown`.
+  also be at `age 7`, `age 7..9`, `about age 7` or `unknown`. An account is refused if `born`,
+  with any margin for "about", allows a month more than 120 years before the interview.
 - **Places** go by name. If several share one, write `Taounate/Ouled Ali`. If only the province is
   remembered, give that, and if nothing is, write `unknown`.
 - **Names** of places and languages ignore case, extra spaces, invisible characters such as
@@ -145,8 +146,9 @@ These are proved of reading, for the calls that return:
   the study's places, or unknown. "About" adds the study's margin on each side of a birth, a move's
   date or an age, down to zero, and nothing else gets a margin.
 - If a study's criteria name any language, every name in them and in its accepted forms is listed.
-- A form whose dates and places can be read is refused exactly when no life could fit it, or the
-  study has a list of languages that lacks one of its own.
+- A form whose dates and places can be read is refused exactly when no life could fit it, its birth
+  may be more than 1,440 months before the interview, or the study has a list of languages that
+  lacks one of the form's.
 
 These are only tested:
 

@@ -8,6 +8,9 @@ import ./study { Study }
 import ./timeline { Account, Move, Timeline }
 import ./truth { has_allowed_languages, is_possible, is_written_on, names_home }
 
+// A date of birth that allows a longer life is taken for a slip, such as 1061 for 1961.
+const oldest_age = 120
+
 pub type Id = Text where not names.plain(it).is_empty(), "can't be blank"
 
 // `languages` is empty if the household's languages haven't been recorded.
@@ -33,6 +36,7 @@ pub type Problem =
   | bad_date(Text)
   | bad_place(PlaceError)
   | unlisted_language(Text)
+  | born_too_early(Text)
   | born_after_interview
   | out_of_order(FormMove)
 
@@ -46,6 +50,8 @@ pub Problem is Shown {
       :bad_date(text) => "'{text}' isn't a date, such as 1987-03, about 1987, 1980s or age 7"
       :bad_place(error) => "{error}"
       :unlisted_language(name) => "'{name}' isn't one of the study's languages"
+      :born_too_early(text) =>
+        "'{text}' allows a birth more than {oldest_age} years before the interview"
       :born_after_interview => "the birth is after the interview"
       :out_of_order(move) =>
         "the move to {move.to} ({move.when}) can't fall after the birth and the earlier moves, "
@@ -54,16 +60,17 @@ pub Problem is Shown {
   }
 }
 
-// Fails with a Problem if the form can't be understood, or contradicts itself.
+// Fails with a Problem if the form can't be understood, or can't be right.
 pub fn Volunteer.from_form(study: Study, form: Form) -> Volunteer fails Problem {
   claim if succeeds { result.id == form.id and result.languages == form.languages }
   claim if succeeds { has_allowed_languages(form, study.rules.glossary) }
   claim if succeeds { is_written_on(form, result.timeline.account, study) }
 
-  // A form that can be understood is refused exactly when it contradicts itself.
+  // A form that can be understood is refused exactly when it contradicts itself, or allows a life
+  // of more than 1,440 months.
   claim every account: Account {
     if is_written_on(form, account, study) and has_allowed_languages(form, study.rules.glossary) {
-      succeeds == is_possible(account)
+      succeeds == (is_possible(account) and account.interviewed - account.born.low <= 1440)
     }
   }
 
@@ -73,6 +80,7 @@ pub fn Volunteer.from_form(study: Study, form: Form) -> Volunteer fails Problem 
   first_home = find_home(study, form.first_home)
   moves = form.moves.map(move => read_move(study, move))
   check_languages(study.rules.glossary, form.languages)
+  if interviewed - born.low > 12 * oldest_age { fail Problem.born_too_early(form.born) }
 
   account = Account { born, first_home, moves, interviewed }
   timeline = Timeline.of(account) else fail contradiction(account, form)
