@@ -1,18 +1,7 @@
 # Notes
 
 ## Open questions for the owner
-- **What is a supplementary speaker?** SPEC.md doesn't say. Here the study gives a second set of
-  criteria for them, which also has to hold at both extremes of the dates.
-- **What about someone who fits neither set?** SPEC.md names three outcomes, but lets criteria
-  exclude people. So there is a fourth, "not eligible", given only when no answer could change it.
-- **Which months are "time away"?** Here, those outside the locality from the end of childhood to
-  the interview, added together. Absences in childhood count against childhood residence instead.
-- **Should a remembered length of stay count,** as in "two years, some time in the 1990s"? Here only
-  dates and ages do, so such an account may get a question that the length would have settled.
-- **What if a volunteer can't answer a follow-up?** Here the same question comes back, even if
-  another could settle the matter. An account has no way to say that it was asked.
-- **Should "age 7" include the month of the eighth birthday,** in which a move may have come a few
-  days before it? Here it doesn't, so the months can be out by one for such a move.
+None.
 
 ## Rules that must always hold
 1. Nobody is a core or a supplementary speaker unless those criteria hold however their rough dates
@@ -38,12 +27,16 @@
 ## Other rules
 - Days are ignored. A birthday or a move counts from the start of its month, and the month of the
   interview isn't counted. So a stay that begins and ends in one month lasts no months.
+- "Age 7" ends before the month of the eighth birthday.
+- Absences in childhood count against childhood residence, and not as time away.
+- Someone is "not eligible" only when no answer could get them into either class.
 - A child's childhood counts only up to the interview.
 - A home that's given as a province may have been in any place inside it, or in none that's listed.
 - The first home is the one at birth. `moves` has to be given, even if it's empty.
 - A volunteer can represent several localities, such as a village and its province.
-- Languages belong to the household as a whole, and not to one home. An empty list means that they
-  aren't known, and "unknown" is refused as a language.
+- Languages belong to the household as a whole, and not to one home. An empty list in an account
+  means that they aren't known.
+- A name can't be on the list of languages twice even within one entry.
 - The question is about languages if those are missing and matter. Otherwise it's about the birth if
   most answers to that would settle the matter, and otherwise about the move or the home that leaves
   the most months in doubt. Questions about core come before those about supplementary.

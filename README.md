@@ -108,6 +108,13 @@ fn questions_for_youssef(study_json: Str) -> List<Text> {
 `judge` gives the verdict for one locality, `Timeline.split` the least and most months in one place,
 and `read_each` reads a whole file. [speakers.stet](speakers.stet) lists all that you can call.
 
+## Limits
+
+- A remembered length of stay, as in "two years, some time in the 1990s", can't be recorded. Only
+  dates and ages count, so such an account may get a question that the length would have settled.
+- An account has no way to say that a volunteer couldn't answer a question. The same one comes back,
+  even if another could settle the matter.
+
 ## What's proved, and what's tested
 
 [src/truth.stet](src/truth.stet) defines the terms of the proofs, by counting the months of a real
