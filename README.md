@@ -171,6 +171,6 @@ These are only tested:
 
 The limits on a field, such as that a language isn't blank, are checked at run time as it's read.
 Months and verdicts are also compared with a model that lists every possible life, and
-test/large.py runs 10,000 volunteers through a study of some 1,500 places.
+test/large.py runs 10,000 volunteers through a study of some 1,500 places and 8,000 languages.
 
 [NOTES.md](NOTES.md) has the choices that were made where the specification is silent.

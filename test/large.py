@@ -5,7 +5,7 @@ import os
 import subprocess
 import tempfile
 
-PROVINCES, VILLAGES, VOLUNTEERS = 75, 20, 10_000
+PROVINCES, VILLAGES, LANGUAGES, VOLUNTEERS = 75, 20, 8_000, 10_000
 
 # A library's scripts start in the project's folder, which is no place for these files.
 scratch = tempfile.TemporaryDirectory()
@@ -32,7 +32,8 @@ def volunteer(number):
         {"to": village(province, 1), "when": "1991"},
     ]
     return {"id": f"v{number}", "born": "1960s", "interviewed": "2026-01",
-            "first_home": village(province, 0), "moves": moves}
+            "first_home": village(province, 0), "moves": moves,
+            "languages": ["Langue 0", f"Language {2 + number % (LANGUAGES - 2)}"]}
 
 
 provinces = [
@@ -43,8 +44,10 @@ with open("study.json", "w") as file:
     json.dump({
         "places": [{"name": "Morocco", "contains": provinces}],
         "localities": [name for p in range(PROVINCES) for name in (f"Province {p}", village(p, 1))],
+        "languages": [{"name": f"Language {n}", "also": [f"Langue {n}"]} for n in range(LANGUAGES)],
         "childhood": {"until_age": 12},
-        "core": {"min_childhood_months": 120, "max_months_away": 36},
+        "core": {"min_childhood_months": 120, "max_months_away": 36,
+                 "required_languages": ["Language 0"], "excluded_languages": ["Langue 1"]},
         "supplementary": {"min_childhood_months": 60},
     }, file)
 
@@ -61,6 +64,10 @@ wanderer = volunteer(0) | {
 }
 assert "Province 0: core speaker (childhood months: 144; months away since: 0)" in run("screen", [wanderer])
 assert "Province 0 (childhood months: 144; months in all: 301 to 1272)" in run("months", [wanderer])
+
+# The same, with the widest birth that's allowed.
+ageless = wanderer | {"born": "1906-01..2026-01"}
+assert "Province 0 (childhood months: 0 to 144; months in all: 0 to 1440)" in run("months", [ageless])
 
 # A report that can't be written in full mustn't pass for a complete one.
 if os.path.exists("/dev/full"):
