@@ -108,6 +108,10 @@ fn questions_for_youssef(study_json: Str) -> List<Text> {
 `judge` gives the verdict for one locality, `Timeline.split` the least and most months in one place,
 and `read_each` reads a whole file. [speakers.stet](speakers.stet) lists all that you can call.
 
+The library refuses the same studies and forms as the command. To record an answer, change the form
+and read it again. It's a panic to build `Rules` that a study would be refused for, or to give
+`screen` or `judge` a volunteer with a language that the study's list lacks.
+
 ## Limits
 
 - A remembered length of stay, as in "two years, some time in the 1990s", can't be recorded. Only
@@ -142,8 +146,8 @@ life one at a time. These are proved for every study and account, once they have
 - **Questions.** A follow-up asks for languages that aren't recorded, for a date that could be more
   than one month, or for a home that's only known by a larger place around the locality. So it never
   asks for a month, or for languages, that the account already gives.
-- **Crashes.** `screen`, `judge` and `time_by_place` never panic. That doesn't cover running out of
-  memory.
+- **Crashes.** `screen`, `judge` and `time_by_place` never panic on a volunteer who was read for
+  that study. That doesn't cover running out of memory.
 
 These are proved of reading, for the calls that return:
 
@@ -162,8 +166,8 @@ These are only tested:
 - Which months a date such as `1980s` stands for, which place a name finds, and that places nest as
   they're listed. The proofs start from those answers.
 - That names which look alike are taken for the same place, language or id.
-- Reading the JSON and a study's localities, the refusals of unknown fields and shared ids, and what
-  each refusal says.
+- Reading the JSON and a study's localities, that a sound study is accepted, the refusals of unknown
+  fields, shared ids and a language that's listed twice, and what each refusal says.
 - Which of the open questions is asked, its wording, the printed reports and the exit codes.
 - That true answers end in the true verdict. [src/interviews.tests](src/interviews.tests) generates
   lives, and answers the printed questions until four localities are decided.

@@ -58,8 +58,10 @@ pub fn read_each<E>(study: Study, source: [u8], visit: fn(Entry) fails E) fails 
 }
 
 // Gives a finding for each of the study's localities in which the volunteer may have lived as a
-// child. They aren't eligible for the others.
+// child. They aren't eligible for the others. Here and in `judge`, the `require` holds of any
+// volunteer who was read for this study, and stops one whose languages were changed unchecked.
 pub fn screen(study: Study, volunteer: Volunteer) -> List<Finding> {
+  require study.rules.glossary.first_refused(volunteer.languages) is none
   claim never panics
   claim result == screening.screen(study, volunteer)
 
@@ -68,6 +70,7 @@ pub fn screen(study: Study, volunteer: Volunteer) -> List<Finding> {
 
 // Gives the verdict for one locality.
 pub fn judge(rules: Rules, volunteer: Volunteer, locality: Place) -> Verdict {
+  require rules.glossary.first_refused(volunteer.languages) is none
   claim never panics
   claim result == screening.judge(rules, volunteer, locality)
 

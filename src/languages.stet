@@ -78,6 +78,12 @@ internal fn Glossary.first_unlisted(self, written: [Language]) -> Language? {
   written.first_where(name => @find(name) is none)
 }
 
+// Returns the first of a household's languages that the study can't take. Such a name may be
+// another for one that the criteria mention. Without a list they mention none, so any name will do.
+pub fn Glossary.first_refused(self, spoken: [Language]) -> Language? {
+  if @listings.is_empty() { none } else { @first_unlisted(spoken) }
+}
+
 // Whether any of `written` is a name of this language.
 internal fn Glossary.is_among(self, language: Str, written: [Language]) -> Bool {
   claim result == includes(self, written, language)

@@ -1,7 +1,7 @@
 // Volunteers' accounts, and how they're read from JSON.
 import json { Json }
 import ./dates { When }
-import ./languages { Glossary, Language }
+import ./languages { Language }
 import ./names
 import ./places { Place, PlaceError }
 import ./study { Study }
@@ -64,6 +64,7 @@ pub Problem is Shown {
 pub fn Volunteer.from_form(study: Study, form: Form) -> Volunteer fails Problem {
   claim if succeeds { result.id == form.id and result.languages == form.languages }
   claim if succeeds { has_allowed_languages(form, study.rules.glossary) }
+  claim if succeeds { study.rules.glossary.first_refused(result.languages) is none }
   claim if succeeds { is_written_on(form, result.timeline.account, study) }
 
   // A form that can be understood is refused exactly when it contradicts itself, or allows a life
@@ -79,7 +80,10 @@ pub fn Volunteer.from_form(study: Study, form: Form) -> Volunteer fails Problem 
   interviewed = dates.read_month(form.interviewed) else fail Problem.bad_interview(form.interviewed)
   first_home = find_home(study, form.first_home)
   moves = form.moves.map(move => read_move(study, move))
-  check_languages(study.rules.glossary, form.languages)
+  if study.rules.glossary.first_refused(form.languages) is some(name) {
+    fail Problem.unlisted_language(name)
+  }
+
   if interviewed - born.low > 12 * oldest_age { fail Problem.born_too_early(form.born) }
 
   account = Account { born, first_home, moves, interviewed }
@@ -100,13 +104,6 @@ fn find_home(study: Study, name: Str) -> Place {
   if name == "unknown" { return Place.unknown() }
 
   study.gazetteer.find(name) catch error { fail Problem.bad_place(error) }
-}
-
-// A language that isn't listed is refused, since it may be another name for one that the criteria
-// mention. Without a list, they mention none.
-fn check_languages(glossary: Glossary, spoken: [Language]) {
-  if glossary.listings.is_empty() { return }
-  if glossary.first_unlisted(spoken) is some(name) { fail Problem.unlisted_language(name) }
 }
 
 // Finds the first event that makes an account impossible.

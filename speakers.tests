@@ -1,0 +1,50 @@
+// The refusals as a caller meets them, even one who changes what was read.
+import sim
+import tasks { StopReport }
+
+const example: Str = embed "examples/study.json"
+
+const nadia = Form {
+  id: "nadia",
+  born: "1961",
+  interviewed: "2026-05",
+  first_home: "Fès",
+  moves: [],
+}
+
+fn listing_study() -> Study {
+  list = `"languages": [{"name": "Darija"}, {"name": "Tamazight", "also": ["Berber"]}], "core"`
+  Study.from_json(example.replace(`"core"`, list))
+}
+
+fn excluding(rules: Rules, language: Language) -> Rules {
+  Rules { ..rules, core: Criteria { ..rules.core, excluded_languages: [language] } }
+}
+
+test "a form is refused for an unlisted language, or for too early a birth" {
+  misspelled = Form { ..nadia, languages: ["Tamazigt"] }
+  expect Volunteer.from_form(listing_study(), misspelled) fails :unlisted_language("Tamazigt")
+  mistyped = Form { ..nadia, born: "1061" }
+  expect Volunteer.from_form(listing_study(), mistyped) fails :born_too_early("1061")
+}
+
+test "a caller's own criteria are held to a study's rules" {
+  study = listing_study()
+  volunteer = Volunteer.from_form(study, Form { ..nadia, languages: ["Tamazight"] })
+  expect judge(excluding(study.rules, "Berber"), volunteer, study.localities[2]) == :supplementary
+
+  sim.allow_panics(2)
+  expect tasks.isolated(() => excluding(study.rules, "Tamazigt")) fails StopReport { .. }
+  childhood = Childhood { from_age: 6, until_age: 12 }
+  expect tasks.isolated(() => Rules { ..study.rules, childhood }) fails StopReport { .. }
+}
+
+test "a volunteer who is given an unlisted language afterward gets no verdict" {
+  study = listing_study()
+  volunteer = Volunteer { ..Volunteer.from_form(study, nadia), languages: ["Tamazigt"] }
+  sim.allow_panics(2)
+  expect tasks.isolated(
+    () => judge(excluding(study.rules, "Berber"), volunteer, study.localities[2])
+  ) fails StopReport { .. }
+  expect tasks.isolated(() => screen(study, volunteer)) fails StopReport { .. }
+}
