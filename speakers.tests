@@ -48,3 +48,7 @@ test "a volunteer who is given an unlisted language afterward gets no verdict" {
   ) fails StopReport { .. }
   expect tasks.isolated(() => screen(study, volunteer)) fails StopReport { .. }
 }
+
+test "a study's rules can be printed, with their languages" {
+  expect "{listing_study().rules}".contains("Berber")
+}

@@ -32,7 +32,12 @@ spec fn is_indexed(listing: LanguageListing, at: Int, positions: Map<Text, Size>
     and every other in listing.also { positions.get(spelling(other)) == at }
 }
 
+// These let a caller compare and print the Rules that hold one.
 pub Glossary is Equal
+
+pub Glossary is Shown {
+  fn text(self) -> Text { "{@listings}" }
+}
 
 // That of a study which doesn't list its languages.
 internal fn Glossary.empty() -> Glossary { Glossary { listings: [], positions: Map() } }
