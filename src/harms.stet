@@ -261,6 +261,7 @@ proof fn rewording_suits_alike(
   require ask_the_same(asked, reworded, glossary) and mean_the_same(spoken, respoken, glossary)
   claim languages_suit(reworded, glossary, respoken) == languages_suit(asked, glossary, spoken)
 
+  // Each required language is found in the household under both wordings, or under neither.
   prove every at, name in asked.required_languages {
     includes(glossary, respoken, reworded.required_languages[at])
       == includes(glossary, spoken, name)
@@ -268,6 +269,7 @@ proof fn rewording_suits_alike(
     rewording_includes_alike(glossary, spoken, respoken, name, reworded.required_languages[at])
   }
 
+  // The same goes for each excluded language.
   prove every at, name in asked.excluded_languages {
     includes(glossary, respoken, reworded.excluded_languages[at])
       == includes(glossary, spoken, name)

@@ -47,6 +47,7 @@ internal fn Glossary.new(listings: [LanguageListing]) -> Glossary fails ListedTw
 
   var positions = Map<Text, Size>()
   for position, listing in listings {
+    // The names of the listings so far are in the map, and no others are.
     invariant indexes(positions, listings[..position])
 
     add_name(edit positions, listing.name, position)
