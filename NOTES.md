@@ -4,8 +4,8 @@
 None.
 
 ## Rules that must always hold
-1. Nobody is a core or a supplementary speaker unless those criteria hold however their rough dates
-   and places turn out.
+1. Nobody is a core or a supplementary speaker unless those criteria hold however their rough dates,
+   lengths and places turn out.
 2. Nobody who might be a core speaker is turned away, or filed as supplementary, without a question.
 3. The time that someone really spent in a place is never outside the least and the most that are
    reported, and both of those could really have happened.
@@ -23,6 +23,13 @@ None.
 11. No class of speaker needs more months than childhood has.
 12. An account is refused if its date of birth, with any margin for "about", allows a month more
     than 1,440 months before the interview.
+13. No verdict or figure rests on a life in which a stay was shorter or longer than the account
+    allows.
+14. Adding a length to an account, unless it's then refused, never widens a range of months or
+    changes a verdict that needed no follow-up.
+15. Someone might be in a class only if one life meets all of its criteria.
+16. A stay outside the locality that surely lies wholly within childhood, or wholly after it, is
+    asked about by its length, and is never dated for its own sake.
 
 ## Other rules
 - Days are ignored. A birthday or a move counts from the start of its month, and the month of the
@@ -38,8 +45,14 @@ None.
   means that they aren't known.
 - A name can't be on the list of languages twice even within one entry.
 - The question is about languages if those are missing and matter. Otherwise it's about the birth if
-  most answers to that would settle the matter, and otherwise about the move or the home that leaves
-  the most months in doubt. Questions about core come before those about supplementary.
+  most answers to that would settle the matter, and otherwise about the move, the stay or the home
+  that leaves the most months in doubt. Questions about core come before those about supplementary.
+- A stay is one home. Two homes in a row outside the locality are asked about one at a time.
+- A stay that may cross the start of childhood is asked about by its dates, like one that may cross
+  the end. The move between such a stay and one that's asked about by its length is only dated once
+  that length is exact.
+- If the dates of an account fit and its lengths don't, the refusal names the first stay that can't
+  fit with the dates and the lengths before it.
 - A slash at the start of a place's name, as in `/Safi`, picks the one at the top of the listings.
 - All the accounts that share an id are refused. Ids are compared as names are, except that case
   counts.
