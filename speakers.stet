@@ -6,6 +6,7 @@ import json
 import ./src/criteria
 import ./src/dates
 import ./src/languages
+import ./src/lengths
 import ./src/places
 import ./src/questions
 import ./src/report
@@ -22,6 +23,7 @@ pub type Childhood = studies.Childhood
 pub type Criteria = criteria.Criteria
 pub type ChildhoodMonths = criteria.ChildhoodMonths
 pub type MonthsAway = criteria.MonthsAway
+pub type StayMargin = lengths.StayMargin
 pub type Language = languages.Language
 pub type Glossary = languages.Glossary
 pub type LanguageListing = languages.LanguageListing

@@ -2,6 +2,7 @@
 import json { Json }
 import ./criteria { Criteria, Residence }
 import ./languages { Glossary, LanguageListing }
+import ./lengths { StayMargin }
 import ./places { Gazetteer, Listing, Place, PlaceError, Presence }
 import ./timeline { Life, Stage }
 import ./truth { has_sound_languages }
@@ -54,11 +55,14 @@ fn fault(class: Str, asked: Criteria, childhood: Childhood, glossary: Glossary) 
   :required_and_excluded(try asked.conflict(glossary))
 }
 
+const usual_stay_margin = 6
+
 pub data Study {
   gazetteer: Gazetteer,
   localities: List<Place>,  // the places that need speakers
   rules: Rules,
   about_years: u8,  // how far "about" reaches on each side of a date
+  about_stay_months: StayMargin = usual_stay_margin,  // and on each side of a length
 }
 
 data StudyFile is Json {
@@ -69,6 +73,7 @@ data StudyFile is Json {
   core: Criteria,
   supplementary: Criteria,
   about_years: u8 = 2,
+  about_stay_months: StayMargin = usual_stay_margin,
 }
 
 pub type StudyError =
@@ -101,6 +106,7 @@ pub fn Study.from_json(source: [u8]) -> Study fails json.Error | PlaceError | St
   claim if succeeds {
     json.decode_strict<StudyFile>(source) returns written
       and result.about_years == written.about_years
+      and result.about_stay_months == written.about_stay_months
       and result.rules.childhood == written.childhood
       and result.rules.core == written.core
       and result.rules.supplementary == written.supplementary
@@ -125,7 +131,13 @@ pub fn Study.from_json(source: [u8]) -> Study fails json.Error | PlaceError | St
     glossary,
   }
 
-  Study { gazetteer, localities, rules, about_years: file.about_years }
+  Study {
+    gazetteer,
+    localities,
+    rules,
+    about_years: file.about_years,
+    about_stay_months: file.about_stay_months,
+  }
 }
 
 fn find_localities(gazetteer: Gazetteer, names: [Text]) -> List<Place> {

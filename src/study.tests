@@ -9,7 +9,7 @@ fn refusal(part: Str, replacement: Str) -> Text {
 test "the example is read, with its defaults" {
   study = Study.from_json(example)
   expect study.localities.map(place => place.name) == ["Galaz", "Taounate", "Fès"]
-  expect study.about_years == 2
+  expect study.about_years == 2 and study.about_stay_months == 6
   expect study.rules == Rules {
     childhood: Childhood { from_age: 0, until_age: 12 },
     core: Criteria { min_childhood_months: 120, max_months_away: 36 },
@@ -23,6 +23,15 @@ test "a misspelled or impossible criterion is refused" {
   expect refusal(": 60", ": 0") == `"supplementary.min_childhood_months": must be at least 1`
   expect refusal(`"until_age"`, `"from_age": 12, "until_age"`)
     == `"childhood": has to end after it begins`
+}
+
+test "the margin for a length is a whole number, 0 or more" {
+  expect refusal(`"core"`, "\"about_stay_months\": {each(0, 256, Int.max_value())}, \"core\"")
+    == "accepted"
+  expect refusal(`"core"`, `"about_stay_months": -1, "core"`)
+    == `"about_stay_months": must be at least 0`
+  expect refusal(`"core"`, "\"about_stay_months\": {each("1.5", `"6"`, "null")}, \"core\"")
+    .starts_with(`"about_stay_months": `)
 }
 
 // The same, for a study that lists Darija and Tamazight, with these criteria added to either class.
