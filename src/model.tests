@@ -1,7 +1,9 @@
 // A slow, plain model for the tests to compare with. It lists every life that an account could
 // describe, and counts months one at a time. It calls none of the code that it checks.
+import random
 import ./criteria { Criteria }
 import ./dates { Range, When }
+import ./places { Place }
 import ./samples { Spot }
 import ./study { Childhood, Rules }
 import ./timeline { Account, Move }
@@ -38,6 +40,39 @@ pub fn Sketch.account(self) -> Account {
   }
 }
 
+// A true life of three years or less, remembered roughly and with the lengths of most of its stays.
+// Now and then a length is a little out, so that no life may fit. The choices are drawn evenly,
+// since generated values lean to small ones, which leave little doubt.
+pub fn draw_account(edit rng: random.Rng) -> Account {
+  born = 24_000
+  interviewed = born + 36 - if rng.below(4) == 0 { rng.below(30) } else { 0 }
+  dates = List.filled_by(1 + rng.below(4), _ => born + rng.below(interviewed - born + 1)).sorted()
+  var moves = List<Move>()
+  for at, month in dates {
+    when: When = match rng.below(4) {
+      0 => :unknown
+      1 => :aged(around(month - born, 6, edit rng))
+      else => :dated(around(month, 6, edit rng))
+    }
+
+    slip = if rng.below(8) == 0 { rng.below(6) } else { 0 }
+    length = around((dates.get(at + 1) else interviewed) - month + slip, rng.below(4), edit rng)
+    stayed = if rng.below(3) == 0 { none } else { some(length) }
+    moves.push(Move { to: draw_place(edit rng), when, stayed })
+  }
+
+  Account { born: around(born, 1, edit rng), first_home: draw_place(edit rng), moves, interviewed }
+}
+
+fn around(value: Int, doubt: Int, edit rng: random.Rng) -> Range {
+  Range { low: max(value - rng.below(doubt + 1), 0), high: value + rng.below(doubt + 1) }
+}
+
+fn draw_place(edit rng: random.Rng) -> Place {
+  spots: List<Spot> = [:galaz, :galaz, :galaz, :casablanca, :casablanca, :ourtzagh, :taounate]
+  spots[rng.below(spots.size)].place()
+}
+
 // One way that things could have been. Each home has the month in which it began, and whether it
 // was in the area of interest.
 pub data Reading { homes: List<(Int, Bool)>, interviewed: Int }
@@ -48,19 +83,37 @@ pub fn readings(account: Account, area: Spot) -> List<Reading> {
     for is_in in could_be_in(account.first_home.name, area) { lives.push([(birth, is_in)]) }
   }
 
+  var stayed: Range? = none  // in the latest home
   for move in account.moves {
     var longer = List<List<(Int, Bool)>>()
     for homes in lives {
       for month in homes[homes.size - 1].0..=account.interviewed {
         if not agrees(move.when, month, homes[0].0) { continue }
+        if not may_end(homes, month, stayed) { continue }
         for is_in in could_be_in(move.to.name, area) { longer.push(homes + [(month, is_in)]) }
       }
     }
 
     lives = longer
+    stayed = move.stayed
   }
 
+  lives.retain(homes => may_end(homes, account.interviewed, stayed))
   lives.map(homes => Reading { homes, interviewed: account.interviewed })
+}
+
+// Whether the stay in the last of these homes has the remembered length, if it ends in this month.
+fn may_end(homes: [(Int, Bool)], month: Int, stayed: Range?) -> Bool {
+  length = stayed else return true
+  length.low <= month - homes[homes.size - 1].0 <= length.high
+}
+
+// The birth is event 0, move n is event n, and the interview comes last.
+pub fn Reading.date(self, event: Int) -> Int { @homes.get(event)?.0 else @interviewed }
+
+pub fn range_of(values: [Int]) -> Range {
+  sorted = values.sorted()
+  Range { low: sorted[0], high: sorted[sorted.size - 1] }
 }
 
 fn agrees(when: When, month: Int, birth: Int) -> Bool {
@@ -93,8 +146,7 @@ pub fn Reading.months(self, is_in: Bool, from_age: Int, until_age: Int) -> Int {
 
 // The least and the most of `months` over some readings.
 pub fn extremes(all: [Reading], is_in: Bool, from_age: Int, until_age: Int) -> Range {
-  counts = all.map(reading => reading.months(is_in, from_age, until_age)).sorted()
-  Range { low: counts[0], high: counts[counts.size - 1] }
+  range_of(all.map(reading => reading.months(is_in, from_age, until_age)))
 }
 
 // Generated criteria, for a childhood that's the first or the second year of life.

@@ -2,6 +2,7 @@
 import ./criteria { Criteria }
 import ./dates
 import ./languages { Glossary, Language, LanguageListing }
+import ./lengths
 import ./places { Place }
 import ./study { Childhood, Rules }
 import ./timeline { Account, Move, Timeline }
@@ -30,6 +31,21 @@ pub fn account_of(born: Str, first_home: Spot, moves: [(Str, Spot)]) -> Account 
 
 pub fn timeline_of(born: Str, first_home: Spot, moves: [(Str, Spot)]) -> Timeline {
   Timeline.of(account_of(born, first_home, moves)) else panic("the moves are in order")
+}
+
+// The same, where each move also says how long they stayed, which may be "unknown".
+pub fn timed_account_of(born: Str, first_home: Spot, moves: [(Str, Spot, Str)]) -> Account {
+  var account = account_of(born, first_home, moves.map(move => (move.0, move.1)))
+  for at, (_, _, stayed) in moves {
+    if stayed == "unknown" { continue }
+    account.moves[at].stayed = lengths.read_length(stayed, 6) else panic("that's a length")
+  }
+
+  account
+}
+
+pub fn timed_timeline_of(born: Str, first_home: Spot, moves: [(Str, Spot, Str)]) -> Timeline {
+  Timeline.of(timed_account_of(born, first_home, moves)) else panic("some life fits")
 }
 
 fn when(text: Str) -> dates.When { dates.read_when(text, 2) else panic("that's a date") }

@@ -5,13 +5,15 @@
 part proofs/dates, proofs/months, proofs/extremes, proofs/doubts
 
 import ./dates { Month, Range, Remembered, When, last_month }
+import ./lengths { Length, endless }
 import ./places { Place, Presence }
 import ./truth {
   Truth, agrees, birth_of, can_happen, could_be_in_month, dates_fit, fits, interview_of,
   is_in_order, is_possible, lived_in, true_months, true_months_before, said_address,
 }
 
-pub data Move { to: Place, when: When }
+// `stayed` lasts until the next move, or for the last move, until the interview.
+pub data Move { to: Place, when: When, stayed: Length? = none }
 
 // What a volunteer remembers of their homes. The moves are in the order in which they happened.
 pub data Account { born: Remembered, first_home: Place, moves: List<Move>, interviewed: Month }
@@ -19,6 +21,12 @@ pub data Account { born: Remembered, first_home: Place, moves: List<Move>, inter
 // Homes are numbered from 0, so move n leads from home n to home n + 1.
 pub fn Account.home(self, number: Int) -> read Place {
   if number == 0 { @first_home } else { @moves[number - 1].to }
+}
+
+// How long the account says that each home was lived in.
+fn Account.lengths(self) -> List<Length> {
+  any_length: Length = Range { low: 0, high: endless }
+  [any_length] + @moves.map(move => move.stayed else any_length)
 }
 
 // Says for each home whether it was in the area.
@@ -57,16 +65,17 @@ pub fn Period.overlap(self, other: Period) -> Int {
 // An account's dates, supposing one month of birth. Ages and childhood both shift with that month,
 // so each is worked out separately, and a life is never measured by two different birthdays.
 pub type Life {
-  // The birth, each move and the interview, narrowed to the months that keep them in order. Home n
-  // lasts from date n until date n + 1.
+  // The birth, each move and the interview, narrowed to the months that keep them in order and
+  // give each stay its length. Home n lasts from date n until date n + 1.
   pub readonly dates: List<Range>,
 }
   claim @dates.size >= 2 and lows_rise(@dates) and highs_rise(@dates)
   claim @dates[0].is_exact() and @dates[@dates.size - 1].is_exact()
   claim every date in @dates { 0 <= date.low and date.high <= last_month }
 
-// Returns none if someone born in this month can't have made the moves in order.
-fn Life.of(account: Account, birth: Month) -> Life? {
+// Returns none if someone born in this month can't have made the moves in order, with stays of
+// these lengths.
+fn Life.of(account: Account, lengths: [Length], birth: Month) -> Life? {
   claim if result is some(life) { life.dates[0].low == birth }
   claim if result is some(life) and account.born.low <= birth <= account.born.high {
     respects(life.dates, account)
@@ -82,7 +91,7 @@ fn Life.of(account: Account, birth: Month) -> Life? {
 
   moves = account.moves.map(move => months_of(move.when, birth, account.interviewed))
   remembered = [Range.exactly(birth)] + moves + [Range.exactly(account.interviewed)]
-  Life { dates: lower_highs(try raise_lows(remembered)) }
+  Life { dates: narrow_backward(try narrow_forward(remembered, lengths), lengths) }
 }
 
 fn months_of(when: When, birth: Month, interviewed: Month) -> Range {
@@ -93,34 +102,26 @@ fn months_of(when: When, birth: Month, interviewed: Month) -> Range {
   }
 }
 
-// Nothing happened before the event ahead of it. Returns none if that leaves one with no month.
-fn raise_lows(take dates: List<Range>) -> List<Range>? {
-  claim if result is some(raised) { lows_rise(raised) and is_narrower(raised, old dates) }
-  claim every truth: Truth {
-    if is_in_order(truth.dates) and is_within(truth.dates, old dates) {
-      result is some(raised) and is_within(truth.dates, raised)
-    }
-  }
-
-  for at in 1..dates.size {
-    if dates[at - 1].low > dates[at].high { return none }
-    dates[at].low = max(dates[at].low, dates[at - 1].low)
+// Each stay ends its length after it began. Returns none if that leaves an event with no month.
+fn narrow_forward(take dates: List<Range>, lengths: [Length]) -> List<Range>? {
+  for home, length in lengths {
+    low = max(dates[home + 1].low, dates[home].low + length.low)
+    high = min(dates[home + 1].high, dates[home].high + length.high)
+    if low > high { return none }
+    dates[home + 1] = Range { low, high }
   }
 
   dates
 }
 
-// Nothing happened after the event that follows it.
-fn lower_highs(take dates: List<Range>) -> List<Range> {
-  proved require lows_rise(dates)
-  claim lows_rise(result) and highs_rise(result) and is_narrower(result, old dates)
-  claim every truth: Truth {
-    if is_in_order(truth.dates) and is_within(truth.dates, old dates) {
-      is_within(truth.dates, result)
+// Each stay begins its length before it ended.
+fn narrow_backward(take dates: List<Range>, lengths: [Length]) -> List<Range> {
+  for home, length in reverse lengths {
+    dates[home] = Range {
+      low: max(dates[home].low, dates[home + 1].low - length.high),
+      high: min(dates[home].high, dates[home + 1].high - length.low),
     }
   }
-
-  for at in reverse 1..dates.size { dates[at - 1].high = min(dates[at - 1].high, dates[at].high) }
 
   dates
 }
@@ -210,7 +211,8 @@ pub type Timeline { internal readonly account: Account, internal readonly lives:
     }
   }
 
-// Returns none if the moves can't all have happened, in order, between birth and the interview.
+// Returns none if the moves can't all have happened, in order, between birth and the interview,
+// with each stay as long as it's said to be.
 internal fn Timeline.of(take account: Account) -> Timeline? {
   claim if result is some(timeline) { timeline.account == old account }
   claim (result is not none) == is_possible(old account)
@@ -218,6 +220,7 @@ internal fn Timeline.of(take account: Account) -> Timeline? {
     if dates_fit(truth.dates, old account) { result is not none }
   }
 
+  lengths = account.lengths()
   var lives = List<Life>()
   for birth in account.born.low..account.born.high + 1 {
     invariant every life in lives { life.dates[0].low < birth }
@@ -227,7 +230,7 @@ internal fn Timeline.of(take account: Account) -> Timeline? {
       }
     }
 
-    if Life.of(account, birth) is some(life) { lives.push(life) }
+    if Life.of(account, lengths, birth) is some(life) { lives.push(life) }
   }
 
   proof if lives.size > 0 { date_ends_can_happen(account, lives[0], 0) }

@@ -1,5 +1,6 @@
+import random
 import ./model { Sketch }
-import ./samples { Spot, account_of, timeline_of }
+import ./samples { Spot, account_of, timed_account_of, timed_timeline_of, timeline_of }
 
 const whole_life = Stage {}
 const childhood = Stage { until_age: 12 }
@@ -89,4 +90,39 @@ test "the furthest dates that can be written don't overflow" {
 
   timeline = Timeline.of(account) else panic("the move can follow the birth")
   expect months(timeline, :taounate, whole_life).1 == dates.last_month
+}
+
+test "a length narrows the dates around it, and the birth" {
+  moves: List<(Str, Spot, Str)> = [
+    ("age 20", :casablanca, "12 months"),
+    ("1985-06", :galaz, "unknown"),
+  ]
+  lives = timed_timeline_of("1960s", :galaz, moves).lives
+  expect lives.size == 12 and dates.month_text(lives[0].dates[0].low) == "1963-07"
+  expect lives.all(life => life.dates[1] == Range.exactly(12 * 1984 + 5))
+}
+
+test "the last stay lasts until the interview" {
+  expect Timeline.of(timed_account_of("1980", :galaz, [("1990s", :casablanca, "2 years")])) is none
+  timeline = timed_timeline_of("1980-01", :galaz, [("unknown", :casablanca, "30 months")])
+  expect timeline.lives[0].dates[1] == Range.exactly(12 * 2020 - 30)
+}
+
+test "with lengths, the dates that are left are those of the lives that fit" (seed: Int) {
+  var rng = random.new(seed)
+  account = model.draw_account(edit rng)
+  by_birth = model.readings(account, :unknown)
+    .chunks_by(reading => reading.date(0))
+    .map(readings => {
+      List.filled_by(account.moves.size + 2, event => {
+        model.range_of(readings.map(reading => reading.date(event)))
+      })
+    })
+
+  timeline = Timeline.of(account) else {
+    expect by_birth.is_empty()
+    return
+  }
+
+  expect timeline.lives.map(life => life.dates) == by_birth
 }

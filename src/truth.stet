@@ -5,6 +5,7 @@ import unicode
 import ./criteria { Criteria }
 import ./dates { Range, When, read_month, read_when }
 import ./languages { Glossary, Language, LanguageListing }
+import ./lengths { Length }
 import ./places { Place }
 import ./questions { Question }
 import ./screening { Finding, TimeSpent, Verdict }
@@ -35,6 +36,7 @@ pub spec fn dates_fit(dates: [Int], account: Account) -> Bool {
     and dates[dates.size - 1] == account.interviewed
     and every at in 0..account.moves.size {
       agrees(account.moves[at].when, dates[at + 1], dates[0])
+        and allows(account.moves[at].stayed, dates[at + 2] - dates[at + 1])
     }
 }
 
@@ -50,6 +52,10 @@ pub spec fn agrees(when: When, month: Int, birth: Int) -> Bool {
     :aged(range) => range.low <= month - birth <= range.high
     :unknown => true
   }
+}
+
+pub spec fn allows(stayed: Length?, months: Int) -> Bool {
+  if stayed is some(length) { length.low <= months <= length.high } else { true }
 }
 
 pub spec fn said_address(account: Account, home: Int) -> [Int] {
