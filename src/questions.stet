@@ -24,34 +24,43 @@ pub fn choose(asked: Criteria, rules: Rules, volunteer: Volunteer, locality: Pla
   if asked.language_outlook(rules.glossary, volunteer.languages) == :open { return :languages }
 
   childhood = rules.childhood
-  lives = volunteer.timeline.lives
+  known = volunteer.timeline
+  lives = known.lives
   presences = volunteer.timeline.account.presences(locality)
-  unsettled = lives.filter(life => is_unsettled(asked, childhood, life, presences))
+  unsettled = lives.filter(life => is_unsettled(asked, childhood, known, life, presences))
   prove every life in unsettled { timeline.respects(life.dates, volunteer.timeline.account) }
   if 2 * unsettled.size < lives.size {
-    prove any life in lives { not is_unsettled(asked, childhood, life, presences) }
+    prove any life in lives { not is_unsettled(asked, childhood, known, life, presences) }
     proof birth_is_open(asked, childhood, volunteer, presences, locality.address)
     return :birth
   }
 
   life = unsettled[unsettled.size / 2]
-  question = widest_doubt(life, presences, periods_at_risk(asked, childhood, life, presences))
+  question =
+    widest_doubt(life, presences, periods_at_risk(asked, childhood, known, life, presences))
   proof doubt_is_unanswered(question, volunteer, life, presences, locality.address)
   question
 }
 
-fn is_unsettled(asked: Criteria, childhood: Childhood, life: Life, presences: [Presence]) -> Bool {
+fn is_unsettled(
+  asked: Criteria,
+  childhood: Childhood,
+  known: Timeline,
+  life: Life,
+  presences: [Presence],
+) -> Bool {
   proved require presences.size == life.dates.size - 1
   claim never panics
   claim result == (life_outlook(asked, childhood, life, presences) == :open)
 
-  asked.residence_outlook(childhood.residence(life, presences)) == :open
+  asked.residence_outlook(childhood.residence(known, life, presences)) == :open
 }
 
 // Doubt in a period doesn't matter if its criterion holds even at the worst extreme.
 fn periods_at_risk(
   asked: Criteria,
   childhood: Childhood,
+  known: Timeline,
   life: Life,
   presences: [Presence],
 ) -> List<Period> {
@@ -68,7 +77,7 @@ fn periods_at_risk(
   // The same goes for the time since.
   proof differing_extremes_have_doubt(life, presences, childhood.afterward())
 
-  residence = childhood.residence(life, presences)
+  residence = childhood.residence(known, life, presences)
   var periods = List<Period>()
   if not asked.accepts_childhood(residence.childhood.low) {
     periods.push(life.period(childhood.stage()))

@@ -96,7 +96,7 @@ fn outlook(asked: Criteria, rules: Rules, volunteer: Volunteer, locality: Place)
   presences = volunteer.timeline.account.presences(locality)
   proof outlooks_cover_every_life(asked, childhood, volunteer.timeline, presences, locality.address)
   by_birth = volunteer.timeline.lives.map(life => {
-    asked.residence_outlook(childhood.residence(life, presences))
+    asked.residence_outlook(childhood.residence(volunteer.timeline, life, presences))
   })
 
   prove every at, life in volunteer.timeline.lives {

@@ -4,7 +4,7 @@ import ./criteria { Criteria, Residence }
 import ./languages { Glossary, LanguageListing }
 import ./lengths { StayMargin }
 import ./places { Gazetteer, Listing, Place, PlaceError, Presence }
-import ./timeline { Life, Stage }
+import ./timeline { Life, Stage, Timeline }
 import ./truth { has_sound_languages }
 
 pub data Childhood is Json { from_age: u8 = 0, until_age: u8 }
@@ -18,10 +18,15 @@ fn Childhood.months(self) -> Int { 12 * Int(@until_age - @from_age) }
 pub fn Childhood.afterward(self) -> Stage { Stage { from_age: @until_age } }
 
 // `presences` says which of the life's homes were in the locality.
-internal fn Childhood.residence(self, life: Life, presences: [Presence]) -> Residence {
+internal fn Childhood.residence(
+  self,
+  known: Timeline,
+  life: Life,
+  presences: [Presence],
+) -> Residence {
   Residence {
-    childhood: life.split(presences, @stage()).there,
-    away: life.split(presences, @afterward()).away,
+    childhood: known.split_of(life, presences, @stage()).there,
+    away: known.split_of(life, presences, @afterward()).away,
   }
 }
 

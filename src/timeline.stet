@@ -7,6 +7,7 @@ part proofs/dates, proofs/months, proofs/extremes, proofs/doubts
 import ./dates { Month, Range, Remembered, When, last_month }
 import ./lengths { Length, endless }
 import ./places { Place, Presence }
+import ./routes { Route }
 import ./truth {
   Truth, agrees, birth_of, can_happen, could_be_in_month, dates_fit, fits, interview_of,
   is_in_order, is_possible, lived_in, true_months, true_months_before, said_address,
@@ -148,8 +149,17 @@ pub fn Life.reach(self, home: Int) -> Period {
 // The least and the most months of a stage that were spent in an area, and away from it.
 pub data Split { there: Range, away: Range }
 
-// `presences` says which homes were in the area.
-pub fn Life.split(self, presences: [Presence], stage: Stage) -> Split {
+fn Split.of(period: Period, most_there: Int, most_away: Int) -> Split {
+  months = period.until - period.from
+  Split {
+    there: Range { low: months - most_away, high: most_there },
+    away: Range { low: months - most_there, high: most_away },
+  }
+}
+
+// Goes by the dates alone, which is enough if the account has no lengths. `presences` says which
+// homes were in the area.
+fn Life.split(self, presences: [Presence], stage: Stage) -> Split {
   require presences.size == @dates.size - 1
   claim never panics
   claim result.there.low == least(@dates, presences, true, stage)
@@ -158,14 +168,10 @@ pub fn Life.split(self, presences: [Presence], stage: Stage) -> Split {
   claim result.away.high == most(@dates, presences, false, stage)
 
   period = @period(stage)
-  length = period.until - period.from
   most_there = @most_months(presences, :outside, period)
   most_away = @most_months(presences, :inside, period)
   proof every_month_is_reached(self, presences, period.from, period.until)
-  Split {
-    there: Range { low: length - most_away, high: most_there },
-    away: Range { low: length - most_there, high: most_away },
-  }
+  Split.of(period, most_there, most_away)
 }
 
 // Counts the months of a period that are in the reach of some home whose presence isn't `skipped`.
@@ -201,7 +207,12 @@ fn Life.most_months(self, presences: [Presence], skipped: Presence, period: Peri
 }
 
 // An account that doesn't contradict itself, with a Life for each month of birth that it allows.
-pub type Timeline { internal readonly account: Account, internal readonly lives: List<Life> }
+pub type Timeline {
+  internal readonly account: Account,
+  internal readonly lives: List<Life>,
+  lengths: List<Length>,  // of each home
+  has_lengths: Bool,      // The account gives at least one.
+}
   claim @lives.size > 0
   claim every at in 1..@lives.size { @lives[at - 1].dates[0].low < @lives[at].dates[0].low }
   claim every life in @lives { respects(life.dates, @account) }
@@ -234,7 +245,28 @@ internal fn Timeline.of(take account: Account) -> Timeline? {
   }
 
   proof if lives.size > 0 { date_ends_can_happen(account, lives[0], 0) }
-  if lives.is_empty() { none } else { Timeline { account, lives } }
+  if lives.is_empty() { return none }
+
+  has_lengths = account.moves.any(move => move.stayed is not none)
+  Timeline { account, lives, lengths, has_lengths }
+}
+
+// The least and the most months of a stage that one of the lives spent in an area, and away from
+// it. `presences` says which homes were in the area.
+internal fn Timeline.split_of(self, life: Life, presences: [Presence], stage: Stage) -> Split {
+  by_dates = life.split(presences, stage)
+  if not @has_lengths or by_dates.there.is_exact() { return by_dates }
+
+  period = life.period(stage)
+  Split.of(
+    period,
+    @route(life, presences, :outside).most_months(period),
+    @route(life, presences, :inside).most_months(period),
+  )
+}
+
+fn Timeline.route(self, life: Life, presences: [Presence], skipped: Presence) -> Route {
+  Route { dates: life.dates, lengths: @lengths, presences, skipped }
 }
 
 // The least and the most months of a stage that were spent in an area, and away from it, whatever
@@ -255,12 +287,12 @@ pub fn Timeline.split(self, area: Place, stage: Stage) -> Split {
 
   presences = @account.presences(area)
   proof extremes_can_happen(@account, @lives[0], presences, area.address, stage)
-  var whole = @lives[0].split(presences, stage)
+  var whole = @split_of(@lives[0], presences, stage)
   for at, life in @lives {
     invariant every done in @lives[..at] { covers(whole, done.dates, presences, stage) }
 
     proof extremes_can_happen(@account, life, presences, area.address, stage)
-    split = life.split(presences, stage)
+    split = @split_of(life, presences, stage)
     whole = Split { there: whole.there.cover(split.there), away: whole.away.cover(split.away) }
   }
 

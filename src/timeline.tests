@@ -61,21 +61,28 @@ test "dates that can't be in order have no timeline" {
   expect Timeline.of(account_of("1980", :galaz, [("1995", :casablanca), ("age 9", :galaz)])) is none
 }
 
-test "the least and the most are exactly those of all the lives that fit" (sketch: Sketch) {
-  account = sketch.account()
-  area = each(Spot.galaz, Spot.taounate)
+fn expect_extremes(account: Account, area: Spot) {
   readings = model.readings(account, area)
   timeline = Timeline.of(account) else {
     expect readings.is_empty()
     return
   }
 
-  for stage in [Stage {}, Stage { until_age: 1 }, Stage { from_age: 1, until_age: 2 }] {
+  for stage in [
+    Stage {},
+    Stage { until_age: 1 },
+    Stage { from_age: 1, until_age: 2 },
+    Stage { from_age: 1 },
+  ] {
     (from_age, until_age) = (Int(stage.from_age), Int(stage.until_age else 99))
     split = timeline.split(area.place(), stage)
     expect split.there == model.extremes(readings, true, from_age, until_age)
     expect split.away == model.extremes(readings, false, from_age, until_age)
   }
+}
+
+test "the least and the most are exactly those of all the lives that fit" (sketch: Sketch) {
+  expect_extremes(sketch.account(), each(Spot.galaz, Spot.taounate))
 }
 
 test "the furthest dates that can be written don't overflow" {
@@ -125,4 +132,22 @@ test "with lengths, the dates that are left are those of the lives that fit" (se
   }
 
   expect timeline.lives.map(life => life.dates) == by_birth
+}
+
+test "a stay of known length loses no more months than it lasted, wherever it falls" {
+  trip: List<(Str, Spot, Str)> = [
+    ("unknown", :casablanca, "2 years"),
+    ("unknown", :galaz, "unknown"),
+  ]
+  timeline = timed_timeline_of("1980-01", :galaz, trip)
+  expect months(timeline, :casablanca, whole_life) == (18, 30)
+  expect months(timeline, :galaz, childhood) == (114, 144)
+  expect months(timeline, :galaz, Stage { from_age: 3, until_age: 4 }) == (0, 12)
+}
+
+test "with lengths, the least and the most are exactly those of all the lives that fit" (
+  seed: Int,
+) {
+  var rng = random.new(seed)
+  expect_extremes(model.draw_account(edit rng), each(Spot.galaz, Spot.taounate))
 }

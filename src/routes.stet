@@ -1,0 +1,90 @@
+// The most months of a period that some of a life's homes can have had, when stays have lengths.
+//
+// A length ties a stay's two dates together, so no home can simply take every month in its reach.
+// This follows the homes in order, from each one in which the period may have begun, and keeps a
+// tally that covers all the months in which the latest of them may have been left.
+import ./dates { Month, Range, Remembered }
+import ./lengths { Length }
+import ./places { Presence }
+import ./timeline { Period }
+
+// A Life's dates, with the length and the presence of each home. A home's months count unless its
+// presence is `skipped`.
+pub data Route { dates: [Range], lengths: [Length], presences: [Presence], skipped: Presence }
+
+// The best that the lives which leave a home in one of these months have done since a period began.
+// Leaving a month later gains a month, up to a point: one that leaves in month m can have
+// `min(m - since, most)`.
+data Tally { home: Size, leaves: Remembered, since: Month, most: Month }
+
+pub fn Route.most_months(self, period: Period) -> Int {
+  var most = 0
+  for home in 0..@lengths.size {
+    if @first_tally(home, period.from) is some(first) {
+      most = max(most, @most_from(first, period))
+    }
+
+    if @dates[home + 1].low >= period.from { break }
+  }
+
+  most
+}
+
+// The most months of the period among the lives that begin it with this tally.
+fn Route.most_from(self, first: Tally, period: Period) -> Int {
+  var most = 0, tally = first
+  loop {
+    if @most_if_last(tally, period.until) is some(months) { most = max(most, months) }
+    tally = @next_tally(tally, period.until) else return most
+  }
+}
+
+// Returns none if the home must have been left before the period began.
+fn Route.first_tally(self, home: Size, from: Month) -> Tally? {
+  leaves = @departures(home, Range { low: @dates[home].low, high: min(@dates[home].high, from) })
+  if leaves.high < from { return none }
+
+  @empty_tally(home, Range { low: max(leaves.low, from), high: leaves.high }, from)
+}
+
+// The tally for a period that begins during the stay in this home.
+fn Route.empty_tally(self, home: Size, leaves: Remembered, from: Month) -> Tally {
+  Tally { home, leaves, since: from, most: if @counts(home) { leaves.high - from } else { 0 } }
+}
+
+// Moves on to the next home. Returns none if that can't be done before the period ends.
+fn Route.next_tally(self, tally: Tally, until: Month) -> Tally? {
+  if tally.leaves.low >= until { return none }
+
+  home = tally.home + 1
+  arrives = Range { low: tally.leaves.low, high: min(tally.leaves.high, until - 1) }
+  leaves = @departures(home, arrives)
+
+  // It's best to arrive as early as the length allows if this home counts, and otherwise as late.
+  if @counts(home) {
+    since = max(tally.since, arrives.low - tally.most)
+    Tally { home, leaves, since, most: min(tally.most + @lengths[home].high, leaves.high - since) }
+  } else {
+    since = tally.since + @lengths[home].low
+    Tally { home, leaves, since, most: min(tally.most, arrives.high - tally.since) }
+  }
+}
+
+// The most months of the period if it ends in the tally's home, or none if it can't. The months of
+// that stay that come after the period are taken off.
+fn Route.most_if_last(self, tally: Tally, until: Month) -> Int? {
+  if tally.leaves.high < until { return none }
+  if not @counts(tally.home) { return min(tally.leaves.high - tally.since, tally.most) }
+
+  min(until - tally.since, tally.most - max(tally.leaves.low - until, 0))
+}
+
+// The months in which a home may have been left by someone who arrived in one of these.
+fn Route.departures(self, home: Size, arrives: Remembered) -> Remembered {
+  Range {
+    low: max(@dates[home + 1].low, arrives.low + @lengths[home].low),
+    high: min(@dates[home + 1].high, arrives.high + @lengths[home].high),
+  }
+}
+
+fn Route.counts(self, home: Size) -> Bool { @presences[home] != @skipped }
