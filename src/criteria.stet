@@ -46,8 +46,9 @@ internal fn Criteria.accepts_away(self, months: Int) -> Bool {
   months <= (@max_months_away else months)
 }
 
-// For one month of birth, the same choice of dates gives both the least childhood and the most time
-// away, and likewise for the other extreme. That isn't so across several months of birth.
+// For one month of birth, the same choice of dates gives both the most childhood and the least time
+// away. That isn't so across several months of birth, or if stays have lengths, and then criteria
+// that are open here may still be missed.
 internal fn Criteria.residence_outlook(self, residence: Residence) -> Outlook {
   Residence { childhood, away } = residence
   if @accepts_childhood(childhood.low) and @accepts_away(away.high) { return :met }

@@ -168,6 +168,19 @@ fn SketchCriteria.criteria(self) -> Criteria {
   Criteria { min_childhood_months: @childhood, max_months_away: @away }
 }
 
+// Criteria that two of these readings only just meet, one for each limit, so that it matters
+// whether a single life can meet both.
+pub fn draw_rules(all: [Reading], edit rng: random.Rng) -> Rules {
+  from_age = rng.below(2)
+  childhood = Childhood { from_age: u8(from_age), until_age: u8(from_age + 1) }
+  [core, supplementary] = List.filled_by(2, _ => Criteria {
+    min_childhood_months: max(all[rng.below(all.size)].months(true, from_age, from_age + 1), 1),
+    max_months_away: all[rng.below(all.size)].months(false, from_age + 1, 99),
+  }) else panic("there are two")
+
+  Rules { childhood, core, supplementary }
+}
+
 pub fn Reading.meets(self, criteria: Criteria, childhood: Childhood) -> Bool {
   there = @months(true, Int(childhood.from_age), Int(childhood.until_age))
   away = @months(false, Int(childhood.until_age), 99)

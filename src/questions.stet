@@ -4,7 +4,7 @@ part proofs/questions
 import ./criteria { Criteria }
 import ./dates
 import ./places { Place, Presence }
-import ./screening { life_outlook }
+import ./screening { life_outlook, outlook_of }
 import ./study { Childhood, Rules }
 import ./timeline { Life, Period, Timeline, casts_doubt, differing_extremes_have_doubt, has_doubt }
 import ./truth { Truth, fits, is_unanswered, may_qualify, meets, surely_qualifies }
@@ -53,7 +53,7 @@ fn is_unsettled(
   claim never panics
   claim result == (life_outlook(asked, childhood, life, presences) == :open)
 
-  asked.residence_outlook(childhood.residence(known, life, presences)) == :open
+  outlook_of(asked, childhood, known, life, presences) == :open
 }
 
 // Doubt in a period doesn't matter if its criterion holds even at the worst extreme.

@@ -30,6 +30,35 @@ pub fn Route.most_months(self, period: Period) -> Int {
   most
 }
 
+// At least this many months of a period.
+pub data Quota { period: Period, months: Int }
+
+// Whether one life can meet two quotas, the second of whose periods begins as the first one's ends.
+pub fn Route.can_meet(self, early: Quota, late: Quota) -> Bool {
+  for home in 0..@lengths.size {
+    if @first_tally(home, early.period.from) is some(first) and @can_meet_from(first, early, late) {
+      return true
+    }
+
+    if @dates[home + 1].low >= early.period.from { break }
+  }
+
+  false
+}
+
+// All that the first period leaves to the second is a home, and the months in which it may be left.
+fn Route.can_meet_from(self, first: Tally, early: Quota, late: Quota) -> Bool {
+  var tally = first
+  loop {
+    if @leaves_with(tally, early) is some(leaves) {
+      fresh = @empty_tally(tally.home, leaves, late.period.from)
+      if @most_from(fresh, late.period) >= late.months { return true }
+    }
+
+    tally = @next_tally(tally, early.period.until) else return false
+  }
+}
+
 // The most months of the period among the lives that begin it with this tally.
 fn Route.most_from(self, first: Tally, period: Period) -> Int {
   var most = 0, tally = first
@@ -77,6 +106,20 @@ fn Route.most_if_last(self, tally: Tally, until: Month) -> Int? {
   if not @counts(tally.home) { return min(tally.leaves.high - tally.since, tally.most) }
 
   min(until - tally.since, tally.most - max(tally.leaves.low - until, 0))
+}
+
+// The months in which the tally's home may be left by a life that ends the quota's period there,
+// and meets it.
+fn Route.leaves_with(self, tally: Tally, quota: Quota) -> Remembered? {
+  until = quota.period.until
+  if (try @most_if_last(tally, until)) < quota.months { return none }
+
+  low = max(tally.leaves.low, until)
+  if @counts(tally.home) {
+    Range { low, high: min(tally.leaves.high, until + tally.most - quota.months) }
+  } else {
+    Range { low: max(low, tally.since + quota.months), high: tally.leaves.high }
+  }
 }
 
 // The months in which a home may have been left by someone who arrived in one of these.

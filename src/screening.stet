@@ -5,6 +5,7 @@ import ./criteria { Criteria, Outlook, Residence }
 import ./dates { Range }
 import ./places { Place, Presence }
 import ./questions { Question }
+import ./routes { Quota }
 import ./study { Childhood, Rules, Study }
 import ./timeline { Account, Life, Stage, Timeline, least, most }
 import ./truth {
@@ -96,7 +97,7 @@ fn outlook(asked: Criteria, rules: Rules, volunteer: Volunteer, locality: Place)
   presences = volunteer.timeline.account.presences(locality)
   proof outlooks_cover_every_life(asked, childhood, volunteer.timeline, presences, locality.address)
   by_birth = volunteer.timeline.lives.map(life => {
-    asked.residence_outlook(childhood.residence(volunteer.timeline, life, presences))
+    outlook_of(asked, childhood, volunteer.timeline, life, presences)
   })
 
   prove every at, life in volunteer.timeline.lives {
@@ -104,6 +105,26 @@ fn outlook(asked: Criteria, rules: Rules, volunteer: Volunteer, locality: Place)
   }
 
   criteria.both(unanimous(by_birth), asked.language_outlook(rules.glossary, volunteer.languages))
+}
+
+// The outlook for the criteria of residence, supposing one month of birth.
+internal fn outlook_of(
+  asked: Criteria,
+  childhood: Childhood,
+  known: Timeline,
+  life: Life,
+  presences: [Presence],
+) -> Outlook {
+  by_extremes = asked.residence_outlook(childhood.residence(known, life, presences))
+  if by_extremes != :open or not known.has_lengths { return by_extremes }
+
+  // A stay of known length that's moved out of childhood adds to the time away, so the best
+  // childhood and the least time away may belong to different lives.
+  limit = asked.max_months_away else return :open
+  since = life.period(childhood.afterward())
+  as_child = Quota { period: life.period(childhood.stage()), months: asked.min_childhood_months }
+  afterward = Quota { period: since, months: since.until - since.from - limit }
+  if known.route(life, presences, :outside).can_meet(as_child, afterward) { :open } else { :missed }
 }
 
 fn unanimous(outlooks: [Outlook]) -> Outlook {

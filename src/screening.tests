@@ -1,7 +1,8 @@
+import random
 import ./languages { Language }
 import ./model { Sketch, SketchRules }
 import ./places { Gazetteer, Listing }
-import ./samples { Spot, glossary_of, sample_rules, timeline_of }
+import ./samples { Spot, glossary_of, sample_rules, timed_timeline_of, timeline_of }
 import ./timeline { Timeline }
 
 fn born_in_galaz(born: Str, moves: [(Str, Spot)]) -> Volunteer {
@@ -101,14 +102,9 @@ test "a child of two villages is a core speaker for their province alone" {
     == [("galaz", :supplementary), ("ourtzagh", :not_eligible), ("taounate", :core)]
 }
 
-test "there's a decision exactly when all the lives that fit agree on it" (
-  sketch: Sketch,
-  sketch_rules: SketchRules,
-) {
-  area = each(Spot.galaz, Spot.taounate)
-  rules = sketch_rules.rules()
-  timeline = Timeline.of(sketch.account()) else return
-  classes = Set.of(model.readings(sketch.account(), area).map(reading => reading.class(rules)))
+fn expect_right_verdict(account: Account, rules: Rules, area: Spot) {
+  timeline = Timeline.of(account) else return
+  classes = Set.of(model.readings(account, area).map(reading => reading.class(rules)))
 
   findings = screen(study_of(rules, [area]), Volunteer { id: "v", timeline, languages: [] })
   match findings.first()?.verdict else :not_eligible {
@@ -120,6 +116,42 @@ test "there's a decision exactly when all the lives that fit agree on it" (
     :follow_up(:supplementary_or_not, _) =>
       expect classes == Set.of(["supplementary", "not eligible"])
   }
+}
+
+test "there's a decision exactly when all the lives that fit agree on it" (
+  sketch: Sketch,
+  sketch_rules: SketchRules,
+) {
+  expect_right_verdict(sketch.account(), sketch_rules.rules(), each(Spot.galaz, Spot.taounate))
+}
+
+test "with lengths, there's a decision exactly when all the lives that fit agree" (seed: Int) {
+  var rng = random.new(seed)
+  account = model.draw_account(edit rng)
+  area = each(Spot.galaz, Spot.taounate)
+  readings = model.readings(account, area)
+  if readings.is_empty() { return }
+
+  expect_right_verdict(account, model.draw_rules(readings, edit rng), area)
+}
+
+fn after_trip(when: Str, stayed: Str, rules: Rules = sample_rules) -> Verdict {
+  trip: List<(Str, Spot, Str)> = [(when, :casablanca, stayed), ("unknown", :galaz, "unknown")]
+  timeline = timed_timeline_of("1961-03", :galaz, trip)
+  judge(rules, Volunteer { id: "v", timeline, languages: [] }, Spot.galaz.place())
+}
+
+test "criteria that need a stay to fall at different times aren't met together" {
+  // Core allows 24 months away as a child, and 36 since.
+  from_age = each(0, 1)
+  rules = Rules {
+    ..sample_rules,
+    childhood: Childhood { from_age: u8(from_age), until_age: 12 },
+    core: Criteria { min_childhood_months: 120 - 12 * from_age, max_months_away: 36 },
+  }
+
+  expect after_trip("1969..1974", "60 months", rules) is :follow_up(:core_or_supplementary, _)
+  expect after_trip("1969..1974", "61 months", rules) == :supplementary
 }
 
 test "the months before childhood begins aren't reported as childhood" {

@@ -210,8 +210,8 @@ fn Life.most_months(self, presences: [Presence], skipped: Presence, period: Peri
 pub type Timeline {
   internal readonly account: Account,
   internal readonly lives: List<Life>,
-  lengths: List<Length>,  // of each home
-  has_lengths: Bool,      // The account gives at least one.
+  lengths: List<Length>,                // of each home
+  internal readonly has_lengths: Bool,  // The account gives at least one.
 }
   claim @lives.size > 0
   claim every at in 1..@lives.size { @lives[at - 1].dates[0].low < @lives[at].dates[0].low }
@@ -265,7 +265,7 @@ internal fn Timeline.split_of(self, life: Life, presences: [Presence], stage: St
   )
 }
 
-fn Timeline.route(self, life: Life, presences: [Presence], skipped: Presence) -> Route {
+internal fn Timeline.route(self, life: Life, presences: [Presence], skipped: Presence) -> Route {
   Route { dates: life.dates, lengths: @lengths, presences, skipped }
 }
 
