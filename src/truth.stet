@@ -1,11 +1,11 @@
 // The terms that the claims use. They describe a life as it really was, with exact dates and
 // places, and count its months one at a time. None of this is built. Only the terms about a form
-// call the program's own code, to read one date or to find one place by its name.
+// call the program's own code, to read one date or length, or to find one place by its name.
 import unicode
 import ./criteria { Criteria }
 import ./dates { Range, When, read_month, read_when }
 import ./languages { Glossary, Language, LanguageListing }
-import ./lengths { Length }
+import ./lengths { Length, read_length }
 import ./places { Place }
 import ./questions { Question }
 import ./screening { Finding, TimeSpent, Verdict }
@@ -292,7 +292,8 @@ pub spec fn asks_nothing_known(verdict: Verdict, volunteer: Volunteer, area: [In
   if verdict is :follow_up(_, question) { is_unanswered(question, volunteer, area) } else { true }
 }
 
-// The account has the form's dates and homes, in order, and "about" has the study's margin in each.
+// The account has the form's dates, homes and lengths, in order, and "about" has the study's
+// margins.
 pub spec fn is_written_on(form: Form, account: Account, study: Study) -> Bool {
   read_when(form.born, study.about_years) is some(:dated(born))
     and account.born == born
@@ -302,6 +303,7 @@ pub spec fn is_written_on(form: Form, account: Account, study: Study) -> Bool {
     and every at, move in form.moves {
       read_when(move.when, study.about_years) == account.moves[at].when
         and names_home(move.to, account.moves[at].to, study)
+        and gives_length(move.stayed, account.moves[at].stayed, study)
     }
 }
 
@@ -314,4 +316,10 @@ pub spec fn names_home(name: Str, home: Place, study: Study) -> Bool {
   if name == "unknown" { return home.address.size == 0 and home.name == name }
 
   study.gazetteer.find(name) returns listed and home == listed
+}
+
+pub spec fn gives_length(text: Str, stayed: Length?, study: Study) -> Bool {
+  if text == "unknown" { return stayed is none }
+
+  stayed is not none and stayed == read_length(text, study.about_stay_months)
 }

@@ -2,11 +2,12 @@
 import json { Json }
 import ./dates { When }
 import ./languages { Language }
+import ./lengths { Length }
 import ./names
 import ./places { Place, PlaceError }
 import ./study { Study }
 import ./timeline { Account, Move, Timeline }
-import ./truth { has_allowed_languages, is_possible, is_written_on, names_home }
+import ./truth { gives_length, has_allowed_languages, is_possible, is_written_on, names_home }
 
 // A date of birth that allows a longer life is taken for a slip, such as 1061 for 1961.
 const oldest_age = 120
@@ -26,7 +27,8 @@ pub data Form is Json {
   languages: List<Language> = [],
 }
 
-pub data FormMove is Json { to: Text, when: Text }
+// `stayed` is how long they lived in the home that the move led to.
+pub data FormMove is Json { to: Text, when: Text, stayed: Text = "unknown" }
 
 pub type Problem =
   | malformed(Text)
@@ -34,11 +36,13 @@ pub type Problem =
   | bad_birth(Text)
   | bad_interview(Text)
   | bad_date(Text)
+  | bad_length(Text)
   | bad_place(PlaceError)
   | unlisted_language(Text)
   | born_too_early(Text)
   | born_after_interview
   | out_of_order(FormMove)
+  | impossible_stay(FormMove)
 
 pub Problem is Shown {
   fn text(self) -> Text {
@@ -48,6 +52,8 @@ pub Problem is Shown {
       :bad_birth(text) => "'{text}' isn't a date of birth, such as 1961-03, about 1961 or 1960s"
       :bad_interview(text) => "'{text}' isn't the month of an interview, such as 2026-05"
       :bad_date(text) => "'{text}' isn't a date, such as 1987-03, about 1987, 1980s or age 7"
+      :bad_length(text) =>
+        "'{text}' isn't a length of stay, such as 18 months, 6..9 months, 2 years or about 2 years"
       :bad_place(error) => "{error}"
       :unlisted_language(name) => "'{name}' isn't one of the study's languages"
       :born_too_early(text) =>
@@ -56,6 +62,9 @@ pub Problem is Shown {
       :out_of_order(move) =>
         "the move to {move.to} ({move.when}) can't fall after the birth and the earlier moves, "
           + "and by the interview"
+      :impossible_stay(move) =>
+        "the stay in {move.to} ({move.when}) can't have lasted {move.stayed}, "
+          + "given the dates and any earlier lengths"
     }
   }
 }
@@ -94,9 +103,16 @@ pub fn Volunteer.from_form(study: Study, form: Form) -> Volunteer fails Problem 
 fn read_move(study: Study, move: FormMove) -> Move {
   claim if succeeds { dates.read_when(move.when, study.about_years) == result.when }
   claim if succeeds { names_home(move.to, result.to, study) }
+  claim if succeeds { gives_length(move.stayed, result.stayed, study) }
 
   when = dates.read_when(move.when, study.about_years) else fail Problem.bad_date(move.when)
-  Move { to: find_home(study, move.to), when }
+  Move { to: find_home(study, move.to), when, stayed: read_stay(study, move.stayed) }
+}
+
+fn read_stay(study: Study, text: Str) -> Length? {
+  if text == "unknown" { return none }
+
+  lengths.read_length(text, study.about_stay_months) else fail Problem.bad_length(text)
 }
 
 // A place that isn't listed is refused. Taking it for "away" would hide a misspelled village.
@@ -106,14 +122,29 @@ fn find_home(study: Study, name: Str) -> Place {
   study.gazetteer.find(name) catch error { fail Problem.bad_place(error) }
 }
 
-// Finds the first event that makes an account impossible.
+// Finds the first event that makes an account impossible, or if its dates fit, the first length.
 fn contradiction(account: Account, form: Form) -> Problem {
   move_counts = List.filled_by(account.moves.size, count => count)
+  dated = with_first_lengths(account, 0)
+  if Timeline.of(dated) is not none {
+    too_many = move_counts.partition_point(count => {
+      Timeline.of(with_first_lengths(account, count)) is not none
+    })
+
+    return :impossible_stay(form.moves[too_many - 1])
+  }
+
   too_many = move_counts.partition_point(count => {
-    Timeline.of(Account { ..account, moves: account.moves.first_items(count) }) is not none
+    Timeline.of(Account { ..dated, moves: dated.moves.first_items(count) }) is not none
   })
 
   if too_many == 0 { :born_after_interview } else { :out_of_order(form.moves[too_many - 1]) }
+}
+
+// Forgets the lengths of all but the first `count` moves.
+fn with_first_lengths(take account: Account, count: Size) -> Account {
+  for edit move in account.moves[count..] { move.stayed = none }
+  account
 }
 
 // `number` is the account's position in the list, from 1.

@@ -113,7 +113,7 @@ test "an account with a field that's written twice is refused, and the others ar
 
 // Any value at all, in which the fields have a form's names and may be repeated.
 type Value = null | number(Int) | text(Text) | list(List<Value>) | object(List<(Field, Value)>)
-type Field = id | born | interviewed | first_home | moves | languages | to | when
+type Field = id | born | interviewed | first_home | moves | languages | to | when | stayed
 
 fn Value.json_text(self) -> Text {
   match self {
@@ -140,6 +140,51 @@ test "a contradiction is refused, and the first event that doesn't fit is named"
   expect refusals("1983", "1950").starts_with("1: the move to Casablanca (1950) can't fall")
   expect refusals("1983", "1990").starts_with("1: the move to Galaz (1984) can't fall")
   expect refusals("age 10", "age 40").starts_with("4: the move to Fès (age 40) can't fall")
+}
+
+// Why someone born in Fès in 1961 is refused after these moves, which are (to, when, stayed).
+fn refusal_of(moves: [(Str, Str, Str)]) -> Text {
+  form = Form {
+    id: "v",
+    born: "1961",
+    interviewed: "2026-05",
+    first_home: "Fès",
+    moves: moves.map(((to, when, stayed)) => FormMove { to, when, stayed }),
+  }
+
+  _ = Volunteer.from_form(Study.from_json(example_study), form) catch problem { return "{problem}" }
+  "accepted"
+}
+
+test "a length that's unknown is the same as none" {
+  expect entries(example.replace(`"when"`, `"stayed": "unknown", "when"`)) == entries(example)
+}
+
+test "a length doesn't stand in for a date" {
+  expect refusals(`"when": "age 10"`, `"stayed": "2 years"`) == `4: "[3].moves[0].when": is needed`
+}
+
+test "a stay at fault is named, and not one that fits" {
+  moves: List<(Str, Str, Str)> = [
+    ("France", "1990-01", "1..2 years"),
+    ("Casablanca", "unknown", each("2 months", "99999 years")),
+    ("Galaz", "1995", "unknown"),
+    ("Fès", "2020", "6 years"),
+  ]
+  expect refusal_of(moves)
+    .starts_with("the stay in Casablanca (unknown) can't have lasted {moves[1].2},")
+  expect refusal_of([("France", "1990", "2 years"), ("Fès", "1992", "2 years")])
+    .starts_with("the stay in Fès (1992) can't")
+}
+
+test "dates that are out of order are named as such, whatever the lengths" {
+  stayed = each("1 year", "50 years")
+  moves: List<(Str, Str, Str)> = [
+    ("France", "1990", stayed),
+    ("Fès", "1991", "unknown"),
+    ("Galaz", "1980", "unknown"),
+  ]
+  expect refusal_of(moves).starts_with("the move to Galaz (1980) can't fall")
 }
 
 test "accounts that share an id are all refused" {

@@ -301,3 +301,145 @@ test "a birth that may be earlier than that is refused" with scenarios {
     expect months.stdout.starts_with("other\n")
   })
 }
+
+// Nadia's form, when she was born in Fès and made these moves.
+fn mover(moves: [Text], born: Str = "1961-03") -> Text {
+  nadia("[]", born: born).replace(`"moves": []`, "\"moves\": [{moves.join(", ")}]")
+}
+
+fn stay(to: Str, when: Str, stayed: Str = "unknown") -> Text {
+  "\{\"to\": \"{to}\", \"when\": \"{when}\", \"stayed\": \"{stayed}\"}"
+}
+
+fn trip(when: Str, stayed: Str) -> Text {
+  "{stay("France", when, stayed)}, " + `{"to": "Fès", "when": "unknown"}`
+}
+
+// The lines under the heading of one account's report.
+fn report_on(form: Text, command: Str = "screen", study: Str = example_study) -> List<Text> {
+  ran = run_on(command, study, [form])
+  expect ran.exit_code == 0 and ran.stderr == ""
+  ran.stdout.lines()[1..].map(line => Text(line.trim()))
+}
+
+fn in_fes(verdict: Str, childhood: Str, away: Str) -> Text {
+  "Fès: {verdict} (childhood months: {childhood}; months away since: {away})"
+}
+
+fn with_stay_margin(months: Int) -> Text {
+  example_study.replace(`"core"`, "\"about_stay_months\": {months}, \"core\"")
+}
+
+test "a short enough stay makes a core speaker, however rough its date" with scenarios {
+  with_examples(() => {
+    (stayed, away) = each(
+      ("2 years", "18 to 30"),
+      ("1..2 years", "6 to 30"),
+      ("about 2 years", "12 to 36"),
+      ("0 years", "0 to 6"),
+      ("36 months", "36"),
+    )
+    expect report_on(mover([trip("1990s", stayed)])) == [in_fes("core speaker", "144", away)]
+  })
+}
+
+test "a stay a month too long makes a supplementary speaker" with scenarios {
+  with_examples(() => {
+    expect report_on(mover([trip("1990s", "37 months")]))
+      == [in_fes("supplementary speaker", "144", "37")]
+  })
+}
+
+test "'about' has the study's own margin for a length" with scenarios {
+  with_examples(() => {
+    study = with_stay_margin(1).replace(`"core"`, each(`"core"`, `"about_years": 9, "core"`))
+    expect report_on(mover([trip("1990s", "about 18 months")]), study: study)
+      == [in_fes("core speaker", "144", "17 to 19")]
+    expect run_on(each("screen", "months"), with_stay_margin(-1), [mover([])])
+      == refused_study(`"about_stay_months": must be at least 0`)
+  })
+}
+
+test "the months in each place go by the lengths" with scenarios {
+  with_examples(() => {
+    expect report_on(mover([trip("1990s", "2 years")]), "months") == [
+      "Morocco (childhood months: 144; months in all: 752 to 764)",
+      "Fès (childhood months: 144; months in all: 752 to 764)",
+      "France (childhood months: 0; months in all: 18 to 30)",
+    ]
+  })
+}
+
+test "a stay across the end of childhood counts against one limit or the other" with scenarios {
+  with_examples(() => {
+    expect report_on(mover([trip("1969..1974", "61 months")]))
+      == [in_fes("supplementary speaker", "94 to 144", "11 to 61")]
+    expect report_on(mover([trip("1969..1974", "60 months")])) == [
+      in_fes("follow up, core or supplementary", "94 to 144", "10 to 60"),
+      "Ask: In which month between 1969-01 and 1974-12 did you move from Fès to France? (move 1)",
+    ]
+  })
+}
+
+test "the last stay lasts until the interview" with scenarios {
+  with_examples(() => {
+    expect report_on(mover([stay("France", "unknown", "30 months")]))
+      == [in_fes("core speaker", "144", "30")]
+  })
+}
+
+test "a length narrows the birth" with scenarios {
+  with_examples(() => {
+    form = mover([stay("France", "age 20", "12 months"), stay("Fès", "1985-06")], "1960s")
+    expect report_on(form) == [in_fes("core speaker", "144", "12")]
+    expect report_on(form, "months").has("Fès (childhood months: 144; months in all: 731 to 742)")
+  })
+}
+
+test "a stay in another village still counts toward the province" with scenarios {
+  with_examples(() => {
+    form = mover([stay("Ourtzagh", "age 3..6", "30 months"), stay("Galaz", "unknown")])
+    expect report_on(form.replace("Fès", "Galaz")) == [
+      "Galaz: supplementary speaker (childhood months: 114; months away since: 0)",
+      "Taounate: core speaker (childhood months: 144; months away since: 0)",
+    ]
+  })
+}
+
+test "ten short trips at unknown dates are added up" with scenarios {
+  with_examples(() => {
+    form = mover(List.filled(10, trip("unknown", "1..3 months")), "1950s")
+    expect report_on(form)[0] == in_fes("follow up, core or supplementary", "114 to 144", "0 to 30")
+  })
+}
+
+// Both commands refuse an account with these moves, and go on to the next.
+fn expect_refused(moves: [Text], reason: Str) {
+  ran = run_on(each("screen", "months"), example_study, [mover(moves), nadia("[]", "other")])
+  expect ran.exit_code == 1 and ran.stderr == "speakers: volunteer 1 (nadia): {reason}\n"
+  expect ran.stdout.starts_with("other\n")
+}
+
+test "a length that no life fits is refused, with its place" with scenarios {
+  with_examples(() => {
+    given = "given the dates and any earlier lengths"
+    expect_refused(
+      [stay("France", "1990", "5 years"), stay("Fès", "1992")],
+      "the stay in France (1990) can't have lasted 5 years, {given}",
+    )
+    expect_refused(
+      [stay("France", "1990s", "2 years")],
+      "the stay in France (1990s) can't have lasted 2 years, {given}",
+    )
+  })
+}
+
+test "a length that can't be read is refused, with some that can" with scenarios {
+  with_examples(() => {
+    stayed = each("2", "two years", "1.5 years", "3..2 years", "-1 months", "")
+    expect_refused(
+      [trip("1990s", stayed)],
+      "'{stayed}' isn't a length of stay, such as 18 months, 6..9 months, 2 years or about 2 years",
+    )
+  })
+}
