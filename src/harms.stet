@@ -89,7 +89,7 @@ pub proof fn villages_count_once(
 }
 
 // Nobody is asked again for an answer that's written in their account. An account has only so many
-// dates and homes, so the questions come to an end.
+// dates, lengths and homes, so the questions come to an end.
 pub proof fn answers_are_not_asked_for_again(rules: Rules, volunteer: Volunteer, locality: Place) {
   spec account = volunteer.timeline.account
   claim if judge(rules, volunteer, locality) is :follow_up(_, question) {
@@ -98,6 +98,8 @@ pub proof fn answers_are_not_asked_for_again(rules: Rules, volunteer: Volunteer,
       :birth => account.born.low < account.born.high
       :date_of_move(move) => 1 <= move <= account.moves.size
         and not (account.moves[move - 1].when is :dated(months) and months.low == months.high)
+      :length_of_stay(move) => 1 <= move <= account.moves.size
+        and not (account.moves[move - 1].stayed is some(months) and months.low == months.high)
       :place_of_home(home) =>
         home <= account.moves.size and said_address(account, home).size < locality.address.size
     }

@@ -22,16 +22,25 @@ const localities: List<Text> = ["Galaz", "Ourtzagh", "Taounate", "Fès"]
 
 type Tongue = darija | tamazight | french
 type Recall = month | year | about_year | decade | age | about_age | forgotten
+type LengthRecall = months | range | years | about_months | about_years | forgotten
 
-// `detail` is how far along the home's path their memory goes, and `slip` is how many years out an
-// "about" is, if the study allows that many.
-data Stay { home: Home, detail: Int, months: Int, recall: Recall, slip: Int }
+// `detail` is how far along the home's path their memory goes, and `slip` is how far out an
+// "about" is, in years for a date if the study allows that many, and in months for a length.
+data Stay {
+  home: Home,
+  detail: Int,
+  months: Int,
+  recall: Recall,
+  length_recall: LengthRecall,
+  slip: Int,
+}
 
 data Person { birth: Int, stays: List<Stay>, languages: List<Tongue>, gave_languages: Bool }
 data Bar { childhood: Int, away: Int?, required: List<Tongue>, excluded: List<Tongue> }
 data Survey { from_age: Int, until_age: Int, core: Bar, supplementary: Bar, about_years: Int }
 
 fn draw_person(edit rng: random.Rng) -> Person {
+  gives_lengths = rng.below(2) == 0
   var stays = List<Stay>()
   for _ in 0..=rng.below(5) {
     stays.push(Stay {
@@ -39,6 +48,7 @@ fn draw_person(edit rng: random.Rng) -> Person {
       detail: min(rng.below(6), 3),
       months: if rng.below(8) == 0 { 0 } else { rng.below(48) },
       recall: Recall.all[rng.below(7)],
+      length_recall: if gives_lengths { LengthRecall.all[rng.below(6)] } else { :forgotten },
       slip: rng.below(5) - 2,
     })
   }
@@ -117,6 +127,18 @@ fn Person.remembered_start(self, number: Int, about_years: Int) -> Text {
   }
 }
 
+fn Stay.remembered_length(self) -> Text {
+  roughly = max(@months + @slip, 0)
+  match @length_recall {
+    :months => "{@months} months"
+    :range => "{min(@months, roughly)}..{@months + 3} months"
+    :years => "{(@months + 6) / 12} years"
+    :about_months => "about {roughly} months"
+    :about_years => "about {(roughly + 6) / 12} years"
+    :forgotten => "unknown"
+  }
+}
+
 fn Person.form(self, about_years: Int) -> Form {
   homes = @stays.map(stay => stay.home.path[min(stay.detail, stay.home.path.size - 1)])
   Form {
@@ -125,7 +147,8 @@ fn Person.form(self, about_years: Int) -> Form {
     interviewed: @start_text(@stays.size),
     first_home: homes[0],
     moves: List.filled_by(@stays.size - 1, at => {
-      FormMove { to: homes[at + 1], when: @remembered_start(at + 1, about_years) }
+      when = @remembered_start(at + 1, about_years)
+      FormMove { to: homes[at + 1], when, stayed: @stays[at + 1].remembered_length() }
     }),
     languages: if @gave_languages { names_of(@languages) } else { [] },
   }
@@ -205,6 +228,18 @@ fn offered_months(question: Str, truth: Str) -> Text {
   "between {first} and {last}"
 }
 
+fn answer_length(question: Str, stay: Int, person: Person, edit form: Form) {
+  months = person.stays[stay].months
+  (least, most) = (between(question, "between ", " "), between(question, " and ", ","))
+  expect least != most
+  expect_among(months, "{least} to {most}")
+
+  verb = if stay == form.moves.size { "have you lived" } else { "did you stay" }
+  home = written_home(form, stay)
+  expect question == "How many months, between {least} and {most}, {verb} in {home}? (move {stay})"
+  form.moves[stay - 1].stayed = "{months} months"
+}
+
 // Writes the true answer on the form. A volunteer gives no more of a place than they're asked for,
 // so one home can take several questions.
 fn answer(question: Str, person: Person, edit form: Form) {
@@ -218,6 +253,8 @@ fn answer(question: Str, person: Person, edit form: Form) {
   } else {
     0
   }
+
+  if question.starts_with("How many") { return answer_length(question, stay, person, edit form) }
 
   month = person.start_text(stay)
   offered = offered_months(question, month)

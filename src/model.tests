@@ -111,6 +111,12 @@ fn may_end(homes: [(Int, Bool)], month: Int, stayed: Range?) -> Bool {
 // The birth is event 0, move n is event n, and the interview comes last.
 pub fn Reading.date(self, event: Int) -> Int { @homes.get(event)?.0 else @interviewed }
 
+// Whether all of the stay in a home is between two ages, in months. No age comes after the
+// interview.
+pub fn Reading.is_between_ages(self, home: Int, from: Int, until: Int) -> Bool {
+  min(@date(0) + from, @interviewed) <= @date(home) and @date(home + 1) <= @date(0) + until
+}
+
 pub fn range_of(values: [Int]) -> Range {
   sorted = values.sorted()
   Range { low: sorted[0], high: sorted[sorted.size - 1] }

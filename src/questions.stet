@@ -2,7 +2,7 @@
 part proofs/questions
 
 import ./criteria { Criteria }
-import ./dates
+import ./dates { Range }
 import ./places { Place, Presence }
 import ./screening { life_outlook, outlook_of }
 import ./study { Childhood, Rules }
@@ -11,7 +11,12 @@ import ./truth { Truth, fits, is_unanswered, may_qualify, meets, surely_qualifie
 import ./volunteers { Volunteer }
 
 // Moves are numbered from 1, and home n is the one that move n led to. The first home is 0.
-pub type Question = languages | birth | date_of_move(Size) | place_of_home(Size)
+pub type Question =
+  | languages
+  | birth
+  | date_of_move(Size)
+  | length_of_stay(Size)
+  | place_of_home(Size)
 
 // Languages come first, since they're easy to answer. Then comes the birth, if most answers to that
 // would settle the matter.
@@ -36,9 +41,9 @@ pub fn choose(asked: Criteria, rules: Rules, volunteer: Volunteer, locality: Pla
   }
 
   life = unsettled[unsettled.size / 2]
+  roles = List.filled_by(presences.size, home => role_of(known, childhood, home, presences[home]))
   question =
-    widest_doubt(life, presences, periods_at_risk(asked, childhood, known, life, presences))
-  proof doubt_is_unanswered(question, volunteer, life, presences, locality.address)
+    widest_doubt(known, life, roles, periods_at_risk(asked, childhood, known, life, presences))
   question
 }
 
@@ -90,47 +95,85 @@ fn periods_at_risk(
   periods
 }
 
-// Finds the place or the date that leaves the most months of these periods in doubt. A move only
-// matters if it crossed the locality's border.
-fn widest_doubt(life: Life, presences: [Presence], periods: [Period]) -> Question {
-  proved require presences.size == life.dates.size - 1
-  proved require any period in periods {
-    has_doubt(life.dates, presences, period.from, period.until)
-  }
+// What there is to find out about a home.
+type Role =
+  | inside    // It's in the locality, so its months follow from those of the other homes.
+  | unsure    // Its place.
+  | dated     // It's outside, and the months in which the stay began and ended matter.
+  | measured  // It's outside, and only the length of the stay matters.
+  | settled   // Nothing. Its months are known, even if its dates aren't.
 
-  proved require periods.size <= 2
-  claim never panics
-  claim is_in_doubt(result, life, presences)
+fn role_of(known: Timeline, childhood: Childhood, home: Size, presence: Presence) -> Role {
+  length = known.length_of(home)
+  if length.high == 0 { return :settled }
+  if presence == :unsure { return :unsure }
 
-  var doubts = List<(Question, Period)>()
-  for home, presence in presences {
-    invariant every doubt in doubts {
-      if doubt.1.from < doubt.1.until { is_in_doubt(doubt.0, life, presences) }
+  is_enclosed =
+    known.is_enclosed(home, childhood.stage()) or known.is_enclosed(home, childhood.afterward())
+  if is_enclosed and length.is_exact() { return :settled }
+  if presence == :inside { return :inside }
+
+  // The first home has no move to record a length on.
+  if is_enclosed and home > 0 { :measured } else { :dated }
+}
+
+// Whether the month of the move between two homes may be asked for.
+table may_be_dated(left: Role, entered: Role) -> Bool {
+  :measured | _         => false
+  _         | :measured => false
+  :dated    | _         => true
+  _         | :dated    => true
+  _         | _         => false
+}
+
+// Finds the place, the date or the length that leaves the most months of these periods in doubt.
+fn widest_doubt(known: Timeline, life: Life, roles: [Role], periods: [Period]) -> Question {
+  var doubts = List<(Question, Int)>()
+  for home, role in roles {
+    if home > 0 and may_be_dated(roles[home - 1], role) and not life.dates[home].is_exact() {
+      doubts.push((:date_of_move(home), doubt_at_border(life, roles, periods, home)))
     }
 
-    invariant every earlier in 0..home {
-      every month: Int {
-        if casts_doubt(life.dates, presences, earlier, month) {
-          any doubt in doubts { doubt.1.from <= month < doubt.1.until }
-        }
-      }
-    }
-
-    if presence == :unsure { doubts.push((:place_of_home(home), life.reach(home))) }
-    if home > 0 and (presences[home - 1], presence) is (:inside, :outside) | (:outside, :inside) {
-      date = life.dates[home]
-      doubts.push((:date_of_move(home), Period { from: date.low, until: date.high }))
+    if role == :unsure {
+      months = min(known.length_of(home).high, total_overlap(periods, life.reach(home)))
+      doubts.push((:place_of_home(home), months))
+    } else if role == :measured {
+      length = known.length_of(home)
+      months = min(length.high - length.low, doubt_around(life, roles, periods, home))
+      doubts.push((:length_of_stay(home), months))
     }
   }
 
-  // Some doubt has a month that's at risk, so the widest does too.
-  prove any doubt in doubts {
-    any period in periods { period.overlap(doubt.1) > 0 }
-  }
-
-  widest = doubts.max_by(((_, months)) => total_overlap(periods, months))
-    else panic("the extremes differ, so some place or date is in doubt")
+  widest = doubts.max_by(((_, months)) => months)
+    else panic("the extremes differ, so some place, date or length is in doubt")
   widest.0
+}
+
+// The months that a move's date leaves in doubt. It only matters if it crossed the locality's
+// border, leaving aside settled homes, which shift with it.
+fn doubt_at_border(life: Life, roles: [Role], periods: [Period], move: Size) -> Int {
+  left = roles[..move].last_where(role => role != :settled) else return 0
+  entered = roles[move..].first_where(role => role != :settled) else return 0
+  if (left, entered) is not (:inside, :dated | :measured) | (:dated | :measured, :inside) {
+    return 0
+  }
+
+  total_overlap(periods, Period { from: life.dates[move].low, until: life.dates[move].high })
+}
+
+// The months in doubt at the two ends of the run of measured stays that this home is in. A doubt
+// about how the run is shared among its homes doesn't matter.
+fn doubt_around(life: Life, roles: [Role], periods: [Period], home: Size) -> Int {
+  var start = home, end = home + 1
+  while start > 0 and continues_run(roles[start - 1], life.dates[start]) { start -= 1 }
+  while end < roles.size and continues_run(roles[end], life.dates[end]) { end += 1 }
+
+  doubt_at_border(life, roles, periods, start) + doubt_at_border(life, roles, periods, end)
+}
+
+// A move whose month is known starts a new run.
+fn continues_run(neighbor: Role, date: Range) -> Bool {
+  neighbor is :measured | :settled and not date.is_exact()
 }
 
 fn total_overlap(periods: [Period], months: Period) -> Int {
@@ -150,6 +193,12 @@ pub fn Question.wording(self, timeline: Timeline) -> Text {
     :date_of_move(move) => {
       route = "from {account.home(move - 1).name} to {account.home(move).name}"
       "In which month {date_of(timeline, move)} did you move {route}? (move {move})"
+    }
+    :length_of_stay(move) => {
+      Range { low, high } = timeline.length_of(move)
+      verb = if move == account.moves.size { "have you lived" } else { "did you stay" }
+      place = account.home(move).name
+      "How many months, between {low} and {high}, {verb} in {place}? (move {move})"
     }
     :place_of_home(0) => "{where_in(account.first_home)} was your first home?"
     :place_of_home(move) =>

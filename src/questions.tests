@@ -1,6 +1,7 @@
+import random
 import ./dates { Range }
 import ./model { Reading, Sketch, SketchRules }
-import ./samples { Spot, glossary_of, sample_rules, timeline_of }
+import ./samples { Spot, glossary_of, sample_rules, timed_timeline_of, timeline_of }
 import ./screening
 import ./study { Rules }
 import ./timeline { Account }
@@ -18,8 +19,13 @@ fn question(born: Str, first_home: Spot, moves: [(Str, Spot)]) -> Text {
 }
 
 test "the roughest date that matters is asked for" {
+  expect question("1980", :galaz, [("1991", :casablanca), ("about 1995", :galaz)])
+    == "In which month between 1993-01 and 1997-12 did you move from casablanca to galaz? (move 2)"
+}
+
+test "a stay after childhood is asked about by its length, even if the account gives none" {
   expect question("1980", :galaz, [("2000", :casablanca), ("about 2003", :galaz)])
-    == "In which month between 2001-01 and 2005-12 did you move from casablanca to galaz? (move 2)"
+    == "How many months, between 1 and 71, did you stay in casablanca? (move 1)"
 }
 
 test "a rougher date is passed over if it can't change the verdict" {
@@ -49,6 +55,57 @@ test "doubt in a childhood that's long enough anyway isn't asked about" {
     ("2003-06", :galaz),
   ]
   expect question("1980-01", :galaz, moves).ends_with("(move 3)")
+}
+
+// Someone born in Galaz in 1980-01, whose childhood ended in 1992-01.
+fn timed_question(moves: [(Str, Spot, Str)]) -> Text {
+  question_under(sample_rules, timed_timeline_of("1980-01", :galaz, moves))
+}
+
+test "a stay that may cross the start of childhood is dated" {
+  moves: List<(Str, Spot)> = [("1981..1982", :casablanca), ("1984-06", :galaz)]
+  timeline = timeline_of("1980-01", :galaz, moves)
+  expect question_under(sample_rules, timeline).starts_with("How many months, between 18 and 41,")
+
+  rules = Rules { ..sample_rules, childhood: Childhood { from_age: 2, until_age: 14 } }
+  expect question_under(rules, timeline)
+    == "In which month between 1981-01 and 1982-12 did you move from galaz to casablanca? (move 1)"
+}
+
+test "the end of a first home outside the locality is dated" {
+  expect question("1980-01", :casablanca, [("1981..1982", :galaz)])
+    == "In which month between 1981-01 and 1982-12 did you move from casablanca to galaz? (move 1)"
+}
+
+test "a length isn't asked for if it only shares a known absence among its homes" {
+  expect question("1980-01", :galaz, [
+    ("2000-01", :casablanca),
+    ("unknown", :ourtzagh),
+    ("2002-01", :casablanca),
+    ("2002-12..2003-02", :galaz),
+  ]) == "How many months, between 11 and 13, did you stay in casablanca? (move 3)"
+}
+
+test "a stay that follows one across the end of childhood is measured, and then that one is dated" {
+  expect timed_question([
+    ("1991-01", :casablanca, "unknown"),
+    ("1993..1994", :ourtzagh, "1 year"),
+    ("unknown", :galaz, "unknown"),
+  ]) == "How many months, between 6 and 18, did you stay in ourtzagh? (move 2)"
+  expect timed_question([
+    ("1991-01", :casablanca, "unknown"),
+    ("1993..1994", :ourtzagh, "12 months"),
+    ("unknown", :galaz, "unknown"),
+  ]).ends_with("did you move from casablanca to ourtzagh? (move 2)")
+}
+
+test "a stay of no months isn't asked about" {
+  expect timed_question([
+    ("unknown", each(Spot.unknown, Spot.casablanca), "0 months"),
+    ("unknown", :galaz, "unknown"),
+    ("2000s", :casablanca, "36..37 months"),
+    ("unknown", :galaz, "unknown"),
+  ]) == "How many months, between 36 and 37, did you stay in casablanca? (move 3)"
 }
 
 test "a question about core comes before one about supplementary" {
@@ -87,6 +144,11 @@ fn answer(edit account: Account, asked: Question, truth: Reading) {
       expect account.moves[move - 1].when != when
       account.moves[move - 1].when = when
     }
+    :length_of_stay(move) => {
+      stayed = Range.exactly(truth.date(move + 1) - truth.date(move))
+      expect account.moves[move - 1].stayed != stayed
+      account.moves[move - 1].stayed = stayed
+    }
     :place_of_home(home) => {
       expect account.home(home).name is "taounate" | "unknown"
       place = (if truth.homes[home].1 { Spot.galaz } else { Spot.ourtzagh }).place()
@@ -95,17 +157,39 @@ fn answer(edit account: Account, asked: Question, truth: Reading) {
   }
 }
 
-test "true answers lead to the true verdict, and nothing is asked twice" (
-  sketch: Sketch,
-  sketch_rules: SketchRules,
-  pick: u16,
-) {
-  rules = sketch_rules.rules()
-  var account = sketch.account()
-  readings = model.readings(account, :galaz)
-  if readings.is_empty() { return }
+// Whether a stay is surely outside Galaz, and surely within childhood or surely after it.
+fn only_length_matters(home: Int, all: [Reading], childhood: Childhood) -> Bool {
+  (from, until) = (12 * Int(childhood.from_age), 12 * Int(childhood.until_age))
+  home > 0
+    and all.all(reading => not reading.homes[home].1)
+    and (all.all(reading => reading.is_between_ages(home, from, until))
+      or all.all(reading => reading.is_between_ages(home, until, 999)))
+}
 
-  truth = readings[Int(pick) % readings.size]
+fn lengths_of(home: Int, all: [Reading]) -> Range {
+  model.range_of(all.map(reading => reading.date(home + 1) - reading.date(home)))
+}
+
+// A length is asked for where only that matters, and a month only for the sake of some other stay.
+fn expect_right_kind(asked: Question, timeline: Timeline, childhood: Childhood) {
+  all = model.readings(timeline.account, :galaz)
+  if asked is :length_of_stay(move) {
+    Range { low, high } = lengths_of(move, all)
+    expect only_length_matters(move, all, childhood) and low < high
+    expect asked.wording(timeline).starts_with("How many months, between {low} and {high}, ")
+  } else if asked is :date_of_move(move) {
+    expect [move - 1, move].any(home => {
+      all.all(reading => not reading.homes[home].1)
+        and not only_length_matters(home, all, childhood)
+    })
+
+    expect [move - 1, move].all(home => {
+      not only_length_matters(home, all, childhood) or lengths_of(home, all).is_exact()
+    })
+  }
+}
+
+fn expect_true_verdict(take account: Account, rules: Rules, truth: Reading) {
   loop {
     timeline = Timeline.of(account) else panic("true answers don't contradict each other")
     volunteer = Volunteer { id: "v", timeline, languages: [] }
@@ -115,6 +199,26 @@ test "true answers lead to the true verdict, and nothing is asked twice" (
       return
     }
 
+    expect_right_kind(asked, timeline, rules.childhood)
     answer(edit account, asked, truth)
   }
+}
+
+test "true answers lead to the true verdict, and nothing is asked twice" (
+  sketch: Sketch,
+  sketch_rules: SketchRules,
+  pick: u16,
+) {
+  readings = model.readings(sketch.account(), :galaz)
+  if readings.is_empty() { return }
+
+  expect_true_verdict(sketch.account(), sketch_rules.rules(), readings[Int(pick) % readings.size])
+}
+
+test "true answers lead to the true verdict from an account that has lengths" (seed: Int) {
+  var rng = random.new(seed)
+  account = model.draw_account(edit rng)
+  readings = model.readings(account, :galaz)
+  truth = rng.choice(readings) else return
+  expect_true_verdict(account, model.draw_rules(readings, edit rng), truth)
 }

@@ -63,6 +63,8 @@ pub fn Period.overlap(self, other: Period) -> Int {
   max(min(@until, other.until) - max(@from, other.from), 0)
 }
 
+fn Period.includes(self, other: Period) -> Bool { @from <= other.from and other.until <= @until }
+
 // An account's dates, supposing one month of birth. Ages and childhood both shift with that month,
 // so each is worked out separately, and a life is never measured by two different birthdays.
 pub type Life {
@@ -144,6 +146,15 @@ pub fn Life.period(self, stage: Stage) -> Period {
 // departure.
 pub fn Life.reach(self, home: Int) -> Period {
   Period { from: @dates[home].low, until: @dates[home + 1].high }
+}
+
+// Narrows what's said of the length of a stay by its dates.
+fn Life.length_of(self, home: Size, said: Length) -> Range {
+  (arrived, left) = (@dates[home], @dates[home + 1])
+  Range {
+    low: max(said.low, left.low - arrived.high),
+    high: min(said.high, left.high - arrived.low),
+  }
 }
 
 // The least and the most months of a stage that were spent in an area, and away from it.
@@ -263,6 +274,19 @@ internal fn Timeline.split_of(self, life: Life, presences: [Presence], stage: St
     @route(life, presences, :outside).most_months(period),
     @route(life, presences, :inside).most_months(period),
   )
+}
+
+// The least and the most months that a home was lived in.
+internal fn Timeline.length_of(self, home: Size) -> Range {
+  var months = @lives[0].length_of(home, @lengths[home])
+  for life in @lives { months = months.cover(life.length_of(home, @lengths[home])) }
+
+  months
+}
+
+// Whether the stay in a home lies wholly within a stage, however the dates turn out.
+internal fn Timeline.is_enclosed(self, home: Size, stage: Stage) -> Bool {
+  @lives.all(life => life.period(stage).includes(life.reach(home)))
 }
 
 internal fn Timeline.route(self, life: Life, presences: [Presence], skipped: Presence) -> Route {

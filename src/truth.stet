@@ -273,6 +273,25 @@ pub spec fn has_open_date(account: Account, event: Int) -> Bool {
   }
 }
 
+// Some life that fits the account has this many months in this home.
+pub spec fn could_have_lasted(account: Account, home: Int, months: Int) -> Bool {
+  any truth: Truth { fits(truth, account) and months_in(truth, home) == months }
+}
+
+pub spec fn months_in(truth: Truth, home: Int) -> Int {
+  (truth.dates.get(home + 1) else 0) - (truth.dates.get(home) else 0)
+}
+
+pub spec fn has_open_length(account: Account, home: Int) -> Bool {
+  any short: Int {
+    any long: Int {
+      short < long
+        and could_have_lasted(account, home, short)
+        and could_have_lasted(account, home, long)
+    }
+  }
+}
+
 // The question has more than one answer that fits all that the volunteer has said. If it's about a
 // home, all that's known is a larger place around the area.
 pub spec fn is_unanswered(question: Question, volunteer: Volunteer, area: [Int]) -> Bool {
@@ -281,6 +300,7 @@ pub spec fn is_unanswered(question: Question, volunteer: Volunteer, area: [Int])
     :languages => volunteer.languages.size == 0
     :birth => has_open_date(account, 0)
     :date_of_move(move) => 1 <= move <= account.moves.size and has_open_date(account, move)
+    :length_of_stay(move) => 1 <= move <= account.moves.size and has_open_length(account, move)
     :place_of_home(home) => {
       said = said_address(account, home)
       home <= account.moves.size and said.is_prefix_of(area) and said.size < area.size

@@ -21,4 +21,4 @@ fn main() {
 END
 
 asked=$(stet run src/main.stet)
-test "$asked" = "In which month between 1996-01 and 2000-12 did you move from Fès to France? (move 1)"
+test "$asked" = "How many months, between 9 and 68, did you stay in France? (move 1)"

@@ -7,7 +7,7 @@ spec fn is_in_doubt(question: Question, life: Life, presences: [Presence]) -> Bo
     :date_of_move(move) => 1 <= move < min(presences.size, life.dates.size)
       and life.dates[move].low < life.dates[move].high
     :place_of_home(home) => presences.get(home) == :unsure
-    :languages | :birth => false
+    :languages | :birth | :length_of_stay(_) => false
   }
 }
 

@@ -413,6 +413,28 @@ test "ten short trips at unknown dates are added up" with scenarios {
   })
 }
 
+test "a stay within childhood, or after it, is asked about by its length" with scenarios {
+  with_examples(() => {
+    undecided = "follow up, core or supplementary"
+    expect report_on(mover([trip("1990s", "3 years")])) == [
+      in_fes(undecided, "144", "30 to 42"),
+      "Ask: How many months, between 30 and 42, did you stay in France? (move 1)",
+    ]
+    expect report_on(mover([trip("age 3..6", "2 years")])) == [
+      in_fes(undecided, "114 to 126", "0"),
+      "Ask: How many months, between 18 and 30, did you stay in France? (move 1)",
+    ]
+    expect report_on(mover([trip("1980s", "24 months"), trip("2000s", "1 year")])) == [
+      in_fes(undecided, "144", "30 to 42"),
+      "Ask: How many months, between 6 and 18, did you stay in France? (move 3)",
+    ]
+    expect report_on(mover([`{"to": "France", "when": "2023"}`])) == [
+      in_fes(undecided, "144", "29 to 40"),
+      "Ask: How many months, between 29 and 40, have you lived in France? (move 1)",
+    ]
+  })
+}
+
 // Both commands refuse an account with these moves, and go on to the next.
 fn expect_refused(moves: [Text], reason: Str) {
   ran = run_on(each("screen", "months"), example_study, [mover(moves), nadia("[]", "other")])
