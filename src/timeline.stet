@@ -9,7 +9,7 @@ import ./lengths { Length, endless }
 import ./places { Place, Presence }
 import ./routes { Route }
 import ./truth {
-  Truth, agrees, birth_of, can_happen, could_be_in_month, dates_fit, fits, interview_of,
+  Truth, agrees, allows, birth_of, can_happen, could_be_in_month, dates_fit, fits, interview_of,
   is_in_order, is_possible, lived_in, true_months, true_months_before, said_address,
 }
 
@@ -26,6 +26,8 @@ pub fn Account.home(self, number: Int) -> read Place {
 
 // How long the account says that each home was lived in.
 fn Account.lengths(self) -> List<Length> {
+  claim are_lengths(result, self)
+
   any_length: Length = Range { low: 0, high: endless }
   [any_length] + @moves.map(move => move.stayed else any_length)
 }
@@ -79,7 +81,8 @@ pub type Life {
 // Returns none if someone born in this month can't have made the moves in order, with stays of
 // these lengths.
 fn Life.of(account: Account, lengths: [Length], birth: Month) -> Life? {
-  claim if result is some(life) { life.dates[0].low == birth }
+  proved require are_lengths(lengths, account)
+  claim if result is some(life) { life.dates[0].low == birth and is_tight(life.dates, lengths) }
   claim if result is some(life) and account.born.low <= birth <= account.born.high {
     respects(life.dates, account)
   }
@@ -94,7 +97,17 @@ fn Life.of(account: Account, lengths: [Length], birth: Month) -> Life? {
 
   moves = account.moves.map(move => months_of(move.when, birth, account.interviewed))
   remembered = [Range.exactly(birth)] + moves + [Range.exactly(account.interviewed)]
-  Life { dates: narrow_backward(try narrow_forward(remembered, lengths), lengths) }
+  prove every truth: Truth {
+    if dates_fit(truth.dates, account) and truth.dates[0] == birth {
+      is_course(truth.dates, remembered, lengths)
+    }
+  } by {
+    truth_is_course(truth.dates, account, remembered, lengths)
+  }
+
+  narrowed = narrow_backward(try narrow_forward(remembered, lengths), lengths)
+  proof tight_dates_rise(narrowed, lengths)
+  Life { dates: narrowed }
 }
 
 fn months_of(when: When, birth: Month, interviewed: Month) -> Range {
@@ -107,7 +120,26 @@ fn months_of(when: When, birth: Month, interviewed: Month) -> Range {
 
 // Each stay ends its length after it began. Returns none if that leaves an event with no month.
 fn narrow_forward(take dates: List<Range>, lengths: [Length]) -> List<Range>? {
+  proved require dates.size == lengths.size + 1
+  claim if result is some(narrowed) {
+    is_narrower(narrowed, old dates) and every home in 0..lengths.size {
+      end_has_start(narrowed[home], narrowed[home + 1], lengths[home])
+    }
+  }
+
+  claim every truth: Truth {
+    if is_course(truth.dates, old dates, lengths) {
+      result is some(narrowed) and is_course(truth.dates, narrowed, lengths)
+    }
+  }
+
   for home, length in lengths {
+    invariant is_narrower(dates, old dates)
+    invariant every done in 0..home { end_has_start(dates[done], dates[done + 1], lengths[done]) }
+    invariant every truth: Truth {
+      if is_course(truth.dates, old dates, lengths) { is_within(truth.dates, dates) }
+    }
+
     low = max(dates[home + 1].low, dates[home].low + length.low)
     high = min(dates[home + 1].high, dates[home].high + length.high)
     if low > high { return none }
@@ -119,7 +151,26 @@ fn narrow_forward(take dates: List<Range>, lengths: [Length]) -> List<Range>? {
 
 // Each stay begins its length before it ended.
 fn narrow_backward(take dates: List<Range>, lengths: [Length]) -> List<Range> {
+  proved require dates.size == lengths.size + 1
+    and every home in 0..lengths.size { end_has_start(dates[home], dates[home + 1], lengths[home]) }
+
+  claim is_tight(result, lengths) and is_narrower(result, old dates)
+  claim every truth: Truth {
+    if is_course(truth.dates, old dates, lengths) { is_within(truth.dates, result) }
+  }
+
   for home, length in reverse lengths {
+    invariant is_narrower(dates, old dates)
+    invariant every earlier in 0..home { dates[earlier] == (old dates)[earlier] }
+    invariant every done in home..lengths.size {
+      end_has_start(dates[done], dates[done + 1], lengths[done])
+        and start_has_end(dates[done], dates[done + 1], lengths[done])
+    }
+
+    invariant every truth: Truth {
+      if is_course(truth.dates, old dates, lengths) { is_within(truth.dates, dates) }
+    }
+
     dates[home] = Range {
       low: max(dates[home].low, dates[home + 1].low - length.high),
       high: min(dates[home].high, dates[home + 1].high - length.low),
@@ -221,12 +272,15 @@ fn Life.most_months(self, presences: [Presence], skipped: Presence, period: Peri
 pub type Timeline {
   internal readonly account: Account,
   internal readonly lives: List<Life>,
-  lengths: List<Length>,                // of each home
-  internal readonly has_lengths: Bool,  // The account gives at least one.
+  internal readonly lengths: List<Length>,  // of each home
+  internal readonly has_lengths: Bool,      // The account gives at least one.
 }
   claim @lives.size > 0
   claim every at in 1..@lives.size { @lives[at - 1].dates[0].low < @lives[at].dates[0].low }
-  claim every life in @lives { respects(life.dates, @account) }
+  claim are_lengths(@lengths, @account) and @has_lengths == not has_no_lengths(@account)
+  claim every life in @lives {
+    respects(life.dates, @account) and is_tight(life.dates, @lengths)
+  }
   claim every truth: Truth {
     if dates_fit(truth.dates, @account) {
       any life in @lives { is_within(truth.dates, life.dates) }
@@ -264,10 +318,19 @@ internal fn Timeline.of(take account: Account) -> Timeline? {
 
 // The least and the most months of a stage that one of the lives spent in an area, and away from
 // it. `presences` says which homes were in the area.
-internal fn Timeline.split_of(self, life: Life, presences: [Presence], stage: Stage) -> Split {
+internal inline fn Timeline.split_of(
+  self,
+  life: Life,
+  presences: [Presence],
+  stage: Stage,
+) -> Split {
   by_dates = life.split(presences, stage)
   if not @has_lengths or by_dates.there.is_exact() { return by_dates }
 
+  @split_by_lengths(life, presences, stage)
+}
+
+fn Timeline.split_by_lengths(self, life: Life, presences: [Presence], stage: Stage) -> Split {
   period = life.period(stage)
   Split.of(
     period,

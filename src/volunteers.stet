@@ -128,7 +128,7 @@ fn contradiction(account: Account, form: Form) -> Problem {
   dated = with_first_lengths(account, 0)
   if Timeline.of(dated) is not none {
     too_many = move_counts.partition_point(count => {
-      Timeline.of(with_first_lengths(account, count)) is not none
+      Timeline.of(with_first_lengths(copy account, count)) is not none
     })
 
     return :impossible_stay(form.moves[too_many - 1])

@@ -24,7 +24,8 @@ spec fn is_narrower(narrow: [Range], wide: [Range]) -> Bool {
   }
 }
 
-// Every month that these dates leave open agrees with the account.
+// Every month that these dates leave open agrees with the account, and the earliest of them give
+// each stay its length, as do the latest.
 pub spec fn respects(dates: [Range], account: Account) -> Bool {
   dates.size == account.moves.size + 2
     and account.born.low <= dates[0].low <= account.born.high
@@ -32,5 +33,74 @@ pub spec fn respects(dates: [Range], account: Account) -> Bool {
     and every at in 0..account.moves.size {
       agrees(account.moves[at].when, dates[at + 1].low, dates[0].low)
         and agrees(account.moves[at].when, dates[at + 1].high, dates[0].low)
+        and allows(account.moves[at].stayed, dates[at + 2].low - dates[at + 1].low)
+        and allows(account.moves[at].stayed, dates[at + 2].high - dates[at + 1].high)
     }
+}
+
+pub spec fn has_no_lengths(account: Account) -> Bool {
+  every move in account.moves { move.stayed is none }
+}
+
+spec fn are_lengths(lengths: [Length], account: Account) -> Bool {
+  lengths.size == account.moves.size + 1
+    and lengths[0].low == 0
+    and lengths[0].high == endless
+    and every at in 0..account.moves.size {
+      if account.moves[at].stayed is some(length) {
+        lengths[at + 1] == length
+      } else {
+        lengths[at + 1].low == 0 and lengths[at + 1].high == endless
+      }
+    }
+}
+
+// These exact dates are among those that are left open, and give each stay its length.
+pub spec fn is_course(exact: [Int], dates: [Range], lengths: [Length]) -> Bool {
+  is_within(exact, dates) and exact.size == lengths.size + 1 and every home in 0..lengths.size {
+    lengths[home].low <= exact[home + 1] - exact[home] <= lengths[home].high
+  }
+}
+
+// Every month that's left open for the end of this stay goes with one for its start.
+spec fn end_has_start(start: Range, end: Range, length: Length) -> Bool {
+  start.low + length.low <= end.low and end.high <= start.high + length.high
+}
+
+spec fn start_has_end(start: Range, end: Range, length: Length) -> Bool {
+  end.low <= start.low + length.high and start.high + length.low <= end.high
+}
+
+// The lengths can narrow these dates no further.
+pub spec fn is_tight(dates: [Range], lengths: [Length]) -> Bool {
+  dates.size == lengths.size + 1 and every home in 0..lengths.size {
+    end_has_start(dates[home], dates[home + 1], lengths[home])
+      and start_has_end(dates[home], dates[home + 1], lengths[home])
+  }
+}
+
+proof fn tight_dates_rise(dates: [Range], lengths: [Length]) {
+  require is_tight(dates, lengths)
+  claim lows_rise(dates) and highs_rise(dates)
+
+  prove every later in 0..dates.size {
+    every at in 0..later {
+      dates[at].low <= dates[later].low and dates[at].high <= dates[later].high
+    }
+  }
+}
+
+// A life that fits the account gives each stay its length, even if all that's said is `endless`.
+proof fn truth_is_course(exact: [Int], account: Account, dates: [Range], lengths: [Length]) {
+  require dates_fit(exact, account) and are_lengths(lengths, account) and is_within(exact, dates)
+  claim is_course(exact, dates, lengths)
+
+  prove every home in 0..lengths.size {
+    lengths[home].low <= exact[home + 1] - exact[home] <= lengths[home].high
+  } by {
+    prove exact[0] <= exact[home] <= exact[home + 1] <= exact[exact.size - 1]
+    if home > 0 {
+      prove allows(account.moves[home - 1].stayed, exact[home + 1] - exact[home])
+    }
+  }
 }
