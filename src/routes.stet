@@ -3,10 +3,13 @@
 // A length ties a stay's two dates together, so no home can simply take every month in its reach.
 // This follows the homes in order, from each one in which the period may have begun, and keeps a
 // tally that covers all the months in which the latest of them may have been left.
-import ./dates { Month, Range, Remembered }
+part proofs/courses, proofs/tallies
+
+import ./dates { Month, Range, Remembered, last_month }
 import ./lengths { Length }
 import ./places { Presence }
-import ./timeline { Period }
+import ./timeline { Period, is_course, is_tight }
+import ./truth { Truth }
 
 // A Life's dates, with the length and the presence of each home. A home's months count unless its
 // presence is `skipped`.
@@ -18,8 +21,21 @@ pub data Route { dates: [Range], lengths: [Length], presences: [Presence], skipp
 data Tally { home: Size, leaves: Remembered, since: Month, most: Month }
 
 pub fn Route.most_months(self, period: Period) -> Int {
+  proved require is_valid(self) and is_lived(period, self)
+  claim never panics
+  claim is_most(result, self, period)
+
+  proof some_course_counts(self, period)
   var most = 0
   for home in 0..@lengths.size {
+    invariant @dates[home].low <= period.from
+    invariant can_count(self, period, most)
+    invariant every truth: Truth {
+      if follows(truth.dates, self) and home > 0 and truth.dates[home] >= period.from {
+        counted(self, truth.dates, period) <= most
+      }
+    }
+
     if @first_tally(home, period.from) is some(first) {
       most = max(most, @most_from(first, period))
     }
@@ -31,11 +47,23 @@ pub fn Route.most_months(self, period: Period) -> Int {
 }
 
 // At least this many months of a period.
-pub data Quota { period: Period, months: Int }
+pub data Quota { period: Period, months: Int } where months >= 0
 
 // Whether one life can meet two quotas, the second of whose periods begins as the first one's ends.
 pub fn Route.can_meet(self, early: Quota, late: Quota) -> Bool {
+  proved require is_valid(self) and is_lived(early.period, self) and is_lived(late.period, self)
+  proved require early.period.until == late.period.from
+  claim never panics
+  claim result == can_meet_both(self, early, late)
+
   for home in 0..@lengths.size {
+    invariant @dates[home].low <= early.period.from
+    invariant every truth: Truth {
+      if meets_both(self, truth.dates, early, late) and home > 0 {
+        truth.dates[home] < early.period.from
+      }
+    }
+
     if @first_tally(home, early.period.from) is some(first) and @can_meet_from(first, early, late) {
       return true
     }
@@ -48,28 +76,85 @@ pub fn Route.can_meet(self, early: Quota, late: Quota) -> Bool {
 
 // All that the first period leaves to the second is a home, and the months in which it may be left.
 fn Route.can_meet_from(self, first: Tally, early: Quota, late: Quota) -> Bool {
+  proved require is_valid(self) and is_lived(early.period, self) and is_lived(late.period, self)
+  proved require early.period.until == late.period.from and is_first(first, self, early.period.from)
+  claim never panics
+  claim if result { can_meet_both(self, early, late) }
+  claim every truth: Truth {
+    if passes(self, truth.dates, first, early.period.from)
+        and meets_both(self, truth.dates, early, late) {
+      result
+    }
+  }
+
+  proof first_covers_all(self, first, early.period)
+  proof first_is_attained(self, first, early.period)
   var tally = first
   loop {
-    if @leaves_with(tally, early) is some(leaves) {
-      fresh = @empty_tally(tally.home, leaves, late.period.from)
-      if @most_from(fresh, late.period) >= late.months { return true }
+    invariant is_attained(self, first, tally, early.period)
+    invariant every truth: Truth {
+      if passes(self, truth.dates, first, early.period.from)
+          and meets_both(self, truth.dates, early, late) {
+        is_covered(self, truth.dates, tally, early.period)
+      }
     }
 
-    tally = @next_tally(tally, early.period.until) else return false
+    proof covers_go_on(self, tally, early.period)
+    proof next_is_attained(self, first, tally, early.period)
+    if @leaves_with(tally, early) is some(leaves) {
+      fresh = @empty_tally(tally.home, leaves, late.period.from)
+      if @most_from(fresh, late.period) >= late.months {
+        proof quotas_join(self, first, tally, fresh, early, late)
+        return true
+      }
+    }
+
+    tally = @next_tally(tally, early.period) else return false
   }
 }
 
 // The most months of the period among the lives that begin it with this tally.
 fn Route.most_from(self, first: Tally, period: Period) -> Int {
+  proved require is_valid(self) and is_lived(period, self) and is_first(first, self, period.from)
+  claim never panics
+  claim can_have(self, first, period, result)
+  claim every truth: Truth {
+    if passes(self, truth.dates, first, period.from) {
+      counted(self, truth.dates, period) <= result
+    }
+  }
+
+  proof first_covers_all(self, first, period)
+  proof first_is_attained(self, first, period)
   var most = 0, tally = first
   loop {
+    invariant is_attained(self, first, tally, period)
+    invariant most == 0 or can_have(self, first, period, most)
+    invariant every truth: Truth {
+      if passes(self, truth.dates, first, period.from) {
+        counted(self, truth.dates, period) <= most or is_covered(self, truth.dates, tally, period)
+      }
+    }
+
+    proof covers_go_on(self, tally, period)
+    proof last_is_attained(self, first, tally, period)
+    proof next_is_attained(self, first, tally, period)
     if @most_if_last(tally, period.until) is some(months) { most = max(most, months) }
-    tally = @next_tally(tally, period.until) else return most
+    tally = @next_tally(tally, period) else return most
   }
 }
 
 // Returns none if the home must have been left before the period began.
 fn Route.first_tally(self, home: Size, from: Month) -> Tally? {
+  proved require is_valid(self) and home < @lengths.size and @dates[home].low <= from
+  claim never panics
+  claim if result is some(first) { is_first(first, self, from) }
+  claim every truth: Truth {
+    if follows(truth.dates, self) and truth.dates[home] <= from <= truth.dates[home + 1] {
+      result is some(first) and passes(self, truth.dates, first, from)
+    }
+  }
+
   leaves = @departures(home, Range { low: @dates[home].low, high: min(@dates[home].high, from) })
   if leaves.high < from { return none }
 
@@ -82,11 +167,15 @@ fn Route.empty_tally(self, home: Size, leaves: Remembered, from: Month) -> Tally
 }
 
 // Moves on to the next home. Returns none if that can't be done before the period ends.
-fn Route.next_tally(self, tally: Tally, until: Month) -> Tally? {
-  if tally.leaves.low >= until { return none }
+fn Route.next_tally(self, tally: Tally, period: Period) -> Tally? {
+  proved require is_valid(self) and is_lived(period, self) and is_tally(tally, self, period)
+  claim never panics
+  claim if result is some(next) { is_tally(next, self, period) }
+
+  if tally.leaves.low >= period.until { return none }
 
   home = tally.home + 1
-  arrives = Range { low: tally.leaves.low, high: min(tally.leaves.high, until - 1) }
+  arrives = Range { low: tally.leaves.low, high: min(tally.leaves.high, period.until - 1) }
   leaves = @departures(home, arrives)
 
   // It's best to arrive as early as the length allows if this home counts, and otherwise as late.
@@ -111,6 +200,13 @@ fn Route.most_if_last(self, tally: Tally, until: Month) -> Int? {
 // The months in which the tally's home may be left by a life that ends the quota's period there,
 // and meets it.
 fn Route.leaves_with(self, tally: Tally, quota: Quota) -> Remembered? {
+  proved require is_valid(self) and is_tally(tally, self, quota.period)
+  claim never panics
+  claim every month: Int {
+    meets_if_last(self, tally, month, quota)
+      == (result is some(leaves) and leaves.low <= month <= leaves.high)
+  }
+
   until = quota.period.until
   if (try @most_if_last(tally, until)) < quota.months { return none }
 

@@ -123,7 +123,7 @@ internal fn outlook_of(
   limit = asked.max_months_away else return :open
   since = life.period(childhood.afterward())
   as_child = Quota { period: life.period(childhood.stage()), months: asked.min_childhood_months }
-  afterward = Quota { period: since, months: since.until - since.from - limit }
+  afterward = Quota { period: since, months: max(since.until - since.from - limit, 0) }
   if known.route(life, presences, :outside).can_meet(as_child, afterward) { :open } else { :missed }
 }
 
