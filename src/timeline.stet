@@ -2,15 +2,16 @@
 //
 // A month belongs to the last home that was moved into during or before it, and the month of the
 // interview isn't counted. So every month of a life belongs to exactly one home.
-part proofs/dates, proofs/months, proofs/extremes, proofs/doubts
+part proofs/dates, proofs/months, proofs/extremes, proofs/splits, proofs/doubts
 
 import ./dates { Month, Range, Remembered, When, last_month }
 import ./lengths { Length, endless }
-import ./places { Place, Presence }
-import ./routes { Route }
+import ./places { Address, Place, Presence }
+import ./routes { Route, counted, follows, gains, is_lived, is_most, is_valid }
 import ./truth {
-  Truth, agrees, allows, birth_of, can_happen, could_be_in_month, dates_fit, fits, interview_of,
-  is_in_order, is_possible, lived_in, true_months, true_months_before, said_address,
+  Truth, agrees, allows, birth_of, can_happen, could_be_in_month, could_have_lasted, months_in,
+  is_in_stage, lies_within, dates_fit, fits, interview_of, is_in_order, is_possible, lived_in,
+  true_months, true_months_before, said_address,
 }
 
 // `stayed` lasts until the next move, or for the last move, until the interview.
@@ -324,31 +325,103 @@ internal inline fn Timeline.split_of(
   presences: [Presence],
   stage: Stage,
 ) -> Split {
+  proved require is_life_in(life, self) and presences.size == life.dates.size - 1
+  claim never panics
+  claim every area: Address {
+    if are_presences(presences, @account, area) { is_split_of(result, @account, life, area, stage) }
+  }
+
   by_dates = life.split(presences, stage)
-  if not @has_lengths or by_dates.there.is_exact() { return by_dates }
+  if not @has_lengths or by_dates.there.is_exact() {
+    prove every area: Address {
+      if are_presences(presences, @account, area) {
+        is_split_of(by_dates, @account, life, area, stage)
+      }
+    } by {
+      dates_are_enough(by_dates, @account, life, presences, area, stage)
+    }
+
+    return by_dates
+  }
 
   @split_by_lengths(life, presences, stage)
 }
 
 fn Timeline.split_by_lengths(self, life: Life, presences: [Presence], stage: Stage) -> Split {
+  proved require is_life_in(life, self) and presences.size == life.dates.size - 1
+  claim never panics
+  claim every area: Address {
+    if are_presences(presences, @account, area) { is_split_of(result, @account, life, area, stage) }
+  }
+
   period = life.period(stage)
-  Split.of(
-    period,
-    @route(life, presences, :outside).most_months(period),
-    @route(life, presences, :inside).most_months(period),
-  )
+  (there, away) = (@route(life, presences, :outside), @route(life, presences, :inside))
+  (most_there, most_away) = (there.most_months(period), away.most_months(period))
+  proof mosts_fill_period(there, away, period, most_there, most_away)
+  split = Split.of(period, most_there, most_away)
+  prove every area: Address {
+    if are_presences(presences, @account, area) { is_split_of(split, @account, life, area, stage) }
+  } by {
+    most_is_true(there, self, life, area, true, stage, period, most_there)
+    most_is_true(away, self, life, area, false, stage, period, most_away)
+  }
+
+  split
 }
 
 // The least and the most months that a home was lived in.
-internal fn Timeline.length_of(self, home: Size) -> Range {
+internal fn Timeline.length_of(self, home: Size) -> Length {
+  require home < @lengths.size
+  claim never panics
+  claim could_have_lasted(@account, home, result.low)
+    and could_have_lasted(@account, home, result.high)
+  claim every truth: Truth {
+    if fits(truth, @account) { result.low <= months_in(truth, home) <= result.high }
+  }
+
   var months = @lives[0].length_of(home, @lengths[home])
-  for life in @lives { months = months.cover(life.length_of(home, @lengths[home])) }
+  proof length_can_happen(self, @lives[0], home, months.low)
+  proof length_can_happen(self, @lives[0], home, months.high)
+  for at, life in @lives {
+    invariant could_have_lasted(@account, home, months.low)
+    invariant could_have_lasted(@account, home, months.high)
+    invariant 0 <= months.low and months.high <= endless
+    invariant every done in @lives[..at] {
+      months.low <= max(@lengths[home].low, done.dates[home + 1].low - done.dates[home].high)
+        and months.high
+          >= min(@lengths[home].high, done.dates[home + 1].high - done.dates[home].low)
+    }
+
+    length = life.length_of(home, @lengths[home])
+    proof length_can_happen(self, life, home, length.low)
+    proof length_can_happen(self, life, home, length.high)
+    months = months.cover(length)
+  }
+
+  prove every truth: Truth {
+    if fits(truth, @account) { months.low <= months_in(truth, home) <= months.high }
+  } by {
+    if @lives.first_where(life => is_within(truth.dates, life.dates)) is some(life) {
+      truth_is_course(truth.dates, @account, life.dates, @lengths)
+    }
+  }
 
   months
 }
 
 // Whether the stay in a home lies wholly within a stage, however the dates turn out.
 internal fn Timeline.is_enclosed(self, home: Size, stage: Stage) -> Bool {
+  require home < @lengths.size
+  claim never panics
+  claim result == lies_within(@account, home, stage)
+
+  prove every life in @lives {
+    fits(as_said(@account, life.dates.map(date => date.low)), @account)
+      and fits(as_said(@account, life.dates.map(date => date.high)), @account)
+  } by {
+    ends_are_lives(self, life)
+  }
+
   @lives.all(life => life.period(stage).includes(life.reach(home)))
 }
 
@@ -373,25 +446,18 @@ pub fn Timeline.split(self, area: Place, stage: Stage) -> Split {
   claim ends_can_happen(result, @account, area.address, stage)
 
   presences = @account.presences(area)
-  proof extremes_can_happen(@account, @lives[0], presences, area.address, stage)
   var whole = @split_of(@lives[0], presences, stage)
   for at, life in @lives {
-    invariant every done in @lives[..at] { covers(whole, done.dates, presences, stage) }
+    invariant ends_can_happen(whole, @account, area.address, stage)
+    invariant every done in @lives[..at] {
+      every truth: Truth {
+        if is_life_of(truth, @account, done) { is_between(whole, truth, area.address, stage) }
+      }
+    }
 
-    proof extremes_can_happen(@account, life, presences, area.address, stage)
     split = @split_of(life, presences, stage)
+    prove is_split_of(split, @account, life, area.address, stage)
     whole = Split { there: whole.there.cover(split.there), away: whole.away.cover(split.away) }
-  }
-
-  prove every truth: Truth {
-    if fits(truth, @account) {
-      whole.there.low <= true_months(truth, area.address, true, stage) <= whole.there.high
-        and whole.away.low <= true_months(truth, area.address, false, stage) <= whole.away.high
-    }
-  } by {
-    if @lives.first_where(life => is_within(truth.dates, life.dates)) is some(life) {
-      truth_is_between(truth, @account, life, presences, area.address, stage)
-    }
   }
 
   whole

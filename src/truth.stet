@@ -292,6 +292,20 @@ pub spec fn has_open_length(account: Account, home: Int) -> Bool {
   }
 }
 
+// In every life that fits the account, the stay in this home begins and ends within the stage. A
+// stage that hasn't begun by the interview is taken to begin then.
+pub spec fn lies_within(account: Account, home: Int, stage: Stage) -> Bool {
+  every truth: Truth {
+    if fits(truth, account) { is_stay_within(truth, home, stage) }
+  }
+}
+
+pub spec fn is_stay_within(truth: Truth, home: Int, stage: Stage) -> Bool {
+  (arrived, left) = (truth.dates.get(home) else 0, truth.dates.get(home + 1) else 0)
+  arrived >= min(birth_of(truth) + 12 * stage.from_age, interview_of(truth))
+    and if stage.until_age is some(age) { left <= birth_of(truth) + 12 * age } else { true }
+}
+
 // The question has more than one answer that fits all that the volunteer has said. If it's about a
 // home, all that's known is a larger place around the area.
 pub spec fn is_unanswered(question: Question, volunteer: Volunteer, area: [Int]) -> Bool {

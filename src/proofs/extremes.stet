@@ -1,4 +1,4 @@
-// Why the least and the most could really have happened.
+// Why the least and the most could really have happened, if the account has no lengths.
 //
 // For one month of birth, a single life spends every month that it can in the area: it moves there
 // as early as it can, and leaves as late as it can. Another spends every month that it can away.
@@ -22,12 +22,8 @@ pub spec fn extreme(
   area: [Int],
   is_in: Bool,
 ) -> Truth {
-  Truth {
-    dates: range_list(0, dates.size).map(at => extreme_date(dates, presences, is_in, at)),
-    homes: range_list(0, presences.size).map(home => {
-      if is_in and presences[home] == :unsure { area } else { said_address(account, home) }
-    }),
-  }
+  exact = range_list(0, dates.size).map(at => extreme_date(dates, presences, is_in, at))
+  favoring(account, exact, presences, area, is_in)
 }
 
 proof fn extreme_dates_rise(life: Life, presences: [Presence], is_in: Bool, at: Int) {
@@ -51,6 +47,7 @@ proof fn extreme_fits(
   is_in: Bool,
 ) {
   require respects(life.dates, account) and are_presences(presences, account, area)
+  require has_no_lengths(account)
 
   spec truth = extreme(account, life.dates, presences, area, is_in)
   claim fits(truth, account) and is_within(truth.dates, life.dates)
@@ -72,6 +69,7 @@ proof fn extreme_takes_month(
   month: Int,
 ) {
   require respects(life.dates, account) and are_presences(presences, account, area)
+  require has_no_lengths(account)
   require is_reached(life.dates, presences, ruled_out(is_in), month)
 
   spec truth = extreme(account, life.dates, presences, area, is_in)
@@ -99,6 +97,7 @@ proof fn extreme_takes_months(
   end: Int,
 ) {
   require respects(life.dates, account) and are_presences(presences, account, area)
+  require has_no_lengths(account)
   require end <= account.interviewed
   decreases end - life.dates[0].low
 
@@ -125,6 +124,7 @@ pub proof fn extreme_is_exact(
   stage: Stage,
 ) {
   require respects(life.dates, account) and are_presences(presences, account, area)
+  require has_no_lengths(account)
 
   spec truth = extreme(account, life.dates, presences, area, is_in)
   claim fits(truth, account) and is_within(truth.dates, life.dates)
@@ -134,23 +134,6 @@ pub proof fn extreme_is_exact(
   extreme_fits(account, life, presences, area, is_in)
   extreme_takes_months(account, life, presences, area, is_in, stage, account.interviewed)
   months_are_reached(truth, account, life, presences, area, stage, account.interviewed)
-}
-
-proof fn extremes_can_happen(
-  account: Account,
-  life: Life,
-  presences: [Presence],
-  area: [Int],
-  stage: Stage,
-) {
-  require respects(life.dates, account) and are_presences(presences, account, area)
-  claim every is_in: Bool {
-    can_happen(account, area, is_in, stage, least(life.dates, presences, is_in, stage))
-      and can_happen(account, area, is_in, stage, most(life.dates, presences, is_in, stage))
-  }
-
-  extreme_is_exact(account, life, presences, area, true, stage)
-  extreme_is_exact(account, life, presences, area, false, stage)
 }
 
 spec fn ends_can_happen(split: Split, account: Account, area: [Int], stage: Stage) -> Bool {

@@ -68,13 +68,6 @@ pub spec fn least(dates: [Range], presences: [Presence], is_in: Bool, stage: Sta
   stage_end(dates, stage) - stage_start(dates, stage) - most(dates, presences, not is_in, stage)
 }
 
-spec fn covers(split: Split, dates: [Range], presences: [Presence], stage: Stage) -> Bool {
-  split.there.low <= least(dates, presences, true, stage)
-    and split.there.high >= most(dates, presences, true, stage)
-    and split.away.low <= least(dates, presences, false, stage)
-    and split.away.high >= most(dates, presences, false, stage)
-}
-
 pub spec fn are_presences(presences: [Presence], account: Account, area: [Int]) -> Bool {
   presences.size == account.moves.size + 1 and every home in 0..presences.size {
     said = said_address(account, home)
