@@ -4,10 +4,14 @@ part proofs/questions
 import ./criteria { Criteria }
 import ./dates { Range }
 import ./places { Place, Presence }
+import ./routes
 import ./screening { life_outlook, outlook_of }
 import ./study { Childhood, Rules }
-import ./timeline { Life, Period, Timeline, casts_doubt, differing_extremes_have_doubt, has_doubt }
-import ./truth { Truth, fits, is_unanswered, may_qualify, meets, surely_qualifies }
+import ./timeline { Account, Life, Period, Stage, Timeline, are_presences, is_life_in, is_life_of }
+import ./truth {
+  Truth, as_a_child, fits, has_open_length, is_unanswered, is_well_put, lies_within, may_qualify,
+  meets, months_in, surely_qualifies, true_months,
+}
 import ./volunteers { Volunteer }
 
 // Moves are numbered from 1, and home n is the one that move n led to. The first home is 0.
@@ -25,40 +29,39 @@ pub fn choose(asked: Criteria, rules: Rules, volunteer: Volunteer, locality: Pla
   proved require not surely_qualifies(volunteer, locality.address, asked, rules)
   claim never panics
   claim is_unanswered(result, volunteer, locality.address)
+  claim is_well_put(result, volunteer.timeline.account, locality.address, rules.childhood)
 
   if asked.language_outlook(rules.glossary, volunteer.languages) == :open { return :languages }
 
   childhood = rules.childhood
   known = volunteer.timeline
   lives = known.lives
-  presences = volunteer.timeline.account.presences(locality)
-  unsettled = lives.filter(life => is_unsettled(asked, childhood, known, life, presences))
-  prove every life in unsettled { timeline.respects(life.dates, volunteer.timeline.account) }
+  presences = known.account.presences(locality)
+  unsettled = lives.filter(life => outlook_of(asked, childhood, known, life, presences) == :open)
+  prove every life in unsettled {
+    is_life_in(life, known)
+      and life_outlook(asked, childhood, known.account, life, locality.address) == :open
+  }
+
   if 2 * unsettled.size < lives.size {
-    prove any life in lives { not is_unsettled(asked, childhood, known, life, presences) }
-    proof birth_is_open(asked, childhood, volunteer, presences, locality.address)
+    prove any life in lives {
+      outlook_of(asked, childhood, known, life, presences) != :open
+    }
+
+    proof birth_is_open(asked, childhood, volunteer, locality.address)
     return :birth
   }
 
   life = unsettled[unsettled.size / 2]
   roles = List.filled_by(presences.size, home => role_of(known, childhood, home, presences[home]))
-  question =
-    widest_doubt(known, life, roles, periods_at_risk(asked, childhood, known, life, presences))
+  prove are_roles(roles, known.account, childhood, presences)
+  proof open_life_has_doubt(asked, childhood, known, life, presences, roles, locality.address)
+  periods = periods_at_risk(asked, childhood, known, life, presences)
+  question = widest_doubt(known, life, roles, periods)
+  proof doubt_is_unanswered(
+    question, childhood, volunteer, life, presences, roles, locality.address,
+  )
   question
-}
-
-fn is_unsettled(
-  asked: Criteria,
-  childhood: Childhood,
-  known: Timeline,
-  life: Life,
-  presences: [Presence],
-) -> Bool {
-  proved require presences.size == life.dates.size - 1
-  claim never panics
-  claim result == (life_outlook(asked, childhood, life, presences) == :open)
-
-  outlook_of(asked, childhood, known, life, presences) == :open
 }
 
 // Doubt in a period doesn't matter if its criterion holds even at the worst extreme.
@@ -69,18 +72,9 @@ fn periods_at_risk(
   life: Life,
   presences: [Presence],
 ) -> List<Period> {
-  proved require presences.size == life.dates.size - 1
+  proved require is_life_in(life, known) and presences.size == life.dates.size - 1
   claim never panics
   claim result.size <= 2
-  claim if life_outlook(asked, childhood, life, presences) == :open {
-    any period in result { has_doubt(life.dates, presences, period.from, period.until) }
-  }
-
-  // Criteria are only open if the extremes differ in one of the two stages.
-  proof differing_extremes_have_doubt(life, presences, childhood.stage())
-
-  // The same goes for the time since.
-  proof differing_extremes_have_doubt(life, presences, childhood.afterward())
 
   residence = childhood.residence(known, life, presences)
   var periods = List<Period>()
@@ -104,17 +98,23 @@ type Role =
   | settled   // Nothing. Its months are known, even if its dates aren't.
 
 fn role_of(known: Timeline, childhood: Childhood, home: Size, presence: Presence) -> Role {
+  proved require home < known.lengths.size
+  claim never panics
+  claim is_role(result, known.account, childhood, home, presence)
+
   length = known.length_of(home)
+  prove length.is_exact() == not has_open_length(known.account, home)
+  prove if length.is_exact() { always_lasts(known.account, home, length.low) }
   if length.high == 0 { return :settled }
   if presence == :unsure { return :unsure }
 
-  is_enclosed =
+  is_within_one =
     known.is_enclosed(home, childhood.stage()) or known.is_enclosed(home, childhood.afterward())
-  if is_enclosed and length.is_exact() { return :settled }
+  if is_within_one and length.is_exact() { return :settled }
   if presence == :inside { return :inside }
 
   // The first home has no move to record a length on.
-  if is_enclosed and home > 0 { :measured } else { :dated }
+  if is_within_one and home > 0 { :measured } else { :dated }
 }
 
 // Whether the month of the move between two homes may be asked for.
@@ -128,8 +128,16 @@ table may_be_dated(left: Role, entered: Role) -> Bool {
 
 // Finds the place, the date or the length that leaves the most months of these periods in doubt.
 fn widest_doubt(known: Timeline, life: Life, roles: [Role], periods: [Period]) -> Question {
+  proved require is_life_in(life, known) and roles.size == life.dates.size - 1 and periods.size <= 2
+  proved require any home in 0..roles.size { casts_doubt(life, roles, home) }
+  claim never panics
+  claim is_in_doubt(result, life, roles)
+
   var doubts = List<(Question, Int)>()
   for home, role in roles {
+    invariant every doubt in doubts { is_in_doubt(doubt.0, life, roles) }
+    invariant doubts.size > 0 or every earlier in 0..home { not casts_doubt(life, roles, earlier) }
+
     if home > 0 and may_be_dated(roles[home - 1], role) and not life.dates[home].is_exact() {
       doubts.push((:date_of_move(home), doubt_at_border(life, roles, periods, home)))
     }
@@ -152,6 +160,10 @@ fn widest_doubt(known: Timeline, life: Life, roles: [Role], periods: [Period]) -
 // The months that a move's date leaves in doubt. It only matters if it crossed the locality's
 // border, leaving aside settled homes, which shift with it.
 fn doubt_at_border(life: Life, roles: [Role], periods: [Period], move: Size) -> Int {
+  proved require move <= roles.size == life.dates.size - 1 and periods.size <= 2
+  claim never panics
+  claim 0 <= result <= 2 * dates.last_month
+
   left = roles[..move].last_where(role => role != :settled) else return 0
   entered = roles[move..].first_where(role => role != :settled) else return 0
   if (left, entered) is not (:inside, :dated | :measured) | (:dated | :measured, :inside) {
@@ -164,6 +176,9 @@ fn doubt_at_border(life: Life, roles: [Role], periods: [Period], move: Size) -> 
 // The months in doubt at the two ends of the run of measured stays that this home is in. A doubt
 // about how the run is shared among its homes doesn't matter.
 fn doubt_around(life: Life, roles: [Role], periods: [Period], home: Size) -> Int {
+  proved require home < roles.size == life.dates.size - 1 and periods.size <= 2
+  claim never panics
+
   var start = home, end = home + 1
   while start > 0 and continues_run(roles[start - 1], life.dates[start]) { start -= 1 }
   while end < roles.size and continues_run(roles[end], life.dates[end]) { end += 1 }
@@ -179,6 +194,7 @@ fn continues_run(neighbor: Role, date: Range) -> Bool {
 fn total_overlap(periods: [Period], months: Period) -> Int {
   proved require periods.size <= 2
   claim never panics
+  claim 0 <= result <= 2 * dates.last_month
   claim (result > 0) == any period in periods { period.overlap(months) > 0 }
 
   periods.sum(period => period.overlap(months))

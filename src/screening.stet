@@ -3,14 +3,16 @@ part proofs/verdicts
 
 import ./criteria { Criteria, Outlook, Residence }
 import ./dates { Range }
-import ./places { Place, Presence }
+import ./places { Address, Place, Presence }
 import ./questions { Question }
-import ./routes { Quota }
-import ./study { Childhood, Rules, Study }
-import ./timeline { Account, Life, Stage, Timeline, least, most }
+import ./routes { Quota, Route }
+import ./study { Childhood, Rules, Study, is_residence_of }
+import ./timeline {
+  Account, Life, Stage, Timeline, are_presences, has_no_lengths, is_life_in, is_life_of,
+}
 import ./truth {
   Truth, as_a_child, asks_nothing_known, fits, has_true_residence, is_right, is_true_time,
-  may_qualify, meets, surely_qualifies, was_never_there,
+  is_well_put, may_qualify, meets, surely_qualifies, true_months, was_never_there,
 }
 import ./volunteers { Volunteer }
 
@@ -70,6 +72,9 @@ pub fn judge(rules: Rules, volunteer: Volunteer, locality: Place) -> Verdict {
   claim never panics
   claim is_right(result, rules, volunteer, locality.address)
   claim asks_nothing_known(result, volunteer, locality.address)
+  claim if result is :follow_up(_, question) {
+    is_well_put(question, volunteer.timeline.account, locality.address, rules.childhood)
+  }
 
   core = outlook(rules.core, rules, volunteer, locality)
   supplementary = outlook(rules.supplementary, rules, volunteer, locality)
@@ -95,13 +100,14 @@ fn outlook(asked: Criteria, rules: Rules, volunteer: Volunteer, locality: Place)
 
   childhood = rules.childhood
   presences = volunteer.timeline.account.presences(locality)
-  proof outlooks_cover_every_life(asked, childhood, volunteer.timeline, presences, locality.address)
+  proof outlooks_cover_every_life(asked, childhood, volunteer.timeline, locality.address)
   by_birth = volunteer.timeline.lives.map(life => {
     outlook_of(asked, childhood, volunteer.timeline, life, presences)
   })
 
   prove every at, life in volunteer.timeline.lives {
-    by_birth[at] == life_outlook(asked, childhood, life, presences)
+    by_birth[at]
+      == life_outlook(asked, childhood, volunteer.timeline.account, life, locality.address)
   }
 
   criteria.both(unanimous(by_birth), asked.language_outlook(rules.glossary, volunteer.languages))
@@ -115,7 +121,29 @@ internal fn outlook_of(
   life: Life,
   presences: [Presence],
 ) -> Outlook {
-  by_extremes = asked.residence_outlook(childhood.residence(known, life, presences))
+  proved require is_life_in(life, known) and presences.size == life.dates.size - 1
+  claim never panics
+  claim every area: Address {
+    if are_presences(presences, known.account, area) {
+      result == life_outlook(asked, childhood, known.account, life, area)
+    }
+  }
+
+  residence = childhood.residence(known, life, presences)
+  prove every area: Address {
+    if are_presences(presences, known.account, area) {
+      is_told_by(
+        residence,
+        life_outlook(asked, childhood, known.account, life, area),
+        asked,
+        known.account,
+      )
+    }
+  } by {
+    extremes_decide(asked, childhood, known.account, life, presences, area, residence)
+  }
+
+  by_extremes = asked.residence_outlook(residence)
   if by_extremes != :open or not known.has_lengths { return by_extremes }
 
   // A stay of known length that's moved out of childhood adds to the time away, so the best
@@ -124,7 +152,17 @@ internal fn outlook_of(
   since = life.period(childhood.afterward())
   as_child = Quota { period: life.period(childhood.stage()), months: asked.min_childhood_months }
   afterward = Quota { period: since, months: max(since.until - since.from - limit, 0) }
-  if known.route(life, presences, :outside).can_meet(as_child, afterward) { :open } else { :missed }
+  route = known.route(life, presences, :outside)
+  prove every area: Address {
+    if are_presences(presences, known.account, area) {
+      routes.can_meet_both(route, as_child, afterward)
+        == has_life(asked, childhood, known.account, life, area, true)
+    }
+  } by {
+    quotas_decide(asked, childhood, known, life, area, route, as_child, afterward)
+  }
+
+  if route.can_meet(as_child, afterward) { :open } else { :missed }
 }
 
 fn unanimous(outlooks: [Outlook]) -> Outlook {

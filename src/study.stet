@@ -3,9 +3,9 @@ import json { Json }
 import ./criteria { Criteria, Residence }
 import ./languages { Glossary, LanguageListing }
 import ./lengths { StayMargin }
-import ./places { Gazetteer, Listing, Place, PlaceError, Presence }
-import ./timeline { Life, Stage, Timeline }
-import ./truth { has_sound_languages }
+import ./places { Address, Gazetteer, Listing, Place, PlaceError, Presence }
+import ./timeline { Account, Life, Stage, Timeline, are_presences, is_life_in, is_range_of }
+import ./truth { as_a_child, has_sound_languages }
 
 pub data Childhood is Json { from_age: u8 = 0, until_age: u8 }
   where from_age < until_age, "has to end after it begins"
@@ -24,10 +24,30 @@ internal fn Childhood.residence(
   life: Life,
   presences: [Presence],
 ) -> Residence {
+  proved require is_life_in(life, known) and presences.size == life.dates.size - 1
+  claim never panics
+  claim every area: Address {
+    if are_presences(presences, known.account, area) {
+      is_residence_of(result, self, known.account, life, area)
+    }
+  }
+
   Residence {
     childhood: known.split_of(life, presences, @stage()).there,
     away: known.split_of(life, presences, @afterward()).away,
   }
+}
+
+pub spec fn is_residence_of(
+  residence: Residence,
+  childhood: Childhood,
+  account: Account,
+  life: Life,
+  area: [Int],
+) -> Bool {
+  since = Stage { from_age: childhood.until_age }
+  is_range_of(residence.childhood, account, life, area, true, as_a_child(childhood))
+    and is_range_of(residence.away, account, life, area, false, since)
 }
 
 // What a study asks of its speakers, in every locality.

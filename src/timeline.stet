@@ -2,7 +2,7 @@
 //
 // A month belongs to the last home that was moved into during or before it, and the month of the
 // interview isn't counted. So every month of a life belongs to exactly one home.
-part proofs/dates, proofs/months, proofs/extremes, proofs/splits, proofs/doubts
+part proofs/dates, proofs/months, proofs/extremes, proofs/splits
 
 import ./dates { Month, Range, Remembered, When, last_month }
 import ./lengths { Length, endless }

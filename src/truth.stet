@@ -326,6 +326,44 @@ pub spec fn asks_nothing_known(verdict: Verdict, volunteer: Volunteer, area: [In
   if verdict is :follow_up(_, question) { is_unanswered(question, volunteer, area) } else { true }
 }
 
+pub spec fn is_outside(account: Account, home: Int, area: [Int]) -> Bool {
+  said = said_address(account, home)
+  not area.is_prefix_of(said) and not said.is_prefix_of(area)
+}
+
+// A move led to this stay outside the area, which surely lies within childhood or surely after it.
+pub spec fn only_length_matters(
+  account: Account,
+  home: Int,
+  area: [Int],
+  childhood: Childhood,
+) -> Bool {
+  home > 0
+    and is_outside(account, home, area)
+    and (lies_within(account, home, as_a_child(childhood))
+      or lies_within(account, home, Stage { from_age: childhood.until_age }))
+}
+
+// A length is only asked of such a stay. A move is only dated if it begins or ends some other stay
+// outside the area, and never while the length of such a stay beside it is open.
+pub spec fn is_well_put(
+  question: Question,
+  account: Account,
+  area: [Int],
+  childhood: Childhood,
+) -> Bool {
+  match question {
+    :length_of_stay(move) => only_length_matters(account, move, area, childhood)
+    :date_of_move(move) => (any home in move - 1..move + 1 {
+      is_outside(account, home, area) and not only_length_matters(account, home, area, childhood)
+    })
+      and every home in move - 1..move + 1 {
+        not (only_length_matters(account, home, area, childhood) and has_open_length(account, home))
+      }
+    :languages | :birth | :place_of_home(_) => true
+  }
+}
+
 // The account has the form's dates, homes and lengths, in order, and "about" has the study's
 // margins.
 pub spec fn is_written_on(form: Form, account: Account, study: Study) -> Bool {

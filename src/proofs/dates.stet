@@ -104,3 +104,14 @@ proof fn truth_is_course(exact: [Int], account: Account, dates: [Range], lengths
     }
   }
 }
+
+// The earliest and the latest month that a life leaves open for an event could both have happened.
+pub proof fn date_ends_can_happen(account: Account, life: Life, event: Int) {
+  require respects(life.dates, account) and 0 <= event < life.dates.size
+  claim could_be_in_month(account, event, life.dates[event].low)
+  claim could_be_in_month(account, event, life.dates[event].high)
+
+  homes = range_list(0, account.moves.size + 1).map(home => said_address(account, home))
+  prove fits(Truth { dates: life.dates.map(date => date.low), homes }, account)
+  prove fits(Truth { dates: life.dates.map(date => date.high), homes }, account)
+}

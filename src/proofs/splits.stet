@@ -44,6 +44,28 @@ spec fn has_months(
   }
 }
 
+// The true months with this month of birth are never outside the range, and reach both of its ends.
+pub spec fn is_range_of(
+  months: Range,
+  account: Account,
+  life: Life,
+  area: [Int],
+  is_in: Bool,
+  stage: Stage,
+) -> Bool {
+  (every truth: Truth {
+    if is_life_of(truth, account, life) {
+      months.low <= true_months(truth, area, is_in, stage) <= months.high
+    }
+  })
+    and (any truth: Truth {
+      is_life_of(truth, account, life) and true_months(truth, area, is_in, stage) == months.low
+    })
+    and any truth: Truth {
+      is_life_of(truth, account, life) and true_months(truth, area, is_in, stage) == months.high
+    }
+}
+
 spec fn is_split_by_dates(split: Split, life: Life, presences: [Presence], stage: Stage) -> Bool {
   split.there.low == least(life.dates, presences, true, stage)
     and split.there.high == most(life.dates, presences, true, stage)
@@ -80,7 +102,7 @@ proof fn dates_are_enough(
 }
 
 // The life with these dates, whose homes are just where the account says.
-spec fn as_said(account: Account, exact: [Int]) -> Truth {
+pub spec fn as_said(account: Account, exact: [Int]) -> Truth {
   Truth {
     dates: exact,
     homes: range_list(0, account.moves.size + 1).map(home => said_address(account, home)),
@@ -337,8 +359,8 @@ proof fn length_can_happen(known: Timeline, life: Life, home: Int, months: Int) 
 }
 
 // A Life's earliest dates could all have happened together, and so could its latest.
-proof fn ends_are_lives(known: Timeline, life: Life) {
+pub proof fn ends_are_lives(known: Timeline, life: Life) {
   require is_life_in(life, known)
-  claim fits(as_said(known.account, life.dates.map(date => date.low)), known.account)
+  claim is_life_of(as_said(known.account, life.dates.map(date => date.low)), known.account, life)
   claim fits(as_said(known.account, life.dates.map(date => date.high)), known.account)
 }
