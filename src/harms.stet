@@ -1,10 +1,12 @@
 // Harms that must never happen, stated from the side of those who would suffer them.
 import ./criteria { Criteria }
+import ./dates { Range }
 import ./languages { Glossary, Language }
+import ./lengths
 import ./places { Place }
 import ./screening { Verdict, judge }
 import ./study { Childhood, Rules, Study }
-import ./timeline { Stage, Timeline }
+import ./timeline { Account, Stage, Timeline }
 import ./truth {
   Truth, are_one_language, as_a_child, birth_of, fits, includes, interview_of, is_in_order,
   is_listed, languages_suit, lived_in, meets, said_address, true_months, true_months_before,
@@ -33,6 +35,55 @@ pub proof fn nobody_is_over_120(study: Study, form: Form, truth: Truth) {
       and fits(truth, volunteer.timeline.account) {
     interview_of(truth) - birth_of(truth) <= 1440
   }
+}
+
+// Every life that a verdict or a figure can rest on gives each stay a length that the form allows.
+pub proof fn stays_keep_their_lengths(study: Study, form: Form, truth: Truth, move: Size) {
+  require move < form.moves.size and form.moves[move].stayed != "unknown"
+  claim if Volunteer.from_form(study, form) returns volunteer
+      and fits(truth, volunteer.timeline.account) {
+    lengths.read_length(form.moves[move].stayed, study.about_stay_months) is some(length)
+      and length.low <= truth.dates[move + 2] - truth.dates[move + 1] <= length.high
+  }
+}
+
+// Remembering how long a stay lasted never widens the months in a place, or those of any stay.
+pub proof fn a_length_widens_nothing(
+  before: Timeline,
+  after: Timeline,
+  area: Place,
+  stage: Stage,
+  home: Size,
+) {
+  require adds_lengths(before.account, after.account) and home <= before.account.moves.size
+  claim if before.split(area, stage) returns wide and after.split(area, stage) returns narrow {
+    is_inside(narrow.there, wide.there) and is_inside(narrow.away, wide.away)
+  }
+
+  claim if before.length_of(home) returns wide and after.length_of(home) returns narrow {
+    is_inside(narrow, wide)
+  }
+
+  lengths_only_rule_out(before.account, after.account)
+}
+
+// Nor does it change a verdict that needed no follow-up.
+pub proof fn a_length_overturns_nothing(
+  rules: Rules,
+  before: Volunteer,
+  after: Volunteer,
+  locality: Place,
+) {
+  require adds_lengths(before.timeline.account, after.timeline.account)
+  require after.languages == before.languages
+  claim if judge(rules, before, locality) returns decided
+      and decided is not :follow_up(_, _)
+      and judge(rules, after, locality) returns verdict {
+    verdict == decided
+  }
+
+  lengths_only_rule_out(before.timeline.account, after.timeline.account)
+  timeline.ends_are_lives(after.timeline, after.timeline.lives[0])
 }
 
 // No study asks the impossible. Someone who has never left the locality, and whose childhood is
@@ -204,6 +255,30 @@ pub proof fn exclusions_are_kept(rules: Rules, volunteer: Volunteer, locality: P
         and not volunteer.languages.has(excluded)
         and not includes(rules.glossary, volunteer.languages, excluded)
     }
+  }
+}
+
+// The accounts are the same, except that some stays which had no length may now have one.
+spec fn adds_lengths(before: Account, after: Account) -> Bool {
+  after.born == before.born
+    and after.first_home == before.first_home
+    and after.interviewed == before.interviewed
+    and after.moves.size == before.moves.size
+    and every at, move in before.moves {
+      after.moves[at].to == move.to
+        and after.moves[at].when == move.when
+        and (move.stayed is none or after.moves[at].stayed == move.stayed)
+    }
+}
+
+spec fn is_inside(narrow: Range, wide: Range) -> Bool {
+  wide.low <= narrow.low and narrow.high <= wide.high
+}
+
+proof fn lengths_only_rule_out(before: Account, after: Account) {
+  require adds_lengths(before, after)
+  claim every truth: Truth {
+    if fits(truth, after) { fits(truth, before) }
   }
 }
 

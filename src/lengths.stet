@@ -29,6 +29,22 @@ pub fn read_length(text: Str, about_months: StayMargin) -> Length? {
   }
 }
 
+// "About" adds the margin on each side of what follows it, and nothing else has a margin.
+pub proof fn about_adds_the_margin(text: Str, rough_text: Str, about_months: StayMargin) {
+  require not text.starts_with("about ") and rough_text.strip_prefix("about ") == text
+
+  spec plain = read_length(text, 0)
+  spec rough = read_length(rough_text, about_months)
+  claim read_length(text, about_months) == plain
+  claim if plain is some(exact) {
+    rough is some(wide)
+      and (exact.low == endless or wide.low == max(exact.low - about_months, 0))
+      and wide.high == min(exact.high + about_months, endless)
+  } else {
+    rough is none
+  }
+}
+
 fn between(low: i128, high: i128) -> Length {
   Range { low: Int(low.clamp(0, endless)), high: Int(high.clamp(0, endless)) }
 }
