@@ -96,8 +96,13 @@ fn Life.of(account: Account, lengths: [Length], birth: Month) -> Life? {
 
   if birth > account.interviewed { return none }
 
-  moves = account.moves.map(move => months_of(move.when, birth, account.interviewed))
-  remembered = [Range.exactly(birth)] + moves + [Range.exactly(account.interviewed)]
+  remembered = List.filled_by(account.moves.size + 2, event => {
+    if event == 0 { return Range.exactly(birth) }
+
+    move = account.moves.get(event - 1) else return Range.exactly(account.interviewed)
+    months_of(move.when, birth, account.interviewed)
+  })
+
   prove every truth: Truth {
     if dates_fit(truth.dates, account) and truth.dates[0] == birth {
       is_course(truth.dates, remembered, lengths)
@@ -222,7 +227,7 @@ fn Split.of(period: Period, most_there: Int, most_away: Int) -> Split {
 
 // Goes by the dates alone, which is enough if the account has no lengths. `presences` says which
 // homes were in the area.
-fn Life.split(self, presences: [Presence], stage: Stage) -> Split {
+inline fn Life.split(self, presences: [Presence], stage: Stage) -> Split {
   require presences.size == @dates.size - 1
   claim never panics
   claim result.there.low == least(@dates, presences, true, stage)
@@ -446,8 +451,24 @@ pub fn Timeline.split(self, area: Place, stage: Stage) -> Split {
   claim ends_can_happen(result, @account, area.address, stage)
 
   presences = @account.presences(area)
-  var whole = @split_of(@lives[0], presences, stage)
-  for at, life in @lives {
+
+  // With the choice made out here, the loop for an account with no lengths runs in vectors.
+  splits = if @has_lengths {
+    @lives.map(life => @split_of(life, presences, stage))
+  } else {
+    @lives.map(life => life.split(presences, stage))
+  }
+
+  prove every at, life in @lives {
+    is_split_of(splits[at], @account, life, area.address, stage)
+  } by {
+    if not @has_lengths {
+      dates_are_enough(splits[at], @account, life, presences, area.address, stage)
+    }
+  }
+
+  var whole = splits[0]
+  for at, split in splits {
     invariant ends_can_happen(whole, @account, area.address, stage)
     invariant every done in @lives[..at] {
       every truth: Truth {
@@ -455,8 +476,7 @@ pub fn Timeline.split(self, area: Place, stage: Stage) -> Split {
       }
     }
 
-    split = @split_of(life, presences, stage)
-    prove is_split_of(split, @account, life, area.address, stage)
+    prove is_split_of(split, @account, @lives[at], area.address, stage)
     whole = Split { there: whole.there.cover(split.there), away: whole.away.cover(split.away) }
   }
 
