@@ -52,3 +52,19 @@ test "a volunteer who is given an unlisted language afterward gets no verdict" {
 test "a study's rules can be printed, with their languages" {
   expect "{listing_study().rules}".contains("Berber")
 }
+
+test "a form takes a length, and an answer in months settles the question about it" {
+  study = listing_study()
+  moves = [
+    FormMove { to: "France", when: "1990s", stayed: "3 years" },
+    FormMove { to: "Fès", when: "unknown" },
+  ]
+  var form = Form { ..nadia, moves }
+  expect judge(study.rules, Volunteer.from_form(study, form), study.localities[2])
+    == :follow_up(:core_or_supplementary, :length_of_stay(1))
+
+  form.moves[0].stayed = "36 months"
+  expect judge(study.rules, Volunteer.from_form(study, form), study.localities[2]) == :core
+  form.moves[0].stayed = "36"
+  expect Volunteer.from_form(study, form) fails :bad_length("36")
+}

@@ -1,5 +1,5 @@
 #!/usr/bin/env python3
-"""Runs the built program, $PROGRAM, on a national survey and on one very long account."""
+"""Runs the built program, $PROGRAM, on national surveys and on some very long accounts."""
 import json
 import os
 import subprocess
@@ -56,6 +56,26 @@ screened = run("screen", survey)
 assert screened.count(": core speaker (childhood months: 144; months away since: 1 to 23)") == VOLUNTEERS
 assert screened.count(": follow up, core or supplementary (childhood months: 61 to 120;") == VOLUNTEERS
 assert run("months", survey).count("Morocco (childhood months: 144; months in all: 673 to 792)") == VOLUNTEERS
+
+
+def traveler(number, trips, stayed):
+    """Leaves one village for another province several times, and remembers only for how long."""
+    province = number % PROVINCES
+    trip = [{"to": village((province + 1) % PROVINCES, 5), "when": "unknown", "stayed": stayed},
+            {"to": village(province, 1), "when": "unknown"}]
+    return volunteer(number) | {"first_home": village(province, 1), "moves": trip * trips}
+
+
+# The same number of volunteers with lengths. Each line comes up for a village and for its province.
+travelers = [traveler(number, 3, "1 year") for number in range(VOLUNTEERS)]
+undecided = ": follow up, core or supplementary (childhood months: 90 to 144; months away since: 0 to 54)"
+assert run("screen", travelers).count(undecided) == 2 * VOLUNTEERS
+assert run("months", travelers).count("(childhood months: 0 to 54; months in all: 18 to 54)") == 2 * VOLUNTEERS
+
+# Core allows 60 months away in all, so every way to place these 61 has to be ruled out.
+commuter = traveler(0, 61, "1 month") | {"born": "1906-01..1990"}
+assert ("Province 0: supplementary speaker (childhood months: 83 to 144; months away since: 0 to 61)"
+        in run("screen", [commuter]))
 
 # A thousand moves within one province, with nothing known of their dates.
 wanderer = volunteer(0) | {
