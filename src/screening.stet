@@ -11,8 +11,8 @@ import ./timeline {
   Account, Life, Stage, Timeline, are_presences, has_no_lengths, is_life_in, is_life_of,
 }
 import ./truth {
-  Truth, as_a_child, asks_nothing_known, fits, has_true_residence, is_right, is_true_time,
-  is_well_put, may_qualify, meets, surely_qualifies, true_months, was_never_there,
+  Truth, as_a_child, asks_nothing_known, asks_well, fits, has_true_residence, is_right,
+  is_true_time, may_qualify, meets, surely_qualifies, true_months, was_never_there,
 }
 import ./volunteers { Volunteer }
 
@@ -37,6 +37,7 @@ pub fn screen(study: Study, volunteer: Volunteer) -> List<Finding> {
       and is_right(found.verdict, study.rules, volunteer, found.locality.address)
       and has_true_residence(found, account, study.rules.childhood)
       and asks_nothing_known(found.verdict, volunteer, found.locality.address)
+      and asks_well(found.verdict, account, found.locality.address, study.rules.childhood)
   }
 
   claim every locality in study.localities {
@@ -54,6 +55,7 @@ fn finding(rules: Rules, volunteer: Volunteer, locality: Place) -> Finding? {
     some(found) => found.locality == locality
       and has_true_residence(found, volunteer.timeline.account, rules.childhood)
       and asks_nothing_known(found.verdict, volunteer, locality.address)
+      and asks_well(found.verdict, volunteer.timeline.account, locality.address, rules.childhood)
     none =>
       was_never_there(volunteer.timeline.account, locality.address, as_a_child(rules.childhood))
   }
@@ -72,9 +74,7 @@ pub fn judge(rules: Rules, volunteer: Volunteer, locality: Place) -> Verdict {
   claim never panics
   claim is_right(result, rules, volunteer, locality.address)
   claim asks_nothing_known(result, volunteer, locality.address)
-  claim if result is :follow_up(_, question) {
-    is_well_put(question, volunteer.timeline.account, locality.address, rules.childhood)
-  }
+  claim asks_well(result, volunteer.timeline.account, locality.address, rules.childhood)
 
   core = outlook(rules.core, rules, volunteer, locality)
   supplementary = outlook(rules.supplementary, rules, volunteer, locality)

@@ -354,14 +354,27 @@ pub spec fn is_well_put(
 ) -> Bool {
   match question {
     :length_of_stay(move) => only_length_matters(account, move, area, childhood)
-    :date_of_move(move) => (any home in move - 1..move + 1 {
-      is_outside(account, home, area) and not only_length_matters(account, home, area, childhood)
-    })
-      and every home in move - 1..move + 1 {
+    :date_of_move(move) => {
+      needs_date = any home in move - 1..move + 1 {
+        is_outside(account, home, area) and not only_length_matters(account, home, area, childhood)
+      }
+
+      needs_date and every home in move - 1..move + 1 {
         not (only_length_matters(account, home, area, childhood) and has_open_length(account, home))
       }
+    }
     :languages | :birth | :place_of_home(_) => true
   }
+}
+
+pub spec fn asks_well(
+  verdict: Verdict,
+  account: Account,
+  area: [Int],
+  childhood: Childhood,
+) -> Bool {
+  :follow_up(_, question) = verdict else return true
+  is_well_put(question, account, area, childhood)
 }
 
 // The account has the form's dates, homes and lengths, in order, and "about" has the study's
