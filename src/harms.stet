@@ -83,7 +83,6 @@ pub proof fn a_length_overturns_nothing(
   }
 
   lengths_only_rule_out(before.timeline.account, after.timeline.account)
-  timeline.ends_are_lives(after.timeline, after.timeline.lives[0])
 }
 
 // No study asks the impossible. Someone who has never left the locality, and whose childhood is

@@ -103,7 +103,6 @@ fn role_of(known: Timeline, childhood: Childhood, home: Size, presence: Presence
   claim is_role(result, known.account, childhood, home, presence)
 
   length = known.length_of(home)
-  prove length.is_exact() == not has_open_length(known.account, home)
   prove if length.is_exact() { always_lasts(known.account, home, length.low) }
   if length.high == 0 { return :settled }
   if presence == :unsure { return :unsure }

@@ -28,7 +28,6 @@ pub fn Route.most_months(self, period: Period) -> Int {
   proof some_course_counts(self, period)
   var most = 0
   for home in 0..@lengths.size {
-    invariant @dates[home].low <= period.from
     invariant can_count(self, period, most)
     invariant every truth: Truth {
       if follows(truth.dates, self) and home > 0 and truth.dates[home] >= period.from {
@@ -57,7 +56,6 @@ pub fn Route.can_meet(self, early: Quota, late: Quota) -> Bool {
   claim result == can_meet_both(self, early, late)
 
   for home in 0..@lengths.size {
-    invariant @dates[home].low <= early.period.from
     invariant every truth: Truth {
       if meets_both(self, truth.dates, early, late) and home > 0 {
         truth.dates[home] < early.period.from
@@ -87,10 +85,10 @@ fn Route.can_meet_from(self, first: Tally, early: Quota, late: Quota) -> Bool {
     }
   }
 
-  proof first_covers_all(self, first, early.period)
   proof first_is_attained(self, first, early.period)
   var tally = first
   loop {
+    // The tally promises no more than some course has, and no less than any that could succeed.
     invariant is_attained(self, first, tally, early.period)
     invariant every truth: Truth {
       if passes(self, truth.dates, first, early.period.from)
@@ -128,8 +126,8 @@ fn Route.most_from(self, first: Tally, period: Period) -> Int {
   proof first_is_attained(self, first, period)
   var most = 0, tally = first
   loop {
+    // The tally promises no more than some course has, and no less than any that's still going.
     invariant is_attained(self, first, tally, period)
-    invariant most == 0 or can_have(self, first, period, most)
     invariant every truth: Truth {
       if passes(self, truth.dates, first, period.from) {
         counted(self, truth.dates, period) <= most or is_covered(self, truth.dates, tally, period)

@@ -10,8 +10,8 @@ import ./places { Address, Place, Presence }
 import ./routes { Route, counted, follows, gains, is_lived, is_most, is_valid }
 import ./truth {
   Truth, agrees, allows, birth_of, can_happen, could_be_in_month, could_have_lasted, months_in,
-  is_in_stage, lies_within, dates_fit, fits, interview_of, is_in_order, is_possible, lived_in,
-  true_months, true_months_before, said_address,
+  lies_within, dates_fit, fits, interview_of, is_in_order, is_possible, lived_in, true_months,
+  true_months_before, said_address,
 }
 
 // `stayed` lasts until the next move, or for the last move, until the interview.
@@ -103,14 +103,6 @@ fn Life.of(account: Account, lengths: [Length], birth: Month) -> Life? {
     months_of(move.when, birth, account.interviewed)
   })
 
-  prove every truth: Truth {
-    if dates_fit(truth.dates, account) and truth.dates[0] == birth {
-      is_course(truth.dates, remembered, lengths)
-    }
-  } by {
-    truth_is_course(truth.dates, account, remembered, lengths)
-  }
-
   narrowed = narrow_backward(try narrow_forward(remembered, lengths), lengths)
   proof tight_dates_rise(narrowed, lengths)
   Life { dates: narrowed }
@@ -141,10 +133,6 @@ fn narrow_forward(take dates: List<Range>, lengths: [Length]) -> List<Range>? {
 
   for home, length in lengths {
     invariant is_narrower(dates, old dates)
-    invariant every done in 0..home { end_has_start(dates[done], dates[done + 1], lengths[done]) }
-    invariant every truth: Truth {
-      if is_course(truth.dates, old dates, lengths) { is_within(truth.dates, dates) }
-    }
 
     low = max(dates[home + 1].low, dates[home].low + length.low)
     high = min(dates[home + 1].high, dates[home].high + length.high)
@@ -167,15 +155,6 @@ fn narrow_backward(take dates: List<Range>, lengths: [Length]) -> List<Range> {
 
   for home, length in reverse lengths {
     invariant is_narrower(dates, old dates)
-    invariant every earlier in 0..home { dates[earlier] == (old dates)[earlier] }
-    invariant every done in home..lengths.size {
-      end_has_start(dates[done], dates[done + 1], lengths[done])
-        and start_has_end(dates[done], dates[done + 1], lengths[done])
-    }
-
-    invariant every truth: Truth {
-      if is_course(truth.dates, old dates, lengths) { is_within(truth.dates, dates) }
-    }
 
     dates[home] = Range {
       low: max(dates[home].low, dates[home + 1].low - length.high),
@@ -388,9 +367,6 @@ internal fn Timeline.length_of(self, home: Size) -> Length {
   proof length_can_happen(self, @lives[0], home, months.low)
   proof length_can_happen(self, @lives[0], home, months.high)
   for at, life in @lives {
-    invariant could_have_lasted(@account, home, months.low)
-    invariant could_have_lasted(@account, home, months.high)
-    invariant 0 <= months.low and months.high <= endless
     invariant every done in @lives[..at] {
       months.low <= max(@lengths[home].low, done.dates[home + 1].low - done.dates[home].high)
         and months.high
@@ -398,6 +374,8 @@ internal fn Timeline.length_of(self, home: Size) -> Length {
     }
 
     length = life.length_of(home, @lengths[home])
+
+    // Either end of this length may become an end of the whole range.
     proof length_can_happen(self, life, home, length.low)
     proof length_can_happen(self, life, home, length.high)
     months = months.cover(length)
@@ -469,14 +447,12 @@ pub fn Timeline.split(self, area: Place, stage: Stage) -> Split {
 
   var whole = splits[0]
   for at, split in splits {
-    invariant ends_can_happen(whole, @account, area.address, stage)
     invariant every done in @lives[..at] {
       every truth: Truth {
         if is_life_of(truth, @account, done) { is_between(whole, truth, area.address, stage) }
       }
     }
 
-    prove is_split_of(split, @account, @lives[at], area.address, stage)
     whole = Split { there: whole.there.cover(split.there), away: whole.away.cover(split.away) }
   }
 

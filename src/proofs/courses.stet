@@ -164,7 +164,5 @@ pub proof fn stay_is_in_course(
   claim is_course(exact, dates, lengths) and exact[home] == arrives and exact[home + 1] == leaves
 
   (early, late) = (arrives - dates[home].low, leaves - dates[home + 1].low)
-  delayed_is_course(dates, lengths, early)
-  delayed_is_course(dates, lengths, late)
   spliced_is_course(dates, lengths, delayed(dates, early), home, delayed(dates, late))
 }

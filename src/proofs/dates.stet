@@ -82,27 +82,12 @@ pub spec fn is_tight(dates: [Range], lengths: [Length]) -> Bool {
 proof fn tight_dates_rise(dates: [Range], lengths: [Length]) {
   require is_tight(dates, lengths)
   claim lows_rise(dates) and highs_rise(dates)
-
-  prove every later in 0..dates.size {
-    every at in 0..later {
-      dates[at].low <= dates[later].low and dates[at].high <= dates[later].high
-    }
-  }
 }
 
 // A life that fits the account gives each stay its length, even if all that's said is `endless`.
 proof fn truth_is_course(exact: [Int], account: Account, dates: [Range], lengths: [Length]) {
   require dates_fit(exact, account) and are_lengths(lengths, account) and is_within(exact, dates)
   claim is_course(exact, dates, lengths)
-
-  prove every home in 0..lengths.size {
-    lengths[home].low <= exact[home + 1] - exact[home] <= lengths[home].high
-  } by {
-    prove exact[0] <= exact[home] <= exact[home + 1] <= exact[exact.size - 1]
-    if home > 0 {
-      prove allows(account.moves[home - 1].stayed, exact[home + 1] - exact[home])
-    }
-  }
 }
 
 // The earliest and the latest month that a life leaves open for an event could both have happened.

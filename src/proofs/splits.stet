@@ -177,16 +177,10 @@ proof fn true_months_are_gained(
   spec months = true_months_before(truth, area, is_in, stage, end)
   claim months <= gained and if counts_truly(route, truth, area, is_in) { months == gained }
 
-  if until <= from {
-    no_gains_in_no_time(route, truth.dates, route.lengths.size, from, until)
-  }
-
   if end > birth_of(truth) {
     true_months_are_gained(route, known, life, truth, area, is_in, stage, end - 1)
     home = home_at(truth.dates, end - 1, truth.dates.size - 2)
     prove lived_in(truth, area, end - 1) == area.is_prefix_of(truth.homes[home])
-    prove route.presences[home] != ruled_out(area.is_prefix_of(truth.homes[home]))
-    prove is_in_stage(stage, end - 1 - birth_of(truth)) == (from < end and end == until)
     if from < end {
       gains_grow(route, truth.dates, route.lengths.size, from, end - 1, home)
     }
@@ -216,7 +210,6 @@ pub proof fn truth_is_counted(
   claim if counts_truly(route, truth, area, is_in) { months == counted(route, truth.dates, period) }
   claim months + true_months(truth, area, not is_in, stage) == period.until - period.from
 
-  truth_is_course(truth.dates, known.account, life.dates, known.lengths)
   true_months_are_gained(route, known, life, truth, area, is_in, stage, interview_of(truth))
   months_are_reached(truth, known.account, life, route.presences, area, stage, interview_of(truth))
 }
@@ -240,10 +233,6 @@ pub spec fn favoring(
 proof fn course_fits(known: Timeline, life: Life, exact: [Int]) {
   require is_life_in(life, known) and is_course(exact, life.dates, known.lengths)
   claim dates_fit(exact, known.account)
-
-  prove every later in 0..exact.size {
-    every earlier in 0..later { exact[earlier] <= exact[later] }
-  }
 }
 
 // Each course of the route is a life that could have happened, with all the months that it counts.
@@ -259,8 +248,6 @@ pub proof fn course_can_happen(
 
   spec truth = favoring(known.account, exact, route.presences, area, is_in)
   claim is_life_of(truth, known.account, life) and counts_truly(route, truth, area, is_in)
-
-  course_fits(known, life, exact)
 }
 
 // No true life has more than the most of any course, and one has just that many.

@@ -58,8 +58,6 @@ proof fn cover_goes_on(route: Route, exact: [Int], tally: Tally, period: Period)
   } else {
     route.next_tally(tally, period) is some(next) and is_covered(route, exact, next, period)
   }
-
-  if exact[tally.home + 1] >= period.until { no_gains_after(route, exact, tally.home + 1, period) }
 }
 
 spec fn worth_if_last(route: Route, tally: Tally, leaves: Int, until: Int) -> Int {
@@ -123,7 +121,6 @@ proof fn next_is_attained(route: Route, first: Tally, tally: Tally, period: Peri
         min(min(tally.leaves.high, period.until - 1), leaves - length.low)
       }
 
-      prove can_attain(route, first, tally, period, arrives)
       prove every truth: Truth {
         if attains(route, truth.dates, first, tally, period, arrives) {
           can_attain(route, first, next, period, leaves)
@@ -155,11 +152,9 @@ proof fn course_goes_on(
   claim can_attain(route, first, next, period, leaves)
 
   after = delayed(route.dates, leaves - route.dates[next.home + 1].low)
-  delayed_is_course(route.dates, route.lengths, leaves - route.dates[next.home + 1].low)
   spliced_is_course(route.dates, route.lengths, exact, next.home, after)
   truth = Truth { dates: spliced(exact, next.home, after), homes: [] }
   gains_alike(route, exact, truth.dates, 0, next.home, period)
-  prove attains(route, truth.dates, first, next, period, leaves)
 }
 
 // Some course that begins the period with this tally has at least this many of its months.
@@ -167,21 +162,6 @@ spec fn can_have(route: Route, first: Tally, period: Period, months: Int) -> Boo
   any truth: Truth {
     passes(route, truth.dates, first, period.from) and counted(route, truth.dates, period) >= months
   }
-}
-
-proof fn last_counts(
-  route: Route,
-  exact: [Int],
-  first: Tally,
-  tally: Tally,
-  period: Period,
-  leaves: Int,
-) {
-  require is_valid(route) and is_tally(tally, route, period) and leaves >= period.until
-  require attains(route, exact, first, tally, period, leaves)
-  claim counted(route, exact, period) >= worth_if_last(route, tally, leaves, period.until)
-
-  no_gains_after(route, exact, tally.home + 1, period)
 }
 
 proof fn last_is_attained(route: Route, first: Tally, tally: Tally, period: Period) {
@@ -195,13 +175,6 @@ proof fn last_is_attained(route: Route, first: Tally, tally: Tally, period: Peri
   }
 
   prove can_attain(route, first, tally, period, leaves)
-  prove every truth: Truth {
-    if attains(route, truth.dates, first, tally, period, leaves) and leaves >= period.until {
-      counted(route, truth.dates, period) >= worth_if_last(route, tally, leaves, period.until)
-    }
-  } by {
-    last_counts(route, truth.dates, first, tally, period, leaves)
-  }
 }
 
 // Each course that the tally covers has at most its months if it ends the period there, and is
@@ -260,15 +233,17 @@ proof fn courses_join(
   require counted(route, other, late.period) >= late.months
   claim can_meet_both(route, early, late)
 
-  spliced_is_course(route.dates, route.lengths, one, home, other)
   truth = Truth { dates: spliced(one, home, other), homes: [] }
+
+  // The joined course has the first one's months of the early period.
   no_gains_after(route, one, home + 1, early.period)
   no_gains_after(route, truth.dates, home + 1, early.period)
   gains_alike(route, one, truth.dates, 0, home + 1, early.period)
+
+  // It has the other's months of the late one.
   no_gains_before(route, other, home, late.period.from, late.period.until)
   no_gains_before(route, truth.dates, home, late.period.from, late.period.until)
   gains_alike(route, other, truth.dates, home, route.lengths.size, late.period)
-  prove meets_both(route, truth.dates, early, late)
 }
 
 proof fn quotas_join(
@@ -296,13 +271,11 @@ proof fn quotas_join(
   } by {
     leaves = other.dates[tally.home + 1]
     prove meets_if_last(route, tally, leaves, early)
-    prove can_attain(route, first, tally, early.period, leaves)
     prove every one: Truth {
       if attains(route, one.dates, first, tally, early.period, leaves) {
         can_meet_both(route, early, late)
       }
     } by {
-      last_counts(route, one.dates, first, tally, early.period, leaves)
       courses_join(route, one.dates, other.dates, tally.home, early, late)
     }
   }

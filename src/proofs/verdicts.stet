@@ -77,8 +77,6 @@ proof fn extremes_decide(
       timeline.truth_is_between(truth, account, life, presences, area, as_child)
       timeline.truth_is_between(truth, account, life, presences, area, since)
     }
-
-    prove is_life_of(best, account, life)
   }
 }
 
@@ -124,7 +122,6 @@ proof fn quotas_decide(
     timeline.course_can_happen(route, known, life, course.dates, area, true)
     timeline.truth_is_counted(route, known, life, truth, area, true, as_child, early.period)
     timeline.truth_is_counted(route, known, life, truth, area, true, since, late.period)
-    prove meets(truth, area, asked, childhood)
   }
 }
 
@@ -151,17 +148,5 @@ pub proof fn outlooks_cover_every_life(
     any truth: Truth { is_life_of(truth, account, life) }
   } by {
     timeline.ends_are_lives(known, life)
-  }
-
-  prove every truth: Truth {
-    if fits(truth, account) {
-      any life in known.lives {
-        has_life(asked, childhood, account, life, area, meets(truth, area, asked, childhood))
-      }
-    }
-  } by {
-    if known.lives.first_where(life => timeline.is_within(truth.dates, life.dates)) is some(life) {
-      prove is_life_of(truth, account, life)
-    }
   }
 }
