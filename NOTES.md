@@ -49,8 +49,9 @@ None.
   that leaves the most months in doubt. Questions about core come before those about supplementary.
 - A stay is one home. Two homes in a row outside the locality are asked about one at a time.
 - A stay that may cross the start of childhood is asked about by its dates, like one that may cross
-  the end. The move between such a stay and one that's asked about by its length is only dated once
-  that length is exact.
+  the end, or a first home outside the locality. If the stay next to one of those is asked about by
+  its length, that comes first, and then the month of the move between the two.
+- Nothing is asked for the sake of a stay that surely lasted no months.
 - If the dates of an account fit and its lengths don't, the refusal names the first stay that can't
   fit with the dates and the lengths before it.
 - A slash at the start of a place's name, as in `/Safi`, picks the one at the top of the listings.

@@ -1,8 +1,9 @@
 # Dialect speaker screening
 
 Decides which localities a survey volunteer can represent, from their childhood homes, later moves
-and household languages. Rough dates are treated as ranges, and someone is a core speaker only if
-the study's criteria hold at both extremes. If the extremes disagree, you get one question to ask.
+and household languages. Rough dates and lengths of stay are treated as ranges, and someone is a
+core speaker only if the study's criteria hold at both extremes. If they may or may not hold, you
+get one question to ask.
 
 It's a Stet library, with a small command that drives it.
 
@@ -25,10 +26,10 @@ driss
   Fès: not eligible (childhood months: 13 to 24; months away since: 0)
 ```
 
-Write the answer into the volunteer's account and run it again. If it's a place that the study
-doesn't list, add it to `places` too, and likewise to `languages` if the study has that list. A
-locality is left out if they can't have spent any of their childhood there. To see the least and
-most time in every place:
+Write the answer into the volunteer's account and run it again. A number of months goes in that
+move's `stayed`, as in `"stayed": "30 months"`. If it's a place that the study doesn't list, add it
+to `places` too, and likewise to `languages` if the study has that list. A locality is left out if
+they can't have spent any of their childhood there. To see the least and most time in every place:
 
     tmp/speakers months examples/study.json examples/volunteers.json
 
@@ -47,6 +48,7 @@ See [examples/study.json](examples/study.json).
 | `childhood` | `until_age`, and `from_age` if it isn't 0. With `"until_age": 12`, childhood is 144 months. |
 | `core`, `supplementary` | The criteria for each class of speaker, as below. |
 | `about_years` | How many years "about" adds on each side of a date or an age. The default is 2. |
+| `about_stay_months` | How many months "about" adds on each side of a length of stay. The default is 6. |
 
 | Criterion | Meaning |
 |-|-|
@@ -71,11 +73,17 @@ twice, or if one class requires and excludes the same language. An empty list is
 
 See [examples/volunteers.json](examples/volunteers.json). Each has an `id`, the date that they were
 `born`, the month that they were `interviewed`, their `first_home`, and their `moves` in order, each
-with `to` and `when`. Leave out `languages` if the household's aren't known.
+with `to`, `when` and perhaps `stayed`. Leave out `languages` if the household's aren't known.
 
 - **Dates** are Gregorian: `1987-03`, `1987`, `1980s`, `1985..1988-06` or `about 1987`. A move can
   also be at `age 7`, `age 7..9`, `about age 7` or `unknown`. An account is refused if `born`,
   with any margin for "about", allows a month more than 120 years before the interview.
+- **Lengths** go in `stayed`, as in `{"to": "France", "when": "1990s", "stayed": "2 years"}`. That's
+  how long they lived in the home that the move led to, until the next move or the interview.
+  `18 months` is exact, and `6..9 months` is a range. Years allow six months on each side, so
+  `2 years` is 18 to 30 months and `1..2 years` is 6 to 30. `about` can come before any of these,
+  and no length goes below zero. Either unit may be singular or plural. `unknown` is the same as
+  leaving `stayed` out, and `when` is needed either way.
 - **Places** go by name. If several share one, write `Taounate/Ouled Ali`. If only the province is
   remembered, give that, and if nothing is, write `unknown`.
 - **Names** of places and languages ignore case, extra spaces, invisible characters such as
@@ -84,6 +92,14 @@ with `to` and `when`. Leave out `languages` if the household's aren't known.
 - **Languages** each get their own item. If the study lists its languages, an account with any other
   name is refused. If it doesn't, any name will do. A blank name or `unknown` is refused in either
   file. Headings print the account's own words.
+
+All of an account's dates, ages and lengths hold together, and each narrows the others, the birth
+included. An account is refused if no life fits them all. Someone might be in a class only if one
+life meets all of its criteria, so a stay that may cross the end of childhood counts against one
+limit or the other.
+
+If a stay outside the locality surely lies wholly within childhood, or wholly after it, a follow-up
+asks how long it lasted and not when it was. That's so even if the account has no `stayed`.
 
 ## The library
 
@@ -106,7 +122,8 @@ fn questions_for_youssef(study_json: Str) -> List<Text> {
 ```
 
 `judge` gives the verdict for one locality, `Timeline.split` the least and most months in one place,
-and `read_each` reads a whole file. [speakers.stet](speakers.stet) lists all that you can call.
+and `read_each` reads a whole file. A `FormMove` takes `stayed` too, and the question about it is
+`:length_of_stay(move)`. [speakers.stet](speakers.stet) lists all that you can call.
 
 The library refuses the same studies and forms as the command. To record an answer, change the form
 and read it again. It's a panic to build `Rules` that a study would be refused for, or to give
@@ -114,20 +131,25 @@ and read it again. It's a panic to build `Rules` that a study would be refused f
 
 ## Limits
 
-- A remembered length of stay, as in "two years, some time in the 1990s", can't be recorded. Only
-  dates and ages count, so such an account may get a question that the length would have settled.
 - An account has no way to say that a volunteer couldn't answer a question. The same one comes back,
   even if another could settle the matter.
+- With lengths, the time that an account takes grows with the square of its moves, or at worst the
+  cube. One with 200 moves and almost nothing known of its dates can take two seconds.
 
 ## What's proved, and what's tested
 
 [src/truth.stet](src/truth.stet) defines the terms of the proofs, by counting the months of a real
-life one at a time. These are proved for every study and account, once they have been read:
+life one at a time. These are proved for every study and account, with or without lengths, once
+they have been read:
 
 - **Verdicts.** Someone is a core speaker exactly when the core criteria hold however the rough
-  dates and places turn out. They are supplementary exactly when they can't be core and those
-  criteria surely hold, and not eligible exactly when neither set can hold. Everyone else gets a
-  follow-up. Nobody is a speaker for a place where they never lived.
+  dates, lengths and places turn out. They are supplementary exactly when no one life would make
+  them core and those criteria surely hold, and not eligible exactly when no one life meets either
+  set. Everyone else gets a follow-up. Nobody is a speaker for a place where they never lived.
+- **Lengths.** Verdicts and months go only by lives in which every stay has a length that the
+  account allows. Giving a length to a stay that had none, unless the account is then refused, never
+  widens the months in a place or those of a stay, and never changes a verdict that needed no
+  follow-up.
 - **Criteria.** Someone who has never left a locality, and whose childhood is over, meets both
   classes' criteria for residence there. If the two classes have the same criteria, nobody is a
   supplementary speaker.
@@ -143,38 +165,44 @@ life one at a time. These are proved for every study and account, once they have
   languages don't affect the verdict. If they name some, adding one that they don't name to a
   household's recorded languages doesn't affect it either. Criteria that exclude a language are
   never met by a household that lists it by any name, or whose languages aren't recorded.
-- **Questions.** A follow-up asks for languages that aren't recorded, for a date that could be more
-  than one month, or for a home that's only known by a larger place around the locality. So it never
-  asks for a month, or for languages, that the account already gives.
+- **Questions.** A follow-up asks for languages that aren't recorded, for a date or a length that
+  has more than one possible answer, or for a home that's only known by a larger place around the
+  locality. So it never asks for a month, a length or languages that the account already gives. A
+  length is only asked of a stay outside the locality that surely lies within childhood or surely
+  after it. A move is only dated if it begins or ends some other stay outside the locality, such as
+  the first home, and never while a stay on either side of it has a length that could be asked for.
 - **Crashes.** `screen`, `judge` and `time_by_place` never panic on a volunteer who was read for
   that study. That doesn't cover running out of memory.
 
 These are proved of reading, for the calls that return:
 
-- A study that's accepted has the childhood, the criteria, the languages and the `about_years` that
-  its JSON gave.
-- A form that's accepted keeps its languages, its dates and its homes, in order. Each home is one of
-  the study's places, or unknown. "About" adds the study's margin on each side of a birth, a move's
-  date or an age, down to zero, and nothing else gets a margin.
+- A study that's accepted has the childhood, the criteria, the languages and the two margins for
+  "about" that its JSON gave.
+- A form that's accepted keeps its languages, its dates, its lengths and its homes, in order. Each
+  home is one of the study's places, or unknown. "About" adds the study's margin on each side of a
+  birth, a move's date, an age or a length, down to zero, and nothing else gets that margin.
 - If a study's criteria name any language, every name in them and in its accepted forms is listed.
-- A form whose dates and places can be read is refused exactly when no life could fit it, its birth
-  may be more than 1,440 months before the interview, or the study has a list of languages that
-  lacks one of the form's.
+- A form whose dates, lengths and places can be read is refused exactly when no life could fit it,
+  its birth may be more than 1,440 months before the interview, or the study has a list of languages
+  that lacks one of the form's.
 
 These are only tested:
 
-- Which months a date such as `1980s` stands for, which place a name finds, and that places nest as
-  they're listed. The proofs start from those answers.
+- Which months a date such as `1980s` or a length such as `2 years` stands for, which place a name
+  finds, and that places nest as they're listed. The proofs start from those answers.
 - That names which look alike are taken for the same place, language or id.
 - Reading the JSON and a study's localities, that a sound study is accepted, the refusals of unknown
-  fields, shared ids and a language that's listed twice, and what each refusal says.
-- Which of the open questions is asked, its wording, the printed reports and the exit codes.
+  fields, shared ids and a language that's listed twice, and what each refusal says, such as
+  which stay is at fault.
+- Which of the open questions is asked, its wording and the range in it, the printed reports and the
+  exit codes.
 - That true answers end in the true verdict. [src/interviews.tests](src/interviews.tests) generates
   lives, and answers the printed questions until four localities are decided.
 - That reading and printing don't crash.
 
 The limits on a field, such as that a language isn't blank, are checked at run time as it's read.
 Months and verdicts are also compared with a model that lists every possible life, and
-test/large.py runs 10,000 volunteers through a study of some 1,500 places and 8,000 languages.
+test/large.py runs 10,000 volunteers, with and without lengths, through a study of some 1,500 places
+and 8,000 languages.
 
 [NOTES.md](NOTES.md) has the choices that were made where the specification is silent.
