@@ -1,7 +1,11 @@
 # Notes
 
 ## Open questions for the owner
-None.
+- Where should the roster put a supplementary speaker who might be core in another locality? Take
+  someone born in Galaz in 1961-03, who moved to Ourtzagh in 1967-03 and to France in 2023. She is
+  supplementary in Galaz, and may be core in Taounate. The roster's ticket files her under Galaz and
+  shows no question, which rule 2 forbids. For now she is listed and counted under Galaz, with the
+  question under her name. The other way to keep rule 2 is to put her under "To follow up".
 
 ## Rules that must always hold
 1. Nobody is a core or a supplementary speaker unless those criteria hold however their rough dates,
@@ -30,6 +34,9 @@ None.
 15. Someone might be in a class only if one life meets all of its criteria.
 16. A stay outside the locality that surely lies wholly within childhood, or wholly after it, is
     asked about by its length, and is never dated for its own sake.
+17. Every accepted volunteer is on the roster exactly once, and each count matches the people under
+    its heading.
+18. Nobody is listed under a locality in a class that `screen` doesn't give them there.
 
 ## Other rules
 - Days are ignored. A birthday or a move counts from the start of its month, and the month of the
@@ -40,7 +47,10 @@ None.
 - A child's childhood counts only up to the interview.
 - A home that's given as a province may have been in any place inside it, or in none that's listed.
 - The first home is the one at birth. `moves` has to be given, even if it's empty.
-- A volunteer can represent several localities, such as a village and its province.
+- A volunteer can qualify for several localities, such as a village and its province, but the roster
+  files them under one.
+- On the roster, a supplementary speaker has only the questions that could make them core, and a
+  core speaker has none.
 - Languages belong to the household as a whole, and not to one home. An empty list in an account
   means that they aren't known.
 - A name can't be on the list of languages twice even within one entry.
