@@ -5,6 +5,7 @@ pub module
 import json
 import ./src/criteria
 import ./src/dates
+import ./src/filing
 import ./src/languages
 import ./src/lengths
 import ./src/places
@@ -47,6 +48,7 @@ pub type Finding = screening.Finding
 pub type Verdict = screening.Verdict
 pub type Stake = screening.Stake
 pub type Question = questions.Question
+pub type Filing = filing.Filing
 pub type Residence = criteria.Residence
 pub type TimeSpent = screening.TimeSpent
 pub type Stage = timeline.Stage
@@ -60,7 +62,7 @@ pub fn read_each<E>(study: Study, source: [u8], visit: fn(Entry) fails E) fails 
 }
 
 // Gives a finding for each of the study's localities in which the volunteer may have lived as a
-// child. They aren't eligible for the others. Here and in `judge`, the `require` holds of any
+// child. They aren't eligible for the others. Here and below, the `require` holds of any
 // volunteer who was read for this study, and stops one whose languages were changed unchecked.
 pub fn screen(study: Study, volunteer: Volunteer) -> List<Finding> {
   require study.rules.glossary.first_refused(volunteer.languages) is none
@@ -77,6 +79,13 @@ pub fn judge(rules: Rules, volunteer: Volunteer, locality: Place) -> Verdict {
   claim result == screening.judge(rules, volunteer, locality)
 
   screening.judge(rules, volunteer, locality)
+}
+
+// Says where the roster puts a volunteer, which is under one locality at most.
+pub fn file(study: Study, volunteer: Volunteer) -> Filing {
+  require study.rules.glossary.first_refused(volunteer.languages) is none
+
+  filing.file(study, volunteer)
 }
 
 // Gives the least and the most months in each place where the volunteer may have spent one.

@@ -42,11 +42,12 @@ test "a caller's own criteria are held to a study's rules" {
 test "a volunteer who is given an unlisted language afterward gets no verdict" {
   study = listing_study()
   volunteer = Volunteer { ..Volunteer.from_form(study, nadia), languages: ["Tamazigt"] }
-  sim.allow_panics(2)
+  sim.allow_panics(3)
   expect tasks.isolated(
     () => judge(excluding(study.rules, "Berber"), volunteer, study.localities[2])
   ) fails StopReport { .. }
   expect tasks.isolated(() => screen(study, volunteer)) fails StopReport { .. }
+  expect tasks.isolated(() => file(study, volunteer)) fails StopReport { .. }
 }
 
 test "a study's rules can be printed, with their languages" {
@@ -67,4 +68,9 @@ test "a form takes a length, and an answer in months settles the question about 
   expect judge(study.rules, Volunteer.from_form(study, form), study.localities[2]) == :core
   form.moves[0].stayed = "36"
   expect Volunteer.from_form(study, form) fails :bad_length("36")
+}
+
+test "the library says where one volunteer is filed" {
+  study = listing_study()
+  expect file(study, Volunteer.from_form(study, nadia)) == :core(study.localities[2])
 }

@@ -18,6 +18,11 @@ pub fn Place.unknown() -> Place { Place { name: "unknown", address: [] } }
 
 pub fn Place.is_unknown(self) -> Bool { @address.is_empty() }
 
+// The other place lies inside this one, at any depth. No place surrounds itself.
+internal fn Place.surrounds(self, other: Place) -> Bool {
+  other.address.size > @address.size and other.address.starts_with(@address)
+}
+
 // Whether a home was in some area. It's unsure if only a larger place around that area is known.
 pub type Presence = inside | unsure | outside
 
