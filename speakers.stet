@@ -11,6 +11,7 @@ import ./src/lengths
 import ./src/places
 import ./src/questions
 import ./src/report
+import ./src/roster as rosters
 import ./src/screening
 import ./src/study as studies
 import ./src/timeline
@@ -54,6 +55,11 @@ pub type TimeSpent = screening.TimeSpent
 pub type Stage = timeline.Stage
 pub type Split = timeline.Split
 pub type Range = dates.Range
+
+// Each locality's speakers, which `Roster.new` starts and `Roster.add` adds a volunteer to.
+pub type Roster = rosters.Roster
+pub type Section = rosters.Section
+pub type Member = rosters.Member
 
 // Reads a JSON list of forms, and passes on each in turn, accepted or refused. Fails before any
 // visit if `source` isn't a list.
@@ -105,3 +111,6 @@ pub fn findings_text(volunteer: Volunteer, findings: [Finding]) -> Text {
 pub fn times_text(volunteer: Volunteer, times: [TimeSpent]) -> Text {
   report.times_text(volunteer, times)
 }
+
+// Writes a roster, for people to read.
+pub fn roster_text(roster: Roster) -> Text { report.roster_text(roster) }

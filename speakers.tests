@@ -21,6 +21,12 @@ fn excluding(rules: Rules, language: Language) -> Rules {
   Rules { ..rules, core: Criteria { ..rules.core, excluded_languages: [language] } }
 }
 
+fn roster_of(study: Study, volunteer: Volunteer) -> Roster {
+  var roster = Roster.new(study)
+  roster.add(volunteer)
+  roster
+}
+
 test "a form is refused for an unlisted language, or for too early a birth" {
   misspelled = Form { ..nadia, languages: ["Tamazigt"] }
   expect Volunteer.from_form(listing_study(), misspelled) fails :unlisted_language("Tamazigt")
@@ -42,12 +48,13 @@ test "a caller's own criteria are held to a study's rules" {
 test "a volunteer who is given an unlisted language afterward gets no verdict" {
   study = listing_study()
   volunteer = Volunteer { ..Volunteer.from_form(study, nadia), languages: ["Tamazigt"] }
-  sim.allow_panics(3)
+  sim.allow_panics(4)
   expect tasks.isolated(
     () => judge(excluding(study.rules, "Berber"), volunteer, study.localities[2])
   ) fails StopReport { .. }
   expect tasks.isolated(() => screen(study, volunteer)) fails StopReport { .. }
   expect tasks.isolated(() => file(study, volunteer)) fails StopReport { .. }
+  expect tasks.isolated(() => roster_of(study, volunteer)) fails StopReport { .. }
 }
 
 test "a study's rules can be printed, with their languages" {
@@ -73,4 +80,26 @@ test "a form takes a length, and an answer in months settles the question about 
 test "the library says where one volunteer is filed" {
   study = listing_study()
   expect file(study, Volunteer.from_form(study, nadia)) == :core(study.localities[2])
+}
+
+test "a caller can read a roster, or have it written" {
+  study = listing_study()
+  roster = roster_of(study, Volunteer.from_form(study, Form { ..nadia, languages: ["Darija"] }))
+  expect roster.sections[2]
+    == Section { locality: study.localities[2], core: [Member { id: "nadia" }] }
+  expect roster_text(roster).lines() == [
+    "Galaz (0 core, 0 supplementary)",
+    "Taounate (0 core, 0 supplementary)",
+    "Fès (1 core, 0 supplementary)",
+    "  nadia: core speaker",
+    "To follow up (0)",
+    "Not eligible (0)",
+  ]
+}
+
+test "a caller who repeats a locality still has each speaker listed once" {
+  var study = listing_study()
+  study.localities.push(study.localities[2])
+  roster = roster_of(study, Volunteer.from_form(study, nadia))
+  expect roster.sections.map(section => section.core.size) == [0, 0, 1, 0]
 }

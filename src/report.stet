@@ -2,6 +2,7 @@
 import printf
 import unicode
 import ./dates { Range }
+import ./roster { Member, Roster, Section }
 import ./screening { Finding, TimeSpent, Verdict }
 import ./volunteers { Volunteer }
 
@@ -39,20 +40,45 @@ pub fn times_text(volunteer: Volunteer, times: [TimeSpent]) -> Text {
   join_lines(lines)
 }
 
+// A heading for each locality and two for everyone else, even if nobody is under them.
+pub fn roster_text(roster: Roster) -> Text {
+  var lines = List<Text>()
+  for Section { locality, core, supplementary } in roster.sections {
+    lines.push("{locality.name} ({core.size} core, {supplementary.size} supplementary)")
+    add_members(edit lines, core, ": {verdict_text(:core)}")
+    add_members(edit lines, supplementary, ": {verdict_text(:supplementary)}")
+  }
+
+  lines.push("To follow up ({roster.to_follow_up.size})")
+  add_members(edit lines, roster.to_follow_up)
+  lines.push("Not eligible ({roster.not_eligible.size})")
+  add_members(edit lines, roster.not_eligible)
+
+  join_lines(lines)
+}
+
+fn add_members(edit lines: List<Text>, members: [Member], after_id: Str = "") {
+  for member in members {
+    lines.push("  {id_text(member.id)}{after_id}")
+    for question in member.questions { lines.push("    Ask: {question}") }
+  }
+}
+
 // A line break in a name mustn't pass for a line of the report.
 fn join_lines(lines: [Text]) -> Text {
   lines.map(line => "{printf.replace_control_chars(line)}\n").join("")
 }
 
-// Only a heading begins at the margin, so an id mustn't bring an indent with it.
 fn heading(volunteer: Volunteer) -> Text {
-  id = unicode.trim_where(
-    volunteer.id,
-    char => char.is_space() or unicode.is_default_ignorable(char),
-  )
+  id = id_text(volunteer.id)
   if volunteer.languages.is_empty() { return id }
 
   "{id} ({volunteer.languages.join(", ")})"
+}
+
+// A line's indent says what kind of line it is, so an id mustn't bring an indent with it.
+fn id_text(id: Str) -> Str {
+  unicode.trim_where(id, char => char.is_space() or unicode.is_default_ignorable(char))
 }
 
 table verdict_text(verdict: Verdict) -> Str {
