@@ -2,13 +2,14 @@
 import cli
 import io
 import json
-import speakers { Refusal, Study, Volunteer }
+import speakers { Refusal, Roster, Study, Volunteer }
 import system
 
 // Screens volunteers for a dialect survey.
 type Command =
   | screen(study: cli.File, volunteers: cli.File)  // say which localities each can represent
   | months(study: cli.File, volunteers: cli.File)  // show the least and most time in each place
+  | roster(study: cli.File, volunteers: cli.File)  // list each locality's speakers, each only once
 
 Command is cli.Cli
 
@@ -42,6 +43,7 @@ fn run(command: Command) -> Bool {
         speakers.times_text(volunteer, speakers.time_by_place(study, volunteer))
       })
     }
+    :roster(study_file, volunteers_file) => print_roster(read_study(study_file), volunteers_file)
   }
 }
 
@@ -57,21 +59,39 @@ fn read_study(file: cli.File) -> Study {
 // Prints the description of each volunteer, or else why their account was refused. Returns false
 // if any was.
 fn print_each(study: Study, file: cli.File, describe: fn(Volunteer) -> Text) -> Bool {
-  source = read(file)
   var all_accepted = true
   io.with_stdout(print => {
-    speakers.read_each(study, source, entry => match entry {
-      :accepted(volunteer) => print(describe(volunteer))
-      :refused(refusal) => {
-        all_accepted = false
-        _ = complain(1, refusal_text(refusal))
-      }
-    })
-  }) catch e {
-    match e {
-      json.Error(reason) => fail Failure.bad_input("{file.text()}: {reason}")
-      io.Error(reason) => fail Failure.output_lost("{reason}")
+    all_accepted = visit_each(study, file, volunteer => print(describe(volunteer)))
+  }) catch io.Error(reason) {
+    fail Failure.output_lost("{reason}")
+  }
+
+  all_accepted
+}
+
+// Prints the roster of the volunteers whose accounts are accepted. Returns false if any wasn't.
+fn print_roster(study: Study, file: cli.File) -> Bool {
+  var roster = Roster.new(study)
+  all_accepted = visit_each(study, file, volunteer => roster.add(volunteer))
+  io.with_stdout(print => print(speakers.roster_text(roster))) catch reason {
+    fail Failure.output_lost("{reason}")
+  }
+
+  all_accepted
+}
+
+// Visits each volunteer, or else says why their account was refused. Returns false if any was.
+fn visit_each<E>(study: Study, file: cli.File, visit: fn(Volunteer) fails E) -> Bool {
+  source = read(file)
+  var all_accepted = true
+  speakers.read_each(study, source, entry => match entry {
+    :accepted(volunteer) => visit(volunteer)
+    :refused(refusal) => {
+      all_accepted = false
+      _ = complain(1, refusal_text(refusal))
     }
+  }) catch json.Error(reason) {
+    fail Failure.bad_input("{file.text()}: {reason}")
   }
 
   all_accepted

@@ -4,6 +4,7 @@ import server/scenarios { CommandResult, run_command, write_file }
 const example_study: Str = embed "../../examples/study.json"
 const example_volunteers: Str = embed "../../examples/volunteers.json"
 const example_report: Str = embed "../../examples/report.txt"
+const example_roster: Str = embed "../../examples/roster.txt"
 
 fn with_examples(scene: fn()) {
   files = [("study", example_study), ("volunteers", example_volunteers)]
@@ -463,5 +464,149 @@ test "a length that can't be read is refused, with some that can" with scenarios
       [trip("1990s", stayed)],
       "'{stayed}' isn't a length of stay, such as 18 months, 6..9 months, 2 years or about 2 years",
     )
+  })
+}
+
+// The form of someone who was born in 1961-03 and interviewed in 2026-05.
+fn native(id: Str, first_home: Str, moves: [Text] = []) -> Text {
+  "\{\"id\": \"{id}\", \"first_home\": \"{first_home}\", \"moves\": [{moves.join(", ")}], "
+    + `"born": "1961-03", "interviewed": "2026-05"}`
+}
+
+fn roster_of(forms: [Text], study: Str = example_study) -> List<Text> {
+  ran = run_on("roster", study, forms)
+  expect ran.exit_code == 0 and ran.stderr == ""
+  ran.stdout.lines().map(line => Text(line))
+}
+
+const nobody_in_galaz = "Galaz (0 core, 0 supplementary)"
+const nobody_in_taounate = "Taounate (0 core, 0 supplementary)"
+const nobody_in_fes = "Fès (0 core, 0 supplementary)"
+const nobody_else: List<Text> = ["To follow up (0)", "Not eligible (0)"]
+
+test "the example has its roster" with scenarios {
+  with_examples(() => {
+    expect run_command("roster study volunteers") == CommandResult { stdout: example_roster }
+  })
+}
+
+test "core speakers come first, and otherwise the file's order is kept" with scenarios {
+  with_examples(() => {
+    forms = [
+      native("zahra", "Galaz", [stay("Casablanca", "1969-03")]),
+      native("omar", "Ourtzagh"),
+      native("said", "Galaz"),
+      native("aicha", "Galaz"),
+    ]
+    expect roster_of(forms)
+      == [
+        "Galaz (2 core, 1 supplementary)",
+        "  said: core speaker",
+        "  aicha: core speaker",
+        "  zahra: supplementary speaker",
+        "Taounate (1 core, 0 supplementary)",
+        "  omar: core speaker",
+        nobody_in_fes,
+      ] + nobody_else
+  })
+}
+
+test "a speaker for two localities is listed under one, in the study's order" with scenarios {
+  with_examples(() => {
+    listed = "  a: supplementary speaker"
+    (galaz, fes) = ("Galaz (0 core, 1 supplementary)", "Fès (0 core, 1 supplementary)")
+    early = native("a", "Galaz", [stay("Fès", "1966-03")])
+    by_ourtzagh = native("a", "Galaz", [stay("Ourtzagh", "1966-03"), stay("Fès", "1967-09")])
+    expect roster_of([each(early, by_ourtzagh)])
+      == [nobody_in_galaz, nobody_in_taounate, fes, listed] + nobody_else
+
+    tied = native("a", "Galaz", [stay("Fès", "1967-03")])
+    expect roster_of([tied]) == [galaz, listed, nobody_in_taounate, nobody_in_fes] + nobody_else
+
+    reversed = example_study.replace(`"Galaz", "Taounate", "Fès"`, `"Fès", "Taounate", "Galaz"`)
+    expect roster_of([tied], reversed)
+      == [fes, listed, nobody_in_taounate, nobody_in_galaz] + nobody_else
+  })
+}
+
+test "a speaker who is supplementary at best elsewhere isn't followed up" with scenarios {
+  with_examples(() => {
+    form = native("a", "Galaz", [stay("Fès", "1968")])
+    expect report_on(form)[2].starts_with("Fès: follow up, supplementary at best")
+    expect roster_of([form])
+      == [
+        "Galaz (0 core, 1 supplementary)",
+        "  a: supplementary speaker",
+        nobody_in_taounate,
+        nobody_in_fes,
+      ] + nobody_else
+  })
+}
+
+test "a supplementary speaker who might be core is listed with the question" with scenarios {
+  with_examples(() => {
+    form = native("a", "Galaz", [stay("Ourtzagh", "1967-03"), stay("France", "2023")])
+    expect roster_of([form])
+      == [
+        "Galaz (0 core, 1 supplementary)",
+        "  a: supplementary speaker",
+        "    Ask: How many months, between 29 and 40, have you lived in France? (move 2)",
+        nobody_in_taounate,
+        nobody_in_fes,
+      ] + nobody_else
+  })
+}
+
+test "those who speak for nowhere are followed up, or aren't eligible" with scenarios {
+  with_examples(() => {
+    expect roster_of([native("hind", "unknown"), native("marc", "France")]) == [
+      nobody_in_galaz,
+      nobody_in_taounate,
+      nobody_in_fes,
+      "To follow up (1)",
+      "  hind",
+      "    Ask: Where was your first home?",
+      "Not eligible (1)",
+      "  marc",
+    ]
+  })
+}
+
+test "a roster of nobody has all its headings" with scenarios {
+  with_examples(() => {
+    expect roster_of([]) == [nobody_in_galaz, nobody_in_taounate, nobody_in_fes] + nobody_else
+  })
+}
+
+test "a refused account isn't listed or counted" with scenarios {
+  with_examples(() => {
+    twins = "{native("twin", "Galaz")}, {native("twin", "Fès")}"
+    forms = [native("omar", "Ourtzagh"), each(native("a", "Atlantis"), twins)]
+    ran = run_on("roster", example_study, forms)
+    expect ran.exit_code == 1 and ran.stderr == run_on("screen", example_study, forms).stderr
+    expect ran.stdout.lines().map(line => Text(line))
+      == [
+        nobody_in_galaz,
+        "Taounate (1 core, 0 supplementary)",
+        "  omar: core speaker",
+        nobody_in_fes,
+      ] + nobody_else
+  })
+}
+
+test "a file that can't be used gets no roster, and screen's complaint" with scenarios {
+  with_examples(() => {
+    files = each("study x", "x volunteers", "study study", "volunteers volunteers")
+    expect run_command("roster {files}")
+      == CommandResult { exit_code: 2, stderr: run_command("screen {files}").stderr }
+    expect run_command("roster study").exit_code == 2
+  })
+}
+
+test "an id can't forge a heading or a question on the roster" with scenarios {
+  with_examples(() => {
+    forms = [native(`a\nFès (9 core)`, "France"), native(`\u200b  Ask: Why?`, "France")]
+    expect roster_of(forms).last_items(3)
+      == ["Not eligible (2)", "  a\u{fffd}Fès (9 core)", "  Ask: Why?"]
   })
 }
