@@ -1,5 +1,5 @@
 // Decides which localities a survey volunteer can represent. This is all that callers see, and
-// none of it does any input or output. The claims here only pass on those of src/screening.stet.
+// none of it does any input or output. The claims here only pass on those of the modules in src/.
 pub module
 
 import json
@@ -90,6 +90,8 @@ pub fn judge(rules: Rules, volunteer: Volunteer, locality: Place) -> Verdict {
 // Says where the roster puts a volunteer, which is under one locality at most.
 pub fn file(study: Study, volunteer: Volunteer) -> Filing {
   require study.rules.glossary.first_refused(volunteer.languages) is none
+  claim never panics
+  claim result == filing.file(study, volunteer)
 
   filing.file(study, volunteer)
 }

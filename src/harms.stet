@@ -1,6 +1,7 @@
 // Harms that must never happen, stated from the side of those who would suffer them.
 import ./criteria { Criteria }
 import ./dates { Range }
+import ./filing
 import ./languages { Glossary, Language }
 import ./lengths
 import ./places { Place }
@@ -9,7 +10,8 @@ import ./study { Childhood, Rules, Study }
 import ./timeline { Account, Stage, Timeline }
 import ./truth {
   Truth, are_one_language, as_a_child, birth_of, fits, includes, interview_of, is_in_order,
-  is_listed, languages_suit, lived_in, meets, said_address, true_months, true_months_before,
+  is_listed, languages_suit, lived_in, may_qualify, meets, said_address, surely_qualifies,
+  true_months, true_months_before,
 }
 import ./volunteers { Form, Volunteer }
 
@@ -254,6 +256,34 @@ pub proof fn exclusions_are_kept(rules: Rules, volunteer: Volunteer, locality: P
         and not volunteer.languages.has(excluded)
         and not includes(rules.glossary, volunteer.languages, excluded)
     }
+  }
+}
+
+// Nobody is recorded for a locality whose criteria they may turn out to miss.
+pub proof fn filed_speakers_qualify(study: Study, volunteer: Volunteer) {
+  spec rules = study.rules
+  claim match filing.file(study, volunteer) {
+    :core(place) =>
+      study.localities.has(place) and surely_qualifies(volunteer, place.address, rules.core, rules)
+    :supplementary(place, _) => study.localities.has(place)
+      and surely_qualifies(volunteer, place.address, rules.supplementary, rules)
+    :follow_up(_) | :not_eligible => true
+  }
+}
+
+// Nobody who might be a core speaker anywhere is filed as less without a question, and nobody who
+// might be a speaker of either class is turned away.
+pub proof fn filing_overlooks_nobody(study: Study, volunteer: Volunteer, locality: Place) {
+  require study.localities.has(locality)
+
+  spec rules = study.rules
+  spec may_be_core = may_qualify(volunteer, locality.address, rules.core, rules)
+  claim match filing.file(study, volunteer) {
+    :core(_) => true
+    :supplementary(_, questions) => questions.size > 0 or not may_be_core
+    :follow_up(questions) => questions.size > 0
+    :not_eligible =>
+      not may_be_core and not may_qualify(volunteer, locality.address, rules.supplementary, rules)
   }
 }
 

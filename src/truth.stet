@@ -4,6 +4,7 @@
 import unicode
 import ./criteria { Criteria }
 import ./dates { Range, When, read_month, read_when }
+import ./filing { Filing }
 import ./languages { Glossary, Language, LanguageListing }
 import ./lengths { Length, read_length }
 import ./places { Place }
@@ -407,4 +408,53 @@ pub spec fn gives_length(text: Str, stayed: Length?, study: Study) -> Bool {
   if text == "unknown" { return stayed is none }
 
   stayed is not none and stayed == read_length(text, study.about_stay_months)
+}
+
+// No finding with the same verdict is for a place inside this one's.
+pub spec fn is_innermost(found: Finding, findings: [Finding]) -> Bool {
+  area = found.locality.address
+  every other in findings {
+    if other.verdict == found.verdict and area.is_prefix_of(other.locality.address) {
+      other.locality.address.size == area.size
+    }
+  }
+}
+
+// The locality is an innermost one with this verdict, and no other has more childhood for sure.
+pub spec fn is_best_locality(locality: Place, verdict: Verdict, findings: [Finding]) -> Bool {
+  any best in findings {
+    best.locality == locality
+      and best.verdict == verdict
+      and is_innermost(best, findings)
+      and every other in findings {
+        if other.verdict == verdict and is_innermost(other, findings) {
+          other.residence.childhood.low <= best.residence.childhood.low
+        }
+      }
+  }
+}
+
+pub spec fn is_question_of(question: Question, found: Finding) -> Bool {
+  found.verdict is :follow_up(_, asked) and asked == question
+}
+
+// Where the roster has to put a volunteer with these findings, and with which questions.
+pub spec fn is_filed_rightly(filing: Filing, findings: [Finding]) -> Bool {
+  match filing {
+    :core(locality) => is_best_locality(locality, :core, findings)
+    :supplementary(locality, questions) => is_best_locality(locality, :supplementary, findings)
+      and (every found in findings { found.verdict != :core })
+      and every question: Question {
+        questions.has(question) == any found in findings {
+          is_question_of(question, found)
+            and found.verdict is not :follow_up(:supplementary_or_not, _)
+        }
+      }
+    :follow_up(questions) => questions.size > 0
+      and (every found in findings { found.verdict is not :core | :supplementary })
+      and every question: Question {
+        questions.has(question) == any found in findings { is_question_of(question, found) }
+      }
+    :not_eligible => every found in findings { found.verdict == :not_eligible }
+  }
 }
