@@ -1,5 +1,5 @@
 // Gathers a study's volunteers under the headings that they're filed under.
-import ./filing
+import ./filing { Filing }
 import ./places { Place }
 import ./questions { Question }
 import ./study { Study }
@@ -17,8 +17,13 @@ pub type Roster {
   pub readonly to_follow_up: List<Member> = [],
   pub readonly not_eligible: List<Member> = [],
 }
+  claim @sections.size == @study.localities.size
+    and every at, section in @sections { section.locality == @study.localities[at] }
 
 pub fn Roster.new(take study: Study) -> Roster {
+  claim identical(result.study, old study)
+  claim every id: Id { result.times_listed(id) == 0 }
+
   sections = study.localities.map(locality => Section { locality })
   Roster { study, sections }
 }
@@ -26,6 +31,12 @@ pub fn Roster.new(take study: Study) -> Roster {
 // The `require` holds of any volunteer who was read for the roster's study.
 pub fn Roster.add(edit self, volunteer: Volunteer) {
   require @study.rules.glossary.first_refused(volunteer.languages) is none
+  claim identical(@study, old @study)
+  claim every id: Id {
+    @times_listed(id) == (old self).times_listed(id) + Int(id == volunteer.id)
+  }
+
+  claim is_added_as(filing.file(@study, volunteer), volunteer.id, old self, self)
 
   match filing.file(@study, volunteer) {
     :core(locality) => @sections[@position_of(locality)].core.push(member(volunteer, []))
@@ -45,4 +56,41 @@ fn member(volunteer: Volunteer, questions: [Question]) -> Member {
     id: volunteer.id,
     questions: questions.map(question => question.wording(volunteer.timeline)),
   }
+}
+
+spec fn Roster.times_listed(self, id: Id) -> Int {
+  @sections.sum(section => times_among(section.core, id) + times_among(section.supplementary, id))
+    + times_among(@to_follow_up, id)
+    + times_among(@not_eligible, id)
+}
+
+spec fn times_among(members: [Member], id: Id) -> Int { members.count(member => member.id == id) }
+
+// No list has changed except one that the filing names.
+spec fn is_added_as(filed: Filing, id: Id, before: Roster, after: Roster) -> Bool {
+  (after.to_follow_up == before.to_follow_up
+      or (filed is :follow_up(questions)
+        and has_gained(before.to_follow_up, after.to_follow_up, id, questions)))
+    and (after.not_eligible == before.not_eligible
+      or (filed is :not_eligible and has_gained(before.not_eligible, after.not_eligible, id, [])))
+    and after.sections.size == before.sections.size
+    and every at, now in after.sections {
+      was = before.sections[at]
+      (now.core == was.core
+          or (filed is :core(place)
+            and place == now.locality
+            and has_gained(was.core, now.core, id, [])))
+        and (now.supplementary == was.supplementary
+          or (filed is :supplementary(place, questions)
+            and place == now.locality
+            and has_gained(was.supplementary, now.supplementary, id, questions)))
+    }
+}
+
+// The list has one more member, at its end, with a line for each of these questions.
+spec fn has_gained(before: [Member], after: [Member], id: Id, questions: [Question]) -> Bool {
+  after.size == before.size + 1
+    and before.is_prefix_of(after)
+    and after[before.size].id == id
+    and after[before.size].questions.size == questions.size
 }
