@@ -57,6 +57,14 @@ assert screened.count(": core speaker (childhood months: 144; months away since:
 assert screened.count(": follow up, core or supplementary (childhood months: 61 to 120;") == VOLUNTEERS
 assert run("months", survey).count("Morocco (childhood months: 144; months in all: 673 to 792)") == VOLUNTEERS
 
+# Each is filed under their province, in the file's order, and nobody under a village.
+expected = []
+for p in range(PROVINCES):
+    core = [f"  v{number}: core speaker" for number in range(p, VOLUNTEERS, PROVINCES)]
+    expected += [f"Province {p} ({len(core)} core, 0 supplementary)", *core,
+                 f"{village(p, 1)} (0 core, 0 supplementary)"]
+assert run("roster", survey).splitlines() == expected + ["To follow up (0)", "Not eligible (0)"]
+
 
 def traveler(number, trips, stayed):
     """Leaves one village for another province several times, and remembers only for how long."""
@@ -71,6 +79,7 @@ travelers = [traveler(number, 3, "1 year") for number in range(VOLUNTEERS)]
 undecided = ": follow up, core or supplementary (childhood months: 90 to 144; months away since: 0 to 54)"
 assert run("screen", travelers).count(undecided) == 2 * VOLUNTEERS
 assert run("months", travelers).count("(childhood months: 0 to 54; months in all: 18 to 54)") == 2 * VOLUNTEERS
+assert "To follow up (500)" in run("roster", travelers[:500])
 
 # Core allows 60 months away in all, so every way to place these 61 has to be ruled out.
 commuter = traveler(0, 61, "1 month") | {"born": "1906-01..1990"}
@@ -84,6 +93,7 @@ wanderer = volunteer(0) | {
 }
 assert "Province 0: core speaker (childhood months: 144; months away since: 0)" in run("screen", [wanderer])
 assert "Province 0 (childhood months: 144; months in all: 301 to 1272)" in run("months", [wanderer])
+assert "Province 0 (1 core, 0 supplementary)" in run("roster", [wanderer])
 
 # The same, with the widest birth that's allowed.
 ageless = wanderer | {"born": "1906-01..2026-01"}
@@ -91,7 +101,8 @@ assert "Province 0 (childhood months: 0 to 144; months in all: 0 to 1440)" in ru
 
 # A report that can't be written in full mustn't pass for a complete one.
 if os.path.exists("/dev/full"):
-    with open("/dev/full", "w") as full:
-        arguments = [os.environ["PROGRAM"], "screen", "study.json", "volunteers.json"]
-        lost = subprocess.run(arguments, stdout=full, stderr=subprocess.PIPE, text=True, timeout=120)
-    assert lost.returncode == 3 and "the output is incomplete" in lost.stderr, lost
+    for command in ("screen", "roster"):
+        with open("/dev/full", "w") as full:
+            arguments = [os.environ["PROGRAM"], command, "study.json", "volunteers.json"]
+            lost = subprocess.run(arguments, stdout=full, stderr=subprocess.PIPE, text=True, timeout=120)
+        assert lost.returncode == 3 and "the output is incomplete" in lost.stderr, lost
