@@ -33,6 +33,35 @@ they can't have spent any of their childhood there. To see the least and most ti
 
     tmp/speakers months examples/study.json examples/volunteers.json
 
+To list each locality's speakers, with each volunteer once:
+
+    tmp/speakers roster examples/study.json examples/volunteers.json
+
+```text
+Galaz (1 core, 0 supplementary)
+  amina: core speaker
+Taounate (1 core, 0 supplementary)
+  fatima: core speaker
+Fès (0 core, 0 supplementary)
+To follow up (1)
+  youssef
+    Ask: How many months, between 9 and 68, did you stay in France? (move 1)
+Not eligible (1)
+  driss
+```
+
+Someone whom `screen` calls a speaker anywhere is filed under one of those localities:
+
+1. Keep the localities where they're core, if there are any, and otherwise those where they're
+   supplementary.
+2. Drop any that contains another that was kept.
+3. Take the one whose least childhood months are highest. A tie goes to the first in `localities`.
+
+A supplementary speaker who might be core in another locality has those questions under their name.
+Anyone else is under "To follow up" if `screen` has a question for them, and otherwise under "Not
+eligible". Localities come in the study's order, and core speakers before supplementary ones.
+Otherwise volunteers keep the file's order. A refused account isn't listed or counted.
+
 The exit code is 1 if an account was refused (the others are still screened), 2 if a file or the
 command line can't be used, and 3 if output was lost. If the reader of a pipe quits, it's 141.
 
@@ -123,11 +152,13 @@ fn questions_for_youssef(study_json: Str) -> List<Text> {
 
 `judge` gives the verdict for one locality, `Timeline.split` the least and most months in one place,
 and `read_each` reads a whole file. A `FormMove` takes `stayed` too, and the question about it is
-`:length_of_stay(move)`. [speakers.stet](speakers.stet) lists all that you can call.
+`:length_of_stay(move)`. `file` says where the roster puts one volunteer. For a whole roster, start
+with `Roster.new(study)`, `add` each volunteer once, and read its lists or call `roster_text`.
+[speakers.stet](speakers.stet) lists all that you can call.
 
 The library refuses the same studies and forms as the command. To record an answer, change the form
 and read it again. It's a panic to build `Rules` that a study would be refused for, or to give
-`screen` or `judge` a volunteer with a language that the study's list lacks.
+`screen`, `judge`, `file` or `Roster.add` a volunteer with a language that the study's list lacks.
 
 ## Limits
 
@@ -171,8 +202,16 @@ they have been read:
   length is only asked of a stay outside the locality that surely lies within childhood or surely
   after it. A move is only dated if it begins or ends some other stay outside the locality, such as
   the first home, and never while a stay on either side of it has a length that could be asked for.
-- **Crashes.** `screen`, `judge` and `time_by_place` never panic on a volunteer who was read for
-  that study. That doesn't cover running out of memory.
+- **Filing.** `file` puts a speaker under a locality by the three steps above, apart from how a tie
+  is broken, and only in the class that `screen` gives them there. Anyone else is followed up with
+  exactly the questions that `screen` has, or isn't eligible if it has none. Nobody who might be
+  core anywhere is filed as less without a question, and nobody who might be a speaker is filed as
+  not eligible.
+- **The roster.** A new `Roster` lists nobody. Each `add` that returns lists that volunteer exactly
+  once more, at the end of the list that `file` names and with as many questions as it gives, and
+  changes no other list.
+- **Crashes.** `screen`, `judge`, `file` and `time_by_place` never panic on a volunteer who was read
+  for that study. That doesn't cover running out of memory.
 
 These are proved of reading, for the calls that return:
 
@@ -196,9 +235,12 @@ These are only tested:
   which stay is at fault.
 - Which of the open questions is asked, its wording and the range in it, the printed reports and the
   exit codes.
+- Which locality wins a tie, that the command adds each accepted volunteer to the roster once, and
+  the printed roster, with its counts and the order of its questions. test/roster.py compares it
+  with a tally of what `screen` prints for 18,000 random accounts.
 - That true answers end in the true verdict. [src/interviews.tests](src/interviews.tests) generates
   lives, and answers the printed questions until four localities are decided.
-- That reading and printing don't crash.
+- That reading, building a roster and printing don't crash.
 
 The limits on a field, such as that a language isn't blank, are checked at run time as it's read.
 Months and verdicts are also compared with a model that lists every possible life, and
