@@ -169,51 +169,51 @@ and read it again. It's a panic to build `Rules` that a study would be refused f
 
 ## What's proved, and what's tested
 
-[src/truth.stet](src/truth.stet) defines the terms of the proofs, by counting the months of a real
-life one at a time. These are proved for every study and account, with or without lengths, once
-they have been read:
+The proofs count the months of a real life one at a time, as [src/truth.stet](src/truth.stet)
+defines. A life *fits* an account if the account allows its dates, lengths of stay, places and
+household languages. Languages that aren't recorded could be any.
 
-- **Verdicts.** Someone is a core speaker exactly when the core criteria hold however the rough
-  dates, lengths and places turn out. They are supplementary exactly when no one life would make
-  them core and those criteria surely hold, and not eligible exactly when no one life meets either
-  set. Everyone else gets a follow-up. Nobody is a speaker for a place where they never lived.
-- **Lengths.** Verdicts and months go only by lives in which every stay has a length that the
-  account allows. Giving a length to a stay that had none, unless the account is then refused, never
-  widens the months in a place or those of a stay, and never changes a verdict that needed no
-  follow-up.
-- **Criteria.** Someone who has never left a locality, and whose childhood is over, meets both
-  classes' criteria for residence there. If the two classes have the same criteria, nobody is a
+The rules below are proved for any study, and any volunteer who was read for that same study.
+The command sees to that, but the library doesn't check it. So if you change a study's `places`,
+read every volunteer again, or they may become speakers for the wrong place without warning.
+
+- **Verdicts.** Someone is a core speaker exactly when every life that fits meets the core criteria.
+  They are supplementary exactly when none meets the core criteria and all meet the supplementary
+  ones, and not eligible exactly when none meets either. Everyone else gets a follow-up. Nobody is a
+  speaker for a place where they never lived.
+- **Lengths.** Giving a length to a stay that had none never widens a range of months, and never
+  changes a verdict that needed no follow-up, unless the account is then refused.
+- **Criteria.** Someone who has had one home, in the locality, and whose childhood is over, meets
+  both classes' criteria for residence there. If the two classes have the same criteria, nobody is a
   supplementary speaker.
 - **Months.** The true time is never outside the least and the most that `screen`, `time_by_place`
-  and `Timeline.split` give, and each of those could really have happened. `screen` leaves out a
-  locality only if none of their childhood can have been spent there, and `time_by_place` leaves out
-  a place only if no month can have been.
+  and `Timeline.split` give, and both of those could really have happened. `screen` leaves out a
+  locality only if no childhood can have been spent there, and `time_by_place` leaves out a place
+  only if no month can have been.
 - **Provinces.** A province's least time is at least that of any two separate places in it together,
   and its most is never more than the volunteer can have lived.
-- **Languages.** Two names are one language exactly when one entry of the study's list has the
-  `spelling` of each, as src/truth.stet defines it. Swapping one of a language's names for another,
-  in a household or in the criteria, never changes a verdict. If the criteria name no language,
-  languages don't affect the verdict. If they name some, adding one that they don't name to a
-  household's recorded languages doesn't affect it either. Criteria that exclude a language are
-  never met by a household that lists it by any name, or whose languages aren't recorded.
-- **Questions.** A follow-up asks for languages that aren't recorded, for a date or a length that
-  has more than one possible answer, or for a home that's only known by a larger place around the
-  locality. So it never asks for a month, a length or languages that the account already gives. A
-  length is only asked of a stay outside the locality that surely lies within childhood or surely
-  after it. A move is only dated if it begins or ends some other stay outside the locality, such as
-  the first home, and never while a stay on either side of it has a length that could be asked for.
-- **Filing.** `file` puts a speaker under a locality by the three steps above, apart from how a tie
-  is broken, and only in the class that `screen` gives them there. Anyone else is followed up with
-  exactly the questions that `screen` has, or isn't eligible if it has none. Nobody who might be
-  core anywhere is filed as less without a question, and nobody who might be a speaker is filed as
-  not eligible.
-- **The roster.** A new `Roster` lists nobody. Each `add` that returns lists that volunteer exactly
-  once more, at the end of the list that `file` names and with as many questions as it gives, and
-  changes no other list.
-- **Crashes.** `screen`, `judge`, `file` and `time_by_place` never panic on a volunteer who was read
-  for that study. That doesn't cover running out of memory.
+- **Languages.** Two names are one language exactly when one entry of the study's list has both.
+  Swapping one of a language's names for another, in a household or in the criteria, never changes a
+  verdict. Nor does adding a language that the criteria don't name to a household's recorded ones.
+  If the criteria name no language, languages make no difference. Criteria that exclude a language
+  are never met by a household that lists it by any name, or whose languages aren't recorded.
+- **Questions.** A follow-up asks only for something unknown: languages that aren't recorded, a date
+  or a length with more than one possible answer, or a home that may or may not be in the locality.
+- **Length or date.** A length is asked only of a stay outside the locality that surely lies wholly
+  within childhood, or wholly after it. A move's date is asked only if it begins or ends some other
+  stay outside the locality, such as the first home, and never while the length of a stay on either
+  side of it could be asked instead.
+- **Filing.** `file` follows the roster's three steps, apart from how a tie is broken, and puts a
+  speaker only in the class that `screen` gives them there. Anyone else is followed up with exactly
+  `screen`'s questions, or isn't eligible if it has none. Nobody who might be core anywhere is filed
+  as less without a question, and nobody who might be a speaker is filed as not eligible.
+- **The roster.** A new `Roster` lists nobody. Each `add` that returns puts the volunteer at the end
+  of the list that `file` names, with as many questions as `file` gives, and changes no other list.
+  So someone who is added twice is listed twice.
+- **Crashes.** `screen`, `judge`, `file` and `time_by_place` never panic. That doesn't cover running
+  out of memory.
 
-These are proved of reading, for the calls that return:
+These are proved of `Study.from_json` and `Volunteer.from_form`, for the calls that return:
 
 - A study that's accepted has the childhood, the criteria, the languages and the two margins for
   "about" that its JSON gave.
@@ -221,25 +221,27 @@ These are proved of reading, for the calls that return:
   home is one of the study's places, or unknown. "About" adds the study's margin on each side of a
   birth, a move's date, an age or a length, down to zero, and nothing else gets that margin.
 - If a study's criteria name any language, every name in them and in its accepted forms is listed.
-- A form whose dates, lengths and places can be read is refused exactly when no life could fit it,
-  its birth may be more than 1,440 months before the interview, or the study has a list of languages
-  that lacks one of the form's.
+- A form whose dates, lengths and places can be read is refused in just three cases: no life fits
+  it, its `born` allows a month more than 120 years before the interview, or the study has a list of
+  languages that lacks one of the form's.
 
 These are only tested:
 
 - Which months a date such as `1980s` or a length such as `2 years` stands for, which place a name
   finds, and that places nest as they're listed. The proofs start from those answers.
-- That names which look alike are taken for the same place, language or id.
-- Reading the JSON and a study's localities, that a sound study is accepted, the refusals of unknown
-  fields, shared ids and a language that's listed twice, and what each refusal says, such as
-  which stay is at fault.
+- That names which look alike are taken for the same place, language or id. Some aren't, as
+  [REVIEWS.md](REVIEWS.md) shows.
+- Reading the JSON and a study's localities, and that a sound study is accepted.
+- The refusals of unknown fields, shared ids and a language that's listed twice, and what each
+  refusal says, such as which stay is at fault.
 - Which of the open questions is asked, its wording and the range in it, the printed reports and the
   exit codes.
 - Which locality wins a tie, that the command adds each accepted volunteer to the roster once, and
-  the printed roster, with its counts and the order of its questions. test/roster.py compares it
-  with a tally of what `screen` prints for 18,000 random accounts.
+  the printed roster, with its counts and its questions. test/roster.py compares it with a tally of
+  what `screen` prints for 18,000 random accounts, apart from the words of a speaker's questions.
 - That true answers end in the true verdict. [src/interviews.tests](src/interviews.tests) generates
-  lives, and answers the printed questions until four localities are decided.
+  lives, and answers the printed questions until four localities are decided. On the way, writing a
+  month in place of an age can reopen a verdict that was settled.
 - That reading, building a roster and printing don't crash.
 
 The limits on a field, such as that a language isn't blank, are checked at run time as it's read.
