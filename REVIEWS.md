@@ -55,3 +55,64 @@ unless they say otherwise.
 - **Vague places are slow, which README.md's limits don't say.** Take 150 localities and 10,000
   volunteers born "1960s", each with three undated stays of "1 year". `roster` took 6 seconds with
   the stays in "France", and 329 with them in "Morocco". With one stay, in the "1990s", it took 4.
+
+## 2027-01-07, a second review, at 2313683
+
+The code is as it was, so all of the above still stands. This review looked at whether a question is
+worth asking: every possible answer was given to the questions of some 25,000 generated accounts, and
+none was refused. It also tried nulls, repeated fields, odd numbers and encodings in both files,
+40,000 refusals, pipes, links and full disks, places that share a name at different depths, long
+lists of languages in the criteria, and a caller that builds forms from typed text. No wrong verdict
+or figure turned up.
+
+The inputs use the example study, and a birth in Fès in "1961-03" with an interview in "2026-05",
+unless they say otherwise.
+
+### Bugs, worst first
+
+1. **A volunteer is asked to date a short trip of known length, in place of the question that would
+   decide.** She has already said that she doesn't know when it was. Since a question that can't be
+   answered comes back, she stays under "To follow up" for good.
+   - Input: the moves `{"to": "France", "when": "unknown", "stayed": "3 months"}`,
+     `{"to": "Fès", "when": "unknown"}` and `{"to": "Morocco", "when": "2010-01"}`.
+   - Right: `Where in Morocco did you move to in 2010-01? (move 3)`. "Fès" makes her core and
+     "Casablanca" supplementary, whenever the trip was. NOTES.md says that the question is about what
+     "leaves the most months in doubt", which is 196 for that home and 3 for the trip. The ticket on
+     lengths (4ab2f90) keeps questions about a move's month only "where that matters".
+   - Got: `In which month between 1961-06 and 2010-01 did you move from France to Fès? (move 2)`, from
+     `screen` and `roster`. All 584 answers leave the verdict as it was, and lead to the question above.
+   - It hides a length too. Take a trip to France in the "1970s" for "1 month", and one to Casablanca
+     in the "1990s" for "2..5 years", each with a return at "unknown". She is asked to date the first,
+     though "30 months" or "40 months" for the second decides.
+2. **In the library, a form with the language "unknown" stops the caller's program.** The command
+   isn't affected.
+   - Input: a caller builds a `Form` as README.md's example does, with `languages: [typed]`, and
+     catches what `Volunteer.from_form` fails with. `typed` is "unknown" at run time, which is how a
+     date, a place or a length that isn't known is written. A blank language or id does the same.
+   - Right: that one form is refused, as the command refuses it. README.md says that "the library
+     refuses the same studies and forms as the command", and its list of panics doesn't have this one.
+   - Got: a panic as the `Form` is built, with exit 101: `The value doesn't meet its type's where
+     clause`. `stet check` gave the caller no warning of it.
+
+### For the owner to decide
+
+- **"Have you lived" means up to the interview, and doesn't say so.** Someone who moved to France in
+  "2023" is asked `How many months, between 29 and 40, have you lived in France?` If she came in
+  2023-09 and is asked in 2027-01, she truly says 40. That's accepted, and makes her supplementary.
+  At the interview it was 32, which is core.
+- **Someone who left for good isn't always asked when she left.** She moved to Casablanca in "1966",
+  and on to France in "1970". The month that she left Fès would decide. She is asked how many months
+  she stayed in Casablanca, and after 11 of the 23 answers, a second question. After "48 months" it's
+  the month of the move to France. Rule 16 of NOTES.md asks for this.
+- **A village can't be named by its province if a level lies between them.** List an Ouled Ali inside
+  Galaz, and one inside Fès. `Taounate/Ouled Ali`, as README.md writes it, "isn't one of the study's
+  places". If it's then added to Taounate, as README.md says to, Galaz loses a core speaker unnoticed.
+- **Two years written as "2008-09" are read as September 2008.** Away from "2008-09" to "2011-12",
+  she's supplementary with no question. With "2008..2009" and "2011..2012" she may be core.
+- **A study is accepted with its two classes swapped.** Someone who left Fès for good in "1967" is
+  then a core speaker. Nothing checks that core asks at least as much as supplementary.
+- **Asking for households that speak only Darija is slow with a long list of languages,** since every
+  other one has to be excluded. For 10,000 volunteers from Galaz, `roster` took 0.1 seconds with one
+  language excluded, 8 with 499, and 150 with 7,999.
+- **An account's unknown field isn't named,** though a study's is. With `"notes": "x"`, the refusal is
+  `"[0].*": isn't allowed here`.
