@@ -1,12 +1,5 @@
 # Notes
 
-## Open questions for the owner
-- Where should the roster put a supplementary speaker who might be core in another locality? Take
-  someone born in Galaz in 1961-03, who moved to Ourtzagh in 1967-03 and to France in 2023. She is
-  supplementary in Galaz, and may be core in Taounate. The roster's ticket files her under Galaz and
-  shows no question, which rule 2 forbids. For now she is listed and counted under Galaz, with the
-  question under her name. The other way to keep rule 2 is to put her under "To follow up".
-
 ## Rules that must always hold
 1. Nobody is a core or a supplementary speaker unless those criteria hold however their rough dates,
    lengths and places turn out.
@@ -49,8 +42,8 @@
 - The first home is the one at birth. `moves` has to be given, even if it's empty.
 - A volunteer can qualify for several localities, such as a village and its province, but the roster
   files them under one.
-- On the roster, a supplementary speaker has only the questions that could make them core, and a
-  core speaker has none.
+- A supplementary speaker who might be core elsewhere is listed and counted under their locality.
+  They have only the questions that could make them core, and a core speaker has none.
 - Languages belong to the household as a whole, and not to one home. An empty list in an account
   means that they aren't known.
 - A name can't be on the list of languages twice even within one entry.
