@@ -103,3 +103,45 @@ test "a caller who repeats a locality still has each speaker listed once" {
   roster = roster_of(study, Volunteer.from_form(study, nadia))
   expect roster.sections.map(section => section.core.size) == [0, 0, 1, 0]
 }
+
+fn native(study: Study, id: Str, first_home: Str) -> Volunteer {
+  Volunteer.from_form(study, Form { ..nadia, id, born: "1961-03", first_home })
+}
+
+fn core_localities(study: Study, volunteer: Volunteer) -> List<Text> {
+  screen(study, volunteer).filter(found => found.verdict == :core).map(found => found.locality.name)
+}
+
+fn with_villages(villages: [Str]) -> Study {
+  listings = villages.map(name => "\{\"name\": \"{name}\"}").join(", ")
+  Study.from_json(example.replace(`{"name": "Galaz"}, {"name": "Ourtzagh"}`, listings))
+}
+
+test "once a village is added or moved, volunteers are stopped until their forms are read again" {
+  study = if each(true, false) {
+    with_villages(["Bni Oulid", "Galaz", "Ourtzagh"])
+  } else {
+    with_villages(["Ourtzagh", "Galaz"])
+  }
+
+  galaz = study.gazetteer.find("Galaz")
+  (id, home, localities): (Str, Str, List<Text>) =
+    each(("omar", "Ourtzagh", ["Taounate"]), ("said", "Galaz", ["Galaz", "Taounate"]))
+  earlier = native(Study.from_json(example), id, home)
+  sim.allow_panics(6)
+  expect tasks.isolated(() => core_localities(study, earlier)) fails StopReport { .. }
+  expect tasks.isolated(() => judge(study.rules, earlier, galaz)) fails StopReport { .. }
+  expect tasks.isolated(() => file(study, earlier)) fails StopReport { .. }
+  expect tasks.isolated(() => roster_of(study, earlier)) fails StopReport { .. }
+  expect tasks.isolated(() => time_by_place(study, earlier)) fails StopReport { .. }
+  expect tasks.isolated(() => earlier.timeline.split(galaz, Stage {})) fails StopReport { .. }
+
+  expect core_localities(study, native(study, id, home)) == localities
+}
+
+test "a study with the same places takes volunteers who were read earlier" {
+  first = Study.from_json(example)
+  study = Study.from_json(example.replace(`"Galaz", "Taounate", "Fès"`, `"Ourtzagh", "Galaz"`))
+  expect core_localities(study, native(first, "omar", "Ourtzagh")) == ["Ourtzagh"]
+  expect core_localities(study, native(first, "said", "Galaz")) == ["Galaz"]
+}
