@@ -32,6 +32,7 @@ pub type LanguageListing = languages.LanguageListing
 pub type Gazetteer = places.Gazetteer
 pub type Place = places.Place
 pub type Address = places.Address
+pub type Edition = places.Edition
 pub type PlaceError = places.PlaceError
 
 // A volunteer, which `Volunteer.from_form` or `read_each` reads.

@@ -1,5 +1,6 @@
 // A study's nested places, and how to find one by its name.
 import json { Json }
+import sha256
 import unicode
 import ./names
 
@@ -10,13 +11,22 @@ pub data Listing is Json { name: Text, contains: List<Listing> = [] }
 // another if its address begins with the other's.
 pub type Address = List<Int>
 
+// A digest of all of a study's places, with their order and their nesting. The same address may
+// stand for another place in another edition.
+pub type Edition = [u8; 32]
+
 // `name` is the shortest way to write the place that fits no other.
-pub data Place { name: Text, address: Address }
+pub data Place { name: Text, address: Address, edition: Edition? = none }
 
 // Every place lies inside this one, so a home there may have been anywhere.
 pub fn Place.unknown() -> Place { Place { name: "unknown", address: [] } }
 
 pub fn Place.is_unknown(self) -> Bool { @address.is_empty() }
+
+// The unknown place is the same in every edition.
+internal fn Place.belongs_to(self, edition: Edition?) -> Bool {
+  @is_unknown() or @edition == edition
+}
 
 // The other place lies inside this one, at any depth. No place surrounds itself.
 internal fn Place.surrounds(self, other: Place) -> Bool {
@@ -27,6 +37,8 @@ internal fn Place.surrounds(self, other: Place) -> Bool {
 pub type Presence = inside | unsure | outside
 
 internal fn Place.presence_in(self, area: Place) -> Presence {
+  proved require area.is_unknown() or @belongs_to(area.edition)
+
   if @address.starts_with(area.address) { return :inside }
   if area.address.starts_with(@address) { :unsure } else { :outside }
 }
@@ -51,24 +63,29 @@ pub PlaceError is Shown {
 pub type Gazetteer {
   pub readonly places: List<Place>,  // Each is followed by the places inside it.
   matches: Map<Text, List<Size>>,    // The positions of the places that each `key` could mean.
+  internal readonly edition: Edition,
 }
+  claim every place in @places { place.edition == @edition }
 
 internal fn Gazetteer.new(listings: [Listing]) -> Gazetteer {
   var places = List<Place>()
   add_places(edit places, listings, Place { name: "", address: [] })
 
+  full_keys = places.map(place => key(place.name))
   var matches = Map<Text, List<Size>>()
   for position, place in places {
-    if matches.has(key(place.name)) { fail PlaceError.listed_twice(place.name) }
+    if matches.has(full_keys[position]) { fail PlaceError.listed_twice(place.name) }
     for name in ways_to_write(place.name) { matches.get_or_insert(key(name), []).push(position) }
   }
 
+  edition = sha256.sha256(json.encode(full_keys))
   for edit place in places {
+    place.edition = edition
     place.name = ways_to_write(place.name).first_where(name => matches.get(key(name))?.size == 1)
       else panic("no two places have the same full name")
   }
 
-  Gazetteer { places, matches }
+  Gazetteer { places, matches, edition }
 }
 
 // Finds a place by its name, as in "Galaz". Where several share one, the places around it tell them

@@ -3,7 +3,7 @@ import ./criteria { Criteria }
 import ./dates
 import ./languages { Glossary, Language, LanguageListing }
 import ./lengths
-import ./places { Place }
+import ./places { Gazetteer, Listing, Place }
 import ./study { Childhood, Rules }
 import ./timeline { Account, Move, Timeline }
 
@@ -16,7 +16,16 @@ pub table Spot | address: List<Int> {
   unknown      | []
 }
 
-pub fn Spot.place(self) -> Place { Place { name: @name, address: @address } }
+pub const sample_gazetteer = Gazetteer.new([
+  Listing { name: "taounate", contains: [Listing { name: "galaz" }, Listing { name: "ourtzagh" }] },
+  Listing { name: "casablanca" },
+]) catch _ {
+  panic("the names differ")
+}
+
+pub fn Spot.place(self) -> Place {
+  Place { name: @name, address: @address, edition: sample_gazetteer.edition }
+}
 
 // The account of someone who was interviewed in January 2020.
 pub fn account_of(born: Str, first_home: Spot, moves: [(Str, Spot)]) -> Account {

@@ -1,8 +1,9 @@
 import random
 import ./languages { Language }
 import ./model { Sketch, SketchRules }
-import ./places { Gazetteer, Listing }
-import ./samples { Spot, glossary_of, sample_rules, timed_timeline_of, timeline_of }
+import ./samples {
+  Spot, glossary_of, sample_gazetteer, sample_rules, timed_timeline_of, timeline_of,
+}
 import ./timeline { Timeline }
 
 fn born_in_galaz(born: Str, moves: [(Str, Spot)]) -> Volunteer {
@@ -89,10 +90,8 @@ test "a no-break space inside a name doesn't make another language" {
 }
 
 fn study_of(rules: Rules, localities: [Spot]) -> Study {
-  villages: List<Listing> = [Listing { name: "galaz" }, Listing { name: "ourtzagh" }]
-  listings = [Listing { name: "taounate", contains: villages }, Listing { name: "casablanca" }]
   places = localities.map(spot => spot.place())
-  Study { gazetteer: Gazetteer.new(listings), localities: places, rules, about_years: 2 }
+  Study { gazetteer: sample_gazetteer, localities: places, rules, about_years: 2 }
 }
 
 test "a child of two villages is a core speaker for their province alone" {
