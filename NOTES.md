@@ -30,6 +30,7 @@
 17. Every accepted volunteer is on the roster exactly once, and each count matches the people under
     its heading.
 18. Nobody is listed under a locality in a class that `screen` doesn't give them there.
+19. No change to a study's places makes anyone a speaker for a place where they never lived.
 
 ## Other rules
 - Days are ignored. A birthday or a move counts from the start of its month, and the month of the
@@ -58,6 +59,7 @@
 - If the dates of an account fit and its lengths don't, the refusal names the first stay that can't
   fit with the dates and the lengths before it.
 - A slash at the start of a place's name, as in `/Safi`, picks the one at the top of the listings.
+- Retyping a place's name in a way that names ignore, such as its case, isn't a change of places.
 - All the accounts that share an id are refused. Ids are compared as names are, except that case
   counts.
 - A field that's unknown, or written twice, is refused in either file.

@@ -157,8 +157,17 @@ with `Roster.new(study)`, `add` each volunteer once, and read its lists or call 
 [speakers.stet](speakers.stet) lists all that you can call.
 
 The library refuses the same studies and forms as the command. To record an answer, change the form
-and read it again. It's a panic to build `Rules` that a study would be refused for, or to give
-`screen`, `judge`, `file` or `Roster.add` a volunteer with a language that the study's list lacks.
+and read it again. It's a panic to build `Rules` that a study would be refused for, or a `Study`
+whose localities come from one with other places.
+
+Keep the forms, since some changes to a study mean that they must be read again:
+
+| If you change | A volunteer who was read earlier |
+|-|-|
+| `places`, by adding, removing, renaming, moving or reordering any | Must be read again. It's a panic to give them to `screen`, `judge`, `file`, `Roster.add`, `time_by_place` or `Timeline.split` with the new study or its places, unless all their homes are unknown. `volunteer.has_homes_in(study)` is false for just those volunteers. Start a new `Roster` too. |
+| `languages` | Must be read again if the list lacks one of theirs. It's a panic to give such a volunteer to `screen`, `judge`, `file` or `Roster.add`. |
+| `about_years` or `about_stay_months` | Must be read again, or they keep the old margins. Nothing stops them. |
+| `localities`, `childhood` or the criteria | Can be used as they are. |
 
 ## Limits
 
@@ -173,9 +182,7 @@ The proofs count the months of a real life one at a time, as [src/truth.stet](sr
 defines. A life *fits* an account if the account allows its dates, lengths of stay, places and
 household languages. Languages that aren't recorded could be any.
 
-The rules below are proved for any study, and any volunteer who was read for that same study.
-The command sees to that, but the library doesn't check it. So if you change a study's `places`,
-read every volunteer again, or they may become speakers for the wrong place without warning.
+The rules below are proved for any study, and any volunteer who was read for it.
 
 - **Verdicts.** Someone is a core speaker exactly when every life that fits meets the core criteria.
   They are supplementary exactly when none meets the core criteria and all meet the supplementary
@@ -210,6 +217,9 @@ read every volunteer again, or they may become speakers for the wrong place with
 - **The roster.** A new `Roster` lists nobody. Each `add` that returns puts the volunteer at the end
   of the list that `file` names, with as many questions as `file` gives, and changes no other list.
   So someone who is added twice is listed twice.
+- **Changed places.** Each place carries a SHA-256 digest of its study's places. A volunteer's home
+  is never compared with a place that has another digest: the call is stopped first. A study with
+  the same digest never stops them on account of its places.
 - **Crashes.** `screen`, `judge`, `file` and `time_by_place` never panic. That doesn't cover running
   out of memory.
 
@@ -229,6 +239,8 @@ These are only tested:
 
 - Which months a date such as `1980s` or a length such as `2 years` stands for, which place a name
   finds, and that places nest as they're listed. The proofs start from those answers.
+- That the digest changes when a study's places do, and only then.
+  [src/editions.tests](src/editions.tests) edits them at random, and tries every call.
 - That names which look alike are taken for the same place, language or id. Some aren't, as
   [REVIEWS.md](REVIEWS.md) shows.
 - Reading the JSON and a study's localities, and that a sound study is accepted.

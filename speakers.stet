@@ -69,9 +69,11 @@ pub fn read_each<E>(study: Study, source: [u8], visit: fn(Entry) fails E) fails 
 }
 
 // Gives a finding for each of the study's localities in which the volunteer may have lived as a
-// child. They aren't eligible for the others. Here and below, the `require` holds of any
-// volunteer who was read for this study, and stops one whose languages were changed unchecked.
+// child. They aren't eligible for the others. Here and below, each `require` holds of any
+// volunteer who was read for this study. They stop one who was read for other places, or whose
+// languages were changed unchecked.
 pub fn screen(study: Study, volunteer: Volunteer) -> List<Finding> {
+  require volunteer.has_homes_in(study)
   require study.rules.glossary.first_refused(volunteer.languages) is none
   claim never panics
   claim result == screening.screen(study, volunteer)
@@ -81,6 +83,7 @@ pub fn screen(study: Study, volunteer: Volunteer) -> List<Finding> {
 
 // Gives the verdict for one locality.
 pub fn judge(rules: Rules, volunteer: Volunteer, locality: Place) -> Verdict {
+  require volunteer.timeline.is_comparable_to(locality)
   require rules.glossary.first_refused(volunteer.languages) is none
   claim never panics
   claim result == screening.judge(rules, volunteer, locality)
@@ -90,6 +93,7 @@ pub fn judge(rules: Rules, volunteer: Volunteer, locality: Place) -> Verdict {
 
 // Says where the roster puts a volunteer, which is under one locality at most.
 pub fn file(study: Study, volunteer: Volunteer) -> Filing {
+  require volunteer.has_homes_in(study)
   require study.rules.glossary.first_refused(volunteer.languages) is none
   claim never panics
   claim result == filing.file(study, volunteer)
@@ -99,6 +103,7 @@ pub fn file(study: Study, volunteer: Volunteer) -> Filing {
 
 // Gives the least and the most months in each place where the volunteer may have spent one.
 pub fn time_by_place(study: Study, volunteer: Volunteer) -> List<TimeSpent> {
+  require volunteer.has_homes_in(study)
   claim never panics
   claim result == screening.time_by_place(study, volunteer)
 

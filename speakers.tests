@@ -145,3 +145,17 @@ test "a study with the same places takes volunteers who were read earlier" {
   expect core_localities(study, native(first, "omar", "Ourtzagh")) == ["Ourtzagh"]
   expect core_localities(study, native(first, "said", "Galaz")) == ["Galaz"]
 }
+
+test "a study can't take its localities from one with other places" {
+  (first, second) = (Study.from_json(example), with_villages(["Ourtzagh", "Galaz"]))
+  sim.allow_panics(1)
+  expect tasks.isolated(() => Study { ..second, localities: first.localities }) fails StopReport {
+    ..,
+  }
+}
+
+test "retyping a place's name doesn't stop those who were read earlier" {
+  study = with_villages([" GALAZ", "Ourtzagh\u{200f}"])
+  expect core_localities(study, native(Study.from_json(example), "said", "Galaz"))
+    == ["GALAZ", "Taounate"]
+}

@@ -14,6 +14,7 @@ pub type Filing =
   | not_eligible
 
 pub fn file(study: Study, volunteer: Volunteer) -> Filing {
+  proved require volunteer.has_homes_in(study)
   claim never panics
   claim is_filed_rightly(result, screening.screen(study, volunteer))
 

@@ -22,6 +22,7 @@ pub proof fn speakers_lived_there(
   locality: Place,
   truth: Truth,
 ) {
+  require volunteer.timeline.is_comparable_to(locality)
   require fits(truth, volunteer.timeline.account)
   claim if judge(rules, volunteer, locality) is :core | :supplementary {
     any month in birth_of(truth)..interview_of(truth) { lived_in(truth, locality.address, month) }
@@ -29,6 +30,25 @@ pub proof fn speakers_lived_there(
 
   as_child = Stage { from_age: rules.childhood.from_age, until_age: rules.childhood.until_age }
   counted_month_exists(truth, locality.address, as_child, interview_of(truth))
+}
+
+// A volunteer who named any home gets past the calls' `require` exactly when the study has the
+// edition of places that they were read for, whatever else has changed.
+pub proof fn other_places_are_never_used(
+  earlier: Study,
+  later: Study,
+  form: Form,
+  home: Size,
+  area: Place,
+) {
+  require home <= form.moves.size and later.gazetteer.places.has(area) and area.address.size > 0
+
+  spec is_unchanged = later.gazetteer.edition == earlier.gazetteer.edition
+  claim if Volunteer.from_form(earlier, form) returns volunteer
+      and said_address(volunteer.timeline.account, home).size > 0 {
+    volunteer.has_homes_in(later) == is_unchanged
+      and volunteer.timeline.is_comparable_to(area) == is_unchanged
+  }
 }
 
 // No verdict rests on a life that's longer than people live.
@@ -57,6 +77,7 @@ pub proof fn a_length_widens_nothing(
   stage: Stage,
   home: Size,
 ) {
+  require before.is_comparable_to(area)
   require adds_lengths(before.account, after.account) and home <= before.account.moves.size
   claim if before.split(area, stage) returns wide and after.split(area, stage) returns narrow {
     is_inside(narrow.there, wide.there) and is_inside(narrow.away, wide.away)
@@ -76,6 +97,7 @@ pub proof fn a_length_overturns_nothing(
   after: Volunteer,
   locality: Place,
 ) {
+  require before.timeline.is_comparable_to(locality)
   require adds_lengths(before.timeline.account, after.timeline.account)
   require after.languages == before.languages
   claim if judge(rules, before, locality) returns decided
@@ -105,6 +127,7 @@ pub proof fn repeated_criteria_leave_no_supplementary(
   volunteer: Volunteer,
   locality: Place,
 ) {
+  require volunteer.timeline.is_comparable_to(locality)
   require rules.supplementary == rules.core
   claim judge(rules, volunteer, locality) is :core | :follow_up(:core_or_less, _) | :not_eligible
 }
@@ -118,6 +141,8 @@ pub proof fn villages_count_once(
   second: Place,
   stage: Stage,
 ) {
+  require known.is_comparable_to(province)
+  require known.is_comparable_to(first) and known.is_comparable_to(second)
   require province.address.is_prefix_of(first.address)
   require province.address.is_prefix_of(second.address)
   require not first.address.is_prefix_of(second.address)
@@ -143,6 +168,8 @@ pub proof fn villages_count_once(
 // Nobody is asked again for an answer that's written in their account. An account has only so many
 // dates, lengths and homes, so the questions come to an end.
 pub proof fn answers_are_not_asked_for_again(rules: Rules, volunteer: Volunteer, locality: Place) {
+  require volunteer.timeline.is_comparable_to(locality)
+
   spec account = volunteer.timeline.account
   claim if judge(rules, volunteer, locality) is :follow_up(_, question) {
     match question {
@@ -165,6 +192,7 @@ pub proof fn unnamed_languages_are_ignored(
   locality: Place,
   languages: List<Language>,
 ) {
+  require volunteer.timeline.is_comparable_to(locality)
   require names_no_language(rules.core) and names_no_language(rules.supplementary)
 
   spec before = judge(rules, volunteer, locality)
@@ -198,6 +226,7 @@ pub proof fn an_unnamed_language_changes_nothing(
   more: List<Language>,
   extra: Language,
 ) {
+  require volunteer.timeline.is_comparable_to(locality)
   require volunteer.languages.size > 0 and more == volunteer.languages + [extra]
   require not names(rules.core, rules.glossary, extra)
     and not names(rules.supplementary, rules.glossary, extra)
@@ -219,6 +248,7 @@ pub proof fn any_listed_name_will_do(
   languages: List<Language>,
   locality: Place,
 ) {
+  require volunteer.timeline.is_comparable_to(locality)
   require reworded.childhood == rules.childhood and identical(reworded.glossary, rules.glossary)
   require ask_the_same(rules.core, reworded.core, rules.glossary)
   require ask_the_same(rules.supplementary, reworded.supplementary, rules.glossary)
@@ -248,6 +278,8 @@ pub proof fn only_listed_names_are_judged(study: Study, form: Form) {
 
 // A study that excludes a language gets no speaker who listed it, or who was never asked.
 pub proof fn exclusions_are_kept(rules: Rules, volunteer: Volunteer, locality: Place) {
+  require volunteer.timeline.is_comparable_to(locality)
+
   spec verdict = judge(rules, volunteer, locality)
   spec asked = if verdict is :core { rules.core } else { rules.supplementary }
   claim if verdict is :core | :supplementary {
@@ -261,6 +293,8 @@ pub proof fn exclusions_are_kept(rules: Rules, volunteer: Volunteer, locality: P
 
 // Nobody is recorded for a locality whose criteria they may turn out to miss.
 pub proof fn filed_speakers_qualify(study: Study, volunteer: Volunteer) {
+  require volunteer.has_homes_in(study)
+
   spec rules = study.rules
   claim match filing.file(study, volunteer) {
     :core(place) =>
@@ -274,6 +308,7 @@ pub proof fn filed_speakers_qualify(study: Study, volunteer: Volunteer) {
 // Nobody who might be a core speaker anywhere is filed as less without a question, and nobody who
 // might be a speaker of either class is turned away.
 pub proof fn filing_overlooks_nobody(study: Study, volunteer: Volunteer, locality: Place) {
+  require volunteer.has_homes_in(study)
   require study.localities.has(locality)
 
   spec rules = study.rules

@@ -25,6 +25,7 @@ pub type Question =
 // Languages come first, since they're easy to answer. Then comes the birth, if most answers to that
 // would settle the matter.
 pub fn choose(asked: Criteria, rules: Rules, volunteer: Volunteer, locality: Place) -> Question {
+  proved require volunteer.timeline.is_comparable_to(locality)
   proved require may_qualify(volunteer, locality.address, asked, rules)
   proved require not surely_qualifies(volunteer, locality.address, asked, rules)
   claim never panics

@@ -28,8 +28,9 @@ pub fn Roster.new(take study: Study) -> Roster {
   Roster { study, sections }
 }
 
-// The `require` holds of any volunteer who was read for the roster's study.
+// Each `require` holds of any volunteer who was read for the roster's study.
 pub fn Roster.add(edit self, volunteer: Volunteer) {
+  require volunteer.has_homes_in(@study)
   require @study.rules.glossary.first_refused(volunteer.languages) is none
   claim identical(@study, old @study)
   claim every id: Id {

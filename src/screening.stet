@@ -29,6 +29,7 @@ pub data Finding { locality: Place, verdict: Verdict, residence: Residence }
 // Gives a finding for each of the study's localities in which the volunteer may have lived as a
 // child, in the study's order. They aren't eligible for the others.
 pub fn screen(study: Study, volunteer: Volunteer) -> List<Finding> {
+  proved require volunteer.has_homes_in(study)
   claim never panics
 
   spec account = volunteer.timeline.account
@@ -50,6 +51,7 @@ pub fn screen(study: Study, volunteer: Volunteer) -> List<Finding> {
 }
 
 fn finding(rules: Rules, volunteer: Volunteer, locality: Place) -> Finding? {
+  proved require volunteer.timeline.is_comparable_to(locality)
   claim is_right(result?.verdict else :not_eligible, rules, volunteer, locality.address)
   claim match result {
     some(found) => found.locality == locality
@@ -71,6 +73,7 @@ fn finding(rules: Rules, volunteer: Volunteer, locality: Place) -> Finding? {
 }
 
 pub fn judge(rules: Rules, volunteer: Volunteer, locality: Place) -> Verdict {
+  proved require volunteer.timeline.is_comparable_to(locality)
   claim never panics
   claim is_right(result, rules, volunteer, locality.address)
   claim asks_nothing_known(result, volunteer, locality.address)
@@ -94,6 +97,7 @@ pub fn judge(rules: Rules, volunteer: Volunteer, locality: Place) -> Verdict {
 }
 
 fn outlook(asked: Criteria, rules: Rules, volunteer: Volunteer, locality: Place) -> Outlook {
+  proved require volunteer.timeline.is_comparable_to(locality)
   claim never panics
   claim (result == :met) == surely_qualifies(volunteer, locality.address, asked, rules)
   claim (result != :missed) == may_qualify(volunteer, locality.address, asked, rules)
@@ -175,6 +179,7 @@ pub data TimeSpent { place: Place, childhood: Range, lifetime: Range }
 
 // Covers each of the study's places in which the volunteer may have spent a month.
 pub fn time_by_place(study: Study, volunteer: Volunteer) -> List<TimeSpent> {
+  proved require volunteer.has_homes_in(study)
   claim never panics
 
   spec account = volunteer.timeline.account
@@ -192,6 +197,7 @@ pub fn time_by_place(study: Study, volunteer: Volunteer) -> List<TimeSpent> {
 }
 
 fn time_in(place: Place, childhood: Childhood, known: Timeline) -> TimeSpent? {
+  proved require known.is_comparable_to(place)
   claim match result {
     some(time) => time.place == place and is_true_time(time, known.account, childhood)
     none => was_never_there(known.account, place.address, Stage {})

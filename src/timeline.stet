@@ -6,7 +6,7 @@ part proofs/dates, proofs/months, proofs/extremes, proofs/splits
 
 import ./dates { Month, Range, Remembered, When, last_month }
 import ./lengths { Length, endless }
-import ./places { Address, Place, Presence }
+import ./places { Address, Edition, Place, Presence }
 import ./routes { Route, counted, follows, gains, is_lived, is_most, is_valid }
 import ./truth {
   Truth, agrees, allows, birth_of, can_happen, could_be_in_month, could_have_lasted, months_in,
@@ -33,8 +33,18 @@ fn Account.lengths(self) -> List<Length> {
   [any_length] + @moves.map(move => move.stayed else any_length)
 }
 
+// Every home was found among this edition of a study's places, or is unknown.
+internal fn Account.belongs_to(self, edition: Edition?) -> Bool {
+  @first_home.belongs_to(edition) and @moves.all(move => move.to.belongs_to(edition))
+}
+
+fn Account.is_comparable_to(self, area: Place) -> Bool {
+  area.is_unknown() or @belongs_to(area.edition)
+}
+
 // Says for each home whether it was in the area.
 pub fn Account.presences(self, area: Place) -> List<Presence> {
+  proved require @is_comparable_to(area)
   claim are_presences(result, self, area.address)
 
   List.filled_by(@moves.size + 1, number => @home(number).presence_in(area))
@@ -42,6 +52,7 @@ pub fn Account.presences(self, area: Place) -> List<Presence> {
 
 // A quick test that spares counting months for most of a large study's places.
 pub fn Account.was_never_in(self, area: Place) -> Bool {
+  proved require @is_comparable_to(area)
   claim if result {
     every truth: Truth {
       every stage: Stage {
@@ -412,9 +423,13 @@ internal fn Timeline.route(self, life: Life, presences: [Presence], skipped: Pre
   Route { dates: life.dates, lengths: @lengths, presences, skipped }
 }
 
+// The area is from a study with the same places as the one that the account was read for.
+pub fn Timeline.is_comparable_to(self, area: Place) -> Bool { @account.is_comparable_to(area) }
+
 // The least and the most months of a stage that were spent in an area, and away from it, whatever
 // the month of birth.
 pub fn Timeline.split(self, area: Place, stage: Stage) -> Split {
+  require @is_comparable_to(area)
   claim never panics
 
   // However the rough dates and places turn out, the true months are in these ranges.

@@ -17,6 +17,11 @@ pub type Id = Text where not names.plain(it).is_empty(), "can't be blank"
 // `languages` is empty if the household's languages haven't been recorded.
 pub data Volunteer { id: Id, timeline: Timeline, languages: List<Language> }
 
+// The form was read for a study with the same places. If not, it has to be read again.
+pub fn Volunteer.has_homes_in(self, study: Study) -> Bool {
+  @timeline.account.belongs_to(study.gazetteer.edition)
+}
+
 // An account as the interviewer wrote it down.
 pub data Form is Json {
   id: Id,
@@ -74,6 +79,7 @@ pub fn Volunteer.from_form(study: Study, form: Form) -> Volunteer fails Problem 
   claim if succeeds { result.id == form.id and result.languages == form.languages }
   claim if succeeds { has_allowed_languages(form, study.rules.glossary) }
   claim if succeeds { study.rules.glossary.first_refused(result.languages) is none }
+  claim if succeeds { result.has_homes_in(study) }
   claim if succeeds { is_written_on(form, result.timeline.account, study) }
 
   // A form that can be understood is refused exactly when it contradicts itself, or allows a life
