@@ -429,10 +429,19 @@ test "a stay within childhood, or after it, is asked about by its length" with s
       in_fes(undecided, "144", "30 to 42"),
       "Ask: How many months, between 6 and 18, did you stay in France? (move 3)",
     ]
-    expect report_on(mover([`{"to": "France", "when": "2023"}`])) == [
-      in_fes(undecided, "144", "29 to 40"),
-      "Ask: How many months, between 29 and 40, have you lived in France? (move 1)",
-    ]
+  })
+}
+
+test "the question about the last home gives the month of the interview" with scenarios {
+  with_examples(() => {
+    form = mover([`{"to": "France", "when": "2023"}`])
+    question =
+      "Ask: How many months, between 29 and 40, had you lived in France by 2026-05? (move 1)"
+    expect report_on(form)
+      == [in_fes("follow up, core or supplementary", "144", "29 to 40"), question]
+    expect report_on(form, "roster").has(question)
+    expect report_on(mover([stay("France", "2023", "32 months")]))
+      == [in_fes("core speaker", "144", "32")]
   })
 }
 
@@ -550,7 +559,7 @@ test "a supplementary speaker who might be core is listed with the question" wit
       == [
         "Galaz (0 core, 1 supplementary)",
         "  a: supplementary speaker",
-        "    Ask: How many months, between 29 and 40, have you lived in France? (move 2)",
+        "    Ask: How many months, between 29 and 40, had you lived in France by 2026-05? (move 2)",
         nobody_in_taounate,
         nobody_in_fes,
       ] + nobody_else
