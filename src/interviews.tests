@@ -2,6 +2,7 @@
 // only the printed report asks what it says to, until nothing is left to ask.
 import json
 import random
+import ./dates
 import ./languages { Language }
 import ./report
 import ./screening
@@ -222,21 +223,41 @@ fn written_home(form: Form, stay: Int) -> Text {
 
 // Returns the months that a question offers, once it's sure that they include the true one.
 fn offered_months(question: Str, truth: Str) -> Text {
-  dates = question.cut_text(" between ").1 else return "in {truth}"
-  (first, last) = (dates[..7], dates[12..19])
+  range = question.cut_text(" between ").1 else return "in {truth}"
+  (first, last) = (range[..7], range[12..19])
   expect first < last and first <= truth <= last
   "between {first} and {last}"
 }
 
+// A follow-up may come this long after the interview, and they're still in their last home then.
+const months_until_asked = 8
+
+// They count to the month that the question gives, or else until they left, or else to this day.
+fn Person.months_counted(self, question: Str, stay: Int) -> Int {
+  if question.contains(" by ") {
+    until = dates.read_month(between(question, " by ", "?")) else panic("that's a month")
+    return until - @start(stay)
+  }
+
+  @stays[stay].months + if stay == @stays.size - 1 { months_until_asked } else { 0 }
+}
+
 fn answer_length(question: Str, stay: Int, person: Person, edit form: Form) {
-  months = person.stays[stay].months
+  months = person.months_counted(question, stay)
+  expect months == person.stays[stay].months
+
   (least, most) = (between(question, "between ", " "), between(question, " and ", ","))
   expect least != most
   expect_among(months, "{least} to {most}")
 
-  verb = if stay == form.moves.size { "have you lived" } else { "did you stay" }
   home = written_home(form, stay)
-  expect question == "How many months, between {least} and {most}, {verb} in {home}? (move {stay})"
+  asked = if stay == form.moves.size {
+    "had you lived in {home} by {form.interviewed}"
+  } else {
+    "did you stay in {home}"
+  }
+
+  expect question == "How many months, between {least} and {most}, {asked}? (move {stay})"
   form.moves[stay - 1].stayed = "{months} months"
 }
 
