@@ -128,7 +128,9 @@ life meets all of its criteria, so a stay that may cross the end of childhood co
 limit or the other.
 
 If a stay outside the locality surely lies wholly within childhood, or wholly after it, a follow-up
-asks how long it lasted and not when it was. That's so even if the account has no `stayed`.
+asks how long it lasted and not when it was. That's so even if the account has no `stayed`. For the
+last home it gives the month of the interview, as in "had you lived in France by 2026-05?", so the
+answer is the same however much later it's asked.
 
 ## The library
 

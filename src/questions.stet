@@ -212,9 +212,16 @@ pub fn Question.wording(self, timeline: Timeline) -> Text {
     }
     :length_of_stay(move) => {
       Range { low, high } = timeline.length_of(move)
-      verb = if move == account.moves.size { "have you lived" } else { "did you stay" }
       place = account.home(move).name
-      "How many months, between {low} and {high}, {verb} in {place}? (move {move})"
+
+      // The last stay is counted until the interview, however much later this is asked.
+      stay = if move == account.moves.size {
+        "had you lived in {place} by {dates.month_text(account.interviewed)}"
+      } else {
+        "did you stay in {place}"
+      }
+
+      "How many months, between {low} and {high}, {stay}? (move {move})"
     }
     :place_of_home(0) => "{where_in(account.first_home)} was your first home?"
     :place_of_home(move) =>
