@@ -445,6 +445,43 @@ test "the question about the last home gives the month of the interview" with sc
   })
 }
 
+test "a short trip isn't dated while a home leaves more months in doubt" with scenarios {
+  with_examples(() => {
+    question = "Ask: Where in Morocco did you move to in 2010-01? (move 3)"
+    form = mover([trip("unknown", "3 months"), stay("Morocco", "2010-01")])
+    expect report_on(form)
+      == [in_fes("follow up, core or supplementary", "141 to 144", "0 to 199"), question]
+    expect report_on(form, "roster").has(question)
+    expect report_on(form.replace("3 months", "1 year"))[1..] == [question]
+
+    expect report_on(form.replace("Morocco", "Fès"))
+      == [in_fes("core speaker", "141 to 144", "0 to 3")]
+    expect report_on(form.replace("Morocco", "Casablanca"))
+      == [in_fes("supplementary speaker", "141 to 144", "196 to 199")]
+  })
+}
+
+fn after_two_trips(stayed: Str) -> List<Text> {
+  report_on(mover([
+    trip("1970s", "1 month"),
+    trip("1990s", stayed).replace("France", "Casablanca"),
+  ]))
+}
+
+test "a short trip is dated only once a longer one has its length" with scenarios {
+  with_examples(() => {
+    expect after_two_trips("2..5 years")[1..]
+      == ["Ask: How many months, between 18 and 66, did you stay in Casablanca? (move 3)"]
+    expect after_two_trips("30 months") == [in_fes("core speaker", "143 to 144", "30 to 31")]
+    expect after_two_trips("40 months")
+      == [in_fes("supplementary speaker", "143 to 144", "40 to 41")]
+    expect after_two_trips("36 months") == [
+      in_fes("follow up, core or supplementary", "143 to 144", "36 to 37"),
+      "Ask: In which month between 1970-02 and 1980-01 did you move from France to Fès? (move 2)",
+    ]
+  })
+}
+
 // Both commands refuse an account with these moves, and go on to the next.
 fn expect_refused(moves: [Text], reason: Str) {
   ran = run_on(each("screen", "months"), example_study, [mover(moves), nadia("[]", "other")])
