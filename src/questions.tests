@@ -108,6 +108,63 @@ test "a stay of no months isn't asked about" {
   ]) == "How many months, between 36 and 37, did you stay in casablanca? (move 3)"
 }
 
+type Step = (Text, Spot, Text)
+
+// A home or a length that leaves this many months in doubt, from the start of a year.
+fn vague_stay(year: Int, doubt: Int, is_vague_home: Bool) -> List<Step> {
+  if is_vague_home {
+    return [("{year}-01", :taounate, "{doubt} months"), ("unknown", :galaz, "unknown")]
+  }
+
+  [("{year}-01", :casablanca, "1..{1 + doubt} months"), ("unknown", :galaz, "unknown")]
+}
+
+// From 1985 to 2000 they lived in one place, but for some undated stays in a row in another.
+fn with_detour(base: Spot, detour: Spot, lengths: [Range]) -> List<Step> {
+  var steps: List<Step> = [("1985-01", base, "unknown")]
+  for length in lengths {
+    steps.push(("unknown", detour, "{length.low}..{length.high} months"))
+  }
+
+  steps + [("unknown", base, "unknown"), ("2000-01", :galaz, "unknown")]
+}
+
+test "a trip or a visit home is dated exactly when nothing is in more doubt than it can have lasted" (
+  seed: Int,
+) {
+  var rng = random.new(seed)
+  lengths = List.filled_by(1 + rng.below(3), _ => {
+    low = 1 + rng.below(4)
+    Range { low, high: low + rng.below(3) }
+  })
+
+  longest = lengths.sum(length => length.high)
+  (base, elsewhere) = each((Spot.galaz, Spot.casablanca), (Spot.casablanca, Spot.galaz))
+  detour = with_detour(base, elsewhere, lengths)
+  (doubt, is_vague_home) = (1 + rng.below(2 * longest), rng.below(2) == 0)
+  (steps, rival) = if rng.below(2) == 0 {
+    (vague_stay(1981, doubt, is_vague_home) + detour, 1)
+  } else {
+    (detour + vague_stay(2005, doubt, is_vague_home), detour.size + 1)
+  }
+
+  // The worst life misses each limit by a month, so doubt matters in childhood and after it.
+  timeline =
+    timed_timeline_of("1980-01", :galaz, steps.map(step => (step.0[..], step.1, step.2[..])))
+  (galaz, childhood) = (Spot.galaz.place(), sample_rules.childhood)
+  core = Criteria {
+    min_childhood_months: timeline.split(galaz, childhood.stage()).there.low + 1,
+    max_months_away: timeline.split(galaz, childhood.afterward()).away.high - 1,
+  }
+
+  asked = question_under(Rules { ..sample_rules, core }, timeline)
+  expect if doubt > longest {
+    asked.ends_with("(move {rival})")
+  } else {
+    asked.starts_with("In which")
+  }
+}
+
 test "a question about core comes before one about supplementary" {
   supplementary = Criteria { ..sample_rules.supplementary, required_languages: ["Darija"] }
   timeline = timeline_of("1980-01", :galaz, [("unknown", :casablanca)])
