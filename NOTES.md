@@ -51,6 +51,9 @@
 - The question is about languages if those are missing and matter. Otherwise it's about the birth if
   most answers to that would settle the matter, and otherwise about the move, the stay or the home
   that leaves the most months in doubt. Questions about core come before those about supplementary.
+- A stay's dates leave no more months in doubt than it can have lasted, and it's still dated unless
+  something is in more doubt. Stays in a row on one side of the locality's border count together. A
+  visit home can count for more, if the lengths around it make its date decide an absence's length.
 - A stay is one home. Two homes in a row outside the locality are asked about one at a time.
 - A stay that may cross the start of childhood is asked about by its dates, like one that may cross
   the end, or a first home outside the locality. If the stay next to one of those is asked about by

@@ -165,6 +165,33 @@ test "a trip or a visit home is dated exactly when nothing is in more doubt than
   }
 }
 
+test "a short stay is still dated if a long absence begins or ends with it" {
+  vague: (Str, Spot, Str) = ("2019-01", :taounate, "unknown")
+  expect timed_question([
+    ("unknown", :ourtzagh, "3 months"),
+    ("unknown", :casablanca, "unknown"),
+    ("1997-01", :galaz, "unknown"),
+    vague,
+  ]).ends_with("did you move from galaz to ourtzagh? (move 1)")
+  expect timed_question([
+    ("1991-01", :casablanca, "unknown"),
+    ("unknown", :galaz, "3 months"),
+    ("unknown", :ourtzagh, "2 months"),
+    ("unknown", :galaz, "unknown"),
+    vague,
+  ]).ends_with("did you move from casablanca to galaz? (move 2)")
+}
+
+test "a short stay isn't dated for the sake of a vague home that follows it" {
+  (base, detour) = each((Spot.galaz, Spot.casablanca), (Spot.casablanca, Spot.galaz))
+  expect timed_question([
+    ("1990-01", base, "unknown"),
+    ("unknown", detour, "3 months"),
+    ("unknown", :taounate, "unknown"),
+    ("1999-01", :galaz, "unknown"),
+  ]).starts_with("Where in taounate")
+}
+
 test "a question about core comes before one about supplementary" {
   supplementary = Criteria { ..sample_rules.supplementary, required_languages: ["Darija"] }
   timeline = timeline_of("1980-01", :galaz, [("unknown", :casablanca)])
