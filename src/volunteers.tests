@@ -1,3 +1,4 @@
+import random
 import ./dates { Range }
 
 const example_study: Str = embed "../examples/study.json"
@@ -42,6 +43,57 @@ test "an account in a file is read just as its form would be" (count: u8) {
 
   expect entries(json.encode([form]))
     == [:accepted(Volunteer.from_form(Study.from_json(example_study), form))]
+}
+
+const odd_texts: List<Text> = [
+  "",
+  " ",
+  "unknown",
+  " UNKNOWN",
+  "\u{200f}",
+  "\u{640}",
+  "\u{0}",
+  "a\nb",
+  "/",
+  "..",
+  "about ",
+  "age ",
+  "0000",
+  "9999-12",
+  "about 0000..9999",
+  "age 255",
+  "0 months",
+  "9223372036854775807 years",
+]
+
+test "whatever text is typed on a form, it's read or refused just as it is in a file" (
+  drawn: Text,
+  seed: Int,
+) {
+  var rng = random.new(seed)
+  var typed: List<Text> = [
+    "v", "1961", "2026-05", "Fès", "France", "1990s", "unknown", "Darija", "French",
+  ]
+  typed[rng.below(typed.size)] = odd_texts[rng.below(odd_texts.size)]
+  typed[each(0..typed.size)] = each(drawn, odd_texts[rng.below(odd_texts.size)])
+  form = Form {
+    id: typed[0],
+    born: typed[1],
+    interviewed: typed[2],
+    first_home: typed[3],
+    moves: [FormMove { to: typed[4], when: typed[5], stayed: typed[6] }],
+    languages: [typed[7], typed[8]],
+  }
+
+  [in_file] = entries(json.encode([copy form])) else panic("there's one form")
+  volunteer = Volunteer.from_form(Study.from_json(example_study), form) catch problem {
+    // A file's refusal may also say which of its accounts is meant.
+    expect in_file is :refused(refusal)
+      and "{refusal.problem}".replace(`"[0].`, `"`) == "{problem}".replace(`"[0].`, `"`)
+    return
+  }
+
+  expect in_file == :accepted(volunteer)
 }
 
 test "'about' has the study's margin, for a birth, a move's date and an age" {
