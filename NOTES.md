@@ -31,6 +31,8 @@
     its heading.
 18. Nobody is listed under a locality in a class that `screen` doesn't give them there.
 19. No change to a study's places makes anyone a speaker for a place where they never lived.
+20. Whatever text a form holds, the library accepts or refuses it as the command would, and never
+    crashes on it.
 
 ## Other rules
 - Days are ignored. A birthday or a move counts from the start of its month, and the month of the

@@ -158,7 +158,8 @@ and `read_each` reads a whole file. A `FormMove` takes `stayed` too, and the que
 with `Roster.new(study)`, `add` each volunteer once, and read its lists or call `roster_text`.
 [speakers.stet](speakers.stet) lists all that you can call.
 
-The library refuses the same studies and forms as the command. To record an answer, change the form
+The library refuses the same studies and forms as the command. A `Form` can hold any text, and
+`Volunteer.from_form` fails with the reason if it's refused. To record an answer, change the form
 and read it again. It's a panic to build `Rules` that a study would be refused for, or a `Study`
 whose localities come from one with other places.
 
@@ -222,8 +223,8 @@ The rules below are proved for any study, and any volunteer who was read for it.
 - **Changed places.** Each place carries a SHA-256 digest of its study's places. A volunteer's home
   is never compared with a place that has another digest: the call is stopped first. A study with
   the same digest never stops them on account of its places.
-- **Crashes.** `screen`, `judge`, `file` and `time_by_place` never panic. That doesn't cover running
-  out of memory.
+- **Crashes.** `screen`, `judge`, `file` and `time_by_place` never panic. Nor does
+  `Volunteer.from_form`, whatever text the form holds. That doesn't cover running out of memory.
 
 These are proved of `Study.from_json` and `Volunteer.from_form`, for the calls that return:
 
@@ -233,9 +234,9 @@ These are proved of `Study.from_json` and `Volunteer.from_form`, for the calls t
   home is one of the study's places, or unknown. "About" adds the study's margin on each side of a
   birth, a move's date, an age or a length, down to zero, and nothing else gets that margin.
 - If a study's criteria name any language, every name in them and in its accepted forms is listed.
-- A form whose dates, lengths and places can be read is refused in just three cases: no life fits
-  it, its `born` allows a month more than 120 years before the interview, or the study has a list of
-  languages that lacks one of the form's.
+- A form whose dates, lengths and places can be read is refused in just five cases: its id is blank,
+  a language is blank or `unknown`, no life fits it, its `born` allows a month more than 120 years
+  before the interview, or the study has a list of languages that lacks one of the form's.
 
 These are only tested:
 
@@ -256,9 +257,10 @@ These are only tested:
 - That true answers end in the true verdict. [src/interviews.tests](src/interviews.tests) generates
   lives, and answers the printed questions until four localities are decided. On the way, writing a
   month in place of an age can reopen a verdict that was settled.
-- That reading, building a roster and printing don't crash.
+- That a form is refused for the same reason in the library as in a file.
+- That reading JSON, building a roster and printing don't crash.
 
-The limits on a field, such as that a language isn't blank, are checked at run time as it's read.
+The limits on a study's fields, such as that a language isn't blank, are checked as it's read.
 Months and verdicts are also compared with a model that lists every possible life, and
 test/large.py runs 10,000 volunteers, with and without lengths, through a study of some 1,500 places
 and 8,000 languages.

@@ -66,6 +66,9 @@ pub type Gazetteer {
   internal readonly edition: Edition,
 }
   claim every place in @places { place.edition == @edition }
+  claim every _, positions in @matches {
+    every at in positions { at < @places.size }
+  }
 
 internal fn Gazetteer.new(listings: [Listing]) -> Gazetteer {
   var places = List<Place>()
@@ -91,6 +94,7 @@ internal fn Gazetteer.new(listings: [Listing]) -> Gazetteer {
 // Finds a place by its name, as in "Galaz". Where several share one, the places around it tell them
 // apart, as in "Taounate/Ouled Ali". A slash at the start stands for the top of the listings.
 pub fn Gazetteer.find(self, name: Str) -> Place fails PlaceError {
+  claim never panics
   claim if succeeds { @places.has(result) }
 
   positions = @matches.get(key(name)) else fail PlaceError.not_listed(name)

@@ -158,7 +158,9 @@ fn narrow_forward(take dates: List<Range>, lengths: [Length]) -> List<Range>? {
 fn narrow_backward(take dates: List<Range>, lengths: [Length]) -> List<Range> {
   proved require dates.size == lengths.size + 1
     and every home in 0..lengths.size { end_has_start(dates[home], dates[home + 1], lengths[home]) }
+  proved require every date in dates { date.low >= 0 }
 
+  claim never panics
   claim is_tight(result, lengths) and is_narrower(result, old dates)
   claim every truth: Truth {
     if is_course(truth.dates, old dates, lengths) { is_within(truth.dates, result) }
@@ -286,6 +288,7 @@ pub type Timeline {
 // Returns none if the moves can't all have happened, in order, between birth and the interview,
 // with each stay as long as it's said to be.
 internal fn Timeline.of(take account: Account) -> Timeline? {
+  claim never panics
   claim if result is some(timeline) { timeline.account == old account }
   claim (result is not none) == is_possible(old account)
   claim every truth: Truth {

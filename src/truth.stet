@@ -393,13 +393,23 @@ pub spec fn is_written_on(form: Form, account: Account, study: Study) -> Bool {
     }
 }
 
+// The id isn't blank, and no language is blank or "unknown".
+pub spec fn has_names(form: Form) -> Bool {
+  opaque
+
+  plainly_typed(form.id).size > 0
+    and every language in form.languages { spelling(language) is not "" | "unknown" }
+}
+
 // A study with no list takes any language.
 pub spec fn has_allowed_languages(form: Form, glossary: Glossary) -> Bool {
   glossary.listings.size == 0 or every language in form.languages { is_listed(glossary, language) }
 }
 
 pub spec fn names_home(name: Str, home: Place, study: Study) -> Bool {
-  if name == "unknown" { return home.address.size == 0 and home.name == name }
+  if name == "unknown" {
+    return home.address.size == 0 and home.name == name and home.edition is none
+  }
 
   study.gazetteer.find(name) returns listed and home == listed
 }

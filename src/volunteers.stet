@@ -7,12 +7,14 @@ import ./names
 import ./places { Place, PlaceError }
 import ./study { Study }
 import ./timeline { Account, Move, Timeline }
-import ./truth { gives_length, has_allowed_languages, is_possible, is_written_on, names_home }
+import ./truth {
+  gives_length, has_allowed_languages, has_names, is_possible, is_written_on, names_home,
+}
 
 // A date of birth that allows a longer life is taken for a slip, such as 1061 for 1961.
 const oldest_age = 120
 
-pub type Id = Text where not names.plain(it).is_empty(), "can't be blank"
+pub type Id = Text where not names.plain(it).is_empty()
 
 // `languages` is empty if the household's languages haven't been recorded.
 pub data Volunteer { id: Id, timeline: Timeline, languages: List<Language> }
@@ -22,14 +24,15 @@ pub fn Volunteer.has_homes_in(self, study: Study) -> Bool {
   @timeline.account.belongs_to(study.gazetteer.edition)
 }
 
-// An account as the interviewer wrote it down.
+// An account as the interviewer wrote it down. Any text goes in any field, since a type with a
+// `where` would stop a caller's program before the form could be refused.
 pub data Form is Json {
-  id: Id,
+  id: Text,
   born: Text,
   interviewed: Text,
   first_home: Text,
   moves: List<FormMove>,  // This has no default, or forgetting to ask would make a core speaker.
-  languages: List<Language> = [],
+  languages: List<Text> = [],
 }
 
 // `stayed` is how long they lived in the home that the move led to.
@@ -76,40 +79,76 @@ pub Problem is Shown {
 
 // Fails with a Problem if the form can't be understood, or can't be right.
 pub fn Volunteer.from_form(study: Study, form: Form) -> Volunteer fails Problem {
+  claim never panics
   claim if succeeds { result.id == form.id and result.languages == form.languages }
   claim if succeeds { has_allowed_languages(form, study.rules.glossary) }
   claim if succeeds { study.rules.glossary.first_refused(result.languages) is none }
   claim if succeeds { result.has_homes_in(study) }
   claim if succeeds { is_written_on(form, result.timeline.account, study) }
 
-  // A form that can be understood is refused exactly when it contradicts itself, or allows a life
-  // of more than 1,440 months.
+  // A form that can be understood is refused exactly when it lacks a name, contradicts itself, or
+  // allows a life of more than 1,440 months.
   claim every account: Account {
     if is_written_on(form, account, study) and has_allowed_languages(form, study.rules.glossary) {
-      succeeds == (is_possible(account) and account.interviewed - account.born.low <= 1440)
+      succeeds
+        == (has_names(form)
+          and is_possible(account)
+          and account.interviewed - account.born.low <= 1440)
     }
   }
 
+  (id, languages) = read_names(form)
   some(:dated(born)) =
     dates.read_when(form.born, study.about_years) else fail Problem.bad_birth(form.born)
   interviewed = dates.read_month(form.interviewed) else fail Problem.bad_interview(form.interviewed)
   first_home = find_home(study, form.first_home)
   moves = form.moves.map(move => read_move(study, move))
-  if study.rules.glossary.first_refused(form.languages) is some(name) {
+  if study.rules.glossary.first_refused(languages) is some(name) {
     fail Problem.unlisted_language(name)
   }
 
   if interviewed - born.low > 12 * oldest_age { fail Problem.born_too_early(form.born) }
 
   account = Account { born, first_home, moves, interviewed }
+
+  // The form describes no account but this one.
+  prove every other: Account {
+    if is_written_on(form, other, study) { other == account }
+  }
+
   timeline = Timeline.of(account) else fail contradiction(account, form)
-  Volunteer { id: form.id, timeline, languages: form.languages }
+  Volunteer { id, timeline, languages }
+}
+
+// A refusal gives the field's path as JSON's do. In a file, that begins with `account`.
+fn read_names(form: Form, account: Str = "") -> (Id, List<Language>) {
+  claim never panics
+  claim succeeds == has_names(form)
+  claim if succeeds { result.0 == form.id and result.1 == form.languages }
+
+  id = Id.of(form.id) else fail Problem.malformed("\"{account}id\": can't be blank")
+  var languages = List<Language>()
+  for at, name in form.languages {
+    languages.push(
+      Language.of(name)
+        else fail Problem.malformed("\"{account}languages[{at}]\": must name a language")
+    )
+  }
+
+  (id, languages)
 }
 
 fn read_move(study: Study, move: FormMove) -> Move {
   claim if succeeds { dates.read_when(move.when, study.about_years) == result.when }
   claim if succeeds { names_home(move.to, result.to, study) }
   claim if succeeds { gives_length(move.stayed, result.stayed, study) }
+  claim every meant: Move {
+    if dates.read_when(move.when, study.about_years) == meant.when
+        and names_home(move.to, meant.to, study)
+        and gives_length(move.stayed, meant.stayed, study) {
+      succeeds and result == meant
+    }
+  }
 
   when = dates.read_when(move.when, study.about_years) else fail Problem.bad_date(move.when)
   Move { to: find_home(study, move.to), when, stayed: read_stay(study, move.stayed) }
@@ -130,6 +169,9 @@ fn find_home(study: Study, name: Str) -> Place {
 
 // Finds the first event that makes an account impossible, or if its dates fit, the first length.
 fn contradiction(account: Account, form: Form) -> Problem {
+  proved require not is_possible(account) and account.moves.size == form.moves.size
+  claim never panics
+
   move_counts = List.filled_by(account.moves.size, count => count)
   dated = with_first_lengths(account, 0)
   if Timeline.of(dated) is not none {
@@ -149,6 +191,11 @@ fn contradiction(account: Account, form: Form) -> Problem {
 
 // Forgets the lengths of all but the first `count` moves.
 fn with_first_lengths(take account: Account, count: Size) -> Account {
+  proved require count <= account.moves.size
+  claim never panics
+  claim result.moves.size == (old account).moves.size
+  claim if result.moves.size == 0 { result == old account }
+
   for edit move in account.moves[count..] { move.stayed = none }
   account
 }
@@ -174,14 +221,15 @@ pub fn read_each<E>(study: Study, source: [u8], visit: fn(Entry) fails E) {
 
     // Every account with a shared id is refused, since nothing says which of them is right.
     is_shared = id is some(text) and uses_of_id.get(names.plain(text)) != 1
-    visit(Entry.accepted(read_one(study, item, is_shared)) catch problem {
+    visit(Entry.accepted(read_one(study, item, index, is_shared)) catch problem {
       :refused(Refusal { number: index + 1, id, problem })
     })
   }
 }
 
-fn read_one(study: Study, item: json.Node, has_shared_id: Bool) -> Volunteer {
+fn read_one(study: Study, item: json.Node, index: Int, has_shared_id: Bool) -> Volunteer {
   form = item.decode_strict<Form>() catch error { fail Problem.malformed("{error}") }
+  _ = read_names(form, "[{index}].")
   if has_shared_id { fail Problem.shared_id }
 
   Volunteer.from_form(study, form)

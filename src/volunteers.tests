@@ -248,6 +248,11 @@ test "accounts that share an id are all refused" {
     == [true, false, true, true]
 }
 
+test "blank ids are refused as blank, and not as shared" {
+  expect entries(example.replace("driss", " ").replace("amina", " "))[3] is :refused(refusal)
+    and "{refusal.problem}" == `"[3].id": can't be blank`
+}
+
 test "a space after an id doesn't make another volunteer" {
   expect refusals("driss", "amina ")
     == "1: another volunteer has the same id\n4: another volunteer has the same id"
