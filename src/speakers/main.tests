@@ -656,3 +656,34 @@ test "an id can't forge a heading or a question on the roster" with scenarios {
       == ["Not eligible (2)", "  a\u{fffd}Fès (9 core)", "  Ask: Why?"]
   })
 }
+
+test "a direction mark in a name isn't printed" with scenarios {
+  with_examples(() => {
+    study = example_study
+      .replace(`{"name": "Fès"}`, `{"name": "Fès"}, {"name": "فاس\u200f"}`)
+      .replace(`"Fès"]`, `"Fès", "فاس\u200f"]`)
+    form = native(`Amina\u200e 2`, "France", [stay("فاس", "1963")])
+      .replace(`"born"`, `"languages": ["Darija\u200e"], "born"`)
+    question =
+      "Ask: In which month between 1963-01 and 1963-12 did you move from France to فاس? (move 1)"
+    expect run_on("screen", study, [form]).stdout.lines() == [
+      "Amina 2 (Darija)",
+      "  فاس: follow up, core or supplementary (childhood months: 111 to 122; months away since: 0)",
+      "  {question}",
+    ]
+    expect run_on("months", study, [form]).stdout.lines() == [
+      "Amina 2 (Darija)",
+      "  Morocco (childhood months: 111 to 122; months in all: 749 to 760)",
+      "  فاس (childhood months: 111 to 122; months in all: 749 to 760)",
+      "  France (childhood months: 22 to 33; months in all: 22 to 33)",
+    ]
+    expect roster_of([form, native(`A\nB`, "France")], study)[3..] == [
+      "فاس (0 core, 0 supplementary)",
+      "To follow up (1)",
+      "  Amina 2",
+      "    {question}",
+      "Not eligible (1)",
+      "  A\u{fffd}B",
+    ]
+  })
+}
