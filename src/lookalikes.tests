@@ -1,9 +1,11 @@
 // A name means the same however it was typed or pasted, wherever it's written.
 import json
 import random
+import ./report
+import ./roster { Roster }
 import ./screening
 import ./study { Study }
-import ./volunteers { Form, Refusal, Volunteer }
+import ./volunteers { Form, FormMove, Refusal, Volunteer }
 
 const names: List<Text> = ["Ouled Ali", "Fès", "الدارجة المغربية", "M'diq-Fnideq"]
 
@@ -106,6 +108,43 @@ test "an id is seen to be shared however each account types it" (seed: Int) {
     expect shared([retyped(name, edit rng), "another", retyped(name, edit rng)])
       == [true, false, true]
   }
+}
+
+const direction_marks = "\u{200e}\u{200f}\u{61c}\u{202a}\u{202b}\u{202c}\u{202d}\u{202e}"
+  + "\u{2066}\u{2067}\u{2068}\u{2069}"
+
+fn with_marks(name: Str, edit rng: random.Rng) -> Text {
+  marks = direction_marks.char_list().map(mark => "{mark}")
+  var typed = sometimes(marks, edit rng) else ""
+  for char in name.chars { typed += "{char}{sometimes(marks, edit rng) else ""}" }
+  typed
+}
+
+// All that's written for people about a volunteer who moved from one place to another.
+fn all_printed(id: Str, language: Str, from: Str, to: Str) -> List<Text> {
+  study = study_of([from, to], from)
+  moves = [FormMove { to, when: "unknown" }]
+  volunteer = Volunteer.from_form(study, Form { ..form_of(id, from), moves, languages: [language] })
+  findings = screening.screen(study, volunteer)
+  :follow_up(_, question) = findings[0].verdict else panic("they may have left at birth")
+  var listed = Roster.new(study)
+  listed.add(volunteer)
+  [
+    report.findings_text(volunteer, findings),
+    report.times_text(volunteer, screening.time_by_place(study, volunteer)),
+    report.roster_text(listed),
+    question.wording(volunteer.timeline),
+    listed.to_follow_up[0].questions[0],
+  ]
+}
+
+test "reports and questions are the same with direction marks in the names as without" (seed: Int) {
+  var rng = random.new(seed)
+  around = each("", "  ", "\n")
+  plain = names.map(name => "{around}{name}{around}")
+  marked = plain.map(name => with_marks(name, edit rng))
+  expect all_printed(marked[0], marked[1], marked[2], marked[3])
+    == all_printed(plain[0], plain[1], plain[2], plain[3])
 }
 
 test "names that look different stay apart" {
