@@ -67,4 +67,6 @@
 - Retyping a place's name in a way that names ignore, such as its case, isn't a change of places.
 - All the accounts that share an id are refused. Ids are compared as names are, except that case
   counts.
+- A line break or another control character in a name is printed as U+FFFD in a report. A refusal
+  shows those as escapes, and direction marks too.
 - A field that's unknown, or written twice, is refused in either file.

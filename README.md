@@ -117,7 +117,8 @@ with `to`, `when` and perhaps `stayed`. Leave out `languages` if the household's
   remembered, give that, and if nothing is, write `unknown`.
 - **Names** of places and languages ignore case, extra spaces, invisible characters such as
   direction marks, tatweel, and variant forms of a character, such as a curly apostrophe or a letter
-  pasted from a PDF. Spelling counts, and so do accents and vowel marks.
+  pasted from a PDF. Spelling counts, and so do accents and vowel marks. Reports and questions leave
+  out direction marks.
 - **Languages** each get their own item. If the study lists its languages, an account with any other
   name is refused. If it doesn't, any name will do. A blank name or `unknown` is refused in either
   file. Headings print the account's own words.

@@ -29,3 +29,12 @@ pub fn key(name: Str) -> Text {
 
   unicode.name_key(plain(name))
 }
+
+// The text as it was written, but for the marks that set its direction.
+pub fn without_direction_marks(text: Str) -> Text {
+  Text.from_chars(text.char_list().filter(char => not is_direction_mark(char)))
+}
+
+fn is_direction_mark(char: Char) -> Bool {
+  char is '\u{200e}' | '\u{200f}' | '\u{61c}' | '\u{202a}'..='\u{202e}' | '\u{2066}'..='\u{2069}'
+}

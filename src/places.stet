@@ -106,7 +106,9 @@ pub fn Gazetteer.find(self, name: Str) -> Place fails PlaceError {
 // Adds each place under its full name, such as "/Morocco/Taounate/Galaz".
 fn add_places(edit places: List<Place>, listings: [Listing], parent: Place) {
   for position, listing in listings {
-    name = unicode.trim(listing.name)
+    // The marks go first, or one could hide spaces that would then pass for a report's indent.
+    unmarked = names.without_direction_marks(listing.name)
+    name = unicode.trim(unmarked)
     if key(name) is "" | "unknown" or key(name).has('/') { fail PlaceError.bad_name(listing.name) }
 
     place = Place { name: "{parent.name}/{name}", address: (copy parent.address) + [position] }

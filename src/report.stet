@@ -2,6 +2,7 @@
 import printf
 import unicode
 import ./dates { Range }
+import ./names
 import ./roster { Member, Roster, Section }
 import ./screening { Finding, TimeSpent, Verdict }
 import ./volunteers { Volunteer }
@@ -73,12 +74,13 @@ fn heading(volunteer: Volunteer) -> Text {
   id = id_text(volunteer.id)
   if volunteer.languages.is_empty() { return id }
 
-  "{id} ({volunteer.languages.join(", ")})"
+  "{id} ({names.without_direction_marks(volunteer.languages.join(", "))})"
 }
 
 // A line's indent says what kind of line it is, so an id mustn't bring an indent with it.
-fn id_text(id: Str) -> Str {
-  unicode.trim_where(id, char => char.is_space() or unicode.is_default_ignorable(char))
+fn id_text(id: Str) -> Text {
+  trimmed = unicode.trim_where(id, char => char.is_space() or unicode.is_default_ignorable(char))
+  names.without_direction_marks(trimmed)
 }
 
 table verdict_text(verdict: Verdict) -> Str {
