@@ -415,6 +415,7 @@ proof fn rewording_suits_alike(
     includes(glossary, respoken, reworded.excluded_languages[at])
       == includes(glossary, spoken, name)
   } by {
+    // Both of its names find the same listing.
     rewording_includes_alike(glossary, spoken, respoken, name, reworded.excluded_languages[at])
   }
 }

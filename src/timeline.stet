@@ -391,7 +391,7 @@ internal fn Timeline.length_of(self, home: Size) -> Length {
 
     // Either end of this length may become an end of the whole range.
     proof length_can_happen(self, life, home, length.low)
-    proof length_can_happen(self, life, home, length.high)
+    proof length_can_happen(self, life, home, length.high)  // the other end
     months = months.cover(length)
   }
 

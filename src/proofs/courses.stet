@@ -164,5 +164,7 @@ pub proof fn stay_is_in_course(
   claim is_course(exact, dates, lengths) and exact[home] == arrives and exact[home + 1] == leaves
 
   (early, late) = (arrives - dates[home].low, leaves - dates[home + 1].low)
+
+  // It follows one course up to this stay, and another after it.
   spliced_is_course(dates, lengths, delayed(dates, early), home, delayed(dates, late))
 }

@@ -56,6 +56,7 @@ proof fn extreme_fits(
     life.dates[at].low <= truth.dates[at] <= life.dates[at].high
       and every later in at..life.dates.size { truth.dates[at] <= truth.dates[later] }
   } by {
+    // No extreme date comes before an earlier one.
     extreme_dates_rise(life, presences, is_in, at)
   }
 }
@@ -77,7 +78,6 @@ proof fn extreme_takes_month(
 
   extreme_fits(account, life, presences, area, is_in)
   home = home_at(truth.dates, month, truth.dates.size - 2)
-  prove truth.dates[home] == extreme_date(life.dates, presences, is_in, home)
   prove every other in 0..presences.size {
     if presences[other] != ruled_out(is_in) { truth.dates[other] == life.dates[other].low }
   }

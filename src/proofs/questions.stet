@@ -182,6 +182,8 @@ proof fn birth_is_open(asked: Criteria, childhood: Childhood, volunteer: Volunte
   claim is_unanswered(:birth, volunteer, area)
 
   known = volunteer.timeline
+
+  // Every life that fits has one of these months of birth.
   screening.outlooks_cover_every_life(asked, childhood, known, area)
 
   // With just one month of birth, the criteria would be settled.

@@ -238,11 +238,11 @@ proof fn courses_join(
   // The joined course has the first one's months of the early period.
   no_gains_after(route, one, home + 1, early.period)
   no_gains_after(route, truth.dates, home + 1, early.period)
-  gains_alike(route, one, truth.dates, 0, home + 1, early.period)
+  gains_alike(route, one, truth.dates, 0, home + 1, early.period)  // They agree up to here.
 
   // It has the other's months of the late one.
   no_gains_before(route, other, home, late.period.from, late.period.until)
-  no_gains_before(route, truth.dates, home, late.period.from, late.period.until)
+  no_gains_before(route, truth.dates, home, late.period.from, late.period.until)  // likewise
   gains_alike(route, other, truth.dates, home, route.lengths.size, late.period)
 }
 
