@@ -14,7 +14,7 @@ import ./truth {
 // A date of birth that allows a longer life is taken for a slip, such as 1061 for 1961.
 const oldest_age = 120
 
-pub type Id = Text where not names.plain(it).is_empty()
+pub type Id = Text where not names.plain(it).is_empty(), "can't be blank"
 
 // `languages` is empty if the household's languages haven't been recorded.
 pub data Volunteer { id: Id, timeline: Timeline, languages: List<Language> }
