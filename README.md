@@ -57,10 +57,11 @@ Someone whom `screen` calls a speaker anywhere is filed under one of those local
 2. Drop any that contains another that was kept.
 3. Take the one whose least childhood months are highest. A tie goes to the first in `localities`.
 
-A supplementary speaker who might be core in another locality has those questions under their name.
-Anyone else is under "To follow up" if `screen` has a question for them, and otherwise under "Not
-eligible". Localities come in the study's order, and core speakers before supplementary ones.
-Otherwise volunteers keep the file's order. A refused account isn't listed or counted.
+A supplementary speaker who might be core in another locality has just those questions under their
+name, and a core speaker has none. Anyone else is under "To follow up" if `screen` has a question
+for them, and otherwise under "Not eligible". Localities come in the study's order, and core
+speakers before supplementary ones. Otherwise volunteers keep the file's order. A refused account
+isn't listed or counted.
 
 The exit code is 1 if an account was refused (the others are still screened), 2 if a file or the
 command line can't be used, and 3 if output was lost. If the reader of a pipe quits, it's 141.
@@ -102,7 +103,9 @@ twice, or if one class requires and excludes the same language. An empty list is
 
 See [examples/volunteers.json](examples/volunteers.json). Each has an `id`, the date that they were
 `born`, the month that they were `interviewed`, their `first_home`, and their `moves` in order, each
-with `to`, `when` and perhaps `stayed`. Leave out `languages` if the household's aren't known.
+with `to`, `when` and perhaps `stayed`. The first home is the one at birth, and `moves` has to be
+given even if it's empty. `languages` are those of the household as a whole, and not of one home.
+Leave them out, or give an empty list, if they aren't known.
 
 - **Dates** are Gregorian: `1987-03`, `1987`, `1980s`, `1985..1988-06` or `about 1987`. A move can
   also be at `age 7`, `age 7..9`, `about age 7` or `unknown`. An account is refused if `born`,
