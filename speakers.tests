@@ -1,21 +1,11 @@
 // The refusals as a caller meets them, even one who changes what was read.
 import sim
 import tasks { StopReport }
-
-const example: Str = embed "examples/study.json"
-
-const nadia = Form {
-  id: "nadia",
-  born: "1961",
-  interviewed: "2026-05",
-  first_home: "Fès",
-  moves: [],
+import ./src/example {
+  example_study, form_of, study_with, study_with_localities, trip, two_languages,
 }
 
-fn listing_study() -> Study {
-  list = `"languages": [{"name": "Darija"}, {"name": "Tamazight", "also": ["Berber"]}], "core"`
-  Study.from_json(example.replace(`"core"`, list))
-}
+fn listing_study() -> Study { Study.from_json(study_with(two_languages)) }
 
 fn excluding(rules: Rules, language: Language) -> Rules {
   Rules { ..rules, core: Criteria { ..rules.core, excluded_languages: [language] } }
@@ -28,15 +18,15 @@ fn roster_of(study: Study, volunteer: Volunteer) -> Roster {
 }
 
 test "a form is refused for an unlisted language, or for too early a birth" {
-  misspelled = Form { ..nadia, languages: ["Tamazigt"] }
+  misspelled = form_of(languages: ["Tamazigt"])
   expect Volunteer.from_form(listing_study(), misspelled) fails :unlisted_language("Tamazigt")
-  mistyped = Form { ..nadia, born: "1061" }
+  mistyped = form_of(born: "1061")
   expect Volunteer.from_form(listing_study(), mistyped) fails :born_too_early("1061")
 }
 
 test "a caller's own criteria are held to a study's rules" {
   study = listing_study()
-  volunteer = Volunteer.from_form(study, Form { ..nadia, languages: ["Tamazight"] })
+  volunteer = Volunteer.from_form(study, form_of(languages: ["Tamazight"]))
   expect judge(excluding(study.rules, "Berber"), volunteer, study.localities[2]) == :supplementary
 
   sim.allow_panics(2)
@@ -47,7 +37,7 @@ test "a caller's own criteria are held to a study's rules" {
 
 test "a volunteer who is given an unlisted language afterward gets no verdict" {
   study = listing_study()
-  volunteer = Volunteer { ..Volunteer.from_form(study, nadia), languages: ["Tamazigt"] }
+  volunteer = Volunteer { ..Volunteer.from_form(study, form_of()), languages: ["Tamazigt"] }
   sim.allow_panics(4)
   expect tasks.isolated(
     () => judge(excluding(study.rules, "Berber"), volunteer, study.localities[2])
@@ -63,11 +53,7 @@ test "a study's rules can be printed, with their languages" {
 
 test "a form takes a length, and an answer in months settles the question about it" {
   study = listing_study()
-  moves = [
-    FormMove { to: "France", when: "1990s", stayed: "3 years" },
-    FormMove { to: "Fès", when: "unknown" },
-  ]
-  var form = Form { ..nadia, moves }
+  var form = form_of(moves: trip("France", "1990s", "3 years"))
   expect judge(study.rules, Volunteer.from_form(study, form), study.localities[2])
     == :follow_up(:core_or_supplementary, :length_of_stay(1))
 
@@ -79,12 +65,12 @@ test "a form takes a length, and an answer in months settles the question about 
 
 test "the library says where one volunteer is filed" {
   study = listing_study()
-  expect file(study, Volunteer.from_form(study, nadia)) == :core(study.localities[2])
+  expect file(study, Volunteer.from_form(study, form_of())) == :core(study.localities[2])
 }
 
 test "a caller can read a roster, or have it written" {
   study = listing_study()
-  roster = roster_of(study, Volunteer.from_form(study, Form { ..nadia, languages: ["Darija"] }))
+  roster = roster_of(study, Volunteer.from_form(study, form_of(languages: ["Darija"])))
   expect roster.sections[2]
     == Section { locality: study.localities[2], core: [Member { id: "nadia" }] }
   expect roster_text(roster).lines() == [
@@ -100,12 +86,12 @@ test "a caller can read a roster, or have it written" {
 test "a caller who repeats a locality still has each speaker listed once" {
   var study = listing_study()
   study.localities.push(study.localities[2])
-  roster = roster_of(study, Volunteer.from_form(study, nadia))
+  roster = roster_of(study, Volunteer.from_form(study, form_of()))
   expect roster.sections.map(section => section.core.size) == [0, 0, 1, 0]
 }
 
-fn native(study: Study, id: Str, first_home: Str) -> Volunteer {
-  Volunteer.from_form(study, Form { ..nadia, id, born: "1961-03", first_home })
+fn read_native(study: Study, id: Str, first_home: Str) -> Volunteer {
+  Volunteer.from_form(study, form_of(id, first_home))
 }
 
 fn core_localities(study: Study, volunteer: Volunteer) -> List<Text> {
@@ -114,7 +100,7 @@ fn core_localities(study: Study, volunteer: Volunteer) -> List<Text> {
 
 fn with_villages(villages: [Str]) -> Study {
   listings = villages.map(name => "\{\"name\": \"{name}\"}").join(", ")
-  Study.from_json(example.replace(`{"name": "Galaz"}, {"name": "Ourtzagh"}`, listings))
+  Study.from_json(example_study.replace(`{"name": "Galaz"}, {"name": "Ourtzagh"}`, listings))
 }
 
 test "once a village is added or moved, volunteers are stopped until their forms are read again" {
@@ -127,7 +113,7 @@ test "once a village is added or moved, volunteers are stopped until their forms
   galaz = study.gazetteer.find("Galaz")
   (id, home, localities): (Str, Str, List<Text>) =
     each(("omar", "Ourtzagh", ["Taounate"]), ("said", "Galaz", ["Galaz", "Taounate"]))
-  earlier = native(Study.from_json(example), id, home)
+  earlier = read_native(Study.from_json(example_study), id, home)
   sim.allow_panics(6)
   expect tasks.isolated(() => core_localities(study, earlier)) fails StopReport { .. }
   expect tasks.isolated(() => judge(study.rules, earlier, galaz)) fails StopReport { .. }
@@ -136,18 +122,18 @@ test "once a village is added or moved, volunteers are stopped until their forms
   expect tasks.isolated(() => time_by_place(study, earlier)) fails StopReport { .. }
   expect tasks.isolated(() => earlier.timeline.split(galaz, Stage {})) fails StopReport { .. }
 
-  expect core_localities(study, native(study, id, home)) == localities
+  expect core_localities(study, read_native(study, id, home)) == localities
 }
 
 test "a study with the same places takes volunteers who were read earlier" {
-  first = Study.from_json(example)
-  study = Study.from_json(example.replace(`"Galaz", "Taounate", "Fès"`, `"Ourtzagh", "Galaz"`))
-  expect core_localities(study, native(first, "omar", "Ourtzagh")) == ["Ourtzagh"]
-  expect core_localities(study, native(first, "said", "Galaz")) == ["Galaz"]
+  first = Study.from_json(example_study)
+  study = Study.from_json(study_with_localities(["Ourtzagh", "Galaz"]))
+  expect core_localities(study, read_native(first, "omar", "Ourtzagh")) == ["Ourtzagh"]
+  expect core_localities(study, read_native(first, "said", "Galaz")) == ["Galaz"]
 }
 
 test "a study can't take its localities from one with other places" {
-  (first, second) = (Study.from_json(example), with_villages(["Ourtzagh", "Galaz"]))
+  (first, second) = (Study.from_json(example_study), with_villages(["Ourtzagh", "Galaz"]))
   sim.allow_panics(1)
   expect tasks.isolated(() => Study { ..second, localities: first.localities }) fails StopReport {
     ..,
@@ -156,6 +142,6 @@ test "a study can't take its localities from one with other places" {
 
 test "retyping a place's name doesn't stop those who were read earlier" {
   study = with_villages([" GALAZ", "Ourtzagh\u{200f}"])
-  expect core_localities(study, native(Study.from_json(example), "said", "Galaz"))
+  expect core_localities(study, read_native(Study.from_json(example_study), "said", "Galaz"))
     == ["GALAZ", "Taounate"]
 }

@@ -4,7 +4,8 @@ import json
 import random
 import sim
 import tasks { StopReport }
-import ../speakers { Form, FormMove, Roster, Stage, Study, Volunteer }
+import ../speakers { Roster, Stage, Study, Volunteer }
+import ./example { form_of, stay }
 import ./places { Listing }
 
 // The places in the order in which they're listed. Each is inside the nearest one before it that
@@ -20,7 +21,7 @@ fn listings_of(lines: [Line]) -> List<Listing> {
 }
 
 // Its localities and its criteria are drawn afresh each time.
-fn study_of(outline: Outline, edit rng: random.Rng) -> Study {
+fn draw_study(outline: Outline, edit rng: random.Rng) -> Study {
   localities = outline[rng.below(outline.size)..].map(line => line.name)
   Study.from_json("""
     \{"places": {json.encode_deep(listings_of(outline))},
@@ -72,10 +73,9 @@ test "a call answers as if the form were read again, or is stopped if the places
   before = List.filled_by(2 + rng.below(3), at => Line { name: "p{at}", depth: rng.below(3) })
   after = changed(before, Change.all[rng.below(Change.all.size)], edit rng)
   homes = List.filled_by(2, _ => before.get(rng.below(before.size + 1))?.name else "unknown")
-  moves = [FormMove { to: homes[1], when: "age 6" }]
-  form = Form { id: "v", born: "1961-03", interviewed: "2026-05", first_home: homes[0], moves }
-  earlier = Volunteer.from_form(study_of(before, edit rng), form)
-  study = study_of(after, edit rng)
+  form = form_of(first_home: homes[0], moves: [stay(homes[1], "age 6")])
+  earlier = Volunteer.from_form(draw_study(before, edit rng), form)
+  study = draw_study(after, edit rng)
 
   sim.allow_panics(Call.all.size)
   for call in Call.all {

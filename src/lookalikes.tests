@@ -1,11 +1,12 @@
 // A name means the same however it was typed or pasted, wherever it's written.
 import json
 import random
+import ./example { form_of, stay }
 import ./report
 import ./roster { Roster }
 import ./screening
 import ./study { Study }
-import ./volunteers { Form, FormMove, Refusal, Volunteer }
+import ./volunteers { Form, Refusal, Volunteer }
 
 const names: List<Text> = ["Ouled Ali", "Fès", "الدارجة المغربية", "M'diq-Fnideq"]
 
@@ -39,7 +40,7 @@ fn retyped(name: Str, edit rng: random.Rng) -> Text {
 }
 
 // There's one village in each of two provinces, and the first village needs speakers.
-fn study_of(
+fn two_village_study(
   villages: [Text],
   locality: Str,
   languages: [Text] = [],
@@ -59,10 +60,6 @@ fn study_of(
     """)
 }
 
-fn form_of(id: Str, home: Str) -> Form {
-  Form { id, born: "1980", interviewed: "2020-01", first_home: home, moves: [] }
-}
-
 fn verdicts(study: Study, form: Form) -> List<screening.Verdict> {
   screening.screen(study, Volunteer.from_form(study, form)).map(found => found.verdict)
 }
@@ -71,10 +68,10 @@ test "a place is found, or is seen to share its name, however each file types it
   var rng = random.new(seed)
   for name in names {
     typed = List.filled_by(4, _ => retyped(name, edit rng))
-    alone = study_of([typed[0], "Galaz"], typed[2])
+    alone = two_village_study([typed[0], "Galaz"], typed[2])
     expect verdicts(alone, form_of("v", typed[3])) == [:core]
 
-    twins = study_of(typed[..2], "Taounate/{typed[2]}")
+    twins = two_village_study(typed[..2], "Taounate/{typed[2]}")
     expect verdicts(twins, form_of("v", typed[3])) fails :bad_place(:ambiguous(_, _))
     expect verdicts(twins, form_of("v", "Taounate/{typed[3]}")) == [:core]
     expect verdicts(twins, form_of("v", "Settat/{typed[3]}")) == []
@@ -85,15 +82,15 @@ test "a language is required or excluded however each file types it" (seed: Int)
   var rng = random.new(seed)
   for name in names {
     typed = List.filled_by(4, _ => retyped(name, edit rng))
-    study = study_of(["Galaz", "Ourtzagh"], "Galaz", [typed[3]], [typed[0]], [typed[1]])
-    household = Form { ..form_of("v", "Galaz"), languages: [typed[2]] }
+    study = two_village_study(["Galaz", "Ourtzagh"], "Galaz", [typed[3]], [typed[0]], [typed[1]])
+    household = form_of("v", "Galaz", languages: [typed[2]])
     expect verdicts(study, household) == [:supplementary]
   }
 }
 
 // Says for each of these ids whether it's refused for being shared.
 fn shared(ids: [Text]) -> List<Bool> {
-  study = study_of(["Galaz", "Ourtzagh"], "Galaz")
+  study = two_village_study(["Galaz", "Ourtzagh"], "Galaz")
   var answers = List<Bool>()
   volunteers.read_each(study, json.encode(ids.map(id => form_of(id, "Galaz"))), entry => {
     answers.push(entry is :refused(Refusal { problem: :shared_id, .. }))
@@ -122,9 +119,9 @@ fn with_marks(name: Str, edit rng: random.Rng) -> Text {
 
 // All that's written for people about a volunteer who moved from one place to another.
 fn all_printed(id: Str, language: Str, from: Str, to: Str) -> List<Text> {
-  study = study_of([from, to], from)
-  moves = [FormMove { to, when: "unknown" }]
-  volunteer = Volunteer.from_form(study, Form { ..form_of(id, from), moves, languages: [language] })
+  study = two_village_study([from, to], from)
+  form = form_of(id, from, [stay(to, "unknown")], languages: [language])
+  volunteer = Volunteer.from_form(study, form)
   findings = screening.screen(study, volunteer)
   :follow_up(_, question) = findings[0].verdict else panic("they may have left at birth")
   var listed = Roster.new(study)
@@ -149,8 +146,8 @@ test "reports and questions are the same with direction marks in the names as wi
 
 test "names that look different stay apart" {
   (one, other) = each(("Fès", "Fes"), ("Ouled Ali", "OuledAli"), ("Ouled Ali", "Ali Ouled"))
-  study = study_of([one, other], one, [one, other], [], [one])
-  expect verdicts(study, Form { ..form_of("v", one), languages: [other] }) == [:core]
+  study = two_village_study([one, other], one, [one, other], [], [one])
+  expect verdicts(study, form_of("v", one, languages: [other])) == [:core]
   expect verdicts(study, form_of("v", other)) == []
 
   // An id may be a code in which case counts.

@@ -89,13 +89,13 @@ test "a no-break space inside a name doesn't make another language" {
   expect for_household(core, ["Hassaniya\u{a0}Arabic"]) == :supplementary
 }
 
-fn study_of(rules: Rules, localities: [Spot]) -> Study {
+fn sample_study(rules: Rules, localities: [Spot]) -> Study {
   places = localities.map(spot => spot.place())
   Study { gazetteer: sample_gazetteer, localities: places, rules, about_years: 2 }
 }
 
 test "a child of two villages is a core speaker for their province alone" {
-  study = study_of(sample_rules, [:casablanca, :galaz, :ourtzagh, :taounate])
+  study = sample_study(sample_rules, [:casablanca, :galaz, :ourtzagh, :taounate])
   findings = screen(study, born_in_galaz("1980", [("age 8", :ourtzagh)]))
   expect findings.map(found => (found.locality.name, found.verdict))
     == [("galaz", :supplementary), ("ourtzagh", :not_eligible), ("taounate", :core)]
@@ -105,7 +105,7 @@ fn expect_right_verdict(account: Account, rules: Rules, area: Spot) {
   timeline = Timeline.of(account) else return
   classes = Set.of(model.readings(account, area).map(reading => reading.class(rules)))
 
-  findings = screen(study_of(rules, [area]), Volunteer { id: "v", timeline, languages: [] })
+  findings = screen(sample_study(rules, [area]), Volunteer { id: "v", timeline, languages: [] })
   match findings.first()?.verdict else :not_eligible {
     :core => expect classes == Set.of(["core"])
     :supplementary => expect classes == Set.of(["supplementary"])
@@ -155,7 +155,7 @@ test "criteria that need a stay to fall at different times aren't met together" 
 
 test "the months before childhood begins aren't reported as childhood" {
   rules = Rules { ..sample_rules, childhood: Childhood { from_age: 3, until_age: 15 } }
-  study = study_of(rules, [:galaz, :ourtzagh, :casablanca])
+  study = sample_study(rules, [:galaz, :ourtzagh, :casablanca])
   volunteer = born_in_galaz("1980-01", [("1982-01", :ourtzagh), ("1990", :casablanca)])
 
   // They left Galaz before their childhood began, so it has no finding.
@@ -173,7 +173,7 @@ test "the months before childhood begins aren't reported as childhood" {
 
 test "a place that was left in the month of arrival has no time" {
   volunteer = born_in_galaz("1980-01", [("1985-01", :casablanca), ("1985-01", :galaz)])
-  expect time_by_place(study_of(sample_rules, []), volunteer).map(time => time.place.name)
+  expect time_by_place(sample_study(sample_rules, []), volunteer).map(time => time.place.name)
     == ["taounate", "galaz"]
 }
 
@@ -182,7 +182,7 @@ test "the months that are reported are the extremes of all the lives that fit" (
   sketch_rules: SketchRules,
 ) {
   area = each(Spot.galaz, Spot.taounate)
-  study = study_of(sketch_rules.rules(), [area])
+  study = sample_study(sketch_rules.rules(), [area])
   timeline = Timeline.of(sketch.account()) else return
   volunteer = Volunteer { id: "v", timeline, languages: [] }
 

@@ -2,9 +2,10 @@
 // name that the study doesn't list never leads to one.
 import json
 import random
+import ./example { form_of }
 import ./screening
 import ./study { Study }
-import ./volunteers { Form, Volunteer }
+import ./volunteers { Volunteer }
 
 table Tongue | names: List<Text> {
   darija     | ["Darija", "الدارجة", "Moroccan Arabic"]
@@ -103,8 +104,7 @@ fn Survey.outcome(self) -> Text {
     return "study refused"
   }
 
-  var form = Form { id: "v", born: "1961", interviewed: "2026-05", first_home: "Fès", moves: [] }
-  for mention in @household { form.languages.push(mention.name) }
+  form = form_of(languages: @household.map(mention => mention.name))
   volunteer = Volunteer.from_form(study, form) catch _ { return "account refused" }
 
   verdict = screening.judge(study.rules, volunteer, study.localities[0])

@@ -1,8 +1,6 @@
 import random
 import ./dates { Range }
-
-const example_study: Str = embed "../examples/study.json"
-const example: Str = embed "../examples/volunteers.json"
+import ./example { example_study, example_volunteers, form_of, stay, study_with, two_languages }
 
 fn entries(source: Str) -> List<Entry> {
   var all = List<Entry>()
@@ -13,7 +11,7 @@ fn entries(source: Str) -> List<Entry> {
 // Lists the refusals once one part of the example is replaced.
 fn refusals(part: Str, replacement: Str) -> Text {
   var lines = List<Text>()
-  for entry in entries(example.replace(part, replacement)) {
+  for entry in entries(example_volunteers.replace(part, replacement)) {
     if entry is :refused(refusal) { lines.push("{refusal.number}: {refusal.problem}") }
   }
 
@@ -21,7 +19,8 @@ fn refusals(part: Str, replacement: Str) -> Text {
 }
 
 test "a form becomes an account" {
-  [_, :accepted(youssef), _, _] = entries(example) else panic("the example has four volunteers")
+  [_, :accepted(youssef), _, _] =
+    entries(example_volunteers) else panic("the example has four volunteers")
   account = youssef.timeline.account
   expect youssef.id == "youssef" and youssef.languages == ["Darija"]
   expect account.born == Range.exactly(12 * 1975 + 3) and account.interviewed == 12 * 2026 + 4
@@ -30,17 +29,9 @@ test "a form becomes an account" {
 }
 
 test "an account in a file is read just as its form would be" (count: u8) {
-  languages: List<Language> = List.filled_by(Int(count), number => "Language {number}")
-  moves = List.filled_by(Int(count), at => FormMove { to: "Galaz", when: "about {1990 + at / 12}" })
-  form = Form {
-    id: "v",
-    born: "about 1970",
-    interviewed: "2026-05",
-    first_home: "Fès",
-    moves,
-    languages,
-  }
-
+  languages = List.filled_by(Int(count), number => "Language {number}")
+  moves = List.filled_by(Int(count), at => stay("Galaz", "about {1990 + at / 12}"))
+  form = form_of(moves: moves, born: "about 1970", languages: languages)
   expect entries(json.encode([form]))
     == [:accepted(Volunteer.from_form(Study.from_json(example_study), form))]
 }
@@ -98,12 +89,9 @@ test "whatever text is typed on a form, it's read or refused just as it is in a 
 
 test "'about' has the study's margin, for a birth, a move's date and an age" {
   years = each(0, 1, 2, 5)
-  study = Study.from_json(example_study.replace(`"core"`, "\"about_years\": {years}, \"core\""))
-  moves = [
-    FormMove { to: "France", when: "about age 7" },
-    FormMove { to: "Fès", when: "about 1990" },
-  ]
-  form = Form { id: "v", born: "about 1970", interviewed: "2026-05", first_home: "Fès", moves }
+  study = Study.from_json(study_with("\"about_years\": {years}"))
+  moves = [stay("France", "about age 7"), stay("Fès", "about 1990")]
+  form = form_of(moves: moves, born: "about 1970")
 
   account = Volunteer.from_form(study, form).timeline.account
   expect account.born == whole_years(1970 - years, 1970 + years)
@@ -125,13 +113,9 @@ test "languages that aren't known are left out, and not listed as unknown" {
 }
 
 test "several languages in one item are refused, and not taken for one" {
-  list = `"languages": [{"name": "Darija"}, {"name": "Tamazight"}], "core"`
-  study = Study.from_json(example_study.replace(`"core"`, list))
-  form = Form { id: "v", born: "1961", interviewed: "2026-05", first_home: "Fès", moves: [] }
-  expect Volunteer.from_form(study, Form {
-    ..form,
-    languages: ["Darija, Tamazight"],
-  }) fails :unlisted_language("Darija, Tamazight")
+  study = Study.from_json(study_with(two_languages))
+  form = form_of(languages: ["Darija, Tamazight"])
+  expect Volunteer.from_form(study, form) fails :unlisted_language("Darija, Tamazight")
 }
 
 test "an account that can't be understood is refused, and the others are kept" {
@@ -157,7 +141,7 @@ test "a field that's misspelled or left out is refused, and not taken to mean no
 }
 
 test "an account with a field that's written twice is refused, and the others are kept" {
-  twice = entries(example.replace(`"born": "1950s"`, `"born": "1950s", "born": "1960s"`))
+  twice = entries(example_volunteers.replace(`"born": "1950s"`, `"born": "1950s", "born": "1960s"`))
   expect twice is [:accepted(_), :accepted(_), :refused(refusal), :accepted(_)]
     and refusal.id == "fatima"
     and "{refusal.problem}" == `"[2].born": appears twice`
@@ -182,9 +166,9 @@ test "no JSON in one account changes what's read from the others" (value: Value)
   deep = "[".repeat(200) + "]".repeat(200)
   odd = each(value.json_text(), deep, `"\ud800"`, "1e999")
   account = each(odd, "\{\"id\": \"odd\", \"{each(Field.all)}\": {odd}}")
-  all = entries("[{account}, {example.trim_start()[1..]}")
+  all = entries("[{account}, {example_volunteers.trim_start()[1..]}")
   expect all[0] is :refused(Refusal { number: 1, .. })
-  expect all[1..] == entries(example)
+  expect all[1..] == entries(example_volunteers)
 }
 
 test "a contradiction is refused, and the first event that doesn't fit is named" {
@@ -194,22 +178,16 @@ test "a contradiction is refused, and the first event that doesn't fit is named"
   expect refusals("age 10", "age 40").starts_with("4: the move to Fès (age 40) can't fall")
 }
 
-// Why someone born in Fès in 1961 is refused after these moves, which are (to, when, stayed).
-fn refusal_of(moves: [(Str, Str, Str)]) -> Text {
-  form = Form {
-    id: "v",
-    born: "1961",
-    interviewed: "2026-05",
-    first_home: "Fès",
-    moves: moves.map(((to, when, stayed)) => FormMove { to, when, stayed }),
-  }
-
+// Why someone born in Fès in 1961 is refused after these moves.
+fn refusal_of(moves: [FormMove]) -> Text {
+  form = form_of(moves: moves, born: "1961")
   _ = Volunteer.from_form(Study.from_json(example_study), form) catch problem { return "{problem}" }
   "accepted"
 }
 
 test "a length that's unknown is the same as none" {
-  expect entries(example.replace(`"when"`, `"stayed": "unknown", "when"`)) == entries(example)
+  expect entries(example_volunteers.replace(`"when"`, `"stayed": "unknown", "when"`))
+    == entries(example_volunteers)
 }
 
 test "a length doesn't stand in for a date" {
@@ -217,25 +195,21 @@ test "a length doesn't stand in for a date" {
 }
 
 test "a stay at fault is named, and not one that fits" {
-  moves: List<(Str, Str, Str)> = [
-    ("France", "1990-01", "1..2 years"),
-    ("Casablanca", "unknown", each("2 months", "99999 years")),
-    ("Galaz", "1995", "unknown"),
-    ("Fès", "2020", "6 years"),
+  moves = [
+    stay("France", "1990-01", "1..2 years"),
+    stay("Casablanca", "unknown", each("2 months", "99999 years")),
+    stay("Galaz", "1995"),
+    stay("Fès", "2020", "6 years"),
   ]
   expect refusal_of(moves)
-    .starts_with("the stay in Casablanca (unknown) can't have lasted {moves[1].2},")
-  expect refusal_of([("France", "1990", "2 years"), ("Fès", "1992", "2 years")])
+    .starts_with("the stay in Casablanca (unknown) can't have lasted {moves[1].stayed},")
+  expect refusal_of([stay("France", "1990", "2 years"), stay("Fès", "1992", "2 years")])
     .starts_with("the stay in Fès (1992) can't")
 }
 
 test "dates that are out of order are named as such, whatever the lengths" {
   stayed = each("1 year", "50 years")
-  moves: List<(Str, Str, Str)> = [
-    ("France", "1990", stayed),
-    ("Fès", "1991", "unknown"),
-    ("Galaz", "1980", "unknown"),
-  ]
+  moves = [stay("France", "1990", stayed), stay("Fès", "1991"), stay("Galaz", "1980")]
   expect refusal_of(moves).starts_with("the move to Galaz (1980) can't fall")
 }
 
@@ -243,13 +217,14 @@ test "accounts that share an id are all refused" {
   expect refusals("driss", "amina")
     == "1: another volunteer has the same id\n4: another volunteer has the same id"
 
-  three = entries(example.replace("driss", "amina").replace("fatima", "amina"))
+  three = entries(example_volunteers.replace("driss", "amina").replace("fatima", "amina"))
   expect three.map(entry => entry is :refused(Refusal { problem: :shared_id, .. }))
     == [true, false, true, true]
 }
 
 test "blank ids are refused as blank, and not as shared" {
-  expect entries(example.replace("driss", " ").replace("amina", " "))[3] is :refused(refusal)
+  expect entries(example_volunteers.replace("driss", " ").replace("amina", " "))[3]
+      is :refused(refusal)
     and "{refusal.problem}" == `"[3].id": can't be blank`
 }
 

@@ -1,11 +1,11 @@
+// A language's name may have any punctuation, and none of it hides a language from the criteria.
 import json
 import unicode
+import ./example { example_study, form_of }
 import ./names
 import ./screening { Verdict }
 import ./study { Study }
-import ./volunteers { Form, Volunteer }
-
-const study_without_list: Str = embed "../examples/study.json"
+import ./volunteers { Volunteer }
 
 // Core requires one language and supplementary excludes it, so a verdict says if it was found.
 fn study_about(language: Str) -> Study {
@@ -20,22 +20,13 @@ fn study_about(language: Str) -> Study {
 
 // The verdict for a household that wrote this item. It's none if the account is refused.
 fn verdict_for(item: Str, study: Study) -> Verdict? {
-  languages: List<Language> = [try Language.of(item)]
-  form = Form {
-    id: "v",
-    born: "2020-01",
-    interviewed: "2026-05",
-    first_home: "Fès",
-    moves: [],
-    languages,
-  }
-
+  form = form_of(born: "2020-01", languages: [item])
   volunteer = Volunteer.from_form(study, form) catch _ { return none }
   screening.judge(study.rules, volunteer, study.localities[0])
 }
 
 fn expect_usable(name: Str) {
-  expect verdict_for(name, Study.from_json(study_without_list)) is not none
+  expect verdict_for(name, Study.from_json(example_study)) is not none
   expect verdict_for(name, study_about(name)) == :core
 }
 
