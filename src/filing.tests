@@ -22,9 +22,9 @@ test "core in a province comes before supplementary in its village" {
 test "the most childhood wins, and a tie goes to the first locality" {
   expect filed("Galaz", [stay("Fès", "1966-03")]) == :supplementary(place("Fès"), [])
   expect filed("Galaz", [stay("Fès", "1967-03")]) == :supplementary(place("Galaz"), [])
-  expect filed("Galaz", [stay("Fès", "1967-03")], study_with_localities([
-    "Fès", "Taounate", "Galaz",
-  ])) == :supplementary(place("Fès"), [])
+
+  reversed = study_with_localities(["Fès", "Taounate", "Galaz"])
+  expect filed("Galaz", [stay("Fès", "1967-03")], reversed) == :supplementary(place("Fès"), [])
 }
 
 test "it's the least childhood that counts, and not the most" {

@@ -1,10 +1,10 @@
 import random
 import ./dates { Range }
 import ./model { Reading, Sketch, SketchRules }
-import ./samples { Spot, glossary_of, sample_rules, timed_timeline_of, timeline_of }
+import ./samples { Spot, glossary_of, move_to, sample_rules, timeline_of }
 import ./screening
 import ./study { Rules }
-import ./timeline { Account }
+import ./timeline { Account, Move }
 
 fn question_under(rules: Rules, timeline: Timeline) -> Text {
   volunteer = Volunteer { id: "v", timeline, languages: [] }
@@ -14,56 +14,56 @@ fn question_under(rules: Rules, timeline: Timeline) -> Text {
   question.wording(timeline)
 }
 
-fn question(born: Str, first_home: Spot, moves: [(Str, Spot)]) -> Text {
+fn question(born: Str, first_home: Spot, moves: [Move]) -> Text {
   question_under(sample_rules, timeline_of(born, first_home, moves))
 }
 
 test "the roughest date that matters is asked for" {
-  expect question("1980", :galaz, [("1991", :casablanca), ("about 1995", :galaz)])
+  expect question("1980", :galaz, [move_to(:casablanca, "1991"), move_to(:galaz, "about 1995")])
     == "In which month between 1993-01 and 1997-12 did you move from casablanca to galaz? (move 2)"
 }
 
 test "a stay after childhood is asked about by its length, even if the account gives none" {
-  expect question("1980", :galaz, [("2000", :casablanca), ("about 2003", :galaz)])
+  expect question("1980", :galaz, [move_to(:casablanca, "2000"), move_to(:galaz, "about 2003")])
     == "How many months, between 1 and 71, did you stay in casablanca? (move 1)"
 }
 
 test "a rougher date is passed over if it can't change the verdict" {
   // The second move doesn't cross the border, and the third is too late to matter.
-  moves: List<(Str, Spot)> = [("1984..1985", :casablanca), ("1990s", :ourtzagh), ("2000s", :galaz)]
+  moves = [
+    move_to(:casablanca, "1984..1985"),
+    move_to(:ourtzagh, "1990s"),
+    move_to(:galaz, "2000s"),
+  ]
   expect question("1980-01", :galaz, moves)
     == "In which month between 1984-01 and 1985-12 did you move from galaz to casablanca? (move 1)"
 }
 
 test "the birth is asked for only if it matters" {
-  expect question("1970s", :galaz, [("1980", :casablanca)])
+  expect question("1970s", :galaz, [move_to(:casablanca, "1980")])
     == "In which month between 1970-01 and 1979-12 were you born?"
-  expect question("1970s", :galaz, [("age 4..5", :casablanca)]).ends_with("(move 1)")
+  expect question("1970s", :galaz, [move_to(:casablanca, "age 4..5")]).ends_with("(move 1)")
 }
 
 test "the birth comes before a move only if more than half of its answers settle the matter" {
   // Five years in Galaz are in doubt for the 11 births from 1975-02 to 1975-12.
-  expect question("1975..1976-10", :galaz, [("1980", :casablanca)]).ends_with("(move 1)")
-  expect question("1975..1976-11", :galaz, [("1980", :casablanca)]).ends_with("were you born?")
+  expect question("1975..1976-10", :galaz, [move_to(:casablanca, "1980")]).ends_with("(move 1)")
+  expect question("1975..1976-11", :galaz, [move_to(:casablanca, "1980")])
+    .ends_with("were you born?")
 }
 
 test "doubt in a childhood that's long enough anyway isn't asked about" {
-  moves: List<(Str, Spot)> = [
-    ("1990..1991", :casablanca),
-    ("1992-01", :galaz),
-    ("2000", :casablanca),
-    ("2003-06", :galaz),
+  moves = [
+    move_to(:casablanca, "1990..1991"),
+    move_to(:galaz, "1992-01"),
+    move_to(:casablanca, "2000"),
+    move_to(:galaz, "2003-06"),
   ]
   expect question("1980-01", :galaz, moves).ends_with("(move 3)")
 }
 
-// Someone born in Galaz in 1980-01, whose childhood ended in 1992-01.
-fn timed_question(moves: [(Str, Spot, Str)]) -> Text {
-  question_under(sample_rules, timed_timeline_of("1980-01", :galaz, moves))
-}
-
 test "a stay that may cross the start of childhood is dated" {
-  moves: List<(Str, Spot)> = [("1981..1982", :casablanca), ("1984-06", :galaz)]
+  moves = [move_to(:casablanca, "1981..1982"), move_to(:galaz, "1984-06")]
   timeline = timeline_of("1980-01", :galaz, moves)
   expect question_under(sample_rules, timeline).starts_with("How many months, between 18 and 41,")
 
@@ -73,60 +73,58 @@ test "a stay that may cross the start of childhood is dated" {
 }
 
 test "the end of a first home outside the locality is dated" {
-  expect question("1980-01", :casablanca, [("1981..1982", :galaz)])
+  expect question("1980-01", :casablanca, [move_to(:galaz, "1981..1982")])
     == "In which month between 1981-01 and 1982-12 did you move from casablanca to galaz? (move 1)"
 }
 
 test "a length isn't asked for if it only shares a known absence among its homes" {
   expect question("1980-01", :galaz, [
-    ("2000-01", :casablanca),
-    ("unknown", :ourtzagh),
-    ("2002-01", :casablanca),
-    ("2002-12..2003-02", :galaz),
+    move_to(:casablanca, "2000-01"),
+    move_to(:ourtzagh, "unknown"),
+    move_to(:casablanca, "2002-01"),
+    move_to(:galaz, "2002-12..2003-02"),
   ]) == "How many months, between 11 and 13, did you stay in casablanca? (move 3)"
 }
 
 test "a stay that follows one across the end of childhood is measured, and then that one is dated" {
-  expect timed_question([
-    ("1991-01", :casablanca, "unknown"),
-    ("1993..1994", :ourtzagh, "1 year"),
-    ("unknown", :galaz, "unknown"),
+  expect question("1980-01", :galaz, [
+    move_to(:casablanca, "1991-01"),
+    move_to(:ourtzagh, "1993..1994", "1 year"),
+    move_to(:galaz, "unknown"),
   ]) == "How many months, between 6 and 18, did you stay in ourtzagh? (move 2)"
-  expect timed_question([
-    ("1991-01", :casablanca, "unknown"),
-    ("1993..1994", :ourtzagh, "12 months"),
-    ("unknown", :galaz, "unknown"),
+  expect question("1980-01", :galaz, [
+    move_to(:casablanca, "1991-01"),
+    move_to(:ourtzagh, "1993..1994", "12 months"),
+    move_to(:galaz, "unknown"),
   ]).ends_with("did you move from casablanca to ourtzagh? (move 2)")
 }
 
 test "a stay of no months isn't asked about" {
-  expect timed_question([
-    ("unknown", each(Spot.unknown, Spot.casablanca), "0 months"),
-    ("unknown", :galaz, "unknown"),
-    ("2000s", :casablanca, "36..37 months"),
-    ("unknown", :galaz, "unknown"),
+  expect question("1980-01", :galaz, [
+    move_to(each(Spot.unknown, Spot.casablanca), "unknown", "0 months"),
+    move_to(:galaz, "unknown"),
+    move_to(:casablanca, "2000s", "36..37 months"),
+    move_to(:galaz, "unknown"),
   ]) == "How many months, between 36 and 37, did you stay in casablanca? (move 3)"
 }
 
-type Step = (Text, Spot, Text)
-
 // A home or a length that leaves this many months in doubt, from the start of a year.
-fn vague_stay(year: Int, doubt: Int, is_vague_home: Bool) -> List<Step> {
+fn vague_stay(year: Int, doubt: Int, is_vague_home: Bool) -> List<Move> {
   if is_vague_home {
-    return [("{year}-01", :taounate, "{doubt} months"), ("unknown", :galaz, "unknown")]
+    return [move_to(:taounate, "{year}-01", "{doubt} months"), move_to(:galaz, "unknown")]
   }
 
-  [("{year}-01", :casablanca, "1..{1 + doubt} months"), ("unknown", :galaz, "unknown")]
+  [move_to(:casablanca, "{year}-01", "1..{1 + doubt} months"), move_to(:galaz, "unknown")]
 }
 
 // From 1985 to 2000 they lived in one place, but for some undated stays in a row in another.
-fn with_detour(base: Spot, detour: Spot, lengths: [Range]) -> List<Step> {
-  var steps: List<Step> = [("1985-01", base, "unknown")]
+fn with_detour(base: Spot, detour: Spot, lengths: [Range]) -> List<Move> {
+  var moves: List<Move> = [move_to(base, "1985-01")]
   for length in lengths {
-    steps.push(("unknown", detour, "{length.low}..{length.high} months"))
+    moves.push(move_to(detour, "unknown", "{length.low}..{length.high} months"))
   }
 
-  steps + [("unknown", base, "unknown"), ("2000-01", :galaz, "unknown")]
+  moves + [move_to(base, "unknown"), move_to(:galaz, "2000-01")]
 }
 
 test "a trip or a visit home is dated exactly when nothing is in more doubt than it can have lasted" (
@@ -142,15 +140,14 @@ test "a trip or a visit home is dated exactly when nothing is in more doubt than
   (base, elsewhere) = each((Spot.galaz, Spot.casablanca), (Spot.casablanca, Spot.galaz))
   detour = with_detour(base, elsewhere, lengths)
   (doubt, is_vague_home) = (1 + rng.below(2 * longest), rng.below(2) == 0)
-  (steps, rival) = if rng.below(2) == 0 {
+  (moves, rival) = if rng.below(2) == 0 {
     (vague_stay(1981, doubt, is_vague_home) + detour, 1)
   } else {
     (detour + vague_stay(2005, doubt, is_vague_home), detour.size + 1)
   }
 
   // The worst life misses each limit by a month, so doubt matters in childhood and after it.
-  timeline =
-    timed_timeline_of("1980-01", :galaz, steps.map(step => (step.0[..], step.1, step.2[..])))
+  timeline = timeline_of("1980-01", :galaz, moves)
   (galaz, childhood) = (Spot.galaz.place(), sample_rules.childhood)
   core = Criteria {
     min_childhood_months: timeline.split(galaz, childhood.stage()).there.low + 1,
@@ -166,35 +163,35 @@ test "a trip or a visit home is dated exactly when nothing is in more doubt than
 }
 
 test "a short stay is still dated if a long absence begins or ends with it" {
-  vague: (Str, Spot, Str) = ("2019-01", :taounate, "unknown")
-  expect timed_question([
-    ("unknown", :ourtzagh, "3 months"),
-    ("unknown", :casablanca, "unknown"),
-    ("1997-01", :galaz, "unknown"),
+  vague = move_to(:taounate, "2019-01")
+  expect question("1980-01", :galaz, [
+    move_to(:ourtzagh, "unknown", "3 months"),
+    move_to(:casablanca, "unknown"),
+    move_to(:galaz, "1997-01"),
     vague,
   ]).ends_with("did you move from galaz to ourtzagh? (move 1)")
-  expect timed_question([
-    ("1991-01", :casablanca, "unknown"),
-    ("unknown", :galaz, "3 months"),
-    ("unknown", :ourtzagh, "2 months"),
-    ("unknown", :galaz, "unknown"),
+  expect question("1980-01", :galaz, [
+    move_to(:casablanca, "1991-01"),
+    move_to(:galaz, "unknown", "3 months"),
+    move_to(:ourtzagh, "unknown", "2 months"),
+    move_to(:galaz, "unknown"),
     vague,
   ]).ends_with("did you move from casablanca to galaz? (move 2)")
 }
 
 test "a short stay isn't dated for the sake of a vague home that follows it" {
   (base, detour) = each((Spot.galaz, Spot.casablanca), (Spot.casablanca, Spot.galaz))
-  expect timed_question([
-    ("1990-01", base, "unknown"),
-    ("unknown", detour, "3 months"),
-    ("unknown", :taounate, "unknown"),
-    ("1999-01", :galaz, "unknown"),
+  expect question("1980-01", :galaz, [
+    move_to(base, "1990-01"),
+    move_to(detour, "unknown", "3 months"),
+    move_to(:taounate, "unknown"),
+    move_to(:galaz, "1999-01"),
   ]).starts_with("Where in taounate")
 }
 
 test "a question about core comes before one about supplementary" {
   supplementary = Criteria { ..sample_rules.supplementary, required_languages: ["Darija"] }
-  timeline = timeline_of("1980-01", :galaz, [("unknown", :casablanca)])
+  timeline = timeline_of("1980-01", :galaz, [move_to(:casablanca, "unknown")])
   rules = Rules { ..sample_rules, supplementary, glossary: glossary_of(["Darija"]) }
   expect question_under(rules, timeline).ends_with("(move 1)")
 }
@@ -202,7 +199,7 @@ test "a question about core comes before one about supplementary" {
 test "a home that may have been in the locality is asked about" {
   expect question("1980", :taounate, []) == "Where in taounate was your first home?"
   expect question("1980", :unknown, []) == "Where was your first home?"
-  expect question("1980", :galaz, [("1995-06", :taounate)])
+  expect question("1980", :galaz, [move_to(:taounate, "1995-06")])
     == "Where in taounate did you move to in 1995-06? (move 1)"
 }
 
@@ -211,7 +208,7 @@ test "languages are asked for only if the criteria name some, and the homes don'
   rules = Rules { ..sample_rules, core, glossary: glossary_of(["Darija"]) }
   expect question_under(rules, timeline_of("1980", :galaz, []))
     == "Which languages are spoken in your household?"
-  expect question_under(rules, timeline_of("1980", :galaz, [("1995", :casablanca)]))
+  expect question_under(rules, timeline_of("1980", :galaz, [move_to(:casablanca, "1995")]))
     == "no question"
 }
 

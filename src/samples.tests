@@ -27,37 +27,28 @@ pub fn Spot.place(self) -> Place {
   Place { name: @name, address: @address, edition: sample_gazetteer.edition }
 }
 
+// `date` and `stayed` are written as on a form.
+pub fn move_to(spot: Spot, date: Str, stayed: Str = "unknown") -> Move {
+  Move { to: spot.place(), when: when(date), stayed: length(stayed) }
+}
+
 // The account of someone who was interviewed in January 2020.
-pub fn account_of(born: Str, first_home: Spot, moves: [(Str, Spot)]) -> Account {
+pub fn account_of(born: Str, first_home: Spot, moves: [Move]) -> Account {
   :dated(months) = when(born) else panic("a birth has a date")
-  Account {
-    born: months,
-    first_home: first_home.place(),
-    moves: moves.map(((date, to)) => Move { to: to.place(), when: when(date) }),
-    interviewed: 12 * 2020,
-  }
+  Account { born: months, first_home: first_home.place(), moves, interviewed: 12 * 2020 }
 }
 
-pub fn timeline_of(born: Str, first_home: Spot, moves: [(Str, Spot)]) -> Timeline {
-  Timeline.of(account_of(born, first_home, moves)) else panic("the moves are in order")
-}
-
-// The same, where each move also says how long they stayed, which may be "unknown".
-pub fn timed_account_of(born: Str, first_home: Spot, moves: [(Str, Spot, Str)]) -> Account {
-  var account = account_of(born, first_home, moves.map(move => (move.0, move.1)))
-  for at, (_, _, stayed) in moves {
-    if stayed == "unknown" { continue }
-    account.moves[at].stayed = lengths.read_length(stayed, 6) else panic("that's a length")
-  }
-
-  account
-}
-
-pub fn timed_timeline_of(born: Str, first_home: Spot, moves: [(Str, Spot, Str)]) -> Timeline {
-  Timeline.of(timed_account_of(born, first_home, moves)) else panic("some life fits")
+pub fn timeline_of(born: Str, first_home: Spot, moves: [Move]) -> Timeline {
+  Timeline.of(account_of(born, first_home, moves)) else panic("some life fits")
 }
 
 fn when(text: Str) -> dates.When { dates.read_when(text, 2) else panic("that's a date") }
+
+fn length(text: Str) -> lengths.Length? {
+  if text == "unknown" { return none }
+
+  lengths.read_length(text, 6) else panic("that's a length")
+}
 
 pub const sample_rules = Rules {
   childhood: Childhood { until_age: 12 },

@@ -1,40 +1,38 @@
 import random
 import ./languages { Language }
 import ./model { Sketch, SketchRules }
-import ./samples {
-  Spot, glossary_of, sample_gazetteer, sample_rules, timed_timeline_of, timeline_of,
-}
-import ./timeline { Timeline }
+import ./samples { Spot, glossary_of, move_to, sample_gazetteer, sample_rules, timeline_of }
+import ./timeline { Move, Timeline }
 
-fn born_in_galaz(born: Str, moves: [(Str, Spot)]) -> Volunteer {
+fn born_in_galaz(born: Str, moves: [Move]) -> Volunteer {
   Volunteer { id: "v", timeline: timeline_of(born, :galaz, moves), languages: [] }
 }
 
-fn for_galaz(moves: [(Str, Spot)]) -> Verdict {
+fn for_galaz(moves: [Move]) -> Verdict {
   judge(sample_rules, born_in_galaz("1980-01", moves), Spot.galaz.place())
 }
 
 test "a limit that's just reached is met, and a month more or less misses it" {
-  expect for_galaz([("1990-01", :casablanca), ("1992-01", :galaz)]) == :core
-  expect for_galaz([("1989-12", :casablanca), ("1992-01", :galaz)]) == :supplementary
-  expect for_galaz([("2000-01", :casablanca), ("2003-01", :galaz)]) == :core
-  expect for_galaz([("2000-01", :casablanca), ("2003-02", :galaz)]) == :supplementary
-  expect for_galaz([("1985-01", :casablanca)]) == :supplementary
-  expect for_galaz([("1984-12", :casablanca)]) == :not_eligible
+  expect for_galaz([move_to(:casablanca, "1990-01"), move_to(:galaz, "1992-01")]) == :core
+  expect for_galaz([move_to(:casablanca, "1989-12"), move_to(:galaz, "1992-01")]) == :supplementary
+  expect for_galaz([move_to(:casablanca, "2000-01"), move_to(:galaz, "2003-01")]) == :core
+  expect for_galaz([move_to(:casablanca, "2000-01"), move_to(:galaz, "2003-02")]) == :supplementary
+  expect for_galaz([move_to(:casablanca, "1985-01")]) == :supplementary
+  expect for_galaz([move_to(:casablanca, "1984-12")]) == :not_eligible
 }
 
 test "rough dates only need a follow-up if their extremes disagree" {
-  expect for_galaz([("2000", :casablanca), ("2002", :galaz)]) == :core
-  expect for_galaz([("2000", :casablanca), ("2003", :galaz)])
+  expect for_galaz([move_to(:casablanca, "2000"), move_to(:galaz, "2002")]) == :core
+  expect for_galaz([move_to(:casablanca, "2000"), move_to(:galaz, "2003")])
     is :follow_up(:core_or_supplementary, _)
-  expect for_galaz([("2000", :casablanca), ("2004", :galaz)]) == :supplementary
-  expect for_galaz([("1980s", :casablanca)]) is :follow_up(:supplementary_or_not, _)
-  expect for_galaz([("unknown", :casablanca)]) is :follow_up(:core_or_less, _)
+  expect for_galaz([move_to(:casablanca, "2000"), move_to(:galaz, "2004")]) == :supplementary
+  expect for_galaz([move_to(:casablanca, "1980s")]) is :follow_up(:supplementary_or_not, _)
+  expect for_galaz([move_to(:casablanca, "unknown")]) is :follow_up(:core_or_less, _)
 }
 
 test "criteria that need different years of birth aren't met together" {
   // Ten years of childhood needs a birth by 1972, and three years away needs one from 1975.
-  volunteer = born_in_galaz("1970s", [("1982-01", :casablanca), ("1990-01", :galaz)])
+  volunteer = born_in_galaz("1970s", [move_to(:casablanca, "1982-01"), move_to(:galaz, "1990-01")])
   rules = Rules { ..sample_rules, supplementary: Criteria { min_childhood_months: 12 } }
   expect judge(rules, volunteer, Spot.galaz.place()) == :supplementary
 }
@@ -96,7 +94,7 @@ fn sample_study(rules: Rules, localities: [Spot]) -> Study {
 
 test "a child of two villages is a core speaker for their province alone" {
   study = sample_study(sample_rules, [:casablanca, :galaz, :ourtzagh, :taounate])
-  findings = screen(study, born_in_galaz("1980", [("age 8", :ourtzagh)]))
+  findings = screen(study, born_in_galaz("1980", [move_to(:ourtzagh, "age 8")]))
   expect findings.map(found => (found.locality.name, found.verdict))
     == [("galaz", :supplementary), ("ourtzagh", :not_eligible), ("taounate", :core)]
 }
@@ -135,8 +133,8 @@ test "with lengths, there's a decision exactly when all the lives that fit agree
 }
 
 fn after_trip(when: Str, stayed: Str, rules: Rules = sample_rules) -> Verdict {
-  trip: List<(Str, Spot, Str)> = [(when, :casablanca, stayed), ("unknown", :galaz, "unknown")]
-  timeline = timed_timeline_of("1961-03", :galaz, trip)
+  trip = [move_to(:casablanca, when, stayed), move_to(:galaz, "unknown")]
+  timeline = timeline_of("1961-03", :galaz, trip)
   judge(rules, Volunteer { id: "v", timeline, languages: [] }, Spot.galaz.place())
 }
 
@@ -156,7 +154,8 @@ test "criteria that need a stay to fall at different times aren't met together" 
 test "the months before childhood begins aren't reported as childhood" {
   rules = Rules { ..sample_rules, childhood: Childhood { from_age: 3, until_age: 15 } }
   study = sample_study(rules, [:galaz, :ourtzagh, :casablanca])
-  volunteer = born_in_galaz("1980-01", [("1982-01", :ourtzagh), ("1990", :casablanca)])
+  volunteer =
+    born_in_galaz("1980-01", [move_to(:ourtzagh, "1982-01"), move_to(:casablanca, "1990")])
 
   // They left Galaz before their childhood began, so it has no finding.
   expect screen(study, volunteer).map(found => (found.locality.name, found.residence)) == [
@@ -172,7 +171,8 @@ test "the months before childhood begins aren't reported as childhood" {
 }
 
 test "a place that was left in the month of arrival has no time" {
-  volunteer = born_in_galaz("1980-01", [("1985-01", :casablanca), ("1985-01", :galaz)])
+  volunteer =
+    born_in_galaz("1980-01", [move_to(:casablanca, "1985-01"), move_to(:galaz, "1985-01")])
   expect time_by_place(sample_study(sample_rules, []), volunteer).map(time => time.place.name)
     == ["taounate", "galaz"]
 }

@@ -1,6 +1,6 @@
 import random
 import ./model { Sketch }
-import ./samples { Spot, account_of, timed_account_of, timed_timeline_of, timeline_of }
+import ./samples { Spot, account_of, move_to, timeline_of }
 
 const whole_life = Stage {}
 const childhood = Stage { until_age: 12 }
@@ -11,7 +11,8 @@ fn months(timeline: Timeline, area: Spot, stage: Stage) -> (Int, Int) {
 }
 
 test "exact dates give exact months" {
-  timeline = timeline_of("1980-01", :galaz, [("1990-01", :casablanca), ("1990-07", :galaz)])
+  timeline =
+    timeline_of("1980-01", :galaz, [move_to(:casablanca, "1990-01"), move_to(:galaz, "1990-07")])
   expect months(timeline, :galaz, whole_life) == (474, 474)
   expect months(timeline, :galaz, childhood) == (138, 138)
   expect timeline.split(Spot.galaz.place(), childhood).away == Range.exactly(6)
@@ -19,34 +20,38 @@ test "exact dates give exact months" {
 }
 
 test "a rough move between two villages leaves no doubt about their province" {
-  timeline = timeline_of("1980-01", :galaz, [("1980s", :ourtzagh)])
+  timeline = timeline_of("1980-01", :galaz, [move_to(:ourtzagh, "1980s")])
   expect months(timeline, :galaz, childhood) == (0, 119)
   expect months(timeline, :ourtzagh, childhood) == (25, 144)
   expect months(timeline, :taounate, childhood) == (144, 144)
 }
 
 test "two stays whose dates overlap don't count a month twice" {
-  timeline = timeline_of("1980-01", :galaz, [("1985", :casablanca), ("1985", :galaz)])
+  timeline = timeline_of("1980-01", :galaz, [move_to(:casablanca, "1985"), move_to(:galaz, "1985")])
   expect months(timeline, :galaz, childhood) == (133, 144)
   expect months(timeline, :casablanca, childhood) == (0, 11)
 }
 
 test "a home that's only known by its province may have been in any of its villages" {
-  timeline = timeline_of("1980-01", :taounate, [("1985-01", :galaz)])
+  timeline = timeline_of("1980-01", :taounate, [move_to(:galaz, "1985-01")])
   expect months(timeline, :galaz, childhood) == (84, 144)
   expect months(timeline, :ourtzagh, childhood) == (0, 60)
   expect months(timeline, :taounate, childhood) == (144, 144)
 }
 
 test "a move that's remembered by age doesn't depend on a rough birth" {
-  timeline = timeline_of("1970s", :galaz, [("age 10", :casablanca)])
+  timeline = timeline_of("1970s", :galaz, [move_to(:casablanca, "age 10")])
   expect months(timeline, :galaz, childhood) == (120, 131)
 }
 
 test "a date is narrowed by the dates around it" {
-  moves: List<(Str, Spot)> = [("1983-01", :ourtzagh), ("unknown", :casablanca), ("1984-01", :galaz)]
+  moves = [
+    move_to(:ourtzagh, "1983-01"),
+    move_to(:casablanca, "unknown"),
+    move_to(:galaz, "1984-01"),
+  ]
   expect months(timeline_of("1980-01", :galaz, moves), :casablanca, whole_life) == (0, 12)
-  expect timeline_of("1970s", :galaz, [("1970-03", :casablanca)]).lives.size == 3
+  expect timeline_of("1970s", :galaz, [move_to(:casablanca, "1970-03")]).lives.size == 3
 }
 
 test "a childhood that isn't over counts only until the interview" {
@@ -57,8 +62,11 @@ test "a childhood that isn't over counts only until the interview" {
 
 test "dates that can't be in order have no timeline" {
   expect Timeline.of(account_of("2021", :galaz, [])) is none
-  expect Timeline.of(account_of("1980", :galaz, [(each("1979", "9999", "age 41"), :galaz)])) is none
-  expect Timeline.of(account_of("1980", :galaz, [("1995", :casablanca), ("age 9", :galaz)])) is none
+  expect Timeline.of(account_of("1980", :galaz, [move_to(:galaz, each("1979", "9999", "age 41"))]))
+    is none
+
+  moves = [move_to(:casablanca, "1995"), move_to(:galaz, "age 9")]
+  expect Timeline.of(account_of("1980", :galaz, moves)) is none
 }
 
 fn expect_extremes(account: Account, area: Spot) {
@@ -100,18 +108,15 @@ test "the furthest dates that can be written don't overflow" {
 }
 
 test "a length narrows the dates around it, and the birth" {
-  moves: List<(Str, Spot, Str)> = [
-    ("age 20", :casablanca, "12 months"),
-    ("1985-06", :galaz, "unknown"),
-  ]
-  lives = timed_timeline_of("1960s", :galaz, moves).lives
+  moves = [move_to(:casablanca, "age 20", "12 months"), move_to(:galaz, "1985-06")]
+  lives = timeline_of("1960s", :galaz, moves).lives
   expect lives.size == 12 and dates.month_text(lives[0].dates[0].low) == "1963-07"
   expect lives.all(life => life.dates[1] == Range.exactly(12 * 1984 + 5))
 }
 
 test "the last stay lasts until the interview" {
-  expect Timeline.of(timed_account_of("1980", :galaz, [("1990s", :casablanca, "2 years")])) is none
-  timeline = timed_timeline_of("1980-01", :galaz, [("unknown", :casablanca, "30 months")])
+  expect Timeline.of(account_of("1980", :galaz, [move_to(:casablanca, "1990s", "2 years")])) is none
+  timeline = timeline_of("1980-01", :galaz, [move_to(:casablanca, "unknown", "30 months")])
   expect timeline.lives[0].dates[1] == Range.exactly(12 * 2020 - 30)
 }
 
@@ -135,11 +140,8 @@ test "with lengths, the dates that are left are those of the lives that fit" (se
 }
 
 test "a stay of known length loses no more months than it lasted, wherever it falls" {
-  trip: List<(Str, Spot, Str)> = [
-    ("unknown", :casablanca, "2 years"),
-    ("unknown", :galaz, "unknown"),
-  ]
-  timeline = timed_timeline_of("1980-01", :galaz, trip)
+  trip = [move_to(:casablanca, "unknown", "2 years"), move_to(:galaz, "unknown")]
+  timeline = timeline_of("1980-01", :galaz, trip)
   expect months(timeline, :casablanca, whole_life) == (18, 30)
   expect months(timeline, :galaz, childhood) == (114, 144)
   expect months(timeline, :galaz, Stage { from_age: 3, until_age: 4 }) == (0, 12)
