@@ -2,7 +2,8 @@
 import sim
 import tasks { StopReport }
 import ./src/example {
-  example_study, form_of, study_with, study_with_localities, trip, two_languages,
+  example_study, example_volunteers, form_of, study_with, study_with_localities, trip,
+  two_languages,
 }
 
 fn listing_study() -> Study { Study.from_json(study_with(two_languages)) }
@@ -22,6 +23,13 @@ test "a form is refused for an unlisted language, or for too early a birth" {
   expect Volunteer.from_form(listing_study(), misspelled) fails :unlisted_language("Tamazigt")
   mistyped = form_of(born: "1061")
   expect Volunteer.from_form(listing_study(), mistyped) fails :born_too_early("1061")
+}
+
+test "a form's names are looked at before its dates" {
+  form = form_of("a", born: "61", languages: ["unknown"])
+  expect Volunteer.from_form(Study.from_json(example_study), form) fails :malformed(
+    `"languages[0]": must name a language`
+  )
 }
 
 test "a caller's own criteria are held to a study's rules" {
@@ -144,4 +152,28 @@ test "retyping a place's name doesn't stop those who were read earlier" {
   study = with_villages([" GALAZ", "Ourtzagh\u{200f}"])
   expect core_localities(study, read_native(Study.from_json(example_study), "said", "Galaz"))
     == ["GALAZ", "Taounate"]
+}
+
+test "a change of places doesn't stop a volunteer whose homes are all unknown" {
+  hind = read_native(Study.from_json(example_study), "hind", "unknown")
+  study = with_villages(["Bni Oulid", "Galaz", "Ourtzagh"])
+  expect hind.has_homes_in(study) and hind.timeline.is_comparable_to(study.localities[0])
+
+  finding = "follow up, may be core (childhood months: 0 to 144; months away since: 0 to 638)"
+  expect findings_text(hind, screen(study, hind)).lines() == [
+    "hind",
+    "  Galaz: {finding}",
+    "  Taounate: {finding}",
+    "  Fès: {finding}",
+    "  Ask: Where was your first home?",
+  ]
+}
+
+test "a volunteer keeps the old margin for 'about' until their form is read again" {
+  youssef = json.decode<List<Form>>(example_volunteers)[1]
+  earlier = Volunteer.from_form(Study.from_json(example_study), youssef)
+  study = Study.from_json(study_with(`"about_years": 0`))
+  expect screen(study, earlier)[0].residence.away == Range { low: 9, high: 68 }
+  expect screen(study, Volunteer.from_form(study, youssef))[0].residence.away
+    == Range { low: 33, high: 44 }
 }

@@ -2,7 +2,7 @@
 import speakers { FormMove }
 import server/scenarios { CommandResult, run_command, write_file }
 import ../example { example_study, form_of, stay, study_with, trip }
-import ./main { darija_study, nadias_months, run_on, with_examples }
+import ./main { darija_study, nadias_months, report_on, run_on, with_examples }
 
 test "a file that can't be used stops the run" with scenarios {
   with_examples(() => {
@@ -167,5 +167,34 @@ test "a length that can't be read is refused, with some that can" with scenarios
       trip("France", "1990s", stayed),
       "'{stayed}' isn't a length of stay, such as 18 months, 6..9 months, 2 years or about 2 years",
     )
+  })
+}
+
+test "a place's path can't skip a level" with scenarios {
+  with_examples(() => {
+    expect report_on(form_of(first_home: "Morocco/Taounate/Galaz"))
+      == ["Galaz: core speaker {nadias_months}", "Taounate: core speaker {nadias_months}"]
+    expect run_on("screen", [form_of(first_home: "Morocco/Galaz")]) == CommandResult {
+      exit_code: 1,
+      stderr: "speakers: volunteer 1 (nadia): 'Morocco/Galaz' isn't one of the study's places\n",
+    }
+  })
+}
+
+test "an account with several faults is refused for the first to be looked for" with scenarios {
+  with_examples(() => {
+    ran = run_on("screen", [
+      form_of("a", born: "61", languages: ["unknown"]),
+      form_of("a", born: "61"),
+      form_of("b", "Rabat", born: "61"),
+      form_of("c", "Rabat", born: "1061"),
+    ])
+    expect ran.exit_code == 1 and ran.stdout == ""
+    expect ran.stderr.lines() == [
+      `speakers: volunteer 1 (a): "[0].languages[0]": must name a language`,
+      "speakers: volunteer 2 (a): another volunteer has the same id",
+      "speakers: volunteer 3 (b): '61' isn't a date of birth, such as 1961-03, about 1961 or 1960s",
+      "speakers: volunteer 4 (c): 'Rabat' isn't one of the study's places",
+    ]
   })
 }

@@ -117,3 +117,14 @@ test "ten short trips at unknown dates are added up" with scenarios {
     expect report_on(form)[0] == in_fes("follow up, core or supplementary", "114 to 144", "0 to 30")
   })
 }
+
+test "'2008-09' is one month, and not two years" with scenarios {
+  with_examples(() => {
+    expect report_on(form_of(moves: [stay("France", "2008-09"), stay("Fès", "2011-12")]))
+      == [in_fes("supplementary speaker", "144", "39")]
+    expect report_on(form_of(moves: [stay("France", "2008..2009"), stay("Fès", "2011..2012")])) == [
+      in_fes("follow up, core or supplementary", "144", "13 to 59"),
+      "Ask: How many months, between 13 and 59, did you stay in France? (move 1)",
+    ]
+  })
+}
