@@ -1,8 +1,8 @@
 // Chooses the follow-up question for criteria that may or may not hold.
-part wording, proofs/questions
+part doubts, wording, proofs/questions
 
 import ./criteria { Criteria }
-import ./dates { Range }
+import ./dates { Range, Remembered }
 import ./lengths { Length }
 import ./places { Place, Presence }
 import ./routes
@@ -125,122 +125,4 @@ table may_be_dated(left: Role, entered: Role) -> Bool {
   :dated    | _         => true
   _         | :dated    => true
   _         | _         => false
-}
-
-// `months` are those in doubt. A tie goes by `spread`, which for a date is all the months that it
-// could fall in, so a short stay is still dated unless something is in more doubt.
-data Doubt { question: Question, months: Int, spread: Int }
-
-// Finds the place, the date or the length that leaves the most months of these periods in doubt.
-fn widest_doubt(known: Timeline, life: Life, roles: [Role], periods: [Period]) -> Question {
-  proved require is_life_in(life, known) and roles.size == life.dates.size - 1 and periods.size <= 2
-  proved require any home in 0..roles.size { casts_doubt(life, roles, home) }
-  claim never panics
-  claim is_in_doubt(result, life, roles)
-
-  var doubts = List<Doubt>()
-  for home, role in roles {
-    invariant every doubt in doubts { is_in_doubt(doubt.question, life, roles) }
-    invariant doubts.size > 0 or every earlier in 0..home { not casts_doubt(life, roles, earlier) }
-
-    if home > 0 and may_be_dated(roles[home - 1], role) and not life.dates[home].is_exact() {
-      spread = doubt_at_border(life, roles, periods, home)
-      months = limit_by_lengths(spread, known, roles, home)
-      doubts.push(Doubt { question: :date_of_move(home), months, spread })
-    }
-
-    if role == :unsure {
-      months = min(known.length_of(home).high, total_overlap(periods, life.reach(home)))
-      doubts.push(Doubt { question: :place_of_home(home), months, spread: months })
-    } else if role == :measured {
-      length = known.length_of(home)
-      months = min(length.high - length.low, doubt_around(life, roles, periods, home))
-      doubts.push(Doubt { question: :length_of_stay(home), months, spread: months })
-    }
-  }
-
-  widest = doubts.max_by(doubt => (doubt.months, doubt.spread))
-    else panic("the extremes differ, so some place, date or length is in doubt")
-  widest.question
-}
-
-// A home, with the length that the account gives it.
-data Stay { role: Role, length: Length }
-
-// A move's date leaves no more months in doubt than the absence, or the visit home, on either side
-// of it can have lasted.
-fn limit_by_lengths(spread: Int, known: Timeline, roles: [Role], move: Size) -> Int {
-  proved require 0 <= spread and move <= roles.size == known.lengths.size
-  claim never panics
-
-  if not known.has_lengths { return spread }
-
-  stays = List.filled_by(roles.size, at => Stay { role: roles[at], length: known.lengths[at] })
-  min(limit_by_side(spread, stays[..move].reversed()), limit_by_side(spread, stays[move..]))
-}
-
-// `side` has the stays on one side of a move, nearest first.
-fn limit_by_side(spread: Int, side: [Stay]) -> Int {
-  proved require 0 <= spread
-  claim never panics
-
-  stays = side.filter(stay => stay.role != :settled)
-  absence = leading(stays, role => role is :dated | :measured)
-  if not absence.is_empty() { return Int(min(longest(absence), spread)) }
-
-  // An absence beyond the visit shifts with it, as far as it can't stretch. By that much, the date
-  // decides how long the absence on the move's other side lasted.
-  visit = leading(stays, role => role == :inside)
-  beyond = leading(stays[visit.size..], role => role != :inside)
-  stretch = beyond.sum(stay => i128(stay.length.high - stay.length.low))
-  Int(min(max(longest(visit), spread - stretch), spread))
-}
-
-fn leading(stays: [Stay], belongs: pure fn(Role) -> Bool) -> [Stay] {
-  stays[..stays.find_where(stay => not belongs(stay.role)) else stays.size]
-}
-
-fn longest(stays: [Stay]) -> i128 { stays.sum(stay => i128(stay.length.high)) }
-
-// The months that a move's date leaves in doubt. It only matters if it crossed the locality's
-// border, leaving aside settled homes, which shift with it.
-fn doubt_at_border(life: Life, roles: [Role], periods: [Period], move: Size) -> Int {
-  proved require move <= roles.size == life.dates.size - 1 and periods.size <= 2
-  claim never panics
-  claim 0 <= result <= 2 * dates.last_month
-
-  left = roles[..move].last_where(role => role != :settled) else return 0
-  entered = roles[move..].first_where(role => role != :settled) else return 0
-  if (left, entered) is not (:inside, :dated | :measured) | (:dated | :measured, :inside) {
-    return 0
-  }
-
-  total_overlap(periods, Period { from: life.dates[move].low, until: life.dates[move].high })
-}
-
-// The months in doubt at the two ends of the run of measured stays that this home is in. A doubt
-// about how the run is shared among its homes doesn't matter.
-fn doubt_around(life: Life, roles: [Role], periods: [Period], home: Size) -> Int {
-  proved require home < roles.size == life.dates.size - 1 and periods.size <= 2
-  claim never panics
-
-  var start = home, end = home + 1
-  while start > 0 and continues_run(roles[start - 1], life.dates[start]) { start -= 1 }
-  while end < roles.size and continues_run(roles[end], life.dates[end]) { end += 1 }
-
-  doubt_at_border(life, roles, periods, start) + doubt_at_border(life, roles, periods, end)
-}
-
-// A move whose month is known starts a new run.
-fn continues_run(neighbor: Role, date: Range) -> Bool {
-  neighbor is :measured | :settled and not date.is_exact()
-}
-
-fn total_overlap(periods: [Period], months: Period) -> Int {
-  proved require periods.size <= 2
-  claim never panics
-  claim 0 <= result <= 2 * dates.last_month
-  claim (result > 0) == any period in periods { period.overlap(months) > 0 }
-
-  periods.sum(period => period.overlap(months))
 }
