@@ -97,7 +97,53 @@ pub fn Volunteer.from_form(study: Study, form: Form) -> Volunteer fails Problem 
     }
   }
 
-  (id, languages) = read_names(form)
+  read_rest(study, form, read_names(form, path_prefix: ""))
+}
+
+// A form's id and languages. They're read first and on their own, because a file checks for a
+// shared id between them and the rest of the form.
+data Names { id: Id, languages: List<Language> }
+
+// What the JSON reader says when one of these types won't take a text.
+const not_an_id: json.Error = json.find_read_error<Id>(`""`) else panic("a blank is refused")
+
+const not_a_language: json.Error =
+  json.find_read_error<Language>(`""`) else panic("a blank is refused")
+
+// A refusal gives the field's path. In a file, that has a prefix such as "[3].".
+fn read_names(form: Form, path_prefix: LogLine) -> Names {
+  claim never panics
+  claim succeeds == has_names(form)
+  claim if succeeds { result.id == form.id and result.languages == form.languages }
+
+  id = Id.of(form.id) else fail malformed(not_an_id.with_logged_path("{path_prefix}id"))
+  var languages = List<Language>()
+  for at, name in form.languages {
+    language = Language.of(name)
+      else fail malformed(not_a_language.with_logged_path("{path_prefix}languages[{at}]"))
+    languages.push(language)
+  }
+
+  Names { id, languages }
+}
+
+fn malformed(error: json.Error) -> Problem { :malformed("{error}") }
+
+// Reads the dates, the homes and the lengths, and holds the languages to the study's list.
+fn read_rest(study: Study, form: Form, take named: Names) -> Volunteer {
+  proved require named.id == form.id and named.languages == form.languages
+  claim never panics
+  claim if succeeds { result.id == form.id and result.languages == form.languages }
+  claim if succeeds { study.rules.glossary.first_refused(result.languages) is none }
+  claim if succeeds { result.has_homes_in(study) }
+  claim if succeeds { is_written_on(form, result.timeline.account, study) }
+  claim every account: Account {
+    if is_written_on(form, account, study) and has_allowed_languages(form, study.rules.glossary) {
+      succeeds == (is_possible(account) and account.interviewed - account.born.low <= 1440)
+    }
+  }
+
+  Names { id, languages } = take named
   some(:dated(born)) =
     dates.read_when(form.born, study.about_years) else fail Problem.bad_birth(form.born)
   interviewed = dates.read_month(form.interviewed) else fail Problem.bad_interview(form.interviewed)
@@ -118,24 +164,6 @@ pub fn Volunteer.from_form(study: Study, form: Form) -> Volunteer fails Problem 
 
   timeline = Timeline.of(account) else fail contradiction(account, form)
   Volunteer { id, timeline, languages }
-}
-
-// A refusal gives the field's path as JSON's do. In a file, that begins with `account`.
-fn read_names(form: Form, account: Str = "") -> (Id, List<Language>) {
-  claim never panics
-  claim succeeds == has_names(form)
-  claim if succeeds { result.0 == form.id and result.1 == form.languages }
-
-  id = Id.of(form.id) else fail Problem.malformed("\"{account}id\": can't be blank")
-  var languages = List<Language>()
-  for at, name in form.languages {
-    languages.push(
-      Language.of(name)
-        else fail Problem.malformed("\"{account}languages[{at}]\": must name a language")
-    )
-  }
-
-  (id, languages)
 }
 
 fn read_move(study: Study, move: FormMove) -> Move {
@@ -167,26 +195,41 @@ fn find_home(study: Study, name: Str) -> Place {
   study.gazetteer.find(name) catch error { fail Problem.bad_place(error) }
 }
 
-// Finds the first event that makes an account impossible, or if its dates fit, the first length.
+// Names the first event that makes an account impossible, or if its dates fit, the first length.
 fn contradiction(account: Account, form: Form) -> Problem {
   proved require not is_possible(account) and account.moves.size == form.moves.size
   claim never panics
 
-  move_counts = List.filled_by(account.moves.size, count => count)
-  dated = with_first_lengths(account, 0)
-  if Timeline.of(dated) is not none {
-    too_many = move_counts.partition_point(count => {
-      Timeline.of(with_first_lengths(copy account, count)) is not none
-    })
-
-    return :impossible_stay(form.moves[too_many - 1])
+  dates_alone = with_first_lengths(account, 0)
+  if Timeline.of(dates_alone) is not none {
+    return :impossible_stay(form.moves[first_impossible_stay(account) - 1])
   }
 
-  too_many = move_counts.partition_point(count => {
-    Timeline.of(Account { ..dated, moves: dated.moves.first_items(count) }) is not none
-  })
+  event = first_event_out_of_order(dates_alone)
+  if event == 0 { :born_after_interview } else { :out_of_order(form.moves[event - 1]) }
+}
 
-  if too_many == 0 { :born_after_interview } else { :out_of_order(form.moves[too_many - 1]) }
+// Returns the number of the first move whose length can't fit with the dates and the lengths before
+// it. If the others all fit, it's the last.
+fn first_impossible_stay(account: Account) -> Size {
+  proved require account.moves.size > 0
+  claim never panics
+  claim 1 <= result <= account.moves.size
+
+  moves = List.filled_by(account.moves.size - 1, at => at + 1)
+  1 + moves.partition_point(move => Timeline.of(with_first_lengths(copy account, move)) is not none)
+}
+
+// Returns the first event that can't fall after those before it, and by the interview. The birth is
+// event 0, and move n is event n. If the others all fit, it's the last.
+fn first_event_out_of_order(account: Account) -> Size {
+  claim never panics
+  claim result <= account.moves.size
+
+  events = List.filled_by(account.moves.size, event => event)
+  events.partition_point(event => {
+    Timeline.of(Account { ..account, moves: account.moves.first_items(event) }) is not none
+  })
 }
 
 // Forgets the lengths of all but the first `count` moves.
@@ -227,10 +270,18 @@ pub fn read_each<E>(study: Study, source: [u8], visit: fn(Entry) fails E) {
   }
 }
 
+// This is `Volunteer.from_form`, with a check of the id between its two steps. Blank ids are all
+// alike, and are refused for being blank.
 fn read_one(study: Study, item: json.Node, index: Int, has_shared_id: Bool) -> Volunteer {
-  form = item.decode_strict<Form>() catch error { fail Problem.malformed("{error}") }
-  _ = read_names(form, "[{index}].")
+  claim if succeeds {
+    item.decode_strict<Form>() returns form
+      and Volunteer.from_form(study, form) returns alone
+      and result == alone
+  }
+
+  form = item.decode_strict<Form>() catch error { fail malformed(error) }
+  named = read_names(form, path_prefix: "[{index}].")
   if has_shared_id { fail Problem.shared_id }
 
-  Volunteer.from_form(study, form)
+  read_rest(study, form, named)
 }
