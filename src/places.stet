@@ -24,7 +24,7 @@ pub fn Place.unknown() -> Place { Place { name: "unknown", address: [] } }
 pub fn Place.is_unknown(self) -> Bool { @address.is_empty() }
 
 // The unknown place is the same in every edition.
-internal fn Place.belongs_to(self, edition: Edition?) -> Bool {
+internal fn Place.is_in_edition(self, edition: Edition?) -> Bool {
   @is_unknown() or @edition == edition
 }
 
@@ -37,7 +37,7 @@ internal fn Place.surrounds(self, other: Place) -> Bool {
 pub type Presence = inside | unsure | outside
 
 internal fn Place.presence_in(self, area: Place) -> Presence {
-  proved require area.is_unknown() or @belongs_to(area.edition)
+  proved require area.is_unknown() or @is_in_edition(area.edition)
 
   if @address.starts_with(area.address) { return :inside }
   if area.address.starts_with(@address) { :unsure } else { :outside }

@@ -88,7 +88,7 @@ pub data Study {
   rules: Rules,
   about_years: u8,  // how far "about" reaches on each side of a date
   about_stay_months: StayMargin = usual_stay_margin,  // and on each side of a length
-} where localities.all(locality => locality.belongs_to(gazetteer.edition))
+} where localities.all(locality => locality.is_in_edition(gazetteer.edition))
 
 data StudyFile is Json {
   places: List<Listing>,

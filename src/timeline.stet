@@ -20,7 +20,7 @@ pub data Move { to: Place, when: When, stayed: Length? = none }
 // What a volunteer remembers of their homes. The moves are in the order in which they happened.
 pub data Account { born: Remembered, first_home: Place, moves: List<Move>, interviewed: Month }
 
-// Homes are numbered from 0, so move n leads from home n to home n + 1.
+// The first home is home 0. Moves are numbered from 1, and move n leads to home n.
 pub fn Account.home(self, number: Int) -> read Place {
   if number == 0 { @first_home } else { @moves[number - 1].to }
 }
@@ -33,18 +33,15 @@ fn Account.lengths(self) -> List<Length> {
   [any_length] + @moves.map(move => move.stayed else any_length)
 }
 
-// Every home was found among this edition of a study's places, or is unknown.
-internal fn Account.belongs_to(self, edition: Edition?) -> Bool {
-  @first_home.belongs_to(edition) and @moves.all(move => move.to.belongs_to(edition))
-}
-
-fn Account.is_comparable_to(self, area: Place) -> Bool {
-  area.is_unknown() or @belongs_to(area.edition)
+// The account was read for this edition of a study's places, or all its homes are unknown. Only
+// then can its homes be compared with those places.
+internal fn Account.has_homes_in(self, edition: Edition?) -> Bool {
+  @first_home.is_in_edition(edition) and @moves.all(move => move.to.is_in_edition(edition))
 }
 
 // Says for each home whether it was in the area.
 pub fn Account.presences(self, area: Place) -> List<Presence> {
-  proved require @is_comparable_to(area)
+  proved require area.is_unknown() or @has_homes_in(area.edition)
   claim are_presences(result, self, area.address)
 
   List.filled_by(@moves.size + 1, number => @home(number).presence_in(area))
@@ -52,7 +49,7 @@ pub fn Account.presences(self, area: Place) -> List<Presence> {
 
 // A quick test that spares counting months for most of a large study's places.
 pub fn Account.was_never_in(self, area: Place) -> Bool {
-  proved require @is_comparable_to(area)
+  proved require area.is_unknown() or @has_homes_in(area.edition)
   claim if result {
     every truth: Truth {
       every stage: Stage {
@@ -426,8 +423,10 @@ internal fn Timeline.route(self, life: Life, presences: [Presence], skipped: Pre
   Route { dates: life.dates, lengths: @lengths, presences, skipped }
 }
 
-// The area is from a study with the same places as the one that the account was read for.
-pub fn Timeline.is_comparable_to(self, area: Place) -> Bool { @account.is_comparable_to(area) }
+// This is `has_homes_in`, for a call that's given one of a study's places and not the whole study.
+pub fn Timeline.is_comparable_to(self, area: Place) -> Bool {
+  area.is_unknown() or @account.has_homes_in(area.edition)
+}
 
 // The least and the most months of a stage that were spent in an area, and away from it, whatever
 // the month of birth.

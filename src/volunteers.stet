@@ -21,7 +21,7 @@ pub data Volunteer { id: Id, timeline: Timeline, languages: List<Language> }
 
 // The form was read for a study with the same places. If not, it has to be read again.
 pub fn Volunteer.has_homes_in(self, study: Study) -> Bool {
-  @timeline.account.belongs_to(study.gazetteer.edition)
+  @timeline.account.has_homes_in(study.gazetteer.edition)
 }
 
 // An account as the interviewer wrote it down. Any text goes in any field, since a type with a

@@ -73,7 +73,7 @@ fn print_each(study: Study, file: cli.File, describe: fn(Volunteer) -> Text) -> 
 fn print_roster(study: Study, file: cli.File) -> Bool {
   var roster = Roster.new(study)
 
-  // allow(slow-guard): it only looks up the household's few languages, as `screen` does.
+  // allow(slow-guard): it only checks one volunteer's homes and languages, as `screen` does.
   all_accepted = visit_each(study, file, volunteer => roster.add(volunteer))
   io.with_stdout(print => print(speakers.roster_text(roster))) catch reason {
     fail Failure.output_lost("{reason}")
