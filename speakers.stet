@@ -13,6 +13,7 @@ import ./src/questions
 import ./src/report
 import ./src/roster as rosters
 import ./src/screening
+import ./src/stages
 import ./src/study as studies
 import ./src/timeline
 import ./src/volunteers
@@ -53,7 +54,7 @@ pub type Question = questions.Question
 pub type Filing = filing.Filing
 pub type Residence = criteria.Residence
 pub type TimeSpent = screening.TimeSpent
-pub type Stage = timeline.Stage
+pub type Stage = stages.Stage
 pub type Split = timeline.Split
 pub type Range = dates.Range
 

@@ -1,4 +1,5 @@
 // Harms that must never happen, stated from the side of those who would suffer them.
+import ./accounts { Account }
 import ./criteria { Criteria }
 import ./dates { Range }
 import ./filing
@@ -6,8 +7,9 @@ import ./languages { Glossary, Language }
 import ./lengths
 import ./places { Place }
 import ./screening { Verdict, judge }
+import ./stages { Stage }
 import ./study { Childhood, Rules, Study }
-import ./timeline { Account, Stage, Timeline }
+import ./timeline { Timeline }
 import ./truth {
   Truth, are_one_language, as_a_child, birth_of, fits, includes, interview_of, is_in_order,
   is_listed, languages_suit, lived_in, may_qualify, meets, said_address, surely_qualifies,

@@ -1,12 +1,12 @@
 // A slow, plain model for the tests to compare with. It lists every life that an account could
 // describe, and counts months one at a time. It calls none of the code that it checks.
 import random
+import ./accounts { Account, Move }
 import ./criteria { Criteria }
 import ./dates { Range, When }
 import ./places { Place }
 import ./samples { Spot }
 import ./study { Childhood, Rules }
-import ./timeline { Account, Move }
 
 // A generated account of a life of three years or less, so that its readings are few enough to
 // list.

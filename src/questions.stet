@@ -1,14 +1,16 @@
 // Chooses the follow-up question for criteria that may or may not hold.
 part doubts, wording, proofs/questions
 
+import ./accounts { Account, are_presences }
 import ./criteria { Criteria }
 import ./dates { Range, Remembered }
 import ./lengths { Length }
 import ./places { Place, Presence }
 import ./routes
 import ./screening { life_outlook, outlook_of }
+import ./stages { Period, Stage }
 import ./study { Childhood, Rules }
-import ./timeline { Account, Life, Period, Stage, Timeline, are_presences, is_life_in, is_life_of }
+import ./timeline { Life, Timeline, is_life_in, is_life_of }
 import ./truth {
   Truth, as_a_child, fits, has_open_length, is_unanswered, is_well_put, lies_within, may_qualify,
   meets, months_in, surely_qualifies, true_months,

@@ -1,10 +1,10 @@
 import random
+import ./accounts { Account, Move }
 import ./dates { Range }
 import ./model { Reading, Sketch, SketchRules }
 import ./samples { Spot, glossary_of, move_to, sample_rules, timeline_of }
 import ./screening
 import ./study { Rules }
-import ./timeline { Account, Move }
 
 fn question_under(rules: Rules, timeline: Timeline) -> Text {
   volunteer = Volunteer { id: "v", timeline, languages: [] }

@@ -8,7 +8,8 @@ part proofs/courses, proofs/tallies
 import ./dates { Month, Range, Remembered, last_month }
 import ./lengths { Length }
 import ./places { Presence }
-import ./timeline { Period, is_course, is_tight }
+import ./stages { Period }
+import ./timeline { is_course, is_tight }
 import ./truth { Truth }
 
 // A Life's dates, with the length and the presence of each home. A home's months count unless its

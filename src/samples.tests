@@ -1,11 +1,12 @@
 // A few places, and a short way to write an account, for the tests of several modules.
+import ./accounts { Account, Move }
 import ./criteria { Criteria }
 import ./dates
 import ./languages { Glossary, Language, LanguageListing }
 import ./lengths
 import ./places { Gazetteer, Listing, Place }
 import ./study { Childhood, Rules }
-import ./timeline { Account, Move, Timeline }
+import ./timeline { Timeline }
 
 // Galaz and Ourtzagh are villages in the province of Taounate.
 pub table Spot | address: List<Int> {

@@ -1,8 +1,9 @@
 import random
+import ./accounts { Move }
 import ./languages { Language }
 import ./model { Sketch, SketchRules }
 import ./samples { Spot, glossary_of, move_to, sample_gazetteer, sample_rules, timeline_of }
-import ./timeline { Move, Timeline }
+import ./timeline { Timeline }
 
 fn born_in_galaz(born: Str, moves: [Move]) -> Volunteer {
   Volunteer { id: "v", timeline: timeline_of(born, :galaz, moves), languages: [] }

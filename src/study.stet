@@ -1,10 +1,12 @@
 // A study's places and criteria, and how they're read from JSON.
 import json { Json }
+import ./accounts { Account, are_presences }
 import ./criteria { Criteria, Residence }
 import ./languages { Glossary, LanguageListing }
 import ./lengths { StayMargin }
 import ./places { Address, Gazetteer, Listing, Place, PlaceError, Presence }
-import ./timeline { Account, Life, Stage, Timeline, are_presences, is_life_in, is_range_of }
+import ./stages { Stage }
+import ./timeline { Life, Timeline, is_life_in, is_range_of }
 import ./truth { as_a_child, has_sound_languages }
 
 pub data Childhood is Json { from_age: u8 = 0, until_age: u8 }

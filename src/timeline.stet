@@ -4,77 +4,17 @@
 // interview isn't counted. So every month of a life belongs to exactly one home.
 part proofs/dates, proofs/months, proofs/extremes, proofs/splits
 
-import ./dates { Month, Range, Remembered, When, last_month }
-import ./lengths { Length, endless }
-import ./places { Address, Edition, Place, Presence }
+import ./accounts { Account, are_lengths, are_presences, has_no_lengths }
+import ./dates { Month, Range, When, last_month }
+import ./lengths { Length }
+import ./places { Address, Place, Presence }
 import ./routes { Route, counted, follows, gains, is_lived, is_most, is_valid }
+import ./stages { Period, Stage }
 import ./truth {
-  Truth, agrees, allows, birth_of, can_happen, could_be_in_month, could_have_lasted, months_in,
-  lies_within, dates_fit, fits, interview_of, is_in_order, is_possible, lived_in, true_months,
-  true_months_before, said_address,
+  Truth, agrees, allows, birth_of, can_happen, could_be_in_month, could_have_lasted, dates_fit,
+  fits, interview_of, is_in_order, is_possible, lies_within, lived_in, months_in, said_address,
+  true_months, true_months_before,
 }
-
-// `stayed` lasts until the next move, or for the last move, until the interview.
-pub data Move { to: Place, when: When, stayed: Length? = none }
-
-// What a volunteer remembers of their homes. The moves are in the order in which they happened.
-pub data Account { born: Remembered, first_home: Place, moves: List<Move>, interviewed: Month }
-
-// The first home is home 0. Moves are numbered from 1, and move n leads to home n.
-pub fn Account.home(self, number: Int) -> read Place {
-  if number == 0 { @first_home } else { @moves[number - 1].to }
-}
-
-// How long the account says that each home was lived in.
-fn Account.lengths(self) -> List<Length> {
-  claim are_lengths(result, self)
-
-  any_length: Length = Range { low: 0, high: endless }
-  [any_length] + @moves.map(move => move.stayed else any_length)
-}
-
-// The account was read for this edition of a study's places, or all its homes are unknown. Only
-// then can its homes be compared with those places.
-internal fn Account.has_homes_in(self, edition: Edition?) -> Bool {
-  @first_home.is_in_edition(edition) and @moves.all(move => move.to.is_in_edition(edition))
-}
-
-// Says for each home whether it was in the area.
-pub fn Account.presences(self, area: Place) -> List<Presence> {
-  proved require area.is_unknown() or @has_homes_in(area.edition)
-  claim are_presences(result, self, area.address)
-
-  List.filled_by(@moves.size + 1, number => @home(number).presence_in(area))
-}
-
-// A quick test that spares counting months for most of a large study's places.
-pub fn Account.was_never_in(self, area: Place) -> Bool {
-  proved require area.is_unknown() or @has_homes_in(area.edition)
-  claim if result {
-    every truth: Truth {
-      every stage: Stage {
-        if fits(truth, self) { true_months(truth, area.address, true, stage) == 0 }
-      }
-    }
-  }
-
-  @first_home.presence_in(area) == :outside
-    and @moves.all(move => move.to.presence_in(area) == :outside)
-}
-
-// The part of a life between two birthdays. Without `until_age`, it lasts until the interview.
-pub data Stage { from_age: u8 = 0, until_age: u8? = none }
-  where from_age <= (until_age else from_age)
-
-// The months `from..until`.
-pub data Period { from: Month, until: Month } where from <= until
-
-// The number of months that are in both periods.
-pub fn Period.overlap(self, other: Period) -> Int {
-  max(min(@until, other.until) - max(@from, other.from), 0)
-}
-
-fn Period.includes(self, other: Period) -> Bool { @from <= other.from and other.until <= @until }
 
 // An account's dates, supposing one month of birth. Ages and childhood both shift with that month,
 // so each is worked out separately, and a life is never measured by two different birthdays.

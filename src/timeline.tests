@@ -1,4 +1,5 @@
 import random
+import ./accounts { Move }
 import ./model { Sketch }
 import ./samples { Spot, account_of, move_to, timeline_of }
 

@@ -2,6 +2,7 @@
 // places, and count its months one at a time. None of this is built. Only the terms about a form
 // call the program's own code, to read one date or length, or to find one place by its name.
 import unicode
+import ./accounts { Account }
 import ./criteria { Criteria }
 import ./dates { Range, When, read_month, read_when }
 import ./filing { Filing }
@@ -10,8 +11,8 @@ import ./lengths { Length, read_length }
 import ./places { Place }
 import ./questions { Question }
 import ./screening { Finding, TimeSpent, Verdict }
+import ./stages { Stage }
 import ./study { Childhood, Rules, Study }
-import ./timeline { Account, Stage }
 import ./volunteers { Form, Volunteer }
 
 // `dates` has the birth, each move and the interview. `homes` has the address of each home.

@@ -1,12 +1,13 @@
 // Volunteers' accounts, and how they're read from JSON.
 import json { Json }
+import ./accounts { Account, Move }
 import ./dates { When }
 import ./languages { Language }
 import ./lengths { Length }
 import ./names
 import ./places { Place, PlaceError }
 import ./study { Study }
-import ./timeline { Account, Move, Timeline }
+import ./timeline { Timeline }
 import ./truth {
   gives_length, has_allowed_languages, has_names, is_possible, is_written_on, names_home,
 }

@@ -38,23 +38,6 @@ pub spec fn respects(dates: [Range], account: Account) -> Bool {
     }
 }
 
-pub spec fn has_no_lengths(account: Account) -> Bool {
-  every move in account.moves { move.stayed is none }
-}
-
-spec fn are_lengths(lengths: [Length], account: Account) -> Bool {
-  lengths.size == account.moves.size + 1
-    and lengths[0].low == 0
-    and lengths[0].high == endless
-    and every at in 0..account.moves.size {
-      if account.moves[at].stayed is some(length) {
-        lengths[at + 1] == length
-      } else {
-        lengths[at + 1].low == 0 and lengths[at + 1].high == endless
-      }
-    }
-}
-
 // These exact dates are among those that are left open, and give each stay its length.
 pub spec fn is_course(exact: [Int], dates: [Range], lengths: [Length]) -> Bool {
   is_within(exact, dates) and exact.size == lengths.size + 1 and every home in 0..lengths.size {

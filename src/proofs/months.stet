@@ -68,14 +68,6 @@ pub spec fn least(dates: [Range], presences: [Presence], is_in: Bool, stage: Sta
   stage_end(dates, stage) - stage_start(dates, stage) - most(dates, presences, not is_in, stage)
 }
 
-pub spec fn are_presences(presences: [Presence], account: Account, area: [Int]) -> Bool {
-  presences.size == account.moves.size + 1 and every home in 0..presences.size {
-    said = said_address(account, home)
-    (presences[home] == :inside) == area.is_prefix_of(said)
-      and (presences[home] == :outside) == not (area.is_prefix_of(said) or said.is_prefix_of(area))
-  }
-}
-
 // Returns the home in which a month was spent.
 spec fn home_at(dates: [Int], month: Int, last: Int) -> Int {
   require 0 <= last < dates.size - 1 and dates[0] <= month < dates[last + 1]
