@@ -3,6 +3,7 @@
 pub module
 
 import json
+import ./src/counts
 import ./src/criteria
 import ./src/dates
 import ./src/filing
@@ -55,7 +56,7 @@ pub type Filing = filing.Filing
 pub type Residence = criteria.Residence
 pub type TimeSpent = screening.TimeSpent
 pub type Stage = stages.Stage
-pub type Split = timeline.Split
+pub type Split = counts.Split
 pub type Range = dates.Range
 
 // Each locality's speakers, which `Roster.new` starts and `Roster.add` adds a volunteer to.

@@ -5,12 +5,13 @@ import ./accounts { Account, are_presences }
 import ./criteria { Criteria }
 import ./dates { Range, Remembered }
 import ./lengths { Length }
+import ./lives { Life }
 import ./places { Place, Presence }
 import ./routes
 import ./screening { life_outlook, outlook_of }
 import ./stages { Period, Stage }
 import ./study { Childhood, Rules }
-import ./timeline { Life, Timeline, is_life_in, is_life_of }
+import ./timeline { Timeline, is_life_in, is_life_of }
 import ./truth {
   Truth, as_a_child, fits, has_open_length, is_unanswered, is_well_put, lies_within, may_qualify,
   meets, months_in, surely_qualifies, true_months,

@@ -7,9 +7,9 @@ part proofs/courses, proofs/tallies
 
 import ./dates { Month, Range, Remembered, last_month }
 import ./lengths { Length }
+import ./lives { is_course, is_tight }
 import ./places { Presence }
 import ./stages { Period }
-import ./timeline { is_course, is_tight }
 import ./truth { Truth }
 
 // A Life's dates, with the length and the presence of each home. A home's months count unless its

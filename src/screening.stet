@@ -2,14 +2,16 @@
 part proofs/verdicts
 
 import ./accounts { Account, are_presences, has_no_lengths }
+import ./counts
 import ./criteria { Criteria, Outlook, Residence }
 import ./dates { Range }
+import ./lives { Life }
 import ./places { Address, Place, Presence }
 import ./questions { Question }
 import ./routes { Quota, Route }
 import ./stages { Stage }
 import ./study { Childhood, Rules, Study, is_residence_of }
-import ./timeline { Life, Timeline, is_life_in, is_life_of }
+import ./timeline { Timeline, is_life_in, is_life_of }
 import ./truth {
   Truth, as_a_child, asks_nothing_known, asks_well, fits, has_true_residence, is_right,
   is_true_time, may_qualify, meets, surely_qualifies, true_months, was_never_there,

@@ -4,9 +4,10 @@ import ./accounts { Account, are_presences }
 import ./criteria { Criteria, Residence }
 import ./languages { Glossary, LanguageListing }
 import ./lengths { StayMargin }
+import ./lives { Life }
 import ./places { Address, Gazetteer, Listing, Place, PlaceError, Presence }
 import ./stages { Stage }
-import ./timeline { Life, Timeline, is_life_in, is_range_of }
+import ./timeline { Timeline, is_life_in, is_range_of }
 import ./truth { as_a_child, has_sound_languages }
 
 pub data Childhood is Json { from_age: u8 = 0, until_age: u8 }

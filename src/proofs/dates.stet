@@ -1,5 +1,5 @@
 // Why narrowing an account's dates loses no life that fits it, and lets in none that doesn't.
-part of timeline
+part of lives
 
 pub spec fn is_within(exact: [Int], dates: [Range]) -> Bool {
   exact.size == dates.size
@@ -62,13 +62,23 @@ pub spec fn is_tight(dates: [Range], lengths: [Length]) -> Bool {
   }
 }
 
+spec fn birthday(dates: [Range], age: Int) -> Int {
+  min((dates.first()?.low else 0) + 12 * age, dates.last()?.low else 0)
+}
+
+pub spec fn stage_start(dates: [Range], stage: Stage) -> Int { birthday(dates, stage.from_age) }
+
+pub spec fn stage_end(dates: [Range], stage: Stage) -> Int {
+  if stage.until_age is some(age) { birthday(dates, age) } else { dates.last()?.low else 0 }
+}
+
 proof fn tight_dates_rise(dates: [Range], lengths: [Length]) {
   require is_tight(dates, lengths)
   claim lows_rise(dates) and highs_rise(dates)
 }
 
 // A life that fits the account gives each stay its length, even if all that's said is `endless`.
-proof fn truth_is_course(exact: [Int], account: Account, dates: [Range], lengths: [Length]) {
+pub proof fn truth_is_course(exact: [Int], account: Account, dates: [Range], lengths: [Length]) {
   require dates_fit(exact, account) and are_lengths(lengths, account) and is_within(exact, dates)
   claim is_course(exact, dates, lengths)
 }

@@ -3,7 +3,7 @@
 // For one month of birth, a single life spends every month that it can in the area: it moves there
 // as early as it can, and leaves as late as it can. Another spends every month that it can away.
 // Those two lives give the extremes of every stage at once.
-part of timeline
+part of counts
 
 spec fn extreme_date(dates: [Range], presences: [Presence], is_in: Bool, at: Int) -> Int {
   require 0 <= at < dates.size
@@ -12,6 +12,22 @@ spec fn extreme_date(dates: [Range], presences: [Presence], is_in: Bool, at: Int
   if at == dates.size - 1 or presences.get(at) != ruled_out(is_in) { return dates[at].low }
 
   min(dates[at].high, extreme_date(dates, presences, is_in, at + 1))
+}
+
+// The life with these dates whose doubtful homes were all in the area, or else all away from it.
+pub spec fn favoring(
+  account: Account,
+  exact: [Int],
+  presences: [Presence],
+  area: [Int],
+  is_in: Bool,
+) -> Truth {
+  Truth {
+    dates: exact,
+    homes: range_list(0, presences.size).map(home => {
+      if is_in and presences[home] == :unsure { area } else { said_address(account, home) }
+    }),
+  }
 }
 
 // The life that has the most months in the area, or if `is_in` is false, away from it.
@@ -134,11 +150,4 @@ pub proof fn extreme_is_exact(
   extreme_fits(account, life, presences, area, is_in)
   extreme_takes_months(account, life, presences, area, is_in, stage, account.interviewed)
   months_are_reached(truth, account, life, presences, area, stage, account.interviewed)
-}
-
-spec fn ends_can_happen(split: Split, account: Account, area: [Int], stage: Stage) -> Bool {
-  can_happen(account, area, true, stage, split.there.low)
-    and can_happen(account, area, true, stage, split.there.high)
-    and can_happen(account, area, false, stage, split.away.low)
-    and can_happen(account, area, false, stage, split.away.high)
 }

@@ -1,5 +1,5 @@
 // Why the true number of months is never outside the least and the most.
-part of timeline
+part of counts
 
 // This month is in the reach of some home whose presence isn't `skipped`.
 spec fn is_reached(dates: [Range], presences: [Presence], skipped: Presence, month: Int) -> Bool {
@@ -45,18 +45,8 @@ proof fn reached_run(
   }
 }
 
-spec fn birthday(dates: [Range], age: Int) -> Int {
-  min((dates.first()?.low else 0) + 12 * age, dates.last()?.low else 0)
-}
-
-spec fn stage_start(dates: [Range], stage: Stage) -> Int { birthday(dates, stage.from_age) }
-
-spec fn stage_end(dates: [Range], stage: Stage) -> Int {
-  if stage.until_age is some(age) { birthday(dates, age) } else { dates.last()?.low else 0 }
-}
-
 // The presence that rules a home out, when counting the months in an area or away from it.
-spec fn ruled_out(is_in: Bool) -> Presence {
+pub spec fn ruled_out(is_in: Bool) -> Presence {
   if is_in { :outside } else { :inside }
 }
 
@@ -69,7 +59,7 @@ pub spec fn least(dates: [Range], presences: [Presence], is_in: Bool, stage: Sta
 }
 
 // Returns the home in which a month was spent.
-spec fn home_at(dates: [Int], month: Int, last: Int) -> Int {
+pub spec fn home_at(dates: [Int], month: Int, last: Int) -> Int {
   require 0 <= last < dates.size - 1 and dates[0] <= month < dates[last + 1]
   decreases last
   claim 0 <= result <= last and dates[result] <= month < dates[result + 1]
@@ -109,7 +99,7 @@ proof fn true_month_is_reached(
 }
 
 // Each month of a stage is counted either in the area or away from it, and only if it's reached.
-proof fn months_are_reached(
+pub proof fn months_are_reached(
   truth: Truth,
   account: Account,
   life: Life,

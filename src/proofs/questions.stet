@@ -157,12 +157,12 @@ proof fn doubt_is_unanswered(
 ) {
   spec account = volunteer.timeline.account
 
-  require timeline.respects(life.dates, account) and are_presences(presences, account, area)
+  require lives.respects(life.dates, account) and are_presences(presences, account, area)
   require are_roles(roles, account, childhood, presences) and is_in_doubt(question, life, roles)
 
   claim is_unanswered(question, volunteer, area) and is_well_put(question, account, area, childhood)
 
-  if question is :date_of_move(move) { timeline.date_ends_can_happen(account, life, move) }
+  if question is :date_of_move(move) { lives.date_ends_can_happen(account, life, move) }
 }
 
 // If criteria may or may not hold, but one month of birth settles them, there's another such month.
@@ -188,6 +188,6 @@ proof fn birth_is_open(asked: Criteria, childhood: Childhood, volunteer: Volunte
 
   // With just one month of birth, the criteria would be settled.
   prove known.lives.size >= 2
-  timeline.date_ends_can_happen(known.account, known.lives[0], 0)
-  timeline.date_ends_can_happen(known.account, known.lives[1], 0)
+  lives.date_ends_can_happen(known.account, known.lives[0], 0)
+  lives.date_ends_can_happen(known.account, known.lives[1], 0)
 }

@@ -15,6 +15,13 @@ spec fn is_between(split: Split, truth: Truth, area: [Int], stage: Stage) -> Boo
     and split.away.low <= true_months(truth, area, false, stage) <= split.away.high
 }
 
+spec fn ends_can_happen(split: Split, account: Account, area: [Int], stage: Stage) -> Bool {
+  can_happen(account, area, true, stage, split.there.low)
+    and can_happen(account, area, true, stage, split.there.high)
+    and can_happen(account, area, false, stage, split.away.low)
+    and can_happen(account, area, false, stage, split.away.high)
+}
+
 pub spec fn is_split_of(
   split: Split,
   account: Account,
@@ -212,22 +219,6 @@ pub proof fn truth_is_counted(
 
   true_months_are_gained(route, known, life, truth, area, is_in, stage, interview_of(truth))
   months_are_reached(truth, known.account, life, route.presences, area, stage, interview_of(truth))
-}
-
-// The life with these dates whose doubtful homes were all in the area, or else all away from it.
-pub spec fn favoring(
-  account: Account,
-  exact: [Int],
-  presences: [Presence],
-  area: [Int],
-  is_in: Bool,
-) -> Truth {
-  Truth {
-    dates: exact,
-    homes: range_list(0, presences.size).map(home => {
-      if is_in and presences[home] == :unsure { area } else { said_address(account, home) }
-    }),
-  }
 }
 
 proof fn course_fits(known: Timeline, life: Life, exact: [Int]) {

@@ -58,24 +58,24 @@ proof fn extremes_decide(
   area: [Int],
   residence: Residence,
 ) {
-  require timeline.respects(life.dates, account) and are_presences(presences, account, area)
+  require lives.respects(life.dates, account) and are_presences(presences, account, area)
   require is_residence_of(residence, childhood, account, life, area)
   claim is_told_by(residence, life_outlook(asked, childhood, account, life, area), asked, account)
 
   if has_no_lengths(account) {
     as_child = as_a_child(childhood)
     since = Stage { from_age: childhood.until_age }
-    best = timeline.extreme(account, life.dates, presences, area, true)
-    timeline.extreme_is_exact(account, life, presences, area, true, as_child)
-    timeline.extreme_is_exact(account, life, presences, area, true, since)
+    best = counts.extreme(account, life.dates, presences, area, true)
+    counts.extreme_is_exact(account, life, presences, area, true, as_child)
+    counts.extreme_is_exact(account, life, presences, area, true, since)
     prove every truth: Truth {
       if is_life_of(truth, account, life) {
         true_months(truth, area, true, as_child) <= true_months(best, area, true, as_child)
           and true_months(truth, area, false, since) >= true_months(best, area, false, since)
       }
     } by {
-      timeline.truth_is_between(truth, account, life, presences, area, as_child)
-      timeline.truth_is_between(truth, account, life, presences, area, since)
+      counts.truth_is_between(truth, account, life, presences, area, as_child)
+      counts.truth_is_between(truth, account, life, presences, area, since)
     }
   }
 }
@@ -118,7 +118,7 @@ proof fn quotas_decide(
       has_life(asked, childhood, known.account, life, area, true)
     }
   } by {
-    truth = timeline.favoring(known.account, course.dates, route.presences, area, true)
+    truth = counts.favoring(known.account, course.dates, route.presences, area, true)
     timeline.course_can_happen(route, known, life, course.dates, area, true)
     timeline.truth_is_counted(route, known, life, truth, area, true, as_child, early.period)
     timeline.truth_is_counted(route, known, life, truth, area, true, since, late.period)
