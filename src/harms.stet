@@ -11,8 +11,8 @@ import ./stages { Stage }
 import ./study { Childhood, Rules, Study }
 import ./timeline { Timeline }
 import ./truth {
-  Truth, are_one_language, as_a_child, birth_of, fits, includes, interview_of, is_in_order,
-  is_listed, languages_suit, lived_in, may_qualify, meets, said_address, surely_qualifies,
+  Truth, are_one_language, as_a_child, birth_of, fits, includes, interview_of, is_listed,
+  languages_suit, lived_in, may_qualify, meets, said_address, since_childhood, surely_qualifies,
   true_months, true_months_before,
 }
 import ./volunteers { Form, Volunteer }
@@ -30,8 +30,7 @@ pub proof fn speakers_lived_there(
     any month in birth_of(truth)..interview_of(truth) { lived_in(truth, locality.address, month) }
   }
 
-  as_child = Stage { from_age: rules.childhood.from_age, until_age: rules.childhood.until_age }
-  counted_month_exists(truth, locality.address, as_child, interview_of(truth))
+  counted_month_exists(truth, locality.address, as_a_child(rules.childhood), interview_of(truth))
 }
 
 // A volunteer who named any home gets past the calls' `require` exactly when the study has the
@@ -440,7 +439,7 @@ proof fn lifelong_months(truth: Truth, area: [Int], childhood: Childhood, end: I
   spec lived = min(end - birth_of(truth), 12 * Int(childhood.until_age))
   claim true_months_before(truth, area, true, as_a_child(childhood), end)
     == max(lived - 12 * Int(childhood.from_age), 0)
-  claim true_months_before(truth, area, false, Stage { from_age: childhood.until_age }, end) == 0
+  claim true_months_before(truth, area, false, since_childhood(childhood), end) == 0
 
   if end > birth_of(truth) { lifelong_months(truth, area, childhood, end - 1) }
 }

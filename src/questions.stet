@@ -13,8 +13,8 @@ import ./stages { Period, Stage }
 import ./study { Childhood, Rules }
 import ./timeline { Timeline, is_life_in, is_life_of }
 import ./truth {
-  Truth, as_a_child, fits, has_open_length, is_unanswered, is_well_put, lies_within, may_qualify,
-  meets, months_in, surely_qualifies, true_months,
+  Truth, as_a_child, fits, has_open_length, is_unanswered, is_well_put, lies_within_one_stage,
+  may_qualify, meets, months_in, since_childhood, surely_qualifies, true_months,
 }
 import ./volunteers { Volunteer }
 
@@ -113,7 +113,7 @@ fn role_of(known: Timeline, childhood: Childhood, home: Size, presence: Presence
   if presence == :unsure { return :unsure }
 
   is_within_one =
-    known.is_enclosed(home, childhood.stage()) or known.is_enclosed(home, childhood.afterward())
+    known.lies_within(home, childhood.stage()) or known.lies_within(home, childhood.afterward())
   if is_within_one and length.is_exact() { return :settled }
   if presence == :inside { return :inside }
 

@@ -14,7 +14,7 @@ import ./study { Childhood, Rules, Study, is_residence_of }
 import ./timeline { Timeline, is_life_in, is_life_of }
 import ./truth {
   Truth, as_a_child, asks_nothing_known, asks_well, fits, has_true_residence, is_right,
-  is_true_time, may_qualify, meets, surely_qualifies, true_months, was_never_there,
+  is_true_time, may_qualify, meets, since_childhood, surely_qualifies, true_months, was_never_there,
 }
 import ./volunteers { Volunteer }
 

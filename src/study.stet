@@ -8,7 +8,7 @@ import ./lives { Life }
 import ./places { Address, Gazetteer, Listing, Place, PlaceError, Presence }
 import ./stages { Stage }
 import ./timeline { Timeline, is_life_in, is_range_of }
-import ./truth { as_a_child, has_sound_languages }
+import ./truth { as_a_child, has_sound_languages, since_childhood }
 
 pub data Childhood is Json { from_age: u8 = 0, until_age: u8 }
   where from_age < until_age, "has to end after it begins"
@@ -48,9 +48,8 @@ pub spec fn is_residence_of(
   life: Life,
   area: [Int],
 ) -> Bool {
-  since = Stage { from_age: childhood.until_age }
   is_range_of(residence.childhood, account, life, area, true, as_a_child(childhood))
-    and is_range_of(residence.away, account, life, area, false, since)
+    and is_range_of(residence.away, account, life, area, false, since_childhood(childhood))
 }
 
 // What a study asks of its speakers, in every locality.

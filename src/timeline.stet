@@ -163,7 +163,7 @@ internal fn Timeline.length_of(self, home: Size) -> Length {
 }
 
 // Whether the stay in a home lies wholly within a stage, however the dates turn out.
-internal fn Timeline.is_enclosed(self, home: Size, stage: Stage) -> Bool {
+internal fn Timeline.lies_within(self, home: Size, stage: Stage) -> Bool {
   require home < @lengths.size
   claim never panics
   claim result == lies_within(@account, home, stage)

@@ -146,12 +146,16 @@ pub spec fn as_a_child(childhood: Childhood) -> Stage {
   Stage { from_age: childhood.from_age, until_age: childhood.until_age }
 }
 
+// From the end of childhood until the interview, which is when time away is counted.
+pub spec fn since_childhood(childhood: Childhood) -> Stage {
+  Stage { from_age: childhood.until_age }
+}
+
 // A finding's figures are the months of childhood in its locality, and the months away since.
 pub spec fn has_true_residence(found: Finding, account: Account, childhood: Childhood) -> Bool {
   area = found.locality.address
-  since = Stage { from_age: childhood.until_age }
   is_true_range(found.residence.childhood, account, area, true, as_a_child(childhood))
-    and is_true_range(found.residence.away, account, area, false, since)
+    and is_true_range(found.residence.away, account, area, false, since_childhood(childhood))
 }
 
 // A place's figures are the months of childhood there, and those of the whole life.
@@ -162,16 +166,19 @@ pub spec fn is_true_time(time: TimeSpent, account: Account, childhood: Childhood
 
 // This life meets the criteria for childhood residence and time away.
 pub spec fn meets(truth: Truth, area: [Int], asked: Criteria, childhood: Childhood) -> Bool {
-  as_child = Stage { from_age: childhood.from_age, until_age: childhood.until_age }
-  away = true_months(truth, area, false, Stage { from_age: childhood.until_age })
-  true_months(truth, area, true, as_child) >= asked.min_childhood_months
+  away = true_months(truth, area, false, since_childhood(childhood))
+  true_months(truth, area, true, as_a_child(childhood)) >= asked.min_childhood_months
     and if asked.max_months_away is some(limit) { away <= limit } else { true }
 }
+
+// A proof's text has no limit on its size, but the `unicode` functions are ordinary code, and can
+// only be given one that a running program could hold. No real name is this long.
+spec fn is_too_long_for_code(text: Str) -> Bool { text.size > Size.max_items() }
 
 // What is left of a name without its characters' variant forms, its invisible characters, its
 // tatweels or its extra spaces.
 pub spec fn plainly_typed(name: Str) -> Text {
-  if name.size > Size.max_items() { return name }  // Only a proof can have a name that long.
+  if is_too_long_for_code(name) { return name }
 
   chars = unicode.nfkd(name).char_list()
   kept = chars.filter(c => not unicode.is_default_ignorable(c) and c != '\u{640}')
@@ -184,7 +191,7 @@ pub spec fn spelling(name: Str) -> Text {
   opaque
 
   plain = plainly_typed(name)
-  if plain.size > Size.max_items() { plain } else { unicode.name_key(plain) }
+  if is_too_long_for_code(plain) { plain } else { unicode.name_key(plain) }
 }
 
 pub spec fn goes_by(listing: LanguageListing, name: Str) -> Bool {
@@ -302,6 +309,12 @@ pub spec fn lies_within(account: Account, home: Int, stage: Stage) -> Bool {
   }
 }
 
+// The stay surely lies within childhood, or surely after it.
+pub spec fn lies_within_one_stage(account: Account, home: Int, childhood: Childhood) -> Bool {
+  lies_within(account, home, as_a_child(childhood))
+    or lies_within(account, home, since_childhood(childhood))
+}
+
 pub spec fn is_stay_within(truth: Truth, home: Int, stage: Stage) -> Bool {
   (arrived, left) = (truth.dates.get(home) else 0, truth.dates.get(home + 1) else 0)
   arrived >= min(birth_of(truth) + 12 * stage.from_age, interview_of(truth))
@@ -340,10 +353,7 @@ pub spec fn only_length_matters(
   area: [Int],
   childhood: Childhood,
 ) -> Bool {
-  home > 0
-    and is_outside(account, home, area)
-    and (lies_within(account, home, as_a_child(childhood))
-      or lies_within(account, home, Stage { from_age: childhood.until_age }))
+  home > 0 and is_outside(account, home, area) and lies_within_one_stage(account, home, childhood)
 }
 
 // A length is only asked of such a stay. A move is only dated if it begins or ends some other stay

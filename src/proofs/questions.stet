@@ -1,11 +1,6 @@
 // Why there's always a question to choose, and it's one that the account doesn't answer yet.
 part of questions
 
-spec fn is_enclosed(account: Account, home: Int, childhood: Childhood) -> Bool {
-  lies_within(account, home, as_a_child(childhood))
-    or lies_within(account, home, Stage { from_age: childhood.until_age })
-}
-
 spec fn always_lasts(account: Account, home: Int, months: Int) -> Bool {
   every truth: Truth {
     if fits(truth, account) { months_in(truth, home) == months }
@@ -19,7 +14,7 @@ spec fn is_role(
   home: Int,
   presence: Presence,
 ) -> Bool {
-  by_length = presence == :outside and home > 0 and is_enclosed(account, home, childhood)
+  by_length = presence == :outside and home > 0 and lies_within_one_stage(account, home, childhood)
   (role == :measured) == (by_length and has_open_length(account, home)) and match role {
     :inside => presence == :inside
     :unsure => presence == :unsure
@@ -27,7 +22,8 @@ spec fn is_role(
     :measured => true
     :settled => any months: Int {
       always_lasts(account, home, months)
-        and (months == 0 or (presence != :unsure and is_enclosed(account, home, childhood)))
+        and (months == 0
+          or (presence != :unsure and lies_within_one_stage(account, home, childhood)))
     }
   }
 }
@@ -80,7 +76,7 @@ proof fn months_agree(
   require is_life_in(life, known) and are_presences(presences, known.account, area)
   require are_roles(roles, known.account, childhood, presences)
   require every home in 0..roles.size { not casts_doubt(life, roles, home) }
-  require stage == as_a_child(childhood) or stage == Stage { from_age: childhood.until_age }
+  require stage == as_a_child(childhood) or stage == since_childhood(childhood)
   require is_life_of(one, known.account, life) and is_life_of(other, known.account, life)
   claim true_months(one, area, false, stage) == true_months(other, area, false, stage)
   claim true_months(one, area, true, stage) == true_months(other, area, true, stage)
@@ -129,18 +125,8 @@ proof fn open_life_has_doubt(
         }
       }
     } by {
-      since = Stage { from_age: childhood.until_age }
-      months_agree(
-        childhood,
-        known,
-        life,
-        presences,
-        roles,
-        area,
-        as_a_child(childhood),
-        one,
-        other,
-      )
+      (as_child, since) = (as_a_child(childhood), since_childhood(childhood))
+      months_agree(childhood, known, life, presences, roles, area, as_child, one, other)
       months_agree(childhood, known, life, presences, roles, area, since, one, other)
     }
   }

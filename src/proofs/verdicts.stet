@@ -64,7 +64,7 @@ proof fn extremes_decide(
 
   if has_no_lengths(account) {
     as_child = as_a_child(childhood)
-    since = Stage { from_age: childhood.until_age }
+    since = since_childhood(childhood)
     best = counts.extreme(account, life.dates, presences, area, true)
     counts.extreme_is_exact(account, life, presences, area, true, as_child)
     counts.extreme_is_exact(account, life, presences, area, true, since)
@@ -92,7 +92,7 @@ proof fn quotas_decide(
   late: Quota,
 ) {
   spec as_child = as_a_child(childhood)
-  spec since = Stage { from_age: childhood.until_age }
+  spec since = since_childhood(childhood)
 
   require timeline.is_route_of(route, known, life, area, true)
   require timeline.is_period_of(early.period, life, as_child)
