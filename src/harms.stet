@@ -1,4 +1,6 @@
 // Harms that must never happen, stated from the side of those who would suffer them.
+part proofs/harms
+
 import ./accounts { Account }
 import ./criteria { Criteria }
 import ./dates { Range }
@@ -17,6 +19,8 @@ import ./truth {
 }
 import ./volunteers { Form, Volunteer }
 
+// ---- Verdicts ----
+
 // Nobody speaks for a locality without having lived there.
 pub proof fn speakers_lived_there(
   rules: Rules,
@@ -31,6 +35,72 @@ pub proof fn speakers_lived_there(
   }
 
   counted_month_exists(truth, locality.address, as_a_child(rules.childhood), interview_of(truth))
+}
+
+// No study asks the impossible. Someone who has never left the locality, and whose childhood is
+// over, meets the criteria for residence of both classes.
+pub proof fn lifelong_residents_qualify(rules: Rules, area: [Int], truth: Truth) {
+  require truth.homes == [area] and truth.dates.size == 2
+  require interview_of(truth) - birth_of(truth) >= 12 * Int(rules.childhood.until_age)
+  claim meets(truth, area, rules.core, rules.childhood)
+  claim meets(truth, area, rules.supplementary, rules.childhood)
+
+  lifelong_months(truth, area, rules.childhood, interview_of(truth))
+}
+
+// A study that repeats its core criteria has no supplementary speakers, and nobody is asked a
+// question to become one.
+pub proof fn repeated_criteria_leave_no_supplementary(
+  rules: Rules,
+  volunteer: Volunteer,
+  locality: Place,
+) {
+  require volunteer.timeline.is_comparable_to(locality)
+  require rules.supplementary == rules.core
+  claim judge(rules, volunteer, locality) is :core | :follow_up(:core_or_less, _) | :not_eligible
+}
+
+// No verdict rests on a life that's longer than people live.
+pub proof fn nobody_is_over_120(study: Study, form: Form, truth: Truth) {
+  claim if Volunteer.from_form(study, form) returns volunteer
+      and fits(truth, volunteer.timeline.account) {
+    interview_of(truth) - birth_of(truth) <= 1440
+  }
+}
+
+// ---- Places ----
+
+// A province loses none of the months of two separate places inside it, and gains none by having
+// them: it never has more months than the volunteer has lived.
+pub proof fn villages_count_once(
+  known: Timeline,
+  province: Place,
+  first: Place,
+  second: Place,
+  stage: Stage,
+) {
+  require known.is_comparable_to(province)
+  require known.is_comparable_to(first) and known.is_comparable_to(second)
+  require province.address.is_prefix_of(first.address)
+  require province.address.is_prefix_of(second.address)
+  require not first.address.is_prefix_of(second.address)
+  require not second.address.is_prefix_of(first.address)
+  claim if known.split(province, stage) returns whole
+      and known.split(first, stage) returns one
+      and known.split(second, stage) returns other {
+    whole.there.low >= one.there.low + other.there.low
+      and whole.there.high >= max(one.there.high, other.there.high)
+      and whole.there.high <= known.account.interviewed - known.account.born.low
+  }
+
+  prove every truth: Truth {
+    if fits(truth, known.account) {
+      true_months(truth, first.address, true, stage)
+          + true_months(truth, second.address, true, stage)
+        <= true_months(truth, province.address, true, stage)
+        <= interview_of(truth) - birth_of(truth)
+    }
+  }
 }
 
 // A volunteer who named any home gets past the calls' `require` exactly when the study has the
@@ -52,13 +122,7 @@ pub proof fn other_places_are_never_used(
   }
 }
 
-// No verdict rests on a life that's longer than people live.
-pub proof fn nobody_is_over_120(study: Study, form: Form, truth: Truth) {
-  claim if Volunteer.from_form(study, form) returns volunteer
-      and fits(truth, volunteer.timeline.account) {
-    interview_of(truth) - birth_of(truth) <= 1440
-  }
-}
+// ---- Lengths of stay ----
 
 // Every life that a verdict or a figure can rest on gives each stay a length that the form allows.
 pub proof fn stays_keep_their_lengths(study: Study, form: Form, truth: Truth, move: Size) {
@@ -110,84 +174,11 @@ pub proof fn a_length_overturns_nothing(
   lengths_only_rule_out(before.timeline.account, after.timeline.account)
 }
 
-// No study asks the impossible. Someone who has never left the locality, and whose childhood is
-// over, meets the criteria for residence of both classes.
-pub proof fn lifelong_residents_qualify(rules: Rules, area: [Int], truth: Truth) {
-  require truth.homes == [area] and truth.dates.size == 2
-  require interview_of(truth) - birth_of(truth) >= 12 * Int(rules.childhood.until_age)
-  claim meets(truth, area, rules.core, rules.childhood)
-  claim meets(truth, area, rules.supplementary, rules.childhood)
+// ---- Languages ----
 
-  lifelong_months(truth, area, rules.childhood, interview_of(truth))
-}
-
-// A study that repeats its core criteria has no supplementary speakers, and nobody is asked a
-// question to become one.
-pub proof fn repeated_criteria_leave_no_supplementary(
-  rules: Rules,
-  volunteer: Volunteer,
-  locality: Place,
-) {
-  require volunteer.timeline.is_comparable_to(locality)
-  require rules.supplementary == rules.core
-  claim judge(rules, volunteer, locality) is :core | :follow_up(:core_or_less, _) | :not_eligible
-}
-
-// A province loses none of the months of two separate places inside it, and gains none by having
-// them: it never has more months than the volunteer has lived.
-pub proof fn villages_count_once(
-  known: Timeline,
-  province: Place,
-  first: Place,
-  second: Place,
-  stage: Stage,
-) {
-  require known.is_comparable_to(province)
-  require known.is_comparable_to(first) and known.is_comparable_to(second)
-  require province.address.is_prefix_of(first.address)
-  require province.address.is_prefix_of(second.address)
-  require not first.address.is_prefix_of(second.address)
-  require not second.address.is_prefix_of(first.address)
-  claim if known.split(province, stage) returns whole
-      and known.split(first, stage) returns one
-      and known.split(second, stage) returns other {
-    whole.there.low >= one.there.low + other.there.low
-      and whole.there.high >= max(one.there.high, other.there.high)
-      and whole.there.high <= known.account.interviewed - known.account.born.low
-  }
-
-  prove every truth: Truth {
-    if fits(truth, known.account) {
-      true_months(truth, first.address, true, stage)
-          + true_months(truth, second.address, true, stage)
-        <= true_months(truth, province.address, true, stage)
-        <= interview_of(truth) - birth_of(truth)
-    }
-  }
-}
-
-// Nobody is asked again for an answer that's written in their account. An account has only so many
-// dates, lengths and homes, so the questions come to an end.
-pub proof fn answers_are_not_asked_for_again(rules: Rules, volunteer: Volunteer, locality: Place) {
-  require volunteer.timeline.is_comparable_to(locality)
-
-  spec account = volunteer.timeline.account
-  claim if judge(rules, volunteer, locality) is :follow_up(_, question) {
-    match question {
-      :languages => volunteer.languages.size == 0
-      :birth => account.born.low < account.born.high
-      :date_of_move(move) => 1 <= move <= account.moves.size
-        and not (account.moves[move - 1].when is :dated(months) and months.low == months.high)
-      :length_of_stay(move) => 1 <= move <= account.moves.size
-        and not (account.moves[move - 1].stayed is some(months) and months.low == months.high)
-      :place_of_home(home) =>
-        home <= account.moves.size and said_address(account, home).size < locality.address.size
-    }
-  }
-}
-
-// A study that names no language gives the same verdict whatever the household speaks.
-pub proof fn unnamed_languages_are_ignored(
+// A study whose criteria name no language gives the same verdict whatever the household speaks, and
+// even if that isn't recorded.
+pub proof fn without_language_criteria_any_household_will_do(
   rules: Rules,
   volunteer: Volunteer,
   locality: Place,
@@ -203,24 +194,9 @@ pub proof fn unnamed_languages_are_ignored(
   claim (before is :not_eligible) == (after is :not_eligible)
 }
 
-// Speaking one more language never turns criteria against a household, unless they exclude it.
-pub proof fn another_language_is_harmless(
-  asked: Criteria,
-  glossary: Glossary,
-  spoken: List<Language>,
-  more: List<Language>,
-  extra: Language,
-) {
-  require spoken.size > 0 and more == spoken + [extra]
-  require not includes(glossary, asked.excluded_languages, extra)
-
-  claim if asked.language_outlook(glossary, spoken) == :met {
-    asked.language_outlook(glossary, more) == :met
-  }
-}
-
-// Whatever other languages a study names, one that it doesn't name changes nobody's verdict.
-pub proof fn an_unnamed_language_changes_nothing(
+// Whatever other languages the criteria name, adding one that they don't to a household's recorded
+// ones changes its verdict neither way.
+pub proof fn adding_an_unnamed_language_keeps_the_verdict(
   rules: Rules,
   volunteer: Volunteer,
   locality: Place,
@@ -239,6 +215,38 @@ pub proof fn an_unnamed_language_changes_nothing(
 
   suits_alike(rules.core, rules.glossary, volunteer.languages, more, extra)
   suits_alike(rules.supplementary, rules.glossary, volunteer.languages, more, extra)
+}
+
+// Speaking one more language never turns criteria against a household, unless they exclude it. This
+// covers a language that they require, too.
+pub proof fn adding_a_language_only_hurts_if_it_is_excluded(
+  asked: Criteria,
+  glossary: Glossary,
+  spoken: List<Language>,
+  more: List<Language>,
+  extra: Language,
+) {
+  require spoken.size > 0 and more == spoken + [extra]
+  require not includes(glossary, asked.excluded_languages, extra)
+
+  claim if asked.language_outlook(glossary, spoken) == :met {
+    asked.language_outlook(glossary, more) == :met
+  }
+}
+
+// A study that excludes a language gets no speaker who listed it, or who was never asked.
+pub proof fn exclusions_are_kept(rules: Rules, volunteer: Volunteer, locality: Place) {
+  require volunteer.timeline.is_comparable_to(locality)
+
+  spec verdict = judge(rules, volunteer, locality)
+  spec asked = if verdict is :core { rules.core } else { rules.supplementary }
+  claim if verdict is :core | :supplementary {
+    every excluded in asked.excluded_languages {
+      volunteer.languages.size > 0
+        and not volunteer.languages.has(excluded)
+        and not includes(rules.glossary, volunteer.languages, excluded)
+    }
+  }
 }
 
 // It makes no difference which of a language's names the researchers or the interviewer wrote.
@@ -277,20 +285,29 @@ pub proof fn only_listed_names_are_judged(study: Study, form: Form) {
   }
 }
 
-// A study that excludes a language gets no speaker who listed it, or who was never asked.
-pub proof fn exclusions_are_kept(rules: Rules, volunteer: Volunteer, locality: Place) {
+// ---- Questions ----
+
+// Nobody is asked again for an answer that's written in their account. An account has only so many
+// dates, lengths and homes, so the questions come to an end.
+pub proof fn answers_are_not_asked_for_again(rules: Rules, volunteer: Volunteer, locality: Place) {
   require volunteer.timeline.is_comparable_to(locality)
 
-  spec verdict = judge(rules, volunteer, locality)
-  spec asked = if verdict is :core { rules.core } else { rules.supplementary }
-  claim if verdict is :core | :supplementary {
-    every excluded in asked.excluded_languages {
-      volunteer.languages.size > 0
-        and not volunteer.languages.has(excluded)
-        and not includes(rules.glossary, volunteer.languages, excluded)
+  spec account = volunteer.timeline.account
+  claim if judge(rules, volunteer, locality) is :follow_up(_, question) {
+    match question {
+      :languages => volunteer.languages.size == 0
+      :birth => account.born.low < account.born.high
+      :date_of_move(move) => 1 <= move <= account.moves.size
+        and not (account.moves[move - 1].when is :dated(months) and months.low == months.high)
+      :length_of_stay(move) => 1 <= move <= account.moves.size
+        and not (account.moves[move - 1].stayed is some(months) and months.low == months.high)
+      :place_of_home(home) =>
+        home <= account.moves.size and said_address(account, home).size < locality.address.size
     }
   }
 }
+
+// ---- The roster ----
 
 // Nobody is recorded for a locality whose criteria they may turn out to miss.
 pub proof fn filed_speakers_qualify(study: Study, volunteer: Volunteer) {
@@ -321,134 +338,4 @@ pub proof fn filing_overlooks_nobody(study: Study, volunteer: Volunteer, localit
     :not_eligible =>
       not may_be_core and not may_qualify(volunteer, locality.address, rules.supplementary, rules)
   }
-}
-
-// The accounts are the same, except that some stays which had no length may now have one.
-spec fn adds_lengths(before: Account, after: Account) -> Bool {
-  after.born == before.born
-    and after.first_home == before.first_home
-    and after.interviewed == before.interviewed
-    and after.moves.size == before.moves.size
-    and every at, move in before.moves {
-      after.moves[at].to == move.to
-        and after.moves[at].when == move.when
-        and (move.stayed is none or after.moves[at].stayed == move.stayed)
-    }
-}
-
-spec fn is_inside(narrow: Range, wide: Range) -> Bool {
-  wide.low <= narrow.low and narrow.high <= wide.high
-}
-
-proof fn lengths_only_rule_out(before: Account, after: Account) {
-  require adds_lengths(before, after)
-  claim every truth: Truth {
-    if fits(truth, after) { fits(truth, before) }
-  }
-}
-
-// Two follow-ups are the same verdict if the same thing is at stake.
-spec fn is_same_verdict(one: Verdict, other: Verdict) -> Bool {
-  if one is :follow_up(stake, _) {
-    other is :follow_up(its_stake, _) and its_stake == stake
-  } else {
-    other == one
-  }
-}
-
-spec fn mean_the_same(written: [Language], reworded: [Language], glossary: Glossary) -> Bool {
-  reworded.size == written.size
-    and every at, name in written { are_one_language(glossary, name, reworded[at]) }
-}
-
-spec fn ask_the_same(asked: Criteria, reworded: Criteria, glossary: Glossary) -> Bool {
-  reworded.min_childhood_months == asked.min_childhood_months
-    and reworded.max_months_away == asked.max_months_away
-    and mean_the_same(asked.required_languages, reworded.required_languages, glossary)
-    and mean_the_same(asked.excluded_languages, reworded.excluded_languages, glossary)
-}
-
-spec fn names_only_listed(asked: Criteria, glossary: Glossary) -> Bool {
-  (every language in asked.required_languages { is_listed(glossary, language) })
-    and every language in asked.excluded_languages { is_listed(glossary, language) }
-}
-
-spec fn names(asked: Criteria, glossary: Glossary, language: Str) -> Bool {
-  includes(glossary, asked.required_languages, language)
-    or includes(glossary, asked.excluded_languages, language)
-}
-
-spec fn names_no_language(asked: Criteria) -> Bool {
-  asked.required_languages.size == 0 and asked.excluded_languages.size == 0
-}
-
-proof fn suits_alike(
-  asked: Criteria,
-  glossary: Glossary,
-  spoken: [Language],
-  more: [Language],
-  extra: Language,
-) {
-  require more == spoken + [extra] and not names(asked, glossary, extra)
-  claim languages_suit(asked, glossary, more) == languages_suit(asked, glossary, spoken)
-}
-
-proof fn rewording_suits_alike(
-  asked: Criteria,
-  reworded: Criteria,
-  glossary: Glossary,
-  spoken: [Language],
-  respoken: [Language],
-) {
-  require ask_the_same(asked, reworded, glossary) and mean_the_same(spoken, respoken, glossary)
-  claim languages_suit(reworded, glossary, respoken) == languages_suit(asked, glossary, spoken)
-
-  // Each required language is found in the household under both wordings, or under neither.
-  prove every at, name in asked.required_languages {
-    includes(glossary, respoken, reworded.required_languages[at])
-      == includes(glossary, spoken, name)
-  } by {
-    rewording_includes_alike(glossary, spoken, respoken, name, reworded.required_languages[at])
-  }
-
-  // The same goes for each excluded language.
-  prove every at, name in asked.excluded_languages {
-    includes(glossary, respoken, reworded.excluded_languages[at])
-      == includes(glossary, spoken, name)
-  } by {
-    // Both of its names find the same listing.
-    rewording_includes_alike(glossary, spoken, respoken, name, reworded.excluded_languages[at])
-  }
-}
-
-proof fn rewording_includes_alike(
-  glossary: Glossary,
-  spoken: [Language],
-  respoken: [Language],
-  name: Language,
-  other: Language,
-) {
-  require mean_the_same(spoken, respoken, glossary) and are_one_language(glossary, name, other)
-  claim includes(glossary, respoken, other) == includes(glossary, spoken, name)
-}
-
-proof fn lifelong_months(truth: Truth, area: [Int], childhood: Childhood, end: Int) {
-  require truth.homes == [area] and truth.dates.size == 2 and end <= interview_of(truth)
-  decreases end - birth_of(truth)
-
-  spec lived = min(end - birth_of(truth), 12 * Int(childhood.until_age))
-  claim true_months_before(truth, area, true, as_a_child(childhood), end)
-    == max(lived - 12 * Int(childhood.from_age), 0)
-  claim true_months_before(truth, area, false, since_childhood(childhood), end) == 0
-
-  if end > birth_of(truth) { lifelong_months(truth, area, childhood, end - 1) }
-}
-
-proof fn counted_month_exists(truth: Truth, area: [Int], stage: Stage, end: Int) {
-  decreases end - birth_of(truth)
-  claim if true_months_before(truth, area, true, stage, end) > 0 {
-    any month in birth_of(truth)..end { lived_in(truth, area, month) }
-  }
-
-  if end > birth_of(truth) { counted_month_exists(truth, area, stage, end - 1) }
 }
