@@ -20,7 +20,7 @@ fn widest_doubt(known: Timeline, life: Life, roles: [Role], periods: [Period]) -
     invariant doubts.size > 0 or every earlier in 0..home { not casts_doubt(life, roles, earlier) }
 
     if home > 0 and may_be_dated(roles[home - 1], role) and not life.dates[home].is_exact() {
-      doubts.push(date_doubt(sides, home, periods))
+      doubts.push(date_doubt(sides, home, periods, known.has_lengths))
     }
 
     if role == :unsure {
@@ -37,8 +37,8 @@ fn widest_doubt(known: Timeline, life: Life, roles: [Role], periods: [Period]) -
 }
 
 // A move's date only matters if it crossed the locality's border. Then all its possible months are
-// in doubt, up to what the absence on one side and the visit home on the other allow.
-fn date_doubt(sides: Sides, move: Size, periods: [Period]) -> Doubt {
+// in doubt, up to what the lengths of the stays beside it allow.
+fn date_doubt(sides: Sides, move: Size, periods: [Period], has_lengths: Bool) -> Doubt {
   proved require move <= sides.size() and periods.size <= 2
   claim never panics
   claim result.question == :date_of_move(move)
@@ -52,16 +52,30 @@ fn date_doubt(sides: Sides, move: Size, periods: [Period]) -> Doubt {
   }
 
   possible = months_open(periods, inward[0].near_end)
+  months = if has_lengths {
+    Int(min(lengths_allow(inward, outward, possible), possible))
+  } else {
+    possible
+  }
+
+  Doubt { question, months, spared: possible - months }
+}
+
+// How many of a date's possible months can matter, given how long the absence on one side of the
+// move and the visit home on the other can have lasted.
+fn lengths_allow(inward: [Stay], outward: [Stay], possible: Int) -> i128 {
+  claim never panics
+  claim result >= 0
+
   (absence, _) = walk(outward, stay => stay.role is :dated | :measured | :settled)
   (visit, beyond) = walk(inward, stay => stay.role is :inside | :settled)
-  (next_absence, _) = walk(beyond, stay => stay.role != :inside)
+  (other_absence, _) = walk(beyond, stay => stay.role != :inside)
 
   // A visit that falls later lengthens the absence before it, and shortens the one after it, which
-  // leaves the time away as it was. But the next absence can only make up for as many months as its
-  // lengths leave open, so the rest are in doubt however short the visit was.
-  not_made_up = possible - (longest(next_absence) - shortest(next_absence))
-  months = Int(min(min(longest(absence), max(longest(visit), not_made_up)), possible))
-  Doubt { question, months, spared: possible - months }
+  // leaves the time away as it was. But the other absence can only make up for as many months as
+  // its lengths leave open, so the rest are in doubt however short the visit was.
+  not_made_up = possible - (longest(other_absence) - shortest(other_absence))
+  min(longest(absence), max(longest(visit), not_made_up))
 }
 
 // A length is in no more doubt than the two ends of the absence that the stay is part of. How an
