@@ -61,7 +61,8 @@
   shows those as escapes, and direction marks too.
 
 ### Refusals
-- A field that's unknown, or written twice, is refused in either file.
+- A field that's unknown, or written twice, is refused in either file. An account's unknown field
+  is shown as `*`, and not by its name.
 - All the accounts that share an id are refused. Ids are compared as names are, except that case
   counts.
 - An account with several faults is refused for one. A field that's missing, unknown or of the wrong

@@ -118,10 +118,10 @@ Leave them out, or give an empty list, if they aren't known.
   leaving `stayed` out, and `when` is needed either way.
 - **Places** go by name. If several share one, write `Taounate/Ouled Ali`. If only the province is
   remembered, give that, and if nothing is, write `unknown`.
-- **Names** of places and languages ignore case, extra spaces, invisible characters such as
-  direction marks, tatweel, and variant forms of a character, such as a curly apostrophe or a letter
-  pasted from a PDF. Spelling counts, and so do accents and vowel marks. Reports and questions leave
-  out direction marks.
+- **Names** of places and languages ignore case, extra spaces, tatweel and invisible characters such
+  as direction marks. They also ignore some variant forms, such as a closing curly apostrophe or the
+  joined shapes of Arabic letters, but [not all](#limits). Spelling counts, and so do accents and
+  vowel marks. Reports and questions leave out direction marks.
 - **Languages** each get their own item. If the study lists its languages, an account with any other
   name is refused. If it doesn't, any name will do. A blank name or `unknown` is refused in either
   file. Headings print the account's own words.
@@ -178,10 +178,34 @@ Keep the forms, since some changes to a study mean that they must be read again:
 
 ## Limits
 
+These slips aren't caught:
+
+- The Persian yeh and kaf, which Arabic text from a PDF often has, make a different name or id from
+  the Arabic letters that they look like. So does an opening curly apostrophe, as in `‘Ain Aicha`.
+  A place that's written that way isn't found, and one person can be counted twice under two ids.
+- A place's path can't skip a level. In the example, `Morocco/Taounate/Galaz` is found, and
+  `Morocco/Galaz` is refused. Mend the path, since adding the place again would make a second Galaz.
+- `2008-09` is September 2008. For the two years, write `2008..2009`.
+- A slip in the year of an interview, such as `2062-05` for `2026-05`, is accepted.
+- A study with its two classes swapped is accepted. Nothing checks that `core` asks at least as much
+  as `supplementary`.
+
+Some answers can't be recorded:
+
 - An account has no way to say that a volunteer couldn't answer a question. The same one comes back,
   even if another could settle the matter.
+- A move can't have both an age and a date. If the birth is rough, writing a month in place of an
+  age loses what the age told, and can reopen a verdict.
+
+Some inputs are slow:
+
 - With lengths, the time that an account takes grows with the square of its moves, or at worst the
   cube. One with 200 moves and almost nothing known of its dates can take two seconds.
+- Undated stays in a place that contains many localities are slow. With 150 localities, 10,000
+  volunteers who each have three such stays take minutes if the place is "Morocco", and seconds if
+  it's "France".
+- So are hundreds of excluded languages. For 10,000 volunteers, 500 of them turn a tenth of a second
+  into five seconds or more.
 
 ## What's proved, and what's tested
 
@@ -248,8 +272,8 @@ These are only tested:
   finds, and that places nest as they're listed. The proofs start from those answers.
 - That the digest changes when a study's places do, and only then.
   [src/editions.tests](src/editions.tests) edits them at random, and tries every call.
-- That names which look alike are taken for the same place, language or id. Some aren't, as
-  [REVIEWS.md](REVIEWS.md) shows.
+- That names which look alike are taken for the same place, language or id. Some aren't, as the
+  limits say.
 - Reading the JSON and a study's localities, and that a sound study is accepted.
 - The refusals of unknown fields, shared ids and a language that's listed twice, and what each
   refusal says, such as which stay is at fault.
