@@ -1,16 +1,75 @@
 # Dialect speaker screening
 
-Decides which localities a survey volunteer can represent, from their childhood homes, later moves
-and household languages. Rough dates and lengths of stay are treated as ranges, and someone is a
-core speaker only if the study's criteria hold at both extremes. If they may or may not hold, you
-get one question to ask.
+This program helps the researchers of a dialect survey find speakers with deep ties to each of their
+localities. The researchers write a *study*, which lists the places and says what they ask of a
+speaker. Each volunteer gives an *account* of their homes and their household's languages. For each
+locality, the program then gives one of four verdicts:
+
+- A **core speaker** meets the study's main criteria, such as ten years of childhood in the locality
+  and no more than three years away since.
+- A **supplementary speaker** misses those, but meets the study's second set of criteria, which is
+  usually looser.
+- Someone who meets neither set is **not eligible**.
+- If the verdict depends on something that isn't known, it's a **follow-up**, and comes with one
+  question to ask the volunteer.
+
+People only roughly remember when they moved, so a date such as "about 1998" is treated as a range.
+Someone is a speaker only if the criteria hold however their dates turn out.
 
 It's a Stet library, with a small command that drives it.
 
-## The command
+## A first run
 
-    stet build src/speakers/main.stet -o tmp/speakers
-    tmp/speakers screen examples/study.json examples/volunteers.json
+[examples/study.json](examples/study.json) needs speakers for the village of Galaz, its province of
+Taounate, and the city of Fès. Childhood lasts until the twelfth birthday. A core speaker spent at
+least 120 months of it in the locality, and has been away for at most 36 months since. A
+supplementary speaker spent at least 60 months of it there.
+
+```json
+{
+  "places": [
+    {"name": "Morocco", "contains": [
+      {"name": "Taounate", "contains": [{"name": "Galaz"}, {"name": "Ourtzagh"}]},
+      {"name": "Fès"},
+      {"name": "Casablanca"}
+    ]},
+    {"name": "France"}
+  ],
+  "localities": ["Galaz", "Taounate", "Fès"],
+  "childhood": {"until_age": 12},
+  "core": {"min_childhood_months": 120, "max_months_away": 36},
+  "supplementary": {"min_childhood_months": 60}
+}
+```
+
+[examples/volunteers.json](examples/volunteers.json) has four accounts:
+
+```json
+[
+  {"id": "amina", "born": "1961", "interviewed": "2026-05", "languages": ["Darija", "Tamazight"],
+   "first_home": "Galaz",
+   "moves": [{"to": "Casablanca", "when": "1983"}, {"to": "Galaz", "when": "1984"}]},
+
+  {"id": "youssef", "born": "1975-04", "interviewed": "2026-05", "languages": ["Darija"],
+   "first_home": "Fès",
+   "moves": [{"to": "France", "when": "about 1998"}, {"to": "Fès", "when": "2001-09"}]},
+
+  {"id": "fatima", "born": "1950s", "interviewed": "2026-06", "languages": ["Darija"],
+   "first_home": "Galaz",
+   "moves": [{"to": "Ourtzagh", "when": "age 7..9"}]},
+
+  {"id": "driss", "born": "1990-11", "interviewed": "2026-06",
+   "first_home": "Casablanca",
+   "moves": [{"to": "Fès", "when": "age 10"}]}
+]
+```
+
+In this folder, build the command and screen the volunteers:
+
+```sh
+stet build src/speakers/main.stet -o tmp/speakers
+tmp/speakers screen examples/study.json examples/volunteers.json
+```
 
 ```text
 amina (Darija, Tamazight)
@@ -26,16 +85,28 @@ driss
   Fès: not eligible (childhood months: 13 to 24; months away since: 0)
 ```
 
-Write the answer into the volunteer's account and run it again. A number of months goes in that
-move's `stayed`, as in `"stayed": "30 months"`. If it's a place that the study doesn't list, add it
-to `places` too, and likewise to `languages` if the study has that list. A locality is left out if
-they can't have spent any of their childhood there. To see the least and most time in every place:
+Amina was away for 23 months at most, so she's a core speaker for both her village and its province.
+Fatima left Galaz too young to be core there, but she has never left the province. Driss came to Fès
+too late. A locality is left out if the volunteer can't have spent any of their childhood there.
 
-    tmp/speakers months examples/study.json examples/volunteers.json
+Youssef may or may not have been away for too long, so he has a question. Write the answer into his
+account and run the command again. A number of months goes in that move's `stayed`, and
+`"stayed": "30 months"` makes him a core speaker. If an answer names a place that the study doesn't
+list, add it to `places` too, and likewise to `languages` if the study has that list.
 
-To list each locality's speakers, with each volunteer once:
+## The other commands
 
-    tmp/speakers roster examples/study.json examples/volunteers.json
+`months` shows the least and the most time that each volunteer can have spent in every place:
+
+```sh
+tmp/speakers months examples/study.json examples/volunteers.json
+```
+
+`roster` lists each locality's speakers, with each volunteer once:
+
+```sh
+tmp/speakers roster examples/study.json examples/volunteers.json
+```
 
 ```text
 Galaz (1 core, 0 supplementary)
@@ -63,12 +134,13 @@ for them, and otherwise under "Not eligible". Localities come in the study's ord
 speakers before supplementary ones. Otherwise volunteers keep the file's order. A refused account
 isn't listed or counted.
 
-The exit code is 1 if an account was refused (the others are still screened), 2 if a file or the
-command line can't be used, and 3 if output was lost. If the reader of a pipe quits, it's 141.
+For all three commands, the exit code is 1 if an account was refused (the others are still
+screened), 2 if a file or the command line can't be used, and 3 if output was lost. If the reader of
+a pipe quits, it's 141.
 
 ## The study
 
-See [examples/study.json](examples/study.json).
+A study has these fields.
 
 | Field | Meaning |
 |-|-|
@@ -79,6 +151,8 @@ See [examples/study.json](examples/study.json).
 | `core`, `supplementary` | The criteria for each class of speaker, as below. |
 | `about_years` | How many years "about" adds on each side of a date or an age. The default is 2. |
 | `about_stay_months` | How many months "about" adds on each side of a length of stay. The default is 6. |
+
+Each class of speaker has these criteria.
 
 | Criterion | Meaning |
 |-|-|
@@ -101,11 +175,11 @@ twice, or if one class requires and excludes the same language. An empty list is
 
 ## The volunteers
 
-See [examples/volunteers.json](examples/volunteers.json). Each has an `id`, the date that they were
-`born`, the month that they were `interviewed`, their `first_home`, and their `moves` in order, each
-with `to`, `when` and perhaps `stayed`. The first home is the one at birth, and `moves` has to be
-given even if it's empty. `languages` are those of the household as a whole, and not of one home.
-Leave them out, or give an empty list, if they aren't known.
+Each volunteer has an `id`, the date that they were `born`, the month that they were `interviewed`,
+their `first_home`, and their `moves` in order, each with `to`, `when` and perhaps `stayed`. The
+first home is the one at birth, and `moves` has to be given even if it's empty. `languages` are
+those of the household as a whole, and not of one home. Leave them out, or give an empty list, if
+they aren't known.
 
 - **Dates** are Gregorian: `1987-03`, `1987`, `1980s`, `1985..1988-06` or `about 1987`. A move can
   also be at `age 7`, `age 7..9`, `about age 7` or `unknown`. An account is refused if `born`,
@@ -156,6 +230,7 @@ fn questions_for_youssef(study_json: Str) -> List<Text> {
 }
 ```
 
+A `Form` is an account as it was written down, and `Volunteer.from_form` reads it for one study.
 `judge` gives the verdict for one locality, `Timeline.split` the least and most months in one place,
 and `read_each` reads a whole file. A `FormMove` takes `stayed` too, and the question about it is
 `:length_of_stay(move)`. `file` says where the roster puts one volunteer. For a whole roster, start
@@ -209,88 +284,61 @@ Some inputs are slow:
 
 ## What's proved, and what's tested
 
-The proofs count the months of a real life one at a time, as [src/truth.stet](src/truth.stet)
-defines. A life *fits* an account if the account allows its dates, lengths of stay, places and
-household languages. Languages that aren't recorded could be any.
+The proofs are about real lives, with exact dates and places, whose months are counted one at a
+time. A life *fits* an account if the account allows its dates, lengths of stay, places and
+languages. [src/truth.stet](src/truth.stet) defines those terms, and
+[src/harms.stet](src/harms.stet) lists the harms that are ruled out.
 
-The rules below are proved for any study, and any volunteer who was read for it.
+These are proved, for any study and any volunteer who was read for it:
 
-- **Verdicts.** Someone is a core speaker exactly when every life that fits meets the core criteria.
-  They are supplementary exactly when none meets the core criteria and all meet the supplementary
-  ones, and not eligible exactly when none meets either. Everyone else gets a follow-up. Nobody is a
-  speaker for a place where they never lived.
-- **Lengths.** Giving a length to a stay that had none never widens a range of months, and never
-  changes a verdict that needed no follow-up, unless the account is then refused.
-- **Criteria.** Someone who has had one home, in the locality, and whose childhood is over, meets
-  both classes' criteria for residence there. If the two classes have the same criteria, nobody is a
-  supplementary speaker.
-- **Months.** The true time is never outside the least and the most that `screen`, `time_by_place`
-  and `Timeline.split` give, and both of those could really have happened. `screen` leaves out a
-  locality only if no childhood can have been spent there, and `time_by_place` leaves out a place
-  only if no month can have been.
-- **Provinces.** A province's least time is at least that of any two separate places in it together,
-  and its most is never more than the volunteer can have lived.
-- **Languages.** Two names are one language exactly when one entry of the study's list has both.
-  Swapping one of a language's names for another, in a household or in the criteria, never changes a
-  verdict. Nor does adding a language that the criteria don't name to a household's recorded ones.
-  If the criteria name no language, languages make no difference. Criteria that exclude a language
-  are never met by a household that lists it by any name, or whose languages aren't recorded.
-- **Questions.** A follow-up asks only for something unknown: languages that aren't recorded, a date
-  or a length with more than one possible answer, or a home that may or may not be in the locality.
-- **Length or date.** A length is asked only of a stay outside the locality that surely lies wholly
-  within childhood, or wholly after it. A move's date is asked only if it begins or ends some other
-  stay outside the locality, such as the first home, and never while the length of a stay on either
-  side of it could be asked instead.
-- **Filing.** `file` follows the roster's three steps, apart from how a tie is broken, and puts a
-  speaker only in the class that `screen` gives them there. Anyone else is followed up with exactly
-  `screen`'s questions, or isn't eligible if it has none. Nobody who might be core anywhere is filed
-  as less without a question, and nobody who might be a speaker is filed as not eligible.
-- **The roster.** A new `Roster` lists nobody. Each `add` that returns puts the volunteer at the end
-  of the list that `file` names, with as many questions as `file` gives, and changes no other list.
-  So someone who is added twice is listed twice.
-- **Changed places.** Each place carries a SHA-256 digest of its study's places. A volunteer's home
-  is never compared with a place that has another digest: the call is stopped first. A study with
-  the same digest never stops them on account of its places.
-- **Crashes.** `screen`, `judge`, `file` and `time_by_place` never panic. Nor does
-  `Volunteer.from_form`, whatever text the form holds. That doesn't cover running out of memory.
+- **Verdicts are right.** Someone is a core speaker exactly when every life that fits meets the core
+  criteria. They are supplementary exactly when none meets the core criteria and all meet the
+  supplementary ones, and not eligible exactly when none meets either. Nobody is a speaker for a
+  place where they never lived.
+- **Months are right.** The true time in a place is never outside the least and the most that are
+  given, and both of those could really have happened. A month in a village counts toward its
+  province once.
+- **A length never adds doubt.** Giving one to a stay that had none never widens a range of months,
+  or changes a verdict that needed no follow-up, unless the account is then refused.
+- **Another language excludes nobody.** Adding one that the criteria don't name to a household's
+  recorded ones never changes a verdict, and nor does swapping one of a language's listed names for
+  another. Criteria that exclude a language are never met by a household that lists it, or whose
+  languages aren't recorded.
+- **A question asks for something unknown.** A stay outside the locality that surely lies within
+  childhood, or surely after it, is never dated for its own sake. No other stay is asked about by
+  its length.
+- **The roster agrees with `screen`.** Each volunteer who is added goes on one list, by the three
+  steps above, apart from how a tie is broken. Nobody who might be core is filed as less without a
+  question, and nobody who might be a speaker is filed as not eligible.
+- **Criteria and answers are kept as they were given.** An accepted study keeps its childhood,
+  criteria, languages and margins, and an accepted form keeps its dates, lengths, homes and
+  languages. A form that can be understood is refused only if no life fits it, or for a blank id, a
+  language that the study can't take, or a birth that may be more than 120 years before the
+  interview.
+- **`screen`, `judge`, `file` and `time_by_place` never panic.** Nor does `Volunteer.from_form`,
+  whatever text the form holds. That doesn't cover running out of memory.
 
-These are proved of `Study.from_json` and `Volunteer.from_form`, for the calls that return:
-
-- A study that's accepted has the childhood, the criteria, the languages and the two margins for
-  "about" that its JSON gave.
-- A form that's accepted keeps its languages, its dates, its lengths and its homes, in order. Each
-  home is one of the study's places, or unknown. "About" adds the study's margin on each side of a
-  birth, a move's date, an age or a length, down to zero, and nothing else gets that margin.
-- If a study's criteria name any language, every name in them and in its accepted forms is listed.
-- A form whose dates, lengths and places can be read is refused in just five cases: its id is blank,
-  a language is blank or `unknown`, no life fits it, its `born` allows a month more than 120 years
-  before the interview, or the study has a list of languages that lacks one of the form's.
+Each place carries a digest of its study's places, and every call checks it before it compares a
+volunteer's homes with that place. It's proved that a home is never compared with a place that has
+another digest.
 
 These are only tested:
 
-- Which months a date such as `1980s` or a length such as `2 years` stands for, which place a name
-  finds, and that places nest as they're listed. The proofs start from those answers.
-- That the digest changes when a study's places do, and only then.
-  [src/editions.tests](src/editions.tests) edits them at random, and tries every call.
-- That names which look alike are taken for the same place, language or id. Some aren't, as the
-  limits say.
-- Reading the JSON and a study's localities, and that a sound study is accepted.
-- The refusals of unknown fields, shared ids and a language that's listed twice, and what each
-  refusal says, such as which stay is at fault.
-- Which of the open questions is asked, its wording and the range in it, the printed reports and the
-  exit codes.
-- Which locality wins a tie, that the command adds each accepted volunteer to the roster once, and
-  the printed roster, with its counts and its questions. test/roster.py compares it with a tally of
-  what `screen` prints for 18,000 random accounts, apart from the words of a speaker's questions.
-- That true answers end in the true verdict. [src/interviews.tests](src/interviews.tests) generates
-  lives, and answers the printed questions until four localities are decided. On the way, writing a
-  month in place of an age can reopen a verdict that was settled.
-- That a form is refused for the same reason in the library as in a file.
-- That reading JSON, building a roster and printing don't crash.
+- The proofs start once the words have been understood. Which months `1980s` or `2 years` stands
+  for, which place a name finds, which names look alike, and how places nest are all tested. So is
+  the rest of reading the two files, and that the digest changes just when the places do.
+- Which of the open questions is asked is tested, and so is its wording.
+  [src/interviews.tests](src/interviews.tests) makes up lives, and checks that true answers to the
+  printed questions end in the true verdict.
+- Which locality wins a tie on the roster is tested, and so is that the command adds each accepted
+  volunteer once. In the library, someone who is added twice is listed twice.
+- All that's printed is tested: the reports, the roster with its counts, the words of each refusal
+  and the exit codes. So is that the library refuses a form for the same reason as the command, and
+  that reading JSON, building a roster and printing don't crash.
 
-The limits on a study's fields, such as that a language isn't blank, are checked as it's read.
-Months and verdicts are also compared with a model that lists every possible life, and
-test/large.py runs 10,000 volunteers, with and without lengths, through a study of some 1,500 places
-and 8,000 languages.
+The tests also compare months and verdicts with a model that lists every possible life.
+[test/large.py](test/large.py) runs 10,000 volunteers through a study of some 1,500 places and 8,000
+languages. To check everything, run `stet prove --thorough` and `stet test --thorough --scripts`.
 
-[NOTES.md](NOTES.md) has the choices that were made where the specification is silent.
+[NOTES.md](NOTES.md) has the rules that must always hold, and the smaller choices that were made
+where [SPEC.md](SPEC.md) is silent.
