@@ -94,6 +94,8 @@ proof fn extreme_takes_month(
 
   extreme_fits(account, life, presences, area, is_in)
   home = home_at(truth.dates, month, truth.dates.size - 2)
+
+  // Every home that counts is entered as early as it can be.
   prove every other in 0..presences.size {
     if presences[other] != ruled_out(is_in) { truth.dates[other] == life.dates[other].low }
   }
